@@ -1,0 +1,44 @@
+// What a run is given: the allowances, the orders and the inspected pieces. Each list of lengths
+// has one item for each allowance, in the same order.
+
+// Lengths are exact, so a reading on the edge of an allowance is never lost to rounding. Four
+// places hold a sixteenth of an inch.
+pub type Length = Decimal(4)
+
+// A length from a file. The bound is far beyond any coat in any unit, and keeps sums in range.
+pub type Figure = Length where -1_000_000 <= it <= 1_000_000
+
+pub type Layer = shell | liner
+
+pub fn Layer.other(self) -> Layer {
+  if self == :shell { :liner } else { :shell }
+}
+
+// The limits on one measurement. A reading may be `under` or `over` the intended length by so much.
+// The gap is the shell's reading minus the liner's.
+pub data Allowance { name: Text, under: Figure, over: Figure, min_gap: Figure, max_gap: Figure }
+
+// One measurement of an order: the chart's length for each layer, and the customer's alteration.
+pub data Cut { shell: Figure, liner: Figure, alteration: Figure = 0 }
+
+pub fn Cut.charted(self, layer: Layer) -> Figure {
+  if layer == :shell { @shell } else { @liner }
+}
+
+pub fn Cut.intended(self, layer: Layer) -> Length { @charted(layer) + @alteration }
+
+pub data Order { id: Text, size: Text, shell_fabric: Text, liner_fabric: Text, cuts: List<Cut> }
+
+pub fn Order.fabric(self, layer: Layer) -> Str {
+  if layer == :shell { @shell_fabric } else { @liner_fabric }
+}
+
+// What's sewn into a piece. An order is named by its position in the batch.
+pub type Label = order(Size) | blank | unknown(Text)
+
+pub data Piece { id: Text, layer: Layer, fabric: Text, label: Label, readings: List<Figure> }
+
+pub data Batch { allowances: List<Allowance>, orders: List<Order>, pieces: List<Piece> }
+  where orders.all(order => order.cuts.size == allowances.size),
+    pieces.all(piece => piece.readings.size == allowances.size),
+    pieces.all(piece => not (piece.label is :order(order) and order >= orders.size))

@@ -1,0 +1,3 @@
+// Pairs measured coat shells and liners with their orders.
+
+fn main() {}
