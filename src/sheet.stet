@@ -1,0 +1,82 @@
+// A CSV file with a header, whose mistakes are reported by file and line.
+import csv
+import unicode
+import ./batch { Figure, Length }
+
+pub type Source = allowances | chart | orders | inspection
+
+pub data Mistake { source: Source, line: Int, message: Text }
+
+// Any file may have this column, and nothing reads it.
+pub const note_column = "note"
+
+// Cells are trimmed, and kept by the `name_key` of their column.
+pub type Row { source: Source, line: Int, cells: Map<Text, Text> }
+
+// Reads a file that has exactly these columns, in any order. An unknown column is refused, because
+// it could be a measurement that would go unchecked.
+pub fn rows(source: Source, text: Str, columns: [Text]) -> List<Row> {
+  {
+    var reader = csv.named_reader(text, ',')
+    header = Row { source, line: reader.line, cells: Map() }
+    keys = reader.names.map(name => unicode.name_key(name))
+    check_header(header, keys, columns)
+
+    var found = List<Row>()
+    while reader.next() {
+      var row = Row { source, line: reader.line, cells: Map() }
+      for at, cell in reader.row { row.cells[keys[at]] = unicode.trim(cell) }
+
+      // Spreadsheets write an empty row as a line of commas.
+      if row.cells.any((_, cell) => not cell.is_empty()) { found.push(row) }
+    }
+
+    found
+  } catch csv.ParseError(e) {
+    fail Mistake { source, line: e.line, message: "{e.kind.message()}" }
+  }
+}
+
+fn check_header(header: Row, keys: [Text], columns: [Text]) {
+  for column in columns {
+    count = keys.count(key => key == unicode.name_key(column))
+    if count == 0 { fail header.mistake("there's no column \"{column}\"") }
+    if count > 1 {
+      fail header.mistake("the column \"{column}\" is there twice")
+    }
+  }
+
+  for key in keys {
+    if key != note_column and not columns.any(column => unicode.name_key(column) == key) {
+      fail header.mistake("unknown column \"{key}\": the columns are {columns.join(", ")}")
+    }
+  }
+}
+
+pub fn Row.mistake(self, message: Str) -> Mistake {
+  Mistake { source: @source, line: @line, message }
+}
+
+pub fn Row.cell(self, column: Str) -> Str {
+  @cells.get(unicode.name_key(column)) else panic("the header was checked for this column")
+}
+
+pub fn Row.filled(self, column: Str) -> Str {
+  cell = @cell(column)
+  if cell.is_empty() { fail @mistake("{column} is blank") }
+  cell
+}
+
+pub fn Row.figure(self, column: Str) -> Figure { @parse_figure(column, @filled(column)) }
+
+pub fn Row.positive(self, column: Str) -> Figure {
+  figure = @figure(column)
+  if figure <= 0 { fail @mistake("{column} has to be more than 0") }
+  figure
+}
+
+pub fn Row.parse_figure(self, what: Str, text: Str) -> Figure {
+  length = Length.read(text)
+    else fail @mistake("{what} is \"{text}\", which isn't a number with at most 4 decimal places")
+  Figure.of(length) else fail @mistake("{what} is {text}, which is beyond a million")
+}

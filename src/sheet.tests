@@ -1,0 +1,39 @@
+fn chests(text: Str) -> List<Figure> {
+  var found = List<Figure>()
+  for row in rows(:chart, text, ["size", "Chest"]) { found.push(row.positive("Chest")) }
+  found
+}
+
+fn refusal(text: Str) -> Text {
+  _ = chests(text) catch e { return "{e.line}: {e.message}" }
+  "accepted"
+}
+
+test "a spreadsheet's export is read, whatever its columns' order and case" {
+  expect chests("\u{feff}CHEST ,note,size\r\n 44.0625 ,\"a, b\",L\r\n,,\r\n\r\n46,,XL\r\n")
+    == [44.0625, 46]
+}
+
+test "the header has to have exactly the columns asked for" {
+  expect refusal("") == "1: there's no column \"size\""
+  expect refusal("size\n") == "1: there's no column \"Chest\""
+  expect refusal("size,chest,CHEST\n") == "1: the column \"Chest\" is there twice"
+  expect refusal("size,chest,neck\n") == "1: unknown column \"neck\": the columns are size, Chest"
+}
+
+test "a number is never guessed or rounded" {
+  text = each("44 1/2", "44cm", "44.00001", "NaN", "-")
+  expect refusal("size,chest\nM,42\nL,{text}\n")
+    == "3: Chest is \"{text}\", which isn't a number with at most 4 decimal places"
+}
+
+test "a length has to be there, and in range" {
+  expect refusal("size,chest\nL,\n") == "2: Chest is blank"
+  expect refusal("size,chest\nL,0\n") == "2: Chest has to be more than 0"
+  expect refusal("size,chest\nL,1000001\n") == "2: Chest is 1000001, which is beyond a million"
+}
+
+test "broken CSV is refused with its line" {
+  expect refusal(each("size,chest\nL\n", "size,chest\nL,44,5\n", "size,chest\n\"L,44\n"))
+    .starts_with("2: ")
+}
