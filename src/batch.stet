@@ -42,3 +42,5 @@ pub data Batch { allowances: List<Allowance>, orders: List<Order>, pieces: List<
   where orders.all(order => order.cuts.size == allowances.size),
     pieces.all(piece => piece.readings.size == allowances.size),
     pieces.all(piece => not (piece.label is :order(order) and order >= orders.size))
+
+pub fn show(length: Length) -> Text { length.text().without_trailing_zeros() }
