@@ -1,0 +1,63 @@
+// The orders that don't pass, and the free pieces that could fill them.
+import graph
+import ./batch { Batch, Layer }
+import ./fit
+import ./labels { Pair }
+import ./remake
+
+// An order that doesn't pass, with the free pieces that meet it.
+pub data Opening { order: Size, shells: List<Size>, liners: List<Size> }
+
+pub fn Opening.candidates(edit self, layer: Layer) -> edit List<Size> {
+  if layer == :shell { @shells } else { @liners }
+}
+
+// `passing` has an item for each order, as `labels.passing_coats` returns it.
+pub fn find(batch: Batch, passing: [Pair?]) -> List<Opening> {
+  free = free_pieces(batch, passing)
+  var openings = List<Opening>()
+  for at, order in batch.orders {
+    if passing[at] is not none { continue }
+    var opening = Opening { order: at, shells: [], liners: [] }
+    for candidate in free {
+      piece = batch.pieces[candidate]
+      if fit.meets(batch.allowances, order, piece)
+          and remake.can_be_completed(batch.allowances, order, piece) {
+        opening.candidates(piece.layer).push(candidate)
+      }
+    }
+
+    openings.push(opening)
+  }
+
+  openings
+}
+
+fn free_pieces(batch: Batch, passing: [Pair?]) -> List<Size> {
+  var free = List<Size>()
+  for at, piece in batch.pieces {
+    is_free = match piece.label {
+      :order(order) => not (passing[order] is some(pair) and (pair.shell == at or pair.liner == at))
+      :blank => true
+      :unknown(_) => false
+    }
+
+    if is_free { free.push(at) }
+  }
+
+  free
+}
+
+// Splits the openings into groups that want none of the same pieces, and so can be planned apart.
+pub fn rivals(take openings: List<Opening>) -> List<List<Opening>> {
+  var sets = graph.UnionFind.new(), first_wanted_by = Map<Size, Size>()
+  for at, opening in openings {
+    for piece in opening.shells + opening.liners {
+      _ = sets.union(at, first_wanted_by.get_or_insert(piece, at))
+    }
+  }
+
+  var groups = Map<Size, List<Opening>>()
+  for at, opening in take openings { groups.get_or_insert(sets.find(at), []).push(opening) }
+  groups.values()
+}
