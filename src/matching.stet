@@ -71,6 +71,13 @@ pub fn ignoring_fit(batch: Batch, openings: [Opening]) -> List<Coat> {
   coats
 }
 
+// Roughly what one call of `ignoring_fit` costs: its cells, and a fixed part for setting them up.
+pub fn work(openings: [Opening]) -> Int {
+  shells = Set.of(openings.flat_map(opening => opening.shells))
+  liners = Set.of(openings.flat_map(opening => opening.liners))
+  (shells.size + openings.size) * (liners.size + openings.size) + 500
+}
+
 fn relabelings(batch: Batch, piece: Size, order: Size) -> u32 {
   if batch.pieces[piece].label == :order(order) { 0 } else { 1 }
 }

@@ -1,0 +1,126 @@
+// Finds the best plan. Matching orders, shells and liners all at once is NP-hard, so this is a
+// branch and bound: it shares out the pieces as if all layers fitted, and wherever a shell doesn't
+// fit its liner, tries the order both with that shell and without it.
+import ./batch { Batch, Layer }
+import ./fit
+import ./labels
+import ./matching { Score }
+import ./openings { Opening }
+import ./plan { Coat, Plan }
+
+// The work allowed for each group of rival orders, as `matching.work` counts it. It's a few
+// seconds' worth, and isn't a time so that the same files always give the same plan.
+pub const usual_effort = 100_000_000
+
+// `unsettled` counts the orders in groups whose search ran out of effort. Their coats keep every
+// rule, but a better plan may exist.
+pub data Outcome { plan: Plan, unsettled: Size }
+
+pub fn best_plan(take batch: Batch, effort: Int = usual_effort) -> Outcome {
+  passing = labels.passing_coats(batch)
+  var coats = passing.map(found => Coat { shell: found?.shell, liner: found?.liner }), unsettled = 0
+  for group in openings.rivals(openings.find(batch, passing)) {
+    search = search_group(batch, group, effort)
+    if search.gave_up { unsettled += group.size }
+    for at, opening in group { coats[opening.order] = search.best[at] }
+  }
+
+  plan = plan.audit(batch, coats) else panic("the search proposed a plan that breaks a rule")
+  Outcome { plan, unsettled }
+}
+
+// `best` has a coat for each opening in the group, and all of their layers fit.
+type Search {
+  best: List<Coat>,
+  score: Score = Score {},
+  effort_left: Int,
+  step_effort: Int,
+  gave_up: Bool = false,
+}
+
+fn search_group(batch: Batch, take group: List<Opening>, effort: Int) -> Search {
+  var search = Search {
+    best: List.filled(group.size, Coat {}),
+    effort_left: effort,
+    step_effort: matching.work(group),
+  }
+
+  hoped = matching.ignoring_fit(batch, group)
+  if first_misfit(batch, hoped) is not none { search.repair(batch, group, hoped) }
+  search.explore(batch, edit group, hoped)
+  search
+}
+
+// Finds a good plan quickly, to prune with and to fall back on. With the shells fixed, choosing the
+// liners is an exact matching, and the other way round, so this takes turns while that helps.
+fn Search.repair(edit self, batch: Batch, group: [Opening], take coats: List<Coat>) {
+  var fixed = Layer.shell
+  loop {
+    var narrowed = copy group
+    for at, coat in coats {
+      narrowed[at] = pinned(batch, group[at], fixed, coat.piece(fixed))
+    }
+
+    coats = matching.ignoring_fit(batch, narrowed)
+    score = matching.score(batch, group, coats)
+    if score <= @score { return }
+    @best = coats
+    @score = score
+    fixed = fixed.other()
+  }
+}
+
+// `hoped` is `ignoring_fit` of the group as it stands. The group is left as it was found.
+fn Search.explore(edit self, batch: Batch, edit group: List<Opening>, hoped: [Coat]) {
+  bound = matching.score(batch, group, hoped)
+  if bound <= @score { return }
+  (at, shell) = first_misfit(batch, hoped) else {
+    @best = hoped
+    @score = bound
+    return
+  }
+
+  whole = group[at]
+  with_shell = pinned(batch, whole, :shell, shell)
+  without_shell = Opening { ..whole, shells: whole.shells.filter(other => other != shell) }
+  for narrowed in [with_shell, without_shell] {
+    if bound <= @score { break }
+    if @effort_left <= 0 {
+      @gave_up = true
+      break
+    }
+
+    group[at] = narrowed
+    @effort_left -= @step_effort
+    next = matching.ignoring_fit(batch, group)
+    @explore(batch, edit group, next)
+  }
+
+  group[at] = whole
+}
+
+// Narrows one layer to `piece` or to nothing, and the other layer to what fits.
+fn pinned(batch: Batch, take opening: Opening, layer: Layer, piece: Size?) -> Opening {
+  opening.candidates(layer).retain(candidate => piece == candidate)
+  held = piece else return opening
+  opening.candidates(layer.other()).retain(other => {
+    if layer == :shell { fits(batch, held, other) } else { fits(batch, other, held) }
+  })
+
+  opening
+}
+
+// Returns the position and the shell of the first coat whose layers don't fit.
+fn first_misfit(batch: Batch, coats: [Coat]) -> (Size, Size)? {
+  for at, coat in coats {
+    if coat.shell is some(shell) and coat.liner is some(liner) and not fits(batch, shell, liner) {
+      return (at, shell)
+    }
+  }
+
+  none
+}
+
+fn fits(batch: Batch, shell: Size, liner: Size) -> Bool {
+  fit.fit_together(batch.allowances, batch.pieces[shell], batch.pieces[liner])
+}

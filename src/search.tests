@@ -1,0 +1,79 @@
+import ./input
+import ./model { Shop }
+import ./samples { batch_of }
+
+const two_mediums: List<Str> = ["A,M,PBI,quilt,", "B,M,PBI,quilt,"]
+
+fn coats_of(orders: [Str], pieces: [Str]) -> List<Coat> {
+  best_plan(batch_of(orders, pieces)).plan.coats
+}
+
+test "two coats whose layers don't fit trade one layer" {
+  coats = coats_of(two_mediums, [
+    "SA,shell,PBI,A,109,64", "LA,liner,quilt,A,105,62", "SB,shell,PBI,B,111,64",
+    "LB,liner,quilt,B,103,62",
+  ])
+  expect coats == [Coat { shell: 0, liner: 3 }, Coat { shell: 2, liner: 1 }]
+}
+
+test "a passing coat isn't broken up, even though trading with it would complete another" {
+  coats = coats_of(two_mediums, [
+    "SA,shell,PBI,A,110,64", "LA,liner,quilt,A,104,62", "SB,shell,PBI,B,109,64",
+    "LB,liner,quilt,B,105,62",
+  ])
+  expect coats == [Coat { shell: 0, liner: 1 }, Coat { shell: 2 }]
+}
+
+test "a piece of another fabric is never used" {
+  coats = coats_of(
+    ["A,M,PBI,quilt,", "B,L,Nomex,quilt,"],
+    ["SA,shell,PBI,A,118,66", "SB,shell,Nomex,B,110,64"],
+  )
+  expect coats == [Coat {}, Coat {}]
+}
+
+// Checks the plan against the model's rules, and returns its score.
+fn checked_score(shop: Shop, plan: Plan) -> (Int, Int, Int) {
+  var total = (0, 0, 0), used = Set<Size>()
+  expect plan.coats.size == shop.orders.size
+  for order, coat in plan.coats {
+    choice = (coat.shell, coat.liner)
+    expect shop.allows(order, choice)
+    if shop.passing(order) is some(passing) { expect choice == passing }
+    for piece in model.pieces_of(choice) { expect used.add(piece) }
+    total = model.added(total, shop.score(order, choice))
+  }
+
+  total
+}
+
+type OrderCount = Size where it <= 6
+
+test "the plan is as good as the best that trying everything finds" (
+  seed: u64,
+  orders: OrderCount,
+) {
+  shop = model.random_shop(seed, orders)
+  outcome = best_plan(input.read_batch(shop.files()))
+  expect outcome.unsettled == 0
+  expect checked_score(shop, outcome.plan) == shop.best_score()
+}
+
+test "a search that's cut short keeps the rules, and says so whenever its plan isn't the best" {
+  var worse = 0
+  for seed in 0..400 {
+    shop = model.random_shop(u64(seed), 5)
+    batch = input.read_batch(shop.files())
+    best = shop.best_score()
+    expect checked_score(shop, best_plan(batch).plan) == best
+
+    hurried = best_plan(batch, effort: seed % 2)
+    if checked_score(shop, hurried.plan) != best {
+      expect hurried.unsettled > 0
+      worse += 1
+    }
+  }
+
+  // These shops have to include some that need the branching.
+  expect worse >= 10
+}
