@@ -11,6 +11,10 @@ pub fn Coat.piece(self, layer: Layer) -> Size? {
   if layer == :shell { @shell } else { @liner }
 }
 
+pub fn Coat.using(self, layer: Layer, piece: Size) -> Coat {
+  if layer == :shell { Coat { ..self, shell: piece } } else { Coat { ..self, liner: piece } }
+}
+
 pub fn Coat.is_complete(self) -> Bool { @shell is not none and @liner is not none }
 
 spec fn is_in(piece: Int, coat: Coat) -> Bool {

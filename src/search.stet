@@ -7,6 +7,7 @@ import ./labels
 import ./matching { Score }
 import ./openings { Opening }
 import ./plan { Coat, Plan }
+import ./switches
 
 // The work allowed for each group of rival orders, as `matching.work` counts it. It's a few
 // seconds' worth, and isn't a time so that the same files always give the same plan.
@@ -25,6 +26,7 @@ pub fn best_plan(take batch: Batch, effort: Int = usual_effort) -> Outcome {
     for at, opening in group { coats[opening.order] = search.best[at] }
   }
 
+  switches.untangle(batch, edit coats)
   plan = plan.audit(batch, coats) else panic("the search proposed a plan that breaks a rule")
   Outcome { plan, unsettled }
 }
