@@ -1,0 +1,24 @@
+// Why a piece doesn't meet an order.
+import ./batch { Allowance, Cut, Order, Piece }
+import ./fit
+
+// A measurement is named by its position among the allowances.
+pub type Fault = wrong_fabric | omitted_alteration(Size) | out_of_allowance(Size)
+
+pub fn find(allowances: [Allowance], order: Order, piece: Piece) -> List<Fault> {
+  require order.cuts.size == allowances.size, piece.readings.size == allowances.size
+  claim result.is_empty() == fit.is_as_ordered(allowances, order, piece)
+
+  var faults = List<Fault>()
+  if piece.fabric != order.fabric(piece.layer) { faults.push(:wrong_fabric) }
+  for at, allowance in allowances {
+    cut = order.cuts[at]
+    reading = piece.readings[at]
+    if fit.order_window(allowance, cut, piece.layer).has(reading) { continue }
+    is_as_charted =
+      fit.order_window(allowance, Cut { ..cut, alteration: 0 }, piece.layer).has(reading)
+    faults.push(if is_as_charted { :omitted_alteration(at) } else { :out_of_allowance(at) })
+  }
+
+  faults
+}
