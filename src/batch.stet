@@ -38,6 +38,8 @@ pub type Label = order(Size) | blank | unknown(Text)
 
 pub data Piece { id: Text, layer: Layer, fabric: Text, label: Label, readings: List<Figure> }
 
+pub fn Piece.title(self) -> Text { "{@layer.name} {@id}" }
+
 pub data Batch { allowances: List<Allowance>, orders: List<Order>, pieces: List<Piece> }
   where orders.all(order => order.cuts.size == allowances.size),
     pieces.all(piece => piece.readings.size == allowances.size),

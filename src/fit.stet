@@ -1,5 +1,5 @@
 // When a piece meets an order, and when a shell and a liner fit each other.
-import ./batch { Allowance, Cut, Figure, Layer, Length, Order, Piece }
+import ./batch { Allowance, Cut, Figure, Layer, Length, Order, Piece, show }
 
 // The rule for clearing a coat, written from the spec. It shares nothing with the code below.
 pub spec fn is_as_ordered(allowances: [Allowance], order: Order, piece: Piece) -> Bool {
@@ -40,6 +40,8 @@ pub spec fn is_good_coat(
 pub data Window { low: Length, high: Length }
 
 pub fn Window.has(self, length: Length) -> Bool { @low <= length <= @high }
+
+pub fn Window.text(self) -> Text { "{show(@low)} to {show(@high)}" }
 
 // The readings that meet one measurement of an order.
 pub fn order_window(allowance: Allowance, cut: Cut, layer: Layer) -> Window {

@@ -1,3 +1,63 @@
-// Pairs measured coat shells and liners with their orders.
+// coats ORDERS INSPECTION --chart FILE --allowances FILE
+//
+// This is the only module that reads or prints.
+import cli
+import io
+import system
+import ./input { Files }
+import ./report
+import ./search
+import ./sheet { Mistake, Source }
 
-fn main() {}
+// Pairs measured coat shells and liners with their orders, and prints the coats to ship, the pieces
+// to relabel and the pieces to remake. ORDERS and INSPECTION are CSV files, like the two options.
+data Options {
+  orders: cli.File,      // order, size, shell_fabric, liner_fabric, alterations
+  inspection: cli.File,  // piece, layer, fabric, label, and each measurement
+  chart: cli.File,       // size, layer, and each measurement
+  allowances: cli.File,  // measurement, under, over, min_gap, max_gap
+}
+
+Options is cli.Cli { orders as "ORDERS", inspection as "INSPECTION" }
+
+fn Options.file(self, source: Source) -> cli.File {
+  match source {
+    :allowances => @allowances
+    :chart => @chart
+    :orders => @orders
+    :inspection => @inspection
+  }
+}
+
+fn read_files(options: Options) -> Files {
+  Files {
+    allowances: io.read_text(options.allowances.path()),
+    chart: io.read_text(options.chart.path()),
+    orders: io.read_text(options.orders.path()),
+    inspection: io.read_text(options.inspection.path()),
+  }
+}
+
+const all_clear: u8 = 0
+const needs_work: u8 = 1
+const bad_input: u8 = 2
+const output_lost: u8 = 3
+
+fn complain(exit_code: u8, message: Str) -> u8 {
+  io.report(exit_code, "coats: {system.unquoted_line(message)}")
+}
+
+fn main() -> u8 {
+  options = cli.read<Options>("coats") catch e { return cli.report(e) }
+  files = read_files(options) catch e { return complain(bad_input, "{e.unquoted()}") }
+  batch = input.read_batch(files) catch e {
+    return complain(bad_input, "{options.file(e.source)}, line {e.line}: {e.message}")
+  }
+
+  outcome = search.best_plan(batch)
+  io.with_stdout(add => add(report.render(outcome))) catch e {
+    return complain(output_lost, "the report is incomplete: {e.text()}")
+  }
+
+  if report.is_all_clear(outcome.plan) { all_clear } else { needs_work }
+}

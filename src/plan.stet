@@ -79,6 +79,27 @@ pub fn audit(take batch: Batch, take coats: List<Coat>) -> Plan? {
   Plan { batch, coats }
 }
 
+pub type Status = ready | ready_after_relabeling | waiting
+
+pub fn Plan.status(self, order: Size) -> Status {
+  require order < @coats.size
+  claim (result == :waiting) == (@coats[order].shell is none or @coats[order].liner is none)
+  claim (result == :ready)
+    == (@coats[order] is Coat { shell: some(shell), liner: some(liner) }
+      and labels.passes_as_labeled(@batch, order, shell, liner))
+
+  Coat { shell: some(shell), liner: some(liner) } = @coats[order] else return :waiting
+  if @is_relabeled(shell, order) or @is_relabeled(liner, order) {
+    :ready_after_relabeling
+  } else {
+    :ready
+  }
+}
+
+pub fn Plan.is_relabeled(self, piece: Size, order: Size) -> Bool {
+  @batch.pieces[piece].label != :order(order)
+}
+
 // The harms that the rules are there to prevent.
 pub proof fn no_wrong_coat_ships(plan: Plan, order: Size, shell: Size, liner: Size) {
   require order < plan.coats.size, plan.coats[order] == Coat { shell, liner }

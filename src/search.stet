@@ -82,7 +82,7 @@ fn Search.explore(edit self, batch: Batch, edit group: List<Opening>, hoped: [Co
     return
   }
 
-  whole = group[at]
+  whole = copy group[at]
   with_shell = pinned(batch, whole, :shell, shell)
   without_shell = Opening { ..whole, shells: whole.shells.filter(other => other != shell) }
   for narrowed in [with_shell, without_shell] {

@@ -1,0 +1,144 @@
+// The printed report, with its sections in the order that the work is done.
+import printf
+import unicode
+import ./batch { Batch, Layer }
+import ./plan { Plan, Status }
+import ./remake
+import ./search { Outcome }
+
+pub fn render(outcome: Outcome) -> Text {
+  plan = outcome.plan
+  sections = [
+    ("READY TO SHIP", coat_table(plan, :ready)),
+    ("RELABEL", relabelings(plan)),
+    ("READY TO SHIP AFTER RELABELING", coat_table(plan, :ready_after_relabeling)),
+    ("REMAKE", remakes(plan)),
+    ("SET ASIDE", set_aside(plan)),
+  ]
+
+  var text = summary(outcome)
+  for (title, lines) in sections {
+    if lines.is_empty() { continue }
+    text += "\n{title}\n"
+
+    // Names come from the files, and mustn't be able to forge a line.
+    for line in lines { text += "  {printf.replace_control_chars(line)}\n" }
+  }
+
+  text
+}
+
+// Whether every order ships as it's labeled, with no piece left over.
+pub fn is_all_clear(plan: Plan) -> Bool {
+  orders_with(plan, :ready).size == plan.coats.size and unused_pieces(plan).is_empty()
+}
+
+fn summary(outcome: Outcome) -> Text {
+  plan = outcome.plan
+  var text = "{plan.coats.size.with_noun("order", "orders")}: "
+  text += "{orders_with(plan, :ready).size} ready to ship, "
+  text += "{orders_with(plan, :ready_after_relabeling).size} ready after relabeling, "
+  text += "{orders_with(plan, :waiting).size} waiting for a remake\n"
+  if outcome.unsettled > 0 {
+    text += "The search stopped early for {outcome.unsettled.with_noun("order", "orders")}. "
+    text += "This plan keeps every rule, but a better one may exist.\n"
+  }
+
+  text
+}
+
+fn orders_with(plan: Plan, status: Status) -> List<Size> {
+  var orders = List<Size>()
+  for order in 0..plan.coats.size {
+    if plan.status(order) == status { orders.push(order) }
+  }
+
+  orders
+}
+
+fn coat_table(plan: Plan, status: Status) -> List<Text> {
+  orders = orders_with(plan, status)
+  if orders.is_empty() { return [] }
+  var rows: List<List<Text>> = [["Order", "Size", "Shell", "Liner"]]
+  for at in orders {
+    var row: List<Text> = [plan.batch.orders[at].id, plan.batch.orders[at].size]
+    for layer in Layer.all {
+      piece = plan.coats[at].piece(layer) else panic("a coat that's ready has both layers")
+      row.push(plan.batch.pieces[piece].id)
+    }
+
+    rows.push(row)
+  }
+
+  unicode.format_table(rows, []).lines().map(line => "{line}")
+}
+
+fn relabelings(plan: Plan) -> List<Text> {
+  var lines = List<Text>()
+  for order, coat in plan.coats {
+    for layer in Layer.all {
+      piece = coat.piece(layer) else continue
+      if not plan.is_relabeled(piece, order) { continue }
+      lines.push("{with_label(plan.batch, piece)}: relabel as {plan.batch.orders[order].id}")
+    }
+  }
+
+  lines
+}
+
+fn remakes(plan: Plan) -> List<Text> {
+  var lines = List<Text>()
+  for order, coat in plan.coats {
+    for layer in Layer.all {
+      if coat.piece(layer) is none { lines.append(remake_ticket(plan, order, layer)) }
+    }
+  }
+
+  lines
+}
+
+fn remake_ticket(plan: Plan, at: Size, layer: Layer) -> List<Text> {
+  batch = plan.batch
+  order = batch.orders[at]
+  (mate, windows) = if plan.coats[at].piece(layer.other()) is some(held) {
+    piece = batch.pieces[held]
+    (piece.title(), remake.windows_beside(batch.allowances, order, piece))
+  } else {
+    ("the new {layer.other().name}", remake.windows_alone(batch.allowances, order, layer))
+  }
+
+  lengths = List.filled_by(
+    windows.size,
+    at_window => "{batch.allowances[at_window].name} {windows[at_window].text()}",
+  )
+  [
+    "{order.id}: new {layer.name}, size {order.size} in {order.fabric(layer)}, to fit {mate}",
+    "  make it to {lengths.join(", ")}",
+  ]
+}
+
+fn set_aside(plan: Plan) -> List<Text> {
+  unused_pieces(plan).map(piece => with_label(plan.batch, piece))
+}
+
+fn unused_pieces(plan: Plan) -> List<Size> {
+  var is_used = List.filled(plan.batch.pieces.size, false), unused = List<Size>()
+  for coat in plan.coats {
+    for layer in Layer.all { is_used[coat.piece(layer) else continue] = true }
+  }
+
+  for piece, used in is_used {
+    if not used { unused.push(piece) }
+  }
+
+  unused
+}
+
+fn with_label(batch: Batch, at: Size) -> Text {
+  piece = batch.pieces[at]
+  match piece.label {
+    :order(order) => "{piece.title()}, labeled {batch.orders[order].id}"
+    :unknown(label) => "{piece.title()}, labeled {label}"
+    :blank => "{piece.title()}, with no label"
+  }
+}
