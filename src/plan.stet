@@ -17,6 +17,16 @@ pub fn Coat.using(self, layer: Layer, piece: Size) -> Coat {
 
 pub fn Coat.is_complete(self) -> Bool { @shell is not none and @liner is not none }
 
+// For each piece, the order that gets it.
+pub fn holders_of(batch: Batch, coats: [Coat]) -> List<Size?> {
+  var holders = List.filled<Size?>(batch.pieces.size, none)
+  for order, coat in coats {
+    for layer in Layer.all { holders[coat.piece(layer) else continue] = order }
+  }
+
+  holders
+}
+
 spec fn is_in(piece: Int, coat: Coat) -> Bool {
   (coat.shell is some(shell) and shell == piece) or (coat.liner is some(liner) and liner == piece)
 }

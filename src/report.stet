@@ -3,17 +3,20 @@ import printf
 import unicode
 import ./batch { Batch, Layer }
 import ./plan { Plan, Status }
+import ./reasons { Whereabouts }
 import ./remake
 import ./search { Outcome }
+import ./switches
 
 pub fn render(outcome: Outcome) -> Text {
   plan = outcome.plan
+  whereabouts = Whereabouts(plan)
   sections = [
     ("READY TO SHIP", coat_table(plan, :ready)),
-    ("RELABEL", relabelings(plan)),
+    ("RELABEL", relabelings(plan, whereabouts)),
     ("READY TO SHIP AFTER RELABELING", coat_table(plan, :ready_after_relabeling)),
-    ("REMAKE", remakes(plan)),
-    ("SET ASIDE", set_aside(plan)),
+    ("REMAKE", remakes(plan, whereabouts)),
+    ("SET ASIDE", set_aside(plan, whereabouts)),
   ]
 
   var text = summary(outcome)
@@ -30,7 +33,8 @@ pub fn render(outcome: Outcome) -> Text {
 
 // Whether every order ships as it's labeled, with no piece left over.
 pub fn is_all_clear(plan: Plan) -> Bool {
-  orders_with(plan, :ready).size == plan.coats.size and unused_pieces(plan).is_empty()
+  orders_with(plan, :ready).size == plan.coats.size
+    and plan.batch.pieces.size == 2 * plan.coats.size
 }
 
 fn summary(outcome: Outcome) -> Text {
@@ -73,24 +77,31 @@ fn coat_table(plan: Plan, status: Status) -> List<Text> {
   unicode.format_table(rows, []).lines().map(line => "{line}")
 }
 
-fn relabelings(plan: Plan) -> List<Text> {
+fn relabelings(plan: Plan, whereabouts: Whereabouts) -> List<Text> {
   var lines = List<Text>()
   for order, coat in plan.coats {
     for layer in Layer.all {
       piece = coat.piece(layer) else continue
       if not plan.is_relabeled(piece, order) { continue }
       lines.push("{with_label(plan.batch, piece)}: relabel as {plan.batch.orders[order].id}")
+      if switches.partner(plan.batch, plan.coats, order, layer) is some(partner) {
+        lines.push("  its label looks switched with that of {plan.batch.pieces[partner].title()}")
+      }
+
+      lines.append(indented(reasons.against_label(plan, whereabouts, piece)))
     }
   }
 
   lines
 }
 
-fn remakes(plan: Plan) -> List<Text> {
+fn remakes(plan: Plan, whereabouts: Whereabouts) -> List<Text> {
   var lines = List<Text>()
   for order, coat in plan.coats {
     for layer in Layer.all {
-      if coat.piece(layer) is none { lines.append(remake_ticket(plan, order, layer)) }
+      if coat.piece(layer) is not none { continue }
+      lines.append(remake_ticket(plan, order, layer))
+      lines.append(indented(remake_causes(plan, whereabouts, order, layer)))
     }
   }
 
@@ -117,22 +128,30 @@ fn remake_ticket(plan: Plan, at: Size, layer: Layer) -> List<Text> {
   ]
 }
 
-fn set_aside(plan: Plan) -> List<Text> {
-  unused_pieces(plan).map(piece => with_label(plan.batch, piece))
+// What's wrong with each piece that was meant for this layer of the order.
+fn remake_causes(plan: Plan, whereabouts: Whereabouts, order: Size, layer: Layer) -> List<Text> {
+  meant = whereabouts.labeled[order].filter(piece => plan.batch.pieces[piece].layer == layer)
+  if meant.is_empty() { return ["no {layer.name} was inspected with this label"] }
+  meant.flat_map(piece => {
+    title = plan.batch.pieces[piece].title()
+    reasons.against_label(plan, whereabouts, piece).map(reason => "{title}: {reason}")
+  })
 }
 
-fn unused_pieces(plan: Plan) -> List<Size> {
-  var is_used = List.filled(plan.batch.pieces.size, false), unused = List<Size>()
-  for coat in plan.coats {
-    for layer in Layer.all { is_used[coat.piece(layer) else continue] = true }
+fn set_aside(plan: Plan, whereabouts: Whereabouts) -> List<Text> {
+  var lines = List<Text>()
+  for piece, holder in whereabouts.holders {
+    if holder is not none { continue }
+    lines.push(with_label(plan.batch, piece))
+    others = reasons.other_orders(plan, piece)
+    lines.append(indented(reasons.against_label(plan, whereabouts, piece)))
+    lines.append(indented(if others.is_empty() { ["it meets no other order"] } else { others }))
   }
 
-  for piece, used in is_used {
-    if not used { unused.push(piece) }
-  }
-
-  unused
+  lines
 }
+
+fn indented(lines: [Text]) -> List<Text> { lines.map(line => "  {line}") }
 
 fn with_label(batch: Batch, at: Size) -> Text {
   piece = batch.pieces[at]

@@ -21,11 +21,7 @@ fn taken_from(batch: Batch, coats: [Coat], order: Size, layer: Layer) -> Size? {
 // This trades pieces to bring those switches out. It adds no relabeling and no remake.
 pub fn untangle(batch: Batch, edit coats: List<Coat>) {
   by_label = labels.pieces_by_label(batch)
-  var holders = Map<Size, Size>()
-  for order, coat in coats {
-    for slot in [coat.shell, coat.liner] { holders[slot else continue] = order }
-  }
-
+  var holders = plan.holders_of(batch, coats)
   for order in 0..coats.size {
     for layer in Layer.all {
       giver = taken_from(batch, coats, order, layer) else continue
@@ -35,7 +31,7 @@ pub fn untangle(batch: Batch, edit coats: List<Coat>) {
 
       // Look for a piece with this order's label that `giver` could have in return.
       for returned in by_label[order] {
-        holder = holders.get(returned) else continue
+        holder = holders[returned] else continue
         if batch.pieces[returned].layer != layer { continue }
         if partner(batch, coats, holder, layer) is not none { continue }
         if not can_take(batch, coats[giver], giver, returned) { continue }

@@ -1,0 +1,121 @@
+// Says in words why a piece isn't shipping under the label that it carries.
+import ./batch { Batch, Order, Piece, show }
+import ./faults { Fault }
+import ./fit { Window }
+import ./labels
+import ./plan { Plan, holders_of }
+
+// A stock size can meet hundreds of orders, so the rest are only counted.
+const orders_named = 3
+
+// The pieces that carry each order's label, and the order that the plan gives each piece to.
+pub data Whereabouts { labeled: List<List<Size>>, holders: List<Size?> }
+
+pub fn Whereabouts.new(plan: Plan) -> Whereabouts {
+  Whereabouts {
+    labeled: labels.pieces_by_label(plan.batch),
+    holders: holders_of(plan.batch, plan.coats),
+  }
+}
+
+pub fn against_label(plan: Plan, whereabouts: Whereabouts, at: Size) -> List<Text> {
+  batch = plan.batch
+  piece = batch.pieces[at]
+  own = match piece.label {
+    :order(order) => order
+    :blank => return []
+    :unknown(_) => return ["no order here has that name; blank the label to let the piece be used"]
+  }
+
+  order = batch.orders[own]
+  found = faults.find(batch.allowances, order, piece)
+  if not found.is_empty() {
+    return found.map(fault => describe(batch, order, piece, fault))
+  }
+
+  // What the inspector saw comes first: a misfit with the layer that has the same label.
+  misfit = whereabouts.labeled[own]
+    .filter_map(other => {
+      mate = batch.pieces[other]
+      if fit.meets(batch.allowances, order, mate) { gap_fault(batch, piece, mate) } else { none }
+    })
+    .first()
+  if misfit is some(gap) { return ["it meets {order.id}, but {gap}"] }
+  ["it meets {order.id}, but {obstacle(plan, own, piece, whereabouts.holders[at])}"]
+}
+
+// The other orders that an unused piece meets, starting with those that still lack its layer.
+pub fn other_orders(plan: Plan, at: Size) -> List<Text> {
+  batch = plan.batch
+  piece = batch.pieces[at]
+  var met = List<Size>()
+  for order, wanted in batch.orders {
+    if fit.meets(batch.allowances, wanted, piece) and piece.label != :order(order) {
+      met.push(order)
+    }
+  }
+
+  met.sort_by(order => plan.coats[order].piece(piece.layer) is not none)
+  var lines = met.first_items(orders_named).map(order => {
+    "it would meet {batch.orders[order].id}, but {obstacle(plan, order, piece, holder: none)}"
+  })
+
+  if met.size > orders_named {
+    lines.push("it would meet {(met.size - orders_named).with_noun("more order", "more orders")}")
+  }
+
+  lines
+}
+
+fn describe(batch: Batch, order: Order, piece: Piece, fault: Fault) -> Text {
+  match fault {
+    :wrong_fabric =>
+      "the fabric is {piece.fabric}, and {order.id} needs {order.fabric(piece.layer)}"
+    :out_of_allowance(at) => misreading(batch, order, piece, at)
+    :omitted_alteration(at) => {
+      amount = order.cuts[at].alteration
+      signed = if amount > 0 { "+{show(amount)}" } else { show(amount) }
+      "{misreading(batch, order, piece, at)}: the {signed} alteration looks omitted"
+    }
+  }
+}
+
+fn misreading(batch: Batch, order: Order, piece: Piece, at: Size) -> Text {
+  allowance = batch.allowances[at]
+  window = fit.order_window(allowance, order.cuts[at], piece.layer)
+  "{allowance.name} is {show(piece.readings[at])}, and {order.id} needs {window.text()}"
+}
+
+// Why the plan doesn't give an order a piece that meets it.
+fn obstacle(plan: Plan, at: Size, piece: Piece, holder: Size?) -> Text {
+  batch = plan.batch
+  order = batch.orders[at]
+  coat = plan.coats[at]
+  if coat.piece(piece.layer) is some(chosen) {
+    "{order.id} has {batch.pieces[chosen].title()}"
+  } else if coat.piece(piece.layer.other()) is some(held)
+      and gap_fault(batch, piece, batch.pieces[held]) is some(gap) {
+    gap
+  } else if piece.label is :unknown(_) {
+    "may belong to another batch"
+  } else if holder is some(other) {
+    "is of more use to {batch.orders[other].id}"
+  } else {
+    "the search stopped before placing it"
+  }
+}
+
+// Describes each gap that's out of allowance, if these are a shell and a liner that don't fit.
+fn gap_fault(batch: Batch, piece: Piece, mate: Piece) -> Text? {
+  if mate.layer == piece.layer { return none }
+  (shell, liner) = if piece.layer == :shell { (piece, mate) } else { (mate, piece) }
+  var gaps = List<Text>()
+  for at, allowance in batch.allowances {
+    if fit.allows_gap(allowance, shell.readings[at], liner.readings[at]) { continue }
+    allowed = Window { low: allowance.min_gap, high: allowance.max_gap }
+    gap = show(shell.readings[at] - liner.readings[at])
+    gaps.push("{allowance.name} gap {gap}, allowed {allowed.text()}")
+  }
+
+  if gaps.is_empty() { none } else { "doesn't fit {mate.title()} ({gaps.join("; ")})" }
+}

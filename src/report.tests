@@ -1,0 +1,103 @@
+import ./input
+import ./model
+import ./samples { batch_of }
+import ./search
+
+fn report_of(orders: [Str], pieces: [Str]) -> Text {
+  render(search.best_plan(batch_of(orders, pieces)))
+}
+
+test "an order with no pieces has both layers made" {
+  expect report_of(["A,M,PBI,quilt,sleeve +3"], []) == """
+    1 order: 0 ready to ship, 0 ready after relabeling, 1 waiting for a remake
+
+    REMAKE
+      A: new shell, size M in PBI, to fit the new liner
+        make it to chest 109 to 111, sleeve 66.5 to 68
+        no shell was inspected with this label
+      A: new liner, size M in quilt, to fit the new shell
+        make it to chest 103 to 105, sleeve 64.5 to 66
+        no liner was inspected with this label
+
+    """
+}
+
+test "an empty batch has only a summary" {
+  expect report_of([], [])
+    == "0 orders: 0 ready to ship, 0 ready after relabeling, 0 waiting for a remake\n"
+}
+
+test "a name can't forge a line or send an escape" {
+  text = report_of([], ["\"S\nREADY TO SHIP\u{1b}[2J\",shell,PBI,,110,64"])
+  expect text.lines().size == 5 and not text.contains("\u{1b}")
+}
+
+test "a search that stopped early is reported" {
+  batch = batch_of(["A,M,PBI,quilt,"], ["S,shell,PBI,A,109,64", "L,liner,quilt,A,105,62"])
+  expect render(search.best_plan(batch, effort: 0))
+    .contains("The search stopped early for 1 order.")
+  expect not render(search.best_plan(batch)).contains("stopped")
+}
+
+// A section's entries, without their explanations or a table's heading.
+fn entries(text: Str, title: Str) -> List<Text> {
+  (_, some(rest)) = text.cut_text("\n{title}\n") else return []
+  rest.cut_text("\n\n").0
+    .lines()
+    .filter(line => not line.starts_with("    ") and not line.starts_with("  Order "))
+    .map(line => line.words().list().join(" "))
+}
+
+type OrderCount = Size where it <= 8
+
+test "the report gives each order and piece just what the plan does" (
+  seed: u64,
+  orders: OrderCount,
+) {
+  shop = model.random_shop(seed, orders)
+  outcome = search.best_plan(input.read_batch(shop.files()))
+  var ready = List<Text>(), later = List<Text>(), moves = List<Text>(), remade = List<Text>()
+  var used = Set<Size>()
+  for order, coat in outcome.plan.coats {
+    fabric = "F{shop.orders[order].fabric}"
+    moves_before = moves.size
+    for (layer, slot, other, mate) in [
+      ("shell", coat.shell, "liner", coat.liner),
+      ("liner", coat.liner, "shell", coat.shell),
+    ] {
+      if slot is some(piece) {
+        _ = used.add(piece)
+        if shop.pieces[piece].label != order {
+          moves.push("{tag(shop, piece)}: relabel as O{order}")
+        }
+      } else {
+        beside = if mate is some(held) { "{other} P{held}" } else { "the new {other}" }
+        remade.push("O{order}: new {layer}, size M in {fabric}, to fit {beside}")
+      }
+    }
+
+    if coat.shell is some(shell) and coat.liner is some(liner) {
+      row = "O{order} M P{shell} P{liner}"
+      if moves.size == moves_before { ready.push(row) } else { later.push(row) }
+    }
+  }
+
+  var unused = List<Text>()
+  for piece in 0..shop.pieces.size {
+    if not used.has(piece) { unused.push(tag(shop, piece)) }
+  }
+
+  text = render(outcome)
+  expect entries(text, "READY TO SHIP") == ready
+  expect entries(text, "RELABEL") == moves
+  expect entries(text, "READY TO SHIP AFTER RELABELING") == later
+  expect entries(text, "REMAKE") == remade
+  expect entries(text, "SET ASIDE") == unused
+  expect not text.contains("stopped")
+}
+
+fn tag(shop: model.Shop, piece: Size) -> Text {
+  made = shop.pieces[piece]
+  label = if made.label < 0 { "with no label" } else { "labeled O{made.label}" }
+  "{if made.is_shell { "shell" } else { "liner" }} P{piece}, {label}"
+}
