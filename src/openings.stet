@@ -3,7 +3,6 @@ import graph
 import ./batch { Batch, Layer }
 import ./fit
 import ./labels { Pair }
-import ./remake
 
 // An order that doesn't pass, with the free pieces that meet it.
 pub data Opening { order: Size, shells: List<Size>, liners: List<Size> }
@@ -21,8 +20,7 @@ pub fn find(batch: Batch, passing: [Pair?]) -> List<Opening> {
     var opening = Opening { order: at, shells: [], liners: [] }
     for candidate in free {
       piece = batch.pieces[candidate]
-      if fit.meets(batch.allowances, order, piece)
-          and remake.can_be_completed(batch.allowances, order, piece) {
+      if fit.meets(batch.allowances, order, piece) {
         opening.candidates(piece.layer).push(candidate)
       }
     }

@@ -27,12 +27,20 @@ fn fitting_window(allowance: Allowance, held: Layer, reading: Figure) -> Window 
   }
 }
 
-// Where the allowances are loose and the gap is tight, a piece can meet its order and still be
-// useless, because nothing that meets the order would fit it.
-pub fn can_be_completed(allowances: [Allowance], order: Order, held: Piece) -> Bool {
-  require order.cuts.size == allowances.size, held.readings.size == allowances.size
-
-  windows_beside(allowances, order, held).all(window => window.low <= window.high)
+// Any piece that meets its order is worth holding, since some other layer would complete it. That
+// relies on the chart's own layers fitting, which is checked as the chart is read.
+pub proof fn held_piece_can_be_completed(
+  allowances: [Allowance],
+  order: Order,
+  held: Piece,
+  at: Size,
+) {
+  require fit.is_as_ordered(allowances, order, held), at < allowances.size
+  require fit.allows_gap(allowances[at], order.cuts[at].shell, order.cuts[at].liner)
+  claim {
+    window = windows_beside(allowances, order, held)[at]
+    window.low <= window.high
+  }
 }
 
 // A new piece in the order's fabric completes the coat exactly when it's within the windows.

@@ -17,12 +17,3 @@ test "a tight shell needs a small liner, and a large liner needs a roomy shell" 
   expect beside("L,liner,quilt,A,105,66")
     == [Window { low: 110, high: 111 }, Window { low: 67, high: 68 }]
 }
-
-test "a piece can meet its order and leave no room for the other layer" {
-  batch = batch_of(["A,M,PBI,quilt,"], ["S,shell,PBI,A,110,64", "T,shell,PBI,A,108,64"])
-  var allowances = copy batch.allowances
-  allowances[0] = Allowance { name: "chest", under: 2, over: 0, min_gap: 6.5, max_gap: 7 }
-  expect fit.meets(allowances, batch.orders[0], batch.pieces[1])
-  expect can_be_completed(allowances, batch.orders[0], batch.pieces[0])
-  expect not can_be_completed(allowances, batch.orders[0], batch.pieces[1])
-}

@@ -2,7 +2,6 @@
 import ./batch { Batch, Layer }
 import ./labels
 import ./plan { Coat }
-import ./remake
 
 // If `order` gets a piece with another order's label, and that order gets one with this label in
 // return, returns the second piece.
@@ -48,5 +47,4 @@ pub fn untangle(batch: Batch, edit coats: List<Coat>) {
 
 fn can_take(batch: Batch, coat: Coat, order: Size, piece: Size) -> Bool {
   plan.is_sound_coat(batch, order, coat.using(batch.pieces[piece].layer, piece))
-    and remake.can_be_completed(batch.allowances, batch.orders[order], batch.pieces[piece])
 }
