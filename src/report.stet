@@ -40,12 +40,16 @@ pub fn is_all_clear(plan: Plan) -> Bool {
 fn summary(outcome: Outcome) -> Text {
   plan = outcome.plan
   var text = "{plan.coats.size.with_noun("order", "orders")}: "
-  text += "{orders_with(plan, :ready).size} ready to ship, "
-  text += "{orders_with(plan, :ready_after_relabeling).size} ready after relabeling, "
-  text += "{orders_with(plan, :waiting).size} waiting for a remake\n"
+  text += "{orders_with(plan, :ready).size.with_commas()} ready to ship, "
+  text += "{orders_with(plan, :ready_after_relabeling).size.with_commas()} ready after relabeling, "
+  text += "{orders_with(plan, :waiting).size.with_commas()} waiting for a remake\n"
   if outcome.unsettled > 0 {
     text += "The search stopped early for {outcome.unsettled.with_noun("order", "orders")}. "
-    text += "This plan keeps every rule, but a better one may exist.\n"
+    text += if outcome.may_waste_pieces {
+      "This plan keeps every rule, but a better one may exist.\n"
+    } else {
+      "No plan completes more coats, but one may relabel fewer pieces.\n"
+    }
   }
 
   text

@@ -39,6 +39,14 @@ test "a search that stopped early is reported" {
   expect not render(search.best_plan(batch)).contains("stopped")
 }
 
+test "a search that could only have saved relabelings says so" {
+  batch = batch_of(
+    ["A,M,PBI,quilt,"],
+    ["S,shell,PBI,A,109,64", "L,liner,quilt,A,105,62", "spare,liner,quilt,,103,62"],
+  )
+  expect render(search.best_plan(batch, effort: 0)).contains("No plan completes more coats, but")
+}
+
 // A section's entries, without their explanations or a table's heading.
 fn entries(text: Str, title: Str) -> List<Text> {
   (_, some(rest)) = text.cut_text("\n{title}\n") else return []

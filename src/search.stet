@@ -13,41 +13,56 @@ import ./switches
 // seconds' worth, and isn't a time so that the same files always give the same plan.
 pub const usual_effort = 100_000_000
 
+// Once only relabelings are left to save, each step counts this many times.
+const polish_price = 20
+
 // `unsettled` counts the orders in groups whose search ran out of effort. Their coats keep every
-// rule, but a better plan may exist.
-pub data Outcome { plan: Plan, unsettled: Size }
+// rule, but a better plan may exist. Unless `may_waste_pieces`, it could only relabel fewer.
+pub data Outcome { plan: Plan, unsettled: Size, may_waste_pieces: Bool }
 
 pub fn best_plan(take batch: Batch, effort: Int = usual_effort) -> Outcome {
   passing = labels.passing_coats(batch)
   var coats = passing.map(found => Coat { shell: found?.shell, liner: found?.liner }), unsettled = 0
+  var may_waste_pieces = false
   for group in openings.rivals(openings.find(batch, passing)) {
     search = search_group(batch, group, effort)
-    if search.gave_up { unsettled += group.size }
+    if search.gave_up {
+      unsettled += group.size
+      if not search.is_polishing() { may_waste_pieces = true }
+    }
+
     for at, opening in group { coats[opening.order] = search.best[at] }
   }
 
   switches.untangle(batch, edit coats)
   plan = plan.audit(batch, coats) else panic("the search proposed a plan that breaks a rule")
-  Outcome { plan, unsettled }
+  Outcome { plan, unsettled, may_waste_pieces }
 }
 
-// `best` has a coat for each opening in the group, and all of their layers fit.
+// `best` has a coat for each opening in the group, and all of their layers fit. Nothing can
+// score more than `ceiling`.
 type Search {
   best: List<Coat>,
   score: Score = Score {},
+  ceiling: Score,
   effort_left: Int,
   step_effort: Int,
   gave_up: Bool = false,
 }
 
+fn Search.is_polishing(self) -> Bool {
+  @score.complete == @ceiling.complete and @score.placed == @ceiling.placed
+}
+
 fn search_group(batch: Batch, take group: List<Opening>, effort: Int) -> Search {
+  hoped = matching.ignoring_fit(batch, group)
   var search = Search {
+    ceiling: matching.score(batch, group, hoped),
     best: List.filled(group.size, Coat {}),
     effort_left: effort,
     step_effort: matching.work(group),
   }
 
-  hoped = matching.ignoring_fit(batch, group)
   if first_misfit(batch, hoped) is not none { search.repair(batch, group, hoped) }
   search.explore(batch, edit group, hoped)
   search
@@ -93,7 +108,7 @@ fn Search.explore(edit self, batch: Batch, edit group: List<Opening>, hoped: [Co
     }
 
     group[at] = narrowed
-    @effort_left -= @step_effort
+    @effort_left -= if @is_polishing() { polish_price * @step_effort } else { @step_effort }
     next = matching.ignoring_fit(batch, group)
     @explore(batch, edit group, next)
   }

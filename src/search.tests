@@ -68,7 +68,9 @@ test "a search that's cut short keeps the rules, and says so whenever its plan i
     expect checked_score(shop, best_plan(batch).plan) == best
 
     hurried = best_plan(batch, effort: seed % 2)
-    if checked_score(shop, hurried.plan) != best {
+    score = checked_score(shop, hurried.plan)
+    if (score.0, score.1) != (best.0, best.1) { expect hurried.may_waste_pieces }
+    if score != best {
       expect hurried.unsettled > 0
       worse += 1
     }
