@@ -1,0 +1,86 @@
+#!/usr/bin/env python3
+"""Runs the built program on large made-up batches, and checks each cleared coat for itself."""
+import os
+import random
+import subprocess
+import time
+
+MEASUREMENTS = ["chest", "sleeve", "back"]
+TOLERANCE, MIN_GAP, MAX_GAP, CHART_GAP = 10, 45, 75, 60
+
+
+def charted(size, layer):
+    shell = [1100 + 50 * size, 640 + 10 * size, 800 + 5 * size]
+    return shell if layer == "shell" else [length - CHART_GAP for length in shell]
+
+
+def write(name, header, rows):
+    with open(name, "w") as file:
+        file.writelines(",".join(map(str, row)) + "\n" for row in [header, *rows])
+
+
+def run(title, count, sizes, fabrics, alterations, noise, mislabeled, omitted):
+    """Returns the summary's lines. `mislabeled` and `omitted` are shares of the pieces."""
+    rng = random.Random(1)
+    orders, pieces = {}, {}
+    for number in range(count):
+        size, fabric = rng.randrange(sizes), f"F{rng.randrange(fabrics)}"
+        changes = [0, rng.choice(alterations), rng.choice(alterations)]
+        orders[f"O{number}"] = (size, fabric, changes)
+        for layer in ["shell", "liner"]:
+            made = [0, 0, 0] if rng.random() < omitted else changes
+            readings = [a + b + rng.randint(-noise, noise) for a, b in zip(charted(size, layer), made)]
+            pieces[f"{layer[0]}{number}"] = [layer, fabric, f"O{number}", *readings]
+
+    mixed = [piece for piece in pieces.values() if rng.random() < mislabeled]
+    for piece, label in zip(mixed, rng.sample([piece[2] for piece in mixed], len(mixed))):
+        piece[2] = label
+
+    write("allowances.csv", ["measurement", "under", "over", "min_gap", "max_gap"],
+          [[name, TOLERANCE, TOLERANCE, MIN_GAP, MAX_GAP] for name in MEASUREMENTS])
+    write("chart.csv", ["size", "layer", *MEASUREMENTS],
+          [[size, layer, *charted(size, layer)] for size in range(sizes) for layer in ["shell", "liner"]])
+    write("orders.csv", ["order", "size", "shell_fabric", "liner_fabric", "alterations"],
+          [[name, size, fabric, fabric, f"sleeve {changes[1]:+}; back {changes[2]:+}"]
+           for name, (size, fabric, changes) in orders.items()])
+    write("inspection.csv", ["piece", "layer", "fabric", "label", *MEASUREMENTS],
+          [[name, *piece] for name, piece in pieces.items()])
+
+    start = time.monotonic()
+    done = subprocess.run(
+        [os.environ["PROGRAM"], "orders.csv", "inspection.csv", "--chart", "chart.csv",
+         "--allowances", "allowances.csv"], capture_output=True, text=True)
+    assert (done.returncode, done.stderr) == (1, ""), done.stderr
+    summary, *sections = done.stdout.split("\n\n")
+    print(f"{title}, {time.monotonic() - start:.1f} s: {summary}", flush=True)
+
+    shipped = set()
+    for section in sections:
+        if not section.startswith("READY TO SHIP"):
+            continue
+        for row in section.splitlines()[2:]:
+            order, _, shell, liner = row.split()
+            size, fabric, changes = orders[order]
+            for layer, name in [("shell", shell), ("liner", liner)]:
+                assert name not in shipped and pieces[name][:2] == [layer, fabric], row
+                shipped.add(name)
+                for reading, length, change in zip(pieces[name][3:], charted(size, layer), changes):
+                    assert abs(reading - length - change) <= TOLERANCE, row
+            for outer, inner in zip(pieces[shell][3:], pieces[liner][3:]):
+                assert MIN_GAP <= outer - inner <= MAX_GAP, row
+
+    assert summary.splitlines()[0].endswith(f" {count - len(shipped) // 2:,} waiting for a remake")
+    return summary.splitlines()
+
+
+custom = [0, 0, 0, -50, -25, 25, 50]
+
+# With this little noise every coat was sewn right, so all of them have to be found again.
+summary = run("every label mixed up", 5000, 12, 4, custom, noise=7, mislabeled=1, omitted=0)
+assert len(summary) == 1 and summary[0].endswith(" 0 waiting for a remake")
+
+run("a day", 300, 12, 3, custom, noise=10, mislabeled=0.03, omitted=0.02)
+run("a week", 2000, 12, 3, custom, noise=10, mislabeled=0.03, omitted=0.02)
+run("a stock run", 300, 3, 1, [0], noise=10, mislabeled=0.03, omitted=0.02)
+run("a quarter", 12000, 12, 4, custom, noise=10, mislabeled=0.03, omitted=0.02)
+run("one size, mixed up", 1000, 1, 1, [0], noise=11, mislabeled=1, omitted=0)
