@@ -66,3 +66,13 @@ test "a missing file or option exits with 2" with scenarios {
     expect run_command("orders.csv inspection.csv").exit_code == 2
   })
 }
+
+const example_report: [u8] = embed "../example/report.txt"
+const example_files: [(Str, [u8])] = embed "../example/"
+
+test "the example has each kind of finding" with scenarios {
+  scenarios.run(main, autostart: false, files: example_files, () => {
+    expect run_command(arguments)
+      == CommandResult { exit_code: 1, stdout: example_report.utf8_lossy() }
+  })
+}
