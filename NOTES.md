@@ -12,3 +12,16 @@
 4. A coat that already passes ships as it is, and loses no piece to another order.
 5. A piece that's remade to the printed measurements completes its coat with the piece that was held for it.
 6. No order and no piece is left out of the report.
+
+## Other rules
+- Names of orders, pieces, sizes, fabrics and measurements are compared without regard to case or surrounding spaces.
+- The first mistake in the input stops the run with its file and line, and no coat is cleared. That includes a blank reading, an unknown column, a repeated order or piece, and an alteration with no sign or for the same measurement twice.
+- A chart size whose own shell and liner don't fit within the allowances is refused, even if no order uses it.
+- Chart lengths, readings and altered lengths have to be above 0. No number in a file may be beyond a million.
+- A label may be on several pieces of one layer. If several pairs pass, the coat is the one nearest the order, or the first listed on a tie, and the others are free for other orders.
+- An order with no inspected piece is listed as needing both layers made.
+- When both layers are remade, each is given the order's whole allowance, so the two still have to be sewn to fit each other.
+- A failed reading that would pass against the unaltered chart is reported as an alteration that looks omitted.
+- Two labels look switched when each piece goes to the order on the other's label.
+- A piece that's set aside names up to three other orders that it would meet, those that lack its layer first, and counts the rest.
+- Between equally good plans the choice is arbitrary, but the same files always give the same report.
