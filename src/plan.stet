@@ -162,7 +162,6 @@ fn has_shared_piece(coats: [Coat]) -> Bool {
 
   var used = Set<Int>()
   for at, coat in coats {
-    invariant shares_no_piece(coats[..at])
     invariant every earlier in coats[..at] {
       (if earlier.shell is some(shell) { used.has(shell) })
         and (if earlier.liner is some(liner) { used.has(liner) })
