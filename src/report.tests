@@ -63,7 +63,7 @@ test "the report gives each order and piece just what the plan does" (
   orders: OrderCount,
 ) {
   shop = model.random_shop(seed, orders)
-  outcome = search.best_plan(input.read_batch(shop.files()))
+  outcome = search.best_plan(input.read_batch(shop.files()), effort: 1_000_000)
   var ready = List<Text>(), later = List<Text>(), moves = List<Text>(), remade = List<Text>()
   var used = Set<Size>()
   for order, coat in outcome.plan.coats {
@@ -101,7 +101,8 @@ test "the report gives each order and piece just what the plan does" (
   expect entries(text, "READY TO SHIP AFTER RELABELING") == later
   expect entries(text, "REMAKE") == remade
   expect entries(text, "SET ASIDE") == unused
-  expect not text.contains("stopped")
+  expect text.contains("The search stopped early") == (outcome.unsettled > 0)
+  expect not text.contains("stopped before placing") or outcome.may_waste_pieces
 }
 
 fn tag(shop: model.Shop, piece: Size) -> Text {

@@ -1,6 +1,6 @@
 // Finds the best plan. Matching orders, shells and liners all at once is NP-hard, so this is a
 // branch and bound: it shares out the pieces as if all layers fitted, and wherever a shell doesn't
-// fit its liner, tries the order both with that shell and without it.
+// fit its liner, tries each way to narrow that order's choices, the most promising first.
 import ./batch { Batch, Layer }
 import ./fit
 import ./labels
@@ -97,23 +97,49 @@ fn Search.explore(edit self, batch: Batch, edit group: List<Opening>, hoped: [Co
     return
   }
 
-  whole = copy group[at]
-  with_shell = pinned(batch, whole, :shell, shell)
-  without_shell = Opening { ..whole, shells: whole.shells.filter(other => other != shell) }
-  for narrowed in [with_shell, without_shell] {
-    if bound <= @score { break }
-    if @effort_left <= 0 {
-      @gave_up = true
-      break
-    }
+  if @effort_left <= 0 {
+    @gave_up = true
+    return
+  }
 
+  whole = copy group[at]
+  var branches = List<(Score, Opening, List<Coat>)>()
+  for narrowed in alternatives(batch, whole, shell) {
     group[at] = narrowed
     @effort_left -= if @is_polishing() { polish_price * @step_effort } else { @step_effort }
     next = matching.ignoring_fit(batch, group)
+    branches.push((matching.score(batch, group, next), narrowed, next))
+  }
+
+  branches.sort_with((a, b) => a.0 > b.0)
+  for (_, narrowed, next) in branches {
+    group[at] = narrowed
     @explore(batch, edit group, next)
   }
 
   group[at] = whole
+}
+
+// Narrower openings that between them allow every good way to fill this one, whose `shell` was
+// given a liner that doesn't fit.
+fn alternatives(batch: Batch, opening: Opening, shell: Size) -> List<Opening> {
+  // A piece that fits none of the other layer's can only be used alone, so that's settled first.
+  paired = Opening {
+    order: opening.order,
+    shells: opening.shells.filter(one => opening.liners.any(other => fits(batch, one, other))),
+    liners: opening.liners.filter(one => opening.shells.any(other => fits(batch, other, one))),
+  }
+
+  if paired == opening {
+    others = opening.shells.filter(other => other != shell)
+    return [pinned(batch, opening, :shell, shell), Opening { ..opening, shells: others }]
+  }
+
+  var found = List<Opening>()
+  if not paired.shells.is_empty() { found.push(paired) }
+  if paired.shells != opening.shells { found.push(Opening { ..opening, liners: [] }) }
+  if paired.liners != opening.liners { found.push(Opening { ..opening, shells: [] }) }
+  found
 }
 
 // Narrows one layer to `piece` or to nothing, and the other layer to what fits.

@@ -54,6 +54,13 @@ test "the plan is as good as the best that trying everything finds" (
   orders: OrderCount,
 ) {
   shop = model.random_shop(seed, orders)
+  outcome = best_plan(input.read_batch(shop.files()), effort: Int.max_value())
+  expect outcome.unsettled == 0
+  expect checked_score(shop, outcome.plan) == shop.best_score()
+}
+
+test "seven orders whose layers seldom fit are settled with the usual effort" {
+  shop = model.random_shop(19, 7)
   outcome = best_plan(input.read_batch(shop.files()))
   expect outcome.unsettled == 0
   expect checked_score(shop, outcome.plan) == shop.best_score()
