@@ -1,9 +1,7 @@
 # Notes
 
 ## Open questions
-- **What crosses fabric types?** The inspection table's fabric is taken to be what the inspector saw, and a piece only goes to an order for that fabric. So two labels that were switched between a PBI shell and a Nomex shell are switched back. If the table's fabric is only copied from the label, the program can't tell that it's wrong.
-- **May a piece with an unknown label be used?** It's set aside, since it may belong to a passing coat of another batch. Blanking its label in the table frees it.
-- **May a good piece leave a coat that fails?** Yes, if that completes more coats or saves a remake. Orders have no due dates, so none is preferred.
+None.
 
 ## Rules that must always hold
 1. A coat is cleared only when its shell and its liner both meet the order, and fit each other within the allowances.
@@ -14,6 +12,9 @@
 6. No order and no piece is left out of the report.
 
 ## Other rules
+- The inspection table's fabric is what the inspector saw, and a piece only goes to an order for that fabric. So two labels that were switched between a PBI shell and a Nomex shell are switched back.
+- A piece with an unknown label is set aside, since it may belong to a passing coat of another batch. Blanking its label in the table frees it.
+- A good piece may leave a coat that fails, if that makes a better plan. Orders have no due dates, so none is preferred.
 - Names of orders, pieces, sizes, fabrics and measurements are compared without regard to case or surrounding spaces.
 - The first mistake in the input stops the run with its file and line, and no coat is cleared. That includes a blank reading, an unknown column, a repeated order or piece, and an alteration with no sign or for the same measurement twice.
 - A chart size whose own shell and liner don't fit within the allowances is refused, even if no order uses it.
