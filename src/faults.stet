@@ -9,6 +9,15 @@ pub fn find(allowances: [Allowance], order: Order, piece: Piece) -> List<Fault> 
   require order.cuts.size == allowances.size, piece.readings.size == allowances.size
   claim result.is_empty() == fit.is_as_ordered(allowances, order, piece)
 
+  // An omitted alteration is blamed only where it explains all that's wrong with the piece.
+  claim if result.any(fault => fault is :omitted_alteration(_)) {
+    piece.fabric == order.fabric(piece.layer) and every at, reading in piece.readings {
+      error = reading - order.cuts[at].charted(piece.layer)
+      -allowances[at].under <= error <= allowances[at].over
+        or -allowances[at].under <= error - order.cuts[at].alteration <= allowances[at].over
+    }
+  }
+
   var faults = List<Fault>()
   if piece.fabric != order.fabric(piece.layer) { faults.push(:wrong_fabric) }
   for at, allowance in allowances {

@@ -49,6 +49,44 @@ pub fn random_shop(seed: u64, order_count: Size) -> Shop {
   shop
 }
 
+// A shop with two or three kinds of order. Some of its alterations are left out, and some of its
+// labels are traded between two pieces of one layer.
+pub fn careless_shop(seed: u64, order_count: Size) -> Shop {
+  var rng = random.new(seed)
+  var shop = Shop {
+    under: 1,
+    over: 1,
+    min_gap: 10 - rng.below(3),
+    max_gap: 10 + rng.below(3),
+    orders: [],
+    pieces: [],
+  }
+
+  for order in 0..order_count {
+    alterations: List<Int> = [[0, 0, 1, 3, 3][rng.below(5)], [0, 0, 0, 2][rng.below(4)]]
+    want = Want { fabric: rng.below(10) / 9, alterations }
+    shop.orders.push(want)
+    for is_shell in [true, false] {
+      for _ in 0..[0, 1, 1, 1, 1, 1, 1, 2][rng.below(8)] {
+        readings = alterations.map(amount => {
+          charted(is_shell) + (if rng.below(5) == 0 { 0 } else { amount }) + rng.below(3) - 1
+        })
+
+        label = if rng.below(12) == 0 { -1 } else { order }
+        shop.pieces.push(Made { is_shell, fabric: want.fabric, label, readings })
+      }
+    }
+  }
+
+  rng.shuffle(edit shop.pieces)
+  for at in 1..shop.pieces.size by 2 {
+    if shop.pieces[at - 1].is_shell != shop.pieces[at].is_shell { continue }
+    shop.pieces.edit_two(at - 1, at, (one, other) => swap(edit one.label, edit other.label))
+  }
+
+  shop
+}
+
 fn charted(is_shell: Bool) -> Int {
   if is_shell { 20 } else { 10 }
 }
@@ -77,6 +115,16 @@ pub fn Shop.files(self) -> Files {
 
 fn Shop.is_within(self, order: Int, is_shell: Bool, measurement: Int, reading: Int) -> Bool {
   -@under <= reading - charted(is_shell) - @orders[order].alterations[measurement] <= @over
+}
+
+// The piece is in the fabric of the order on its label, and each reading that fails that order
+// would pass against the unaltered chart.
+pub fn Shop.is_just_unaltered(self, piece: Size) -> Bool {
+  made = @pieces[piece]
+  made.fabric == @orders[made.label].fabric and [0, 1].all(at => {
+    @is_within(made.label, made.is_shell, at, made.readings[at])
+      or -@under <= made.readings[at] - charted(made.is_shell) <= @over
+  })
 }
 
 // The piece meets the order, and some other layer that meets the order would fit it.

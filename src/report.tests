@@ -110,3 +110,40 @@ fn tag(shop: model.Shop, piece: Size) -> Text {
   label = if made.label < 0 { "with no label" } else { "labeled O{made.label}" }
   "{if made.is_shell { "shell" } else { "liner" }} P{piece}, {label}"
 }
+
+// The reasons that the report gives for a piece, in all of its sections.
+fn reasons_given(text: Str, shop: model.Shop, piece: Size) -> List<Text> {
+  heading = tag(shop, piece)
+  prefix = "    {heading.cut(',').0}: "
+  var found = List<Text>(), is_under_heading = false
+  for line in text.lines() {
+    if not line.starts_with("    ") {
+      is_under_heading = line.trim().cut(':').0 == heading
+    } else if is_under_heading or line.starts_with(prefix) {
+      found.push(line.trim_prefix(prefix).trim())
+    }
+  }
+
+  found
+}
+
+test "an omitted alteration is blamed just where it explains all, and no switch is named" {
+  var blamed = 0, spared = 0
+  for seed in 0..300 {
+    shop = model.careless_shop(u64(seed), 5)
+    text = render(search.best_plan(input.read_batch(shop.files())))
+    for piece in 0..shop.pieces.size {
+      said = reasons_given(text, shop, piece)
+      is_switched = said.any(line => line.contains("looks switched"))
+      for line in said.filter(line => line.starts_with("x is ") or line.starts_with("y is ")) {
+        is_blamed = line.ends_with("alteration looks omitted")
+        expect is_blamed == (shop.is_just_unaltered(piece) and not is_switched)
+        if is_blamed { blamed += 1 }
+        if is_switched and shop.is_just_unaltered(piece) { spared += 1 }
+      }
+    }
+  }
+
+  // These shops have to include both outcomes.
+  expect blamed >= 50 and spared >= 50
+}
