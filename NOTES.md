@@ -10,6 +10,7 @@ None.
 4. A coat that already passes ships as it is, and loses no piece to another order.
 5. A piece that's remade to the printed measurements completes its coat with the piece that was held for it.
 6. No order and no piece is left out of the report.
+7. An omitted alteration is blamed only where it explains all that's wrong with the piece, and never on a piece whose label looks switched.
 
 ## Other rules
 - The inspection table's fabric is what the inspector saw, and a piece only goes to an order for that fabric. So two labels that were switched between a PBI shell and a Nomex shell are switched back.
@@ -22,7 +23,6 @@ None.
 - A label may be on several pieces of one layer. If several pairs pass, the coat is the one nearest the order, or the first listed on a tie, and the others are free for other orders.
 - An order with no inspected piece is listed as needing both layers made.
 - When both layers are remade, each is given the order's whole allowance, so the two still have to be sewn to fit each other.
-- A failed reading that would pass against the unaltered chart is reported as an alteration that looks omitted.
 - Two labels look switched when each piece goes to the order on the other's label.
 - A piece that's set aside names up to three other orders that it would meet, those that lack its layer first, and counts the rest.
 - Between equally good plans the choice is arbitrary, but the same files always give the same report.

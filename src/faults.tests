@@ -2,7 +2,7 @@ import ./samples { batch_of }
 
 fn faults_of(alterations: Str, piece: Str) -> List<Fault> {
   batch = batch_of(["A,M,PBI,quilt,{alterations}"], [piece])
-  find(batch.allowances, batch.orders[0], batch.pieces[0])
+  find(batch.allowances, batch.orders[0], batch.pieces[0], looks_switched: false)
 }
 
 test "a reading that matches the plain chart is an omitted alteration" {

@@ -4,6 +4,7 @@ import ./faults { Fault }
 import ./fit { Window }
 import ./labels
 import ./plan { Plan, holders_of }
+import ./switches
 
 // A stock size can meet hundreds of orders, so the rest are only counted.
 const orders_named = 3
@@ -28,7 +29,9 @@ pub fn against_label(plan: Plan, whereabouts: Whereabouts, at: Size) -> List<Tex
   }
 
   order = batch.orders[own]
-  found = faults.find(batch.allowances, order, piece)
+  looks_switched = whereabouts.holders[at] is some(holder)
+    and switches.partner(batch, plan.coats, holder, piece.layer) is not none
+  found = faults.find(batch.allowances, order, piece, looks_switched)
   if not found.is_empty() {
     return found.map(fault => describe(batch, order, piece, fault))
   }

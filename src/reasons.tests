@@ -15,8 +15,10 @@ test "each fault is spelled out" {
   expect reasons_for(["A,M,PBI,quilt,sleeve -2"], ["S,shell,Nomex,A,108.25,64"]) == [
     "the fabric is Nomex, and A needs PBI",
     "chest is 108.25, and A needs 109 to 111",
-    "sleeve is 64, and A needs 61.5 to 63: the -2 alteration looks omitted",
+    "sleeve is 64, and A needs 61.5 to 63",
   ]
+  expect reasons_for(["A,M,PBI,quilt,sleeve -2"], ["S,shell,PBI,A,110,64"])
+    == ["sleeve is 64, and A needs 61.5 to 63: the -2 alteration looks omitted"]
 }
 
 test "a misfit gives each gap" {
