@@ -200,3 +200,122 @@ test "an omitted alteration is only blamed where it explains every fault" with s
 
     """)
 }
+
+test "a plain switch of shells is made, though a third order's shell would do as well"
+    with scenarios {
+  files = inch_files_of(
+    ["A,42,PBI,Glide,", "B,46,PBI,Glide,", "C,42,PBI,Glide,sleeve +2"],
+    [
+      "SA,shell,PBI,B,50,34,32", "LA,liner,Glide,A,48,33.25,30", "SB,shell,PBI,A,54,35,32",
+      "LB,liner,Glide,B,52,34.25,30", "SC,shell,PBI,C,50,34,32", "LC,liner,Glide,C,48,35.25,30",
+    ],
+  )
+  expect_work(files, """
+    3 orders: 0 ready to ship, 2 ready after relabeling, 1 waiting for a remake
+
+    RELABEL
+      shell SA, labeled B: relabel as A
+        its label looks switched with that of shell SB
+        chest is 50, and B needs 53.5 to 54.5
+        sleeve is 34, and B needs 34.75 to 35.5
+      shell SB, labeled A: relabel as B
+        its label looks switched with that of shell SA
+        chest is 54, and A needs 49.5 to 50.5
+        sleeve is 35, and A needs 33.75 to 34.5
+
+    READY TO SHIP AFTER RELABELING
+      Order  Size  Shell  Liner
+      A      42    SA     LA
+      B      46    SB     LB
+
+    REMAKE
+      C: new shell, size 42 in PBI, to fit liner LC
+        make it to chest 49.5 to 50.5, sleeve 35.75 to 36.5, back length 31.5 to 32.5
+        shell SC: sleeve is 34, and C needs 35.75 to 36.5: the +2 alteration looks omitted
+
+    SET ASIDE
+      shell SC, labeled C
+        sleeve is 34, and C needs 35.75 to 36.5: the +2 alteration looks omitted
+        it would meet A, but A has shell SA
+
+    """)
+}
+
+test "a plain switch of liners is made, and the third liner goes where it's needed" with scenarios {
+  files = inch_files_of(
+    ["A,42,PBI,Glide,", "B,46,PBI,Glide,", "C,42,PBI,Glide,sleeve +2", "D,42,Nomex,Glide,"],
+    [
+      "SA,shell,PBI,A,50,34,32", "LA,liner,Glide,B,48,33.25,30", "SB,shell,PBI,B,54,35,32",
+      "LB,liner,Glide,A,52,34.25,30", "SC,shell,PBI,C,50,36,32", "LC,liner,Glide,C,48,33.25,30",
+      "SD,shell,Nomex,D,50,34,32",
+    ],
+  )
+  expect_work(files, """
+    4 orders: 0 ready to ship, 3 ready after relabeling, 1 waiting for a remake
+
+    RELABEL
+      liner LA, labeled B: relabel as A
+        its label looks switched with that of liner LB
+        chest is 48, and B needs 51.5 to 52.5
+        sleeve is 33.25, and B needs 34 to 34.75
+      liner LB, labeled A: relabel as B
+        its label looks switched with that of liner LA
+        chest is 52, and A needs 47.5 to 48.5
+        sleeve is 34.25, and A needs 33 to 33.75
+      liner LC, labeled C: relabel as D
+        sleeve is 33.25, and C needs 35 to 35.75: the +2 alteration looks omitted
+
+    READY TO SHIP AFTER RELABELING
+      Order  Size  Shell  Liner
+      A      42    SA     LA
+      B      46    SB     LB
+      D      42    SD     LC
+
+    REMAKE
+      C: new liner, size 42 in Glide, to fit shell SC
+        make it to chest 47.5 to 48.5, sleeve 35 to 35.75, back length 29.5 to 30.5
+        liner LC: sleeve is 33.25, and C needs 35 to 35.75: the +2 alteration looks omitted
+
+    """)
+}
+
+test "a plain switch isn't made at the cost of a coat" with scenarios {
+  files = inch_files_of(
+    [
+      "A,42,PBI,Glide,",
+      "B,46,PBI,Glide,",
+      "C,42,PBI,Glide,sleeve +2",
+      "D,42,PBI,Glide,sleeve +0.5",
+    ],
+    [
+      "SA,shell,PBI,B,50,34.5,32", "LA,liner,Glide,A,48,33.25,30", "SB,shell,PBI,A,54,35,32",
+      "LB,liner,Glide,B,52,34.25,30", "SC,shell,PBI,C,50,34,32", "LC,liner,Glide,C,48,35.25,30",
+      "LD,liner,Glide,D,48,33.75,30",
+    ],
+  )
+  expect_work(files, """
+    4 orders: 0 ready to ship, 3 ready after relabeling, 1 waiting for a remake
+
+    RELABEL
+      shell SC, labeled C: relabel as A
+        sleeve is 34, and C needs 35.75 to 36.5: the +2 alteration looks omitted
+      shell SB, labeled A: relabel as B
+        chest is 54, and A needs 49.5 to 50.5
+        sleeve is 35, and A needs 33.75 to 34.5
+      shell SA, labeled B: relabel as D
+        chest is 50, and B needs 53.5 to 54.5
+        sleeve is 34.5, and B needs 34.75 to 35.5
+
+    READY TO SHIP AFTER RELABELING
+      Order  Size  Shell  Liner
+      A      42    SC     LA
+      B      46    SB     LB
+      D      42    SA     LD
+
+    REMAKE
+      C: new shell, size 42 in PBI, to fit liner LC
+        make it to chest 49.5 to 50.5, sleeve 35.75 to 36.5, back length 31.5 to 32.5
+        shell SC: sleeve is 34, and C needs 35.75 to 36.5: the +2 alteration looks omitted
+
+    """)
+}
