@@ -193,13 +193,42 @@ pub fn added(a: (Int, Int, Int), b: (Int, Int, Int)) -> (Int, Int, Int) {
   (a.0 + b.0, a.1 + b.1, a.2 + b.2)
 }
 
+// Two pieces of one layer, where each fails the order on its own label and meets the other's.
+pub fn Shop.plain_switches(self) -> List<(Size, Size)> {
+  var found = List<(Size, Size)>()
+  for second, made in @pieces {
+    for first in 0..second {
+      (one, other) = (@pieces[first].label, made.label)
+      if [one, other].all(label => 0 <= label < @orders.size)
+        and not @is_usable(one, first, made.is_shell)
+        and not @is_usable(other, second, made.is_shell)
+        and @is_usable(other, first, made.is_shell)
+        and @is_usable(one, second, made.is_shell) {
+        found.push((first, second))
+      }
+    }
+  }
+
+  found
+}
+
 pub fn Shop.best_score(self) -> (Int, Int, Int) {
+  @best_score_making([]) else panic("leaving every failing order empty is always possible")
+}
+
+// The best score of the plans that make all of these switches, if any plan does.
+pub fn Shop.best_score_making(self, switches: [(Size, Size)]) -> (Int, Int, Int)? {
   // For each set of pieces, the best score of the orders so far that uses just those.
   var best = Map<u64, (Int, Int, Int)>()
   best[0] = (0, 0, 0)
   for order in 0..@orders.size {
     var choices = @choices(order), next = Map<u64, (Int, Int, Int)>()
     if @passing(order) is some(choice) { choices = [choice] }
+    for (first, second) in switches {
+      if @pieces[first].label == order { choices.retain(choice => pieces_of(choice).has(second)) }
+      if @pieces[second].label == order { choices.retain(choice => pieces_of(choice).has(first)) }
+    }
+
     for choice in choices {
       var wanted: u64 = 0
       for piece in pieces_of(choice) { wanted |= u64(1) << piece }
@@ -214,5 +243,5 @@ pub fn Shop.best_score(self) -> (Int, Int, Int) {
     best = next
   }
 
-  best.values().max() else panic("leaving every failing order empty is always possible")
+  best.values().max()
 }

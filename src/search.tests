@@ -1,5 +1,6 @@
 import ./input
 import ./model { Shop }
+import ./report
 import ./samples { batch_of }
 
 const two_mediums: List<Str> = ["A,M,PBI,quilt,", "B,M,PBI,quilt,"]
@@ -85,4 +86,68 @@ test "a search that's cut short keeps the rules, and says so whenever its plan i
 
   // These shops have to include some that need the branching.
   expect worse >= 10
+}
+
+// Checks that the plan is one of the best, that the report names each plain switch that it makes,
+// and that no plan as good makes those and one more. Returns how many are made, and left out.
+fn checked_switches(shop: Shop, outcome: Outcome) -> (Int, Int) {
+  best = shop.best_score()
+  expect checked_score(shop, outcome.plan) == best
+
+  text = report.render(outcome)
+  holders = plan.holders_of(outcome.plan.batch, outcome.plan.coats)
+  switches = shop.plain_switches()
+  made = switches.filter(((first, second)) => {
+    holders[first] == shop.pieces[second].label and holders[second] == shop.pieces[first].label
+  })
+
+  for (first, second) in switches {
+    if made.has((first, second)) {
+      layer = if shop.pieces[first].is_shell { "shell" } else { "liner" }
+      for (piece, partner) in [(first, second), (second, first)] {
+        move =
+          "P{piece}, labeled O{shop.pieces[piece].label}: relabel as O{shop.pieces[partner].label}"
+        expect text.contains(
+          "{move}\n    its label looks switched with that of {layer} P{partner}\n"
+        )
+      }
+    } else {
+      expect shop.best_score_making(made + [(first, second)]) != best
+    }
+  }
+
+  (made.size, switches.size - made.size)
+}
+
+test "a plain switch is left out only if no plan as good makes it too" (
+  seed: u64,
+  orders: OrderCount,
+) {
+  for shop in [model.careless_shop(seed, orders), model.random_shop(seed, orders)] {
+    outcome = best_plan(input.read_batch(shop.files()), effort: Int.max_value())
+    expect outcome.unsettled == 0
+    _ = checked_switches(shop, outcome)
+  }
+}
+
+test "a search that's cut short says so whenever it misses a plain switch" {
+  set_time_limit(120s)
+  var made = 0, left_out = 0
+  for seed in 0..600 {
+    shop = model.careless_shop(u64(seed), 6)
+    batch = input.read_batch(shop.files())
+    counts = checked_switches(shop, best_plan(batch))
+    made += counts.0
+    left_out += counts.1
+
+    hurried = best_plan(batch, effort: seed % 2)
+    if hurried.unsettled == 0 {
+      _ = checked_switches(shop, hurried)
+    } else {
+      _ = checked_score(shop, hurried.plan)
+    }
+  }
+
+  // These shops have to include switches of both kinds.
+  expect made >= 100 and left_out >= 100
 }
