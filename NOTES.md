@@ -11,6 +11,8 @@ None.
 5. A piece that's remade to the printed measurements completes its coat with the piece that was held for it.
 6. No order and no piece is left out of the report.
 7. An omitted alteration is blamed only where it explains all that's wrong with the piece, and never on a piece whose label looks switched.
+8. A plain switch that costs nothing is made and named, unless the report says that the search stopped early.
+9. No switch is made at the cost of a complete coat, another remake or another relabeling.
 
 ## Other rules
 - The inspection table's fabric is what the inspector saw, and a piece only goes to an order for that fabric. So two labels that were switched between a PBI shell and a Nomex shell are switched back.
@@ -23,6 +25,7 @@ None.
 - A label may be on several pieces of one layer. If several pairs pass, the coat is the one nearest the order, or the first listed on a tie, and the others are free for other orders.
 - An order with no inspected piece is listed as needing both layers made.
 - When both layers are remade, each is given the order's whole allowance, so the two still have to be sewn to fit each other.
-- Two labels look switched when each piece goes to the order on the other's label.
+- Two labels look switched when each piece goes to the order on the other's label, even if the switch isn't plain.
 - A piece that's set aside names up to three other orders that it would meet, those that lack its layer first, and counts the rest.
-- Between equally good plans the choice is arbitrary, but the same files always give the same report.
+- A search that runs out of work while it looks for plain switches is reported in the same words as one that could only have saved relabelings.
+- Any choice that's left after the plain switches is arbitrary, but the same files always give the same report.

@@ -16,6 +16,12 @@ pub data Score { complete: Int = 0, placed: Int = 0, unchanged: Int = 0 }
 
 Score is Ordered
 
+// The score of `count` openings as one number. Each field outweighs all the later ones together.
+pub fn Score.gain(self, count: Size) -> Int {
+  base = 2 * count + 1
+  (@complete * base + @placed) * base + @unchanged
+}
+
 pub fn score(batch: Batch, openings: [Opening], coats: [Coat]) -> Score {
   var total = Score {}
   for at, coat in coats {
@@ -38,9 +44,9 @@ pub fn ignoring_fit(batch: Batch, openings: [Opening]) -> List<Coat> {
   rows = shells.pieces.size + count
   columns = count + liners.pieces.size
 
-  // Each gain outweighs all of the smaller kinds together. A label that stays gains 1.
-  piece_gain = 2 * count + 1
-  coat_gain = piece_gain * piece_gain
+  // A label that stays gains 1.
+  piece_gain = Score { placed: 1 }.gain(count)
+  coat_gain = Score { complete: 1 }.gain(count)
 
   // A cost is the largest gain minus the cell's own.
   unmatched = u32(coat_gain + piece_gain + 1)

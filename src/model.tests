@@ -200,10 +200,10 @@ pub fn Shop.plain_switches(self) -> List<(Size, Size)> {
     for first in 0..second {
       (one, other) = (@pieces[first].label, made.label)
       if [one, other].all(label => 0 <= label < @orders.size)
-        and not @is_usable(one, first, made.is_shell)
-        and not @is_usable(other, second, made.is_shell)
-        and @is_usable(other, first, made.is_shell)
-        and @is_usable(one, second, made.is_shell) {
+          and not @is_usable(one, first, made.is_shell)
+          and not @is_usable(other, second, made.is_shell)
+          and @is_usable(other, first, made.is_shell)
+          and @is_usable(one, second, made.is_shell) {
         found.push((first, second))
       }
     }

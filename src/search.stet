@@ -8,39 +8,41 @@ import ./matching { Score }
 import ./openings { Opening }
 import ./plan { Coat, Plan }
 import ./switches
+import ./ties { Group }
 
 // The work allowed for each group of rival orders, as `matching.work` counts it. It's a few
-// seconds' worth, and isn't a time so that the same files always give the same plan.
+// seconds' worth, and isn't a time so that the same files always give the same plan. A group gets
+// as much again for finding its plain switches.
 pub const usual_effort = 100_000_000
 
-// Once only relabelings are left to save, each step counts this many times.
+// Once only relabelings or switches are left to gain, each step counts this many times.
 const polish_price = 20
 
 // `unsettled` counts the orders in groups whose search ran out of effort. Their coats keep every
-// rule, but a better plan may exist. Unless `may_waste_pieces`, it could only relabel fewer.
+// rule, but a better plan may exist. Unless `may_waste_pieces`, it could only relabel fewer,
+// or make more plain switches.
 pub data Outcome { plan: Plan, unsettled: Size, may_waste_pieces: Bool }
 
 pub fn best_plan(take batch: Batch, effort: Int = usual_effort) -> Outcome {
   passing = labels.passing_coats(batch)
-  var coats = passing.map(found => Coat { shell: found?.shell, liner: found?.liner }), unsettled = 0
-  var may_waste_pieces = false
+  var coats = passing.map(found => Coat { shell: found?.shell, liner: found?.liner })
+  var groups = List<Group>(), may_waste_pieces = false
   for group in openings.rivals(openings.find(batch, passing)) {
     search = search_group(batch, group, effort)
-    if search.gave_up {
-      unsettled += group.size
-      if not search.is_polishing() { may_waste_pieces = true }
-    }
-
+    if search.gave_up and not search.is_polishing() { may_waste_pieces = true }
     for at, opening in group { coats[opening.order] = search.best[at] }
+    groups.push(Group { openings: group, effort_left: effort, gave_up: search.gave_up })
   }
 
+  ties.make_plain_switches(batch, edit groups, edit coats)
   switches.untangle(batch, edit coats)
+  unsettled = groups.sum(group => if group.gave_up { group.openings.size } else { 0 })
   plan = plan.audit(batch, coats) else panic("the search proposed a plan that breaks a rule")
   Outcome { plan, unsettled, may_waste_pieces }
 }
 
-// `best` has a coat for each opening in the group, and all of their layers fit. Nothing can
-// score more than `ceiling`.
+// `best` has a coat for each opening in the group, and all of their layers fit. The search ends
+// once it scores `ceiling`.
 type Search {
   best: List<Coat>,
   score: Score = Score {},
@@ -68,6 +70,39 @@ fn search_group(batch: Batch, take group: List<Opening>, effort: Int) -> Search 
   search
 }
 
+// If there are no `coats` and the search didn't give up, there's no way to reach the target.
+pub data Attempt { coats: List<Coat>?, effort_used: Int, gave_up: Bool = false }
+
+// Looks for a way to fill the group that scores `target` or more, and stops at the first.
+pub fn reach(batch: Batch, take group: List<Opening>, target: Score, effort: Int) -> Attempt {
+  step_effort = matching.work(group)
+  effort_used = polish_price * step_effort
+  hoped = matching.ignoring_fit(batch, group)
+  if matching.score(batch, group, hoped) < target { return Attempt { coats: none, effort_used } }
+  if first_misfit(batch, hoped) is none { return Attempt { coats: hoped, effort_used } }
+
+  var search = Search {
+    best: List.filled(group.size, Coat {}),
+    ceiling: target,
+    effort_left: effort - effort_used,
+    step_effort,
+  }
+
+  search.repair(batch, group, hoped)
+
+  // A branch that falls short of the target is of no use, however near it comes.
+  if search.score < target {
+    search.score = Score { ..target, unchanged: target.unchanged - 1 }
+  }
+
+  search.explore(batch, edit group, hoped)
+  Attempt {
+    coats: if search.score >= target { search.best } else { none },
+    effort_used: effort - search.effort_left,
+    gave_up: search.gave_up,
+  }
+}
+
 // Finds a good plan quickly, to prune with and to fall back on. With the shells fixed, choosing the
 // liners is an exact matching, and the other way round, so this takes turns while that helps.
 fn Search.repair(edit self, batch: Batch, group: [Opening], take coats: List<Coat>) {
@@ -90,7 +125,7 @@ fn Search.repair(edit self, batch: Batch, group: [Opening], take coats: List<Coa
 // `hoped` is `ignoring_fit` of the group as it stands. The group is left as it was found.
 fn Search.explore(edit self, batch: Batch, edit group: List<Opening>, hoped: [Coat]) {
   bound = matching.score(batch, group, hoped)
-  if bound <= @score { return }
+  if bound <= @score or @score >= @ceiling { return }
   (at, shell) = first_misfit(batch, hoped) else {
     @best = hoped
     @score = bound
@@ -143,7 +178,7 @@ fn alternatives(batch: Batch, opening: Opening, shell: Size) -> List<Opening> {
 }
 
 // Narrows one layer to `piece` or to nothing, and the other layer to what fits.
-fn pinned(batch: Batch, take opening: Opening, layer: Layer, piece: Size?) -> Opening {
+pub fn pinned(batch: Batch, take opening: Opening, layer: Layer, piece: Size?) -> Opening {
   opening.candidates(layer).retain(candidate => piece == candidate)
   held = piece else return opening
   opening.candidates(layer.other()).retain(other => {

@@ -1,7 +1,47 @@
 // Labels that were switched between two pieces.
 import ./batch { Batch, Layer }
+import ./fit
 import ./labels
+import ./openings { Opening }
 import ./plan { Coat }
+
+// A piece, and the order that it would go to.
+pub data Move { piece: Size, order: Size }
+
+// The plain switches between orders that don't pass: two pieces of one layer, where each fails the
+// order on its own label and meets the order on the other's.
+pub fn plain(batch: Batch, failing: [Opening]) -> List<[Move; 2]> {
+  by_label = labels.pieces_by_label(batch)
+
+  // For each order, the pieces that carry its label and fail it.
+  var strays = List.filled(batch.orders.size, List<Size>())
+  for opening in failing {
+    strays[opening.order] =
+      by_label[opening.order].filter(piece => not meets(batch, opening.order, piece))
+  }
+
+  var found = List<[Move; 2]>()
+  for opening in failing {
+    for wanted in opening.shells + opening.liners {
+      :order(other) = batch.pieces[wanted].label else continue
+      if other <= opening.order or not strays[other].has(wanted) { continue }
+      for given in strays[opening.order] {
+        if batch.pieces[given].layer == batch.pieces[wanted].layer and meets(batch, other, given) {
+          found.push([
+            Move { piece: wanted, order: opening.order },
+            Move { piece: given, order: other },
+          ])
+        }
+      }
+    }
+  }
+
+  found
+}
+
+fn meets(batch: Batch, order: Size, piece: Size) -> Bool {
+  fit.meets(batch.allowances, batch.orders[order], batch.pieces[piece])
+}
 
 // If `order` gets a piece with another order's label, and that order gets one with this label in
 // return, returns the second piece.
@@ -16,8 +56,9 @@ fn taken_from(batch: Batch, coats: [Coat], order: Size, layer: Layer) -> Size? {
   if labeled == order { none } else { labeled }
 }
 
-// Among alike orders, the search may pass labels around a long ring where plain switches would do.
-// This trades pieces to bring those switches out. It adds no relabeling and no remake.
+// Among alike orders, the search may pass labels around a long ring where switches would do.
+// This trades pieces to bring those switches out, even ones that aren't plain. It adds no
+// relabeling and no remake, and undoes no switch.
 pub fn untangle(batch: Batch, edit coats: List<Coat>) {
   by_label = labels.pieces_by_label(batch)
   var holders = plan.holders_of(batch, coats)

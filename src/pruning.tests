@@ -1,0 +1,42 @@
+import ./input
+import ./labels
+import ./model
+
+// The best score, ignoring fit, with this piece given to the opening at `at`.
+fn score_placing(batch: Batch, take wanted: List<Opening>, at: Size, piece: Size) -> Score {
+  layer = batch.pieces[piece].layer
+  for edit opening in wanted { opening.candidates(layer).retain(other => other != piece) }
+  wanted[at].candidates(layer).clear()
+  wanted[at].candidates(layer).push(piece)
+  matching.score(batch, wanted, matching.ignoring_fit(batch, wanted))
+}
+
+type OrderCount = Size where it <= 10
+type Shortfall = Size where it <= 2
+
+test "a candidate that can reach the target is kept, and if that's the best score, no other is" (
+  seed: u64,
+  orders: OrderCount,
+  relabelings: Shortfall,
+  remakes: Shortfall,
+) {
+  batch = input.read_batch(model.careless_shop(seed, orders).files())
+  wanted = openings.find(batch, labels.passing_coats(batch))
+  best = matching.score(batch, wanted, matching.ignoring_fit(batch, wanted))
+  lower = Score {
+    ..best,
+    placed: max(best.placed - remakes, 0),
+    unchanged: max(best.unchanged - relabelings, 0),
+  }
+
+  for target in [best, lower] {
+    for at, kept in pruned(batch, wanted, target) {
+      for piece in wanted[at].shells + wanted[at].liners {
+        can_reach = score_placing(batch, wanted, at, piece) >= target
+        if can_reach or target == best {
+          expect (kept.shells + kept.liners).has(piece) == can_reach
+        }
+      }
+    }
+  }
+}
