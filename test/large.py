@@ -2,6 +2,7 @@
 """Runs the built program on large made-up batches, and checks each cleared coat for itself."""
 import os
 import random
+import re
 import subprocess
 import time
 
@@ -19,8 +20,8 @@ def write(name, header, rows):
         file.writelines(",".join(map(str, row)) + "\n" for row in [header, *rows])
 
 
-def run(title, count, sizes, fabrics, alterations, noise, mislabeled, omitted):
-    """Returns the summary's lines. `mislabeled` and `omitted` are shares of the pieces."""
+def run(title, count, sizes, fabrics, alterations, noise, mislabeled, omitted, traded=0):
+    """Returns the summary's lines. `mislabeled`, `omitted` and `traded` are shares of the pieces."""
     rng = random.Random(1)
     orders, pieces = {}, {}
     for number in range(count):
@@ -35,6 +36,13 @@ def run(title, count, sizes, fabrics, alterations, noise, mislabeled, omitted):
     mixed = [piece for piece in pieces.values() if rng.random() < mislabeled]
     for piece, label in zip(mixed, rng.sample([piece[2] for piece in mixed], len(mixed))):
         piece[2] = label
+
+    trades = []
+    for letter in "sl":
+        names = [f"{letter}{number}" for number in rng.sample(range(count), int(count * traded))]
+        trades += zip(names[::2], names[1::2])
+    for one, other in trades:
+        pieces[one][2], pieces[other][2] = pieces[other][2], pieces[one][2]
 
     write("allowances.csv", ["measurement", "under", "over", "min_gap", "max_gap"],
           [[name, TOLERANCE, TOLERANCE, MIN_GAP, MAX_GAP] for name in MEASUREMENTS])
@@ -69,6 +77,14 @@ def run(title, count, sizes, fabrics, alterations, noise, mislabeled, omitted):
             for outer, inner in zip(pieces[shell][3:], pieces[liner][3:]):
                 assert MIN_GAP <= outer - inner <= MAX_GAP, row
 
+    # If all was sewn right, a trade between unlike orders costs nothing to undo. So it's named, unless
+    # one of its pieces is in another switch.
+    if noise <= 7 and not mislabeled and not omitted:
+        named = set(re.findall(r"looks switched with that of \w+ (\w+)", done.stdout))
+        for one, other in trades:
+            is_alike = orders[pieces[one][2]] == orders[pieces[other][2]]
+            assert is_alike or one in named or other in named, (one, other)
+
     assert summary.splitlines()[0].endswith(f" {count - len(shipped) // 2:,} waiting for a remake")
     return summary.splitlines()
 
@@ -84,3 +100,12 @@ run("a week", 2000, 12, 3, custom, noise=10, mislabeled=0.03, omitted=0.02)
 run("a stock run", 300, 3, 1, [0], noise=10, mislabeled=0.03, omitted=0.02)
 run("a quarter", 12000, 12, 4, custom, noise=10, mislabeled=0.03, omitted=0.02)
 run("one size, mixed up", 1000, 1, 1, [0], noise=11, mislabeled=1, omitted=0)
+
+# Traded labels mustn't make the search stop early. In the last, many switches would cost something.
+for title, sizes, fabrics, alterations, omitted in [
+        ("traded labels", 12, 3, custom, 0),
+        ("traded labels in a stock run", 3, 1, [0], 0),
+        ("traded labels among faulty pieces", 3, 1, [0] * 9 + [50], 0.3)]:
+    summary = run(title, 2000, sizes, fabrics, alterations, noise=7, mislabeled=0, omitted=omitted,
+                  traded=0.3)
+    assert len(summary) == 1
