@@ -3,17 +3,26 @@
 import random
 import ./input { Files }
 
-// Every shell is charted at 20 and every liner at 10, in both measurements.
+// Lengths are counted in steps, and a step is `step` ten-thousandths of the files' unit. `limits`
+// has an item for each measurement, and so has each list of lengths.
 pub data Shop {
-  under: Int,
-  over: Int,
-  min_gap: Int,
-  max_gap: Int,
-  orders: List<Want>,
-  pieces: List<Made>,
+  step: Int = 10_000,
+  limits: List<Limits>,
+  chart: List<Pattern>,
+  orders: List<Want> = [],
+  pieces: List<Made> = [],
 }
 
-pub data Want { fabric: Int, alterations: List<Int> }
+pub data Limits { under: Int, over: Int, min_gap: Int, max_gap: Int }
+
+// One size of the chart.
+pub data Pattern { shell: List<Int>, liner: List<Int> }
+
+pub data Want { size: Size = 0, shell_fabric: Int, liner_fabric: Int, alterations: List<Int> }
+
+pub fn Want.fabric(self, is_shell: Bool) -> Int {
+  if is_shell { @shell_fabric } else { @liner_fabric }
+}
 
 // A label is an order's position, or -1 for none, or the count of orders for an unknown one.
 pub data Made { is_shell: Bool, fabric: Int, label: Int, readings: List<Int> }
@@ -21,26 +30,34 @@ pub data Made { is_shell: Bool, fabric: Int, label: Int, readings: List<Int> }
 // An order's shell and liner.
 pub type Choice = (Size?, Size?)
 
+pub const measurement_names: List<Text> = ["x", "y", "back length"]
+pub const size_names: List<Text> = ["M", "L", "XL"]
+
+// One size, with two measurements that have the same limits.
+fn one_size_shop(limits: Limits) -> Shop {
+  Shop { limits: [limits, limits], chart: [Pattern { shell: [20, 20], liner: [10, 10] }] }
+}
+
 // The lengths are close together, so that pieces often suit several orders and misfit each other.
 pub fn random_shop(seed: u64, order_count: Size) -> Shop {
   var rng = random.new(seed)
-  var shop = Shop {
+  var shop = one_size_shop(Limits {
     under: rng.below(2) + 1,
     over: rng.below(3),
     min_gap: 10 - rng.below(2),
     max_gap: 10 + rng.below(2),
-    orders: [],
-    pieces: [],
-  }
+  })
 
   for order in 0..order_count {
-    want = Want { fabric: rng.below(6) / 5, alterations: [rng.below(3), rng.below(2)] }
-    shop.orders.push(want)
+    fabric = rng.below(6) / 5
+    alterations: List<Int> = [rng.below(3), rng.below(2)]
+    shop.orders.push(Want { shell_fabric: fabric, liner_fabric: fabric, alterations })
     for is_shell in [true, false] {
       for _ in 0..[0, 1, 1, 1, 1, 2][rng.below(6)] {
         label = if rng.below(2) == 0 { order } else { rng.below(order_count + 2) - 1 }
-        readings = want.alterations.map(amount => charted(is_shell) + amount + rng.below(3) - 1)
-        shop.pieces.push(Made { is_shell, fabric: want.fabric, label, readings })
+        readings =
+          shop.measurements().map(at => shop.intended(order, is_shell, at) + rng.below(3) - 1)
+        shop.pieces.push(Made { is_shell, fabric, label, readings })
       }
     }
   }
@@ -53,88 +70,194 @@ pub fn random_shop(seed: u64, order_count: Size) -> Shop {
 // labels are traded between two pieces of one layer.
 pub fn careless_shop(seed: u64, order_count: Size) -> Shop {
   var rng = random.new(seed)
-  var shop = Shop {
+  var shop = one_size_shop(Limits {
     under: 1,
     over: 1,
     min_gap: 10 - rng.below(3),
     max_gap: 10 + rng.below(3),
-    orders: [],
-    pieces: [],
-  }
+  })
 
   for order in 0..order_count {
     alterations: List<Int> = [[0, 0, 1, 3, 3][rng.below(5)], [0, 0, 0, 2][rng.below(4)]]
-    want = Want { fabric: rng.below(10) / 9, alterations }
-    shop.orders.push(want)
+    fabric = rng.below(10) / 9
+    shop.orders.push(Want { shell_fabric: fabric, liner_fabric: fabric, alterations })
     for is_shell in [true, false] {
       for _ in 0..[0, 1, 1, 1, 1, 1, 1, 2][rng.below(8)] {
-        readings = alterations.map(amount => {
-          charted(is_shell) + (if rng.below(5) == 0 { 0 } else { amount }) + rng.below(3) - 1
+        readings = shop.measurements().map(at => {
+          amount = if rng.below(5) == 0 { 0 } else { alterations[at] }
+          shop.charted(order, is_shell, at) + amount + rng.below(3) - 1
         })
 
         label = if rng.below(12) == 0 { -1 } else { order }
-        shop.pieces.push(Made { is_shell, fabric: want.fabric, label, readings })
+        shop.pieces.push(Made { is_shell, fabric, label, readings })
       }
     }
   }
 
   rng.shuffle(edit shop.pieces)
-  for at in 1..shop.pieces.size by 2 {
-    if shop.pieces[at - 1].is_shell != shop.pieces[at].is_shell { continue }
-    shop.pieces.edit_two(at - 1, at, (one, other) => swap(edit one.label, edit other.label))
-  }
-
+  shop.trade_labels(shop.pieces.size)
   shop
 }
 
-fn charted(is_shell: Bool) -> Int {
-  if is_shell { 20 } else { 10 }
+// A shop in which no two things have to be alike, so that mixing them up shows. It has up to three
+// sizes and three measurements, each with its own limits, and lengths that may have decimals. Its
+// layers' fabrics differ, and its alterations and gaps may be negative.
+pub fn varied_shop(seed: u64, order_count: Size) -> Shop {
+  var rng = random.new(seed)
+  limits = List.filled_by(rng.below(3) + 1, _ => {
+    min_gap = rng.below(9) - 3
+    Limits { under: rng.below(3), over: rng.below(3), min_gap, max_gap: min_gap + rng.below(5) }
+  })
+
+  chart = List.filled_by(rng.below(3) + 1, size => {
+    shell = List.filled_by(limits.size, at => 30 + 35 * at + size * rng.below(3))
+    liner = List.filled_by(limits.size, at => {
+      shell[at] - limits[at].min_gap - rng.below(limits[at].max_gap - limits[at].min_gap + 1)
+    })
+
+    Pattern { shell, liner }
+  })
+
+  var shop = Shop { step: [10_000, 2_500, 1_000, 625, 1][rng.below(5)], limits, chart }
+  for order in 0..order_count {
+    shop.orders.push(Want {
+      size: rng.below(chart.size),
+      shell_fabric: [0, 0, 0, 1][rng.below(4)],
+      liner_fabric: [1, 1, 1, 2][rng.below(4)],
+      alterations: limits.map(_ => [0, 0, 0, 0, -3, -1, 1, 3][rng.below(8)]),
+    })
+
+    for is_shell in [true, false] {
+      for _ in 0..[0, 1, 1, 1, 1, 1, 1, 2][rng.below(8)] {
+        label = if rng.below(4) > 0 { order } else { rng.below(order_count + 2) - 1 }
+        shop.pieces.push(Made { ..shop.sewn(edit rng, order, is_shell), label })
+      }
+    }
+  }
+
+  rng.shuffle(edit shop.pieces)
+  shop.trade_labels(shop.pieces.size / 2)
+  shop
 }
+
+// A piece for the order. Now and then it's unaltered, in any fabric, or a step past a limit.
+fn Shop.sewn(self, edit rng: random.Rng, order: Size, is_shell: Bool) -> Made {
+  want = @orders[order]
+  is_altered = rng.below(6) > 0
+  readings = @measurements().map(at => {
+    Limits { under, over, .. } = @limits[at]
+    error = match rng.below(20) {
+      0 => -under - 1
+      1 => over + 1
+      else => rng.below(under + over + 1) - under
+    }
+
+    @charted(order, is_shell, at) + (if is_altered { want.alterations[at] } else { 0 }) + error
+  })
+
+  fabric = if rng.below(10) > 0 { want.fabric(is_shell) } else { rng.below(3) }
+  Made { is_shell, fabric, label: order, readings }
+}
+
+// Among the first `count` pieces, neighbors of one layer trade labels.
+fn Shop.trade_labels(edit self, count: Size) {
+  for at in 1..count by 2 {
+    if @pieces[at - 1].is_shell != @pieces[at].is_shell { continue }
+    @pieces.edit_two(at - 1, at, (one, other) => swap(edit one.label, edit other.label))
+  }
+}
+
+pub fn layer_name(is_shell: Bool) -> Str {
+  if is_shell { "shell" } else { "liner" }
+}
+
+// A length as people write it, worked out digit by digit.
+pub fn Shop.written(self, length: Int) -> Text {
+  units = (length * @step).abs()
+  var text = "{if length < 0 { "-" } else { "" }}{units / 10_000}", rest = units % 10_000
+  if rest > 0 { text += "." }
+  while rest > 0 {
+    text += "{rest / 1_000}"
+    rest = rest % 1_000 * 10
+  }
+
+  text
+}
+
+pub fn Shop.signed(self, length: Int) -> Text {
+  "{if length < 0 { "" } else { "+" }}{@written(length)}"
+}
+
+fn Shop.cells(self, lengths: [Int]) -> Text { lengths.map(length => @written(length)).join(",") }
 
 pub fn Shop.files(self) -> Files {
-  limits = "{@under},{@over},{@min_gap},{@max_gap}"
+  var allowances = "measurement,under,over,min_gap,max_gap\n"
+  for at, limits in @limits {
+    cells = @cells([limits.under, limits.over, limits.min_gap, limits.max_gap])
+    allowances += "{measurement_names[at]},{cells}\n"
+  }
+
+  names = measurement_names[..@limits.size].join(",")
+  var chart = "size,layer,{names}\n"
+  for at, pattern in @chart {
+    chart += "{size_names[at]},shell,{@cells(pattern.shell)}\n"
+    chart += "{size_names[at]},liner,{@cells(pattern.liner)}\n"
+  }
+
   var orders = "order,size,shell_fabric,liner_fabric,alterations\n"
-  for at, want in @orders {
-    orders += "O{at},M,F{want.fabric},F{want.fabric},x +{want.alterations[0]}; y +{want.alterations[1]}\n"
+  for order, want in @orders {
+    changes = @measurements().map(at => "{measurement_names[at]} {@signed(want.alterations[at])}")
+    fabrics = "F{want.shell_fabric},F{want.liner_fabric}"
+    orders += "O{order},{size_names[want.size]},{fabrics},{changes.join("; ")}\n"
   }
 
-  var inspection = "piece,layer,fabric,label,x,y\n"
+  var inspection = "piece,layer,fabric,label,{names}\n"
   for at, made in @pieces {
-    layer = if made.is_shell { "shell" } else { "liner" }
     label = if made.label < 0 { "" } else { "O{made.label}" }
-    inspection += "P{at},{layer},F{made.fabric},{label},{made.readings[0]},{made.readings[1]}\n"
+    inspection += "P{at},{layer_name(made.is_shell)},F{made.fabric},{label},{@cells(made.readings)}\n"
   }
 
-  Files {
-    allowances: "measurement,under,over,min_gap,max_gap\nx,{limits}\ny,{limits}\n",
-    chart: "size,layer,x,y\nM,shell,20,20\nM,liner,10,10\n",
-    orders,
-    inspection,
-  }
+  Files { allowances, chart, orders, inspection }
 }
 
-fn Shop.is_within(self, order: Int, is_shell: Bool, measurement: Int, reading: Int) -> Bool {
-  -@under <= reading - charted(is_shell) - @orders[order].alterations[measurement] <= @over
+pub fn Shop.measurements(self) -> List<Int> { List.filled_by(@limits.size, at => at) }
+
+fn Shop.charted(self, order: Int, is_shell: Bool, at: Int) -> Int {
+  pattern = @chart[@orders[order].size]
+  if is_shell { pattern.shell[at] } else { pattern.liner[at] }
+}
+
+pub fn Shop.intended(self, order: Int, is_shell: Bool, at: Int) -> Int {
+  @charted(order, is_shell, at) + @orders[order].alterations[at]
+}
+
+pub fn Shop.is_within(self, order: Int, is_shell: Bool, at: Int, reading: Int) -> Bool {
+  -@limits[at].under <= reading - @intended(order, is_shell, at) <= @limits[at].over
+}
+
+pub fn Shop.allows_gap(self, at: Int, gap: Int) -> Bool {
+  @limits[at].min_gap <= gap <= @limits[at].max_gap
 }
 
 // The piece is in the fabric of the order on its label, and each reading that fails that order
 // would pass against the unaltered chart.
 pub fn Shop.is_just_unaltered(self, piece: Size) -> Bool {
   made = @pieces[piece]
-  made.fabric == @orders[made.label].fabric and [0, 1].all(at => {
+  want = @orders[made.label]
+  made.fabric == want.fabric(made.is_shell) and @measurements().all(at => {
     @is_within(made.label, made.is_shell, at, made.readings[at])
-      or -@under <= made.readings[at] - charted(made.is_shell) <= @over
+      or @is_within(made.label, made.is_shell, at, made.readings[at] + want.alterations[at])
   })
 }
 
 // The piece meets the order, and some other layer that meets the order would fit it.
 fn Shop.is_usable(self, order: Int, piece: Int, is_shell: Bool) -> Bool {
   made = @pieces[piece]
-  if made.is_shell != is_shell or made.fabric != @orders[order].fabric { return false }
+  if made.is_shell != is_shell or made.fabric != @orders[order].fabric(is_shell) { return false }
   if made.label == @orders.size { return false }
   for at, reading in made.readings {
     var has_mate = false
-    for gap in @min_gap..=@max_gap {
+    for gap in @limits[at].min_gap..=@limits[at].max_gap {
       mate = if is_shell { reading - gap } else { reading + gap }
       if @is_within(order, not is_shell, at, mate) { has_mate = true }
     }
@@ -149,9 +272,8 @@ pub fn Shop.allows(self, order: Int, choice: Choice) -> Bool {
   if choice.0 is some(shell) and not @is_usable(order, shell, true) { return false }
   if choice.1 is some(liner) and not @is_usable(order, liner, false) { return false }
   (some(shell), some(liner)) = choice else return true
-  [0, 1].all(
-    at => @min_gap <= @pieces[shell].readings[at] - @pieces[liner].readings[at] <= @max_gap
-  )
+  @measurements()
+    .all(at => @allows_gap(at, @pieces[shell].readings[at] - @pieces[liner].readings[at]))
 }
 
 // The coat that passes under the order's label. Of several, it's the first that's nearest the
@@ -164,9 +286,7 @@ pub fn Shop.passing(self, order: Int) -> Choice? {
 
 fn Shop.error(self, order: Int, piece: Size?) -> Int {
   made = @pieces[piece else return 0]
-  [0, 1].sum(
-    at => (made.readings[at] - charted(made.is_shell) - @orders[order].alterations[at]).abs()
-  )
+  @measurements().sum(at => (made.readings[at] - @intended(order, made.is_shell, at)).abs())
 }
 
 fn Shop.choices(self, order: Int) -> List<Choice> {

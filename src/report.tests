@@ -67,7 +67,6 @@ test "the report gives each order and piece just what the plan does" (
   var ready = List<Text>(), later = List<Text>(), moves = List<Text>(), remade = List<Text>()
   var used = Set<Size>()
   for order, coat in outcome.plan.coats {
-    fabric = "F{shop.orders[order].fabric}"
     moves_before = moves.size
     for (layer, slot, other, mate) in [
       ("shell", coat.shell, "liner", coat.liner),
@@ -79,6 +78,7 @@ test "the report gives each order and piece just what the plan does" (
           moves.push("{tag(shop, piece)}: relabel as O{order}")
         }
       } else {
+        fabric = "F{shop.orders[order].fabric(layer == "shell")}"
         beside = if mate is some(held) { "{other} P{held}" } else { "the new {other}" }
         remade.push("O{order}: new {layer}, size M in {fabric}, to fit {beside}")
       }

@@ -54,10 +54,11 @@ test "the plan is as good as the best that trying everything finds" (
   seed: u64,
   orders: OrderCount,
 ) {
-  shop = model.random_shop(seed, orders)
-  outcome = best_plan(input.read_batch(shop.files()), effort: Int.max_value())
-  expect outcome.unsettled == 0
-  expect checked_score(shop, outcome.plan) == shop.best_score()
+  for shop in [model.random_shop(seed, orders), model.varied_shop(seed, orders)] {
+    outcome = best_plan(input.read_batch(shop.files()), effort: Int.max_value())
+    expect outcome.unsettled == 0
+    expect checked_score(shop, outcome.plan) == shop.best_score()
+  }
 }
 
 test "seven orders whose layers seldom fit are settled with the usual effort" {
@@ -123,7 +124,11 @@ test "a plain switch is left out only if no plan as good makes it too" (
   seed: u64,
   orders: OrderCount,
 ) {
-  for shop in [model.careless_shop(seed, orders), model.random_shop(seed, orders)] {
+  for shop in [
+    model.careless_shop(seed, orders),
+    model.random_shop(seed, orders),
+    model.varied_shop(seed, orders),
+  ] {
     outcome = best_plan(input.read_batch(shop.files()), effort: Int.max_value())
     expect outcome.unsettled == 0
     _ = checked_switches(shop, outcome)
