@@ -1,3 +1,5 @@
+import ./exports
+import ./model { Shop }
 import ./samples { allowances_header, batch_of, chart_header, files_of }
 
 fn refusal(files: Files) -> Text {
@@ -74,4 +76,113 @@ test "a piece needs its own name, a layer and every reading" {
   expect with_pieces(["1,hood,PBI,,110,64"])
     == "inspection 2: layer is \"hood\", and not shell or liner"
   expect with_pieces(["1,shell,PBI,,110,"]) == "inspection 2: sleeve is blank"
+}
+
+// Whether the batch has these lengths, which the shop counts in steps.
+fn are_lengths(shop: Shop, found: [Figure], lengths: [Int]) -> Bool {
+  found.map(figure => figure.units) == lengths.map(length => length * shop.step)
+}
+
+fn expect_orders(shop: Shop, orders: [Order]) {
+  expect orders.size == shop.orders.size
+  for at, want in shop.orders {
+    order = orders[at]
+    expect [order.id, order.size, order.shell_fabric, order.liner_fabric].map(
+      name => name.upper_ascii()
+    ) == ["O{at}", model.size_names[want.size], "F{want.shell_fabric}", "F{want.liner_fabric}"]
+    expect are_lengths(shop, order.cuts.map(cut => cut.shell), shop.chart[want.size].shell)
+    expect are_lengths(shop, order.cuts.map(cut => cut.liner), shop.chart[want.size].liner)
+    expect are_lengths(shop, order.cuts.map(cut => cut.alteration), want.alterations)
+  }
+}
+
+fn expect_pieces(shop: Shop, pieces: [Piece]) {
+  expect pieces.size == shop.pieces.size
+  for at, made in shop.pieces {
+    piece = pieces[at]
+    expect piece.id.upper_ascii() == "P{at}" and piece.fabric.upper_ascii() == "F{made.fabric}"
+    expect (piece.layer == :shell) == made.is_shell
+    expect are_lengths(shop, piece.readings, made.readings)
+    match piece.label {
+      :order(order) => expect made.label == order
+      :blank => expect made.label == -1
+      :unknown(name) =>
+        expect made.label == shop.orders.size and name.upper_ascii() == "O{made.label}"
+    }
+  }
+}
+
+type OrderCount = Size where it <= 8
+
+test "a drawn batch is read back exactly, however its files are laid out" (
+  seed: u64,
+  orders: OrderCount,
+) {
+  shop = model.varied_shop(seed, orders)
+  for files in [shop.files(), exports.untidy(shop.files(), seed)] {
+    batch = read_batch(files)
+    expect batch.allowances.size == shop.limits.size
+    for at, limits in shop.limits {
+      Allowance { name, under, over, min_gap, max_gap } = batch.allowances[at]
+      expect name.lower_ascii() == model.measurement_names[at]
+      expect are_lengths(
+        shop,
+        [under, over, min_gap, max_gap],
+        [limits.under, limits.over, limits.min_gap, limits.max_gap],
+      )
+    }
+
+    expect_orders(shop, batch.orders)
+    expect_pieces(shop, batch.pieces)
+
+    // The audit compares fabrics with `==`, so each has to come out in one spelling.
+    fabrics = batch.pieces.map(piece => piece.fabric)
+      + batch.orders.flat_map(order => [order.shell_fabric, order.liner_fabric])
+    expect Set.of(fabrics).size == Set.of(fabrics.map(fabric => fabric.upper_ascii())).size
+  }
+}
+
+fn text_of(edit files: Files, source: sheet.Source) -> edit Text {
+  match source {
+    :allowances => files.allowances
+    :chart => files.chart
+    :orders => files.orders
+    :inspection => files.inspection
+  }
+}
+
+test "any cell but a label or an alteration is refused if it's blank, at its own line" {
+  var files = model.varied_shop(each(0, 1, 2), 3).files()
+  source = each(sheet.Source.all)
+  var grid = exports.grid_of(text_of(edit files, source))
+  for line in 2..=grid.size {
+    for at, column in copy grid[0] {
+      cell = replace(edit grid[line - 1][at], "")
+      text_of(edit files, source) = grid.map(row => row.join(",")).join("\n")
+      is_optional = column == "label" or column == "alterations"
+      expect refusal(files)
+        == if is_optional { "accepted" } else { blank_refusal(source, line, column) }
+      grid[line - 1][at] = cell
+    }
+  }
+}
+
+fn blank_refusal(source: sheet.Source, line: Int, column: Str) -> Text {
+  problem = if column == "layer" { "is \"\", and not shell or liner" } else { "is blank" }
+  "{source.name} {line}: {column} {problem}"
+}
+
+test "every length has to be above 0, in the chart, the readings and both altered layers" {
+  expect with_chart("M,shell,0,64\nM,liner,-6,62") == "chart 2: chest has to be more than 0"
+  expect with_chart("M,shell,6,64\nM,liner,0,62") == "chart 3: chest has to be more than 0"
+  expect with_pieces(["1,shell,PBI,,110,{each(0, -64)}"])
+    == "inspection 2: sleeve has to be more than 0"
+  expect with_alterations("sleeve -61.9999") == "accepted"
+
+  // Here it's the shell that's the shorter layer.
+  expect refusal(Files {
+    ..files_of(["A,M,PBI,quilt,sleeve -62"], []),
+    allowances: "{allowances_header}chest,1,1,5,7\nsleeve,1,1,-3,-1",
+    chart: "{chart_header}M,shell,110,62\nM,liner,104,64",
+  }) == "orders 2: the alteration leaves no sleeve"
 }
