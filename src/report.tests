@@ -2,6 +2,7 @@ import ./input
 import ./model
 import ./samples { batch_of }
 import ./search
+import ./transcript { Transcript }
 
 fn report_of(orders: [Str], pieces: [Str]) -> Text {
   render(search.best_plan(batch_of(orders, pieces)))
@@ -146,4 +147,72 @@ test "an omitted alteration is blamed just where it explains all, and no switch 
 
   // These shops have to include both outcomes.
   expect blamed >= 50 and spared >= 50
+}
+
+// Compares the report with the model's, word for word, and returns it.
+fn checked_report(shop: model.Shop, outcome: Outcome) -> Text {
+  expected = Transcript { shop, choices: outcome.plan.coats.map(coat => (coat.shell, coat.liner)) }
+  text = render(Outcome { ..outcome, unsettled: 0 })
+  expect text == expected.text()
+  expect is_all_clear(outcome.plan) == expected.is_all_clear()
+  text
+}
+
+test "every reading, range, gap and reason that's printed is the model's" (
+  seed: u64,
+  orders: OrderCount,
+) {
+  for shop in [
+    model.varied_shop(seed, orders),
+    model.random_shop(seed, orders),
+    model.careless_shop(seed, orders),
+  ] {
+    _ = checked_report(shop, search.best_plan(input.read_batch(shop.files()), effort: 100_000))
+  }
+}
+
+test "the drawn reports have every kind of line" {
+  set_time_limit(120s)
+  var reports = List<Text>()
+  for seed in 0..400 {
+    shop = model.varied_shop(u64(seed), seed % 12)
+    reports.push(
+      checked_report(shop, search.best_plan(input.read_batch(shop.files()), effort: 100_000))
+    )
+  }
+
+  for words in [
+    "READY TO SHIP\n",
+    "AFTER RELABELING",
+    "looks switched",
+    "with no label",
+    "the fabric is",
+    ": the +",
+    ": the -",
+    "to fit shell",
+    "to fit liner",
+    "to fit the new",
+    "no liner was inspected",
+    "doesn't fit shell",
+    "doesn't fit liner",
+    " gap -",
+    " has shell",
+    "is of more use",
+    "no order here",
+    "another batch",
+    "1 more order\n",
+    "more orders",
+    "meets no other",
+  ] {
+    expect (words, reports.count(text => text.contains(words)) >= 5) == (words, true)
+  }
+}
+
+test "a piece that only an early stop left unplaced says so" {
+  batch = batch_of(["A,M,PBI,quilt,"], ["S,shell,PBI,A,110,64"])
+  plan = plan.audit(batch, [plan.Coat {}]) else panic("an empty coat breaks no rule")
+  text = render(Outcome { plan, unsettled: 1, may_waste_pieces: true })
+  expect text.lines()[1]
+    == "The search stopped early for 1 order. This plan keeps every rule, but a better one may exist."
+  expect text.contains("it meets A, but the search stopped before placing it")
 }
