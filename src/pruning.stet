@@ -22,6 +22,7 @@ pub fn pruned(batch: Batch, openings: [Opening], target: Score) -> List<Opening>
   to_spare = matching.score(batch, openings, best).gain(openings.size) - target.gain(openings.size)
   (cells, node_count) = cells_of(batch, openings, best)
   steps = priced(steps_of(cells, node_count), node_count + 1)
+    else panic("a cycle betters the assignment that was meant to be the best")
   affordable =
     steps.filter(step => step.loss <= to_spare).map(step => (Int(step.from), Int(step.to)))
   network = graph.Graph.from_edges(node_count + 1, affordable) else panic("steps join known nodes")
@@ -89,20 +90,37 @@ fn steps_of(cells: [Cell], hub: Size) -> List<Step> {
   steps
 }
 
-// Finds the prices by Bellman and Ford's method. It ends since no cycle betters the best
-// assignment.
-fn priced(take steps: List<Step>, node_count: Size) -> List<Step> {
-  var prices = List.filled(node_count, 0), has_changed = true
-  while has_changed {
-    has_changed = false
+// Adds to each step's loss the difference in its nodes' prices, so that no step gains anything.
+// Returns none if a cycle gains, since there are then no such prices.
+fn priced(take steps: List<Step>, node_count: Size) -> List<Step>? {
+  claim terminates
+  claim if result is some(found) {
+    every step in found { step.loss >= 0 }
+  }
+
+  prices = try prices_for(steps, node_count)
+  steps.map(step => Step { ..step, loss: step.loss + prices[step.from] - prices[step.to] })
+}
+
+// This is Bellman and Ford's method. Unless a cycle gains, the best paths have fewer steps than
+// there are nodes, so one of these rounds changes nothing.
+fn prices_for(steps: [Step], node_count: Size) -> List<Int>? {
+  claim if result is some(prices) {
+    every step in steps { prices[step.from] + step.loss >= prices[step.to] }
+  }
+
+  var prices = List.filled(node_count, 0)
+  for _ in 0..node_count {
+    var has_changed = false
     for step in steps {
       if prices[step.from] + step.loss < prices[step.to] {
         prices[step.to] = prices[step.from] + step.loss
         has_changed = true
       }
     }
+
+    if not has_changed { return prices }
   }
 
-  for edit step in steps { step.loss += prices[step.from] - prices[step.to] }
-  steps
+  none
 }

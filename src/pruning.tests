@@ -40,3 +40,19 @@ test "a candidate that can reach the target is kept, and if that's the best scor
     }
   }
 }
+
+// Each step gains 1, and they're listed so that a round of pricing only gets one step further.
+fn chain(node_count: Size) -> List<Step> {
+  List.filled_by(node_count - 1, at => Step { from: at + 1, to: at, loss: -1 })
+}
+
+test "prices are found for a chain that needs every round" {
+  node_count: Size = each(1, 2, 50)
+  expect priced(chain(node_count), node_count)
+    == chain(node_count).map(step => Step { ..step, loss: 0 })
+}
+
+test "pricing stops if a cycle gains, and not if it only breaks even" {
+  expect priced(chain(50) + [Step { from: 0, to: 49, loss: 48 }], 50) is none
+  expect priced(chain(50) + [Step { from: 0, to: 49, loss: 49 }], 50) is not none
+}
