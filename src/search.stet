@@ -8,6 +8,7 @@ import ./matching { Score }
 import ./openings { Opening }
 import ./plan { Coat, Plan }
 import ./switches
+import ./tally
 import ./ties { Group }
 
 // The work allowed for each group of rival orders, as `matching.work` counts it. It's a few
@@ -24,6 +25,30 @@ const polish_price = 20
 pub data Outcome { plan: Plan, unsettled: Size, may_waste_pieces: Bool }
 
 pub fn best_plan(take batch: Batch, effort: Int = usual_effort) -> Outcome {
+  claim result.plan.batch == old batch
+
+  // Making the switches never leaves a worse plan than the one that was found without them.
+  claim if without_switches(old batch, effort) returns draft {
+    tally.is_no_worse(old batch, result.plan.coats, draft.coats)
+  }
+
+  var draft = without_switches(batch, effort)
+  before = tally.of(batch, draft.coats)
+  ties.make_plain_switches(batch, edit draft.groups, edit draft.coats)
+  switches.untangle(batch, edit draft.coats)
+  if tally.of(batch, draft.coats) > before {
+    panic("a switch cost a coat, a remake or a relabeling")
+  }
+
+  unsettled = draft.groups.sum(group => if group.gave_up { group.openings.size } else { 0 })
+  plan = plan.audit(batch, draft.coats) else panic("the search proposed a plan that breaks a rule")
+  Outcome { plan, unsettled, may_waste_pieces: draft.may_waste_pieces }
+}
+
+// A coat for each order, before any choice among equally good plans.
+data Draft { coats: List<Coat>, groups: List<Group>, may_waste_pieces: Bool }
+
+fn without_switches(batch: Batch, effort: Int) -> Draft {
   passing = labels.passing_coats(batch)
   var coats = passing.map(found => Coat { shell: found?.shell, liner: found?.liner })
   var groups = List<Group>(), may_waste_pieces = false
@@ -34,11 +59,7 @@ pub fn best_plan(take batch: Batch, effort: Int = usual_effort) -> Outcome {
     groups.push(Group { openings: group, effort_left: effort, gave_up: search.gave_up })
   }
 
-  ties.make_plain_switches(batch, edit groups, edit coats)
-  switches.untangle(batch, edit coats)
-  unsettled = groups.sum(group => if group.gave_up { group.openings.size } else { 0 })
-  plan = plan.audit(batch, coats) else panic("the search proposed a plan that breaks a rule")
-  Outcome { plan, unsettled, may_waste_pieces }
+  Draft { coats, groups, may_waste_pieces }
 }
 
 // `best` has a coat for each opening in the group, and all of their layers fit. The search ends

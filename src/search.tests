@@ -156,3 +156,30 @@ test "a search that's cut short says so whenever it misses a plain switch" {
   // These shops have to include switches of both kinds.
   expect made >= 100 and left_out >= 100
 }
+
+test "on larger batches, the switches leave the counts of coats, remakes and relabelings alone" {
+  set_time_limit(120s)
+  var changed = 0
+  for seed in 0..150 {
+    for shop in [
+      model.careless_shop(u64(seed), 10 + seed % 30),
+      model.varied_shop(u64(seed), 20 + seed % 60),
+    ] {
+      batch = input.read_batch(shop.files())
+      draft = without_switches(batch, effort: 300_000)
+      plan = best_plan(batch, effort: 300_000).plan
+      (before, after) = (tally.of(batch, draft.coats), tally.of(batch, plan.coats))
+
+      // Looking for switches can come upon a better plan than a search that was cut short did.
+      if draft.groups.any(group => group.gave_up) {
+        expect after <= before
+      } else {
+        expect after == before
+        if plan.coats != draft.coats { changed += 1 }
+      }
+    }
+  }
+
+  // These shops have to include some where the switches change the plan.
+  expect changed >= 30
+}
