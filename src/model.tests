@@ -140,6 +140,29 @@ pub fn varied_shop(seed: u64, order_count: Size) -> Shop {
   shop
 }
 
+// Each order is a little longer than the last, or the same, so a piece only suits a few neighbors.
+// They make long chains of rivals, whose best plan the model can still find.
+pub fn graded_shop(seed: u64, order_count: Size) -> Shop {
+  var rng = random.new(seed), length = 0
+  slack = rng.below(2) + 1
+  var shop = one_size_shop(Limits { under: 1, over: 1, min_gap: 10 - slack, max_gap: 12 })
+  for order in 0..order_count {
+    length += [0, 1, 1, 1][rng.below(4)]
+    shop.orders.push(Want { shell_fabric: 0, liner_fabric: 0, alterations: [length, 0] })
+    for is_shell in [true, false] {
+      for _ in 0..[0, 1, 1, 1, 1, 1, 1, 2][rng.below(8)] {
+        readings =
+          shop.measurements().map(at => shop.intended(order, is_shell, at) + rng.below(3) - 1)
+        shop.pieces.push(Made { is_shell, fabric: 0, label: order, readings })
+      }
+    }
+  }
+
+  rng.shuffle(edit shop.pieces)
+  shop.trade_labels(shop.pieces.size)
+  shop
+}
+
 // A piece for the order. Now and then it's unaltered, in any fabric, or a step past a limit.
 fn Shop.sewn(self, edit rng: random.Rng, order: Size, is_shell: Bool) -> Made {
   want = @orders[order]
@@ -291,7 +314,10 @@ fn Shop.error(self, order: Int, piece: Size?) -> Int {
 
 fn Shop.choices(self, order: Int) -> List<Choice> {
   var slots: List<Size?> = [none], found = List<Choice>()
-  for piece in 0..@pieces.size { slots.push(piece) }
+  for piece, made in @pieces {
+    if @is_usable(order, piece, made.is_shell) { slots.push(piece) }
+  }
+
   for shell in slots {
     for liner in slots {
       if @allows(order, (shell, liner)) { found.push((shell, liner)) }
@@ -338,24 +364,32 @@ pub fn Shop.best_score(self) -> (Int, Int, Int) {
 
 // The best score of the plans that make all of these switches, if any plan does.
 pub fn Shop.best_score_making(self, switches: [(Size, Size)]) -> (Int, Int, Int)? {
-  // For each set of pieces, the best score of the orders so far that uses just those.
-  var best = Map<u64, (Int, Int, Int)>()
-  best[0] = (0, 0, 0)
+  var options = List<List<Choice>>(), last_wanted_by = Map<Size, Int>()
   for order in 0..@orders.size {
-    var choices = @choices(order), next = Map<u64, (Int, Int, Int)>()
+    var choices = @choices(order)
     if @passing(order) is some(choice) { choices = [choice] }
     for (first, second) in switches {
       if @pieces[first].label == order { choices.retain(choice => pieces_of(choice).has(second)) }
       if @pieces[second].label == order { choices.retain(choice => pieces_of(choice).has(first)) }
     }
 
+    for piece in choices.flat_map(pieces_of) { last_wanted_by[piece] = order }
+    options.push(choices)
+  }
+
+  // For each set of pieces that later orders could want, the best score of the orders so far that
+  // uses just those of them.
+  var best = Map<List<Size>, (Int, Int, Int)>()
+  best[List<Size>()] = (0, 0, 0)
+  for order, choices in options {
+    var next = Map<List<Size>, (Int, Int, Int)>()
     for choice in choices {
-      var wanted: u64 = 0
-      for piece in pieces_of(choice) { wanted |= u64(1) << piece }
+      wanted = pieces_of(choice)
       gain = @score(order, choice)
       for used, score in best {
-        if (used & wanted) != 0 { continue }
-        edit known = next.get_or_insert(used | wanted, (0, 0, 0))
+        if wanted.any(piece => used.has(piece)) { continue }
+        contested = (used + wanted).filter(piece => last_wanted_by[piece] > order).sorted()
+        edit known = next.get_or_insert(contested, (0, 0, 0))
         if added(score, gain) > known { known = added(score, gain) }
       }
     }

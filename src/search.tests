@@ -183,3 +183,29 @@ test "on larger batches, the switches leave the counts of coats, remakes and rel
   // These shops have to include some where the switches change the plan.
   expect changed >= 30
 }
+
+test "on batches of dozens of orders, the plan is the best and misses no plain switch" {
+  set_time_limit(120s)
+  var made = 0, left_out = 0, settled = 0, most_rivals = 0
+  for seed in 0..40 {
+    shop = model.graded_shop(u64(seed), 20 + seed)
+    batch = input.read_batch(shop.files())
+    outcome = best_plan(batch)
+    if outcome.unsettled > 0 {
+      score = checked_score(shop, outcome.plan)
+      best = shop.best_score()
+      expect outcome.may_waste_pieces or (score.0, score.1) == (best.0, best.1)
+      continue
+    }
+
+    counts = checked_switches(shop, outcome)
+    made += counts.0
+    left_out += counts.1
+    settled += 1
+    for group in openings.rivals(openings.find(batch, labels.passing_coats(batch))) {
+      most_rivals = max(most_rivals, group.size)
+    }
+  }
+
+  expect settled >= 30 and made >= 100 and left_out >= 100 and most_rivals >= 30
+}
