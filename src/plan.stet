@@ -19,6 +19,8 @@ pub fn Coat.is_complete(self) -> Bool { @shell is not none and @liner is not non
 
 // For each piece, the order that gets it.
 pub fn holders_of(batch: Batch, coats: [Coat]) -> List<Size?> {
+  claim if shares_no_piece(coats) { are_holders(batch, coats, result) }
+
   var holders = List.filled<Size?>(batch.pieces.size, none)
   for order, coat in coats {
     for layer in Layer.all { holders[coat.piece(layer) else continue] = order }
@@ -27,8 +29,19 @@ pub fn holders_of(batch: Batch, coats: [Coat]) -> List<Size?> {
   holders
 }
 
-spec fn is_in(piece: Int, coat: Coat) -> Bool {
+pub spec fn is_in(piece: Int, coat: Coat) -> Bool {
   (coat.shell is some(shell) and shell == piece) or (coat.liner is some(liner) and liner == piece)
+}
+
+spec fn are_holders(batch: Batch, coats: [Coat], holders: [Size?]) -> Bool {
+  holders.size == batch.pieces.size
+    and (every piece, holder in holders {
+      if holder is some(order) { order < coats.size and is_in(piece, coats[order]) }
+    })
+    and every order, coat in coats {
+      (if coat.shell is some(shell) { shell < holders.size and holders[shell] == order })
+        and (if coat.liner is some(liner) { liner < holders.size and holders[liner] == order })
+    }
 }
 
 spec fn may_serve(batch: Batch, order: Int, piece: Int, layer: Layer) -> Bool {
@@ -70,11 +83,16 @@ spec fn keeps_passing_coats(batch: Batch, coats: [Coat]) -> Bool {
   }
 }
 
-pub type Plan { pub readonly batch: Batch, pub readonly coats: List<Coat> }
+pub type Plan {
+  pub readonly batch: Batch,
+  pub readonly coats: List<Coat>,
+  pub readonly holders: List<Size?>,  // for each piece, the order that gets it
+}
   claim @coats.size == @batch.orders.size
   claim every order, coat in @coats { is_sound(@batch, order, coat) }
   claim shares_no_piece(@coats)
   claim keeps_passing_coats(@batch, @coats)
+  claim are_holders(@batch, @coats, @holders)
 
 // Returns none if the coats break a rule.
 pub fn audit(take batch: Batch, take coats: List<Coat>) -> Plan? {
@@ -86,7 +104,8 @@ pub fn audit(take batch: Batch, take coats: List<Coat>) -> Plan? {
   }
 
   if has_shared_piece(coats) or disturbs_passing_coat(batch, coats) { return none }
-  Plan { batch, coats }
+  holders = holders_of(batch, coats)
+  Plan { batch, coats, holders }
 }
 
 pub type Status = ready | ready_after_relabeling | waiting

@@ -2,24 +2,16 @@
 import ./batch { Batch, Order, Piece, show }
 import ./faults { Fault }
 import ./fit { Window }
-import ./labels
-import ./plan { Plan, holders_of }
+import ./plan { Plan }
 import ./switches
 
 // A stock size can meet hundreds of orders, so the rest are only counted.
 const orders_named = 3
 
-// The pieces that carry each order's label, and the order that the plan gives each piece to.
-pub data Whereabouts { labeled: List<List<Size>>, holders: List<Size?> }
+// For each order, the pieces that carry its label.
+pub type ByLabel = List<List<Size>>
 
-pub fn Whereabouts.new(plan: Plan) -> Whereabouts {
-  Whereabouts {
-    labeled: labels.pieces_by_label(plan.batch),
-    holders: holders_of(plan.batch, plan.coats),
-  }
-}
-
-pub fn against_label(plan: Plan, whereabouts: Whereabouts, at: Size) -> List<Text> {
+pub fn against_label(plan: Plan, by_label: ByLabel, at: Size) -> List<Text> {
   batch = plan.batch
   piece = batch.pieces[at]
   own = match piece.label {
@@ -29,7 +21,7 @@ pub fn against_label(plan: Plan, whereabouts: Whereabouts, at: Size) -> List<Tex
   }
 
   order = batch.orders[own]
-  looks_switched = whereabouts.holders[at] is some(holder)
+  looks_switched = plan.holders[at] is some(holder)
     and switches.partner(batch, plan.coats, holder, piece.layer) is not none
   found = faults.find(batch.allowances, order, piece, looks_switched)
   if not found.is_empty() {
@@ -37,14 +29,14 @@ pub fn against_label(plan: Plan, whereabouts: Whereabouts, at: Size) -> List<Tex
   }
 
   // What the inspector saw comes first: a misfit with the layer that has the same label.
-  misfit = whereabouts.labeled[own]
+  misfit = by_label[own]
     .filter_map(other => {
       mate = batch.pieces[other]
       if fit.meets(batch.allowances, order, mate) { gap_fault(batch, piece, mate) } else { none }
     })
     .first()
   if misfit is some(gap) { return ["it meets {order.id}, but {gap}"] }
-  ["it meets {order.id}, but {obstacle(plan, own, piece, whereabouts.holders[at])}"]
+  ["it meets {order.id}, but {obstacle(plan, own, piece, plan.holders[at])}"]
 }
 
 // The other orders that an unused piece meets, starting with those that still lack its layer.

@@ -1,3 +1,4 @@
+import ./labels
 import ./samples { batch_of }
 import ./search
 
@@ -6,9 +7,8 @@ fn reasons_for(orders: [Str], pieces: [Str]) -> List<Text> {
   batch = batch_of(orders, pieces)
   plan = search.best_plan(batch).plan
   last = batch.pieces.size - 1
-  whereabouts = Whereabouts(plan)
-  others = if whereabouts.holders[last] is none { other_orders(plan, last) } else { List<Text>() }
-  against_label(plan, whereabouts, last) + others
+  others = if plan.holders[last] is none { other_orders(plan, last) } else { List<Text>() }
+  against_label(plan, labels.pieces_by_label(batch), last) + others
 }
 
 test "each fault is spelled out" {

@@ -2,21 +2,22 @@
 import printf
 import unicode
 import ./batch { Batch, Layer }
+import ./labels
 import ./plan { Plan, Status }
-import ./reasons { Whereabouts }
+import ./reasons { ByLabel }
 import ./remake
 import ./search { Outcome }
 import ./switches
 
 pub fn render(outcome: Outcome) -> Text {
   plan = outcome.plan
-  whereabouts = Whereabouts(plan)
+  by_label = labels.pieces_by_label(plan.batch)
   sections = [
     ("READY TO SHIP", coat_table(plan, :ready)),
-    ("RELABEL", relabelings(plan, whereabouts)),
+    ("RELABEL", relabelings(plan, by_label)),
     ("READY TO SHIP AFTER RELABELING", coat_table(plan, :ready_after_relabeling)),
-    ("REMAKE", remakes(plan, whereabouts)),
-    ("SET ASIDE", set_aside(plan, whereabouts)),
+    ("REMAKE", remakes(plan, by_label)),
+    ("SET ASIDE", set_aside(plan, by_label)),
   ]
 
   var text = summary(outcome)
@@ -81,7 +82,7 @@ fn coat_table(plan: Plan, status: Status) -> List<Text> {
   unicode.format_table(rows, []).lines().map(line => "{line}")
 }
 
-fn relabelings(plan: Plan, whereabouts: Whereabouts) -> List<Text> {
+fn relabelings(plan: Plan, by_label: ByLabel) -> List<Text> {
   var lines = List<Text>()
   for order, coat in plan.coats {
     for layer in Layer.all {
@@ -92,20 +93,20 @@ fn relabelings(plan: Plan, whereabouts: Whereabouts) -> List<Text> {
         lines.push("  its label looks switched with that of {plan.batch.pieces[partner].title()}")
       }
 
-      lines.append(indented(reasons.against_label(plan, whereabouts, piece)))
+      lines.append(indented(reasons.against_label(plan, by_label, piece)))
     }
   }
 
   lines
 }
 
-fn remakes(plan: Plan, whereabouts: Whereabouts) -> List<Text> {
+fn remakes(plan: Plan, by_label: ByLabel) -> List<Text> {
   var lines = List<Text>()
   for order, coat in plan.coats {
     for layer in Layer.all {
       if coat.piece(layer) is not none { continue }
       lines.append(remake_ticket(plan, order, layer))
-      lines.append(indented(remake_causes(plan, whereabouts, order, layer)))
+      lines.append(indented(remake_causes(plan, by_label, order, layer)))
     }
   }
 
@@ -133,22 +134,22 @@ fn remake_ticket(plan: Plan, at: Size, layer: Layer) -> List<Text> {
 }
 
 // What's wrong with each piece that was meant for this layer of the order.
-fn remake_causes(plan: Plan, whereabouts: Whereabouts, order: Size, layer: Layer) -> List<Text> {
-  meant = whereabouts.labeled[order].filter(piece => plan.batch.pieces[piece].layer == layer)
+fn remake_causes(plan: Plan, by_label: ByLabel, order: Size, layer: Layer) -> List<Text> {
+  meant = by_label[order].filter(piece => plan.batch.pieces[piece].layer == layer)
   if meant.is_empty() { return ["no {layer.name} was inspected with this label"] }
   meant.flat_map(piece => {
     title = plan.batch.pieces[piece].title()
-    reasons.against_label(plan, whereabouts, piece).map(reason => "{title}: {reason}")
+    reasons.against_label(plan, by_label, piece).map(reason => "{title}: {reason}")
   })
 }
 
-fn set_aside(plan: Plan, whereabouts: Whereabouts) -> List<Text> {
+fn set_aside(plan: Plan, by_label: ByLabel) -> List<Text> {
   var lines = List<Text>()
-  for piece, holder in whereabouts.holders {
+  for piece, holder in plan.holders {
     if holder is not none { continue }
     lines.push(with_label(plan.batch, piece))
     others = reasons.other_orders(plan, piece)
-    lines.append(indented(reasons.against_label(plan, whereabouts, piece)))
+    lines.append(indented(reasons.against_label(plan, by_label, piece)))
     lines.append(indented(if others.is_empty() { ["it meets no other order"] } else { others }))
   }
 

@@ -96,7 +96,7 @@ fn checked_switches(shop: Shop, outcome: Outcome) -> (Int, Int) {
   expect checked_score(shop, outcome.plan) == best
 
   text = report.render(outcome)
-  holders = plan.holders_of(outcome.plan.batch, outcome.plan.coats)
+  holders = outcome.plan.holders
   switches = shop.plain_switches()
   made = switches.filter(((first, second)) => {
     holders[first] == shop.pieces[second].label and holders[second] == shop.pieces[first].label
