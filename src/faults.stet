@@ -1,9 +1,48 @@
 // Why a piece doesn't meet an order.
-import ./batch { Allowance, Cut, Order, Piece }
+import ./batch { Allowance, Cut, Figure, Order, Piece }
 import ./fit
 
 // A measurement is named by its position among the allowances.
 pub type Fault = wrong_fabric | omitted_alteration(Size) | out_of_allowance(Size)
+
+// Whether a reading would pass, had the order asked for this alteration.
+spec fn would_pass(
+  allowance: Allowance,
+  cut: Cut,
+  piece: Piece,
+  reading: Figure,
+  alteration: Figure,
+) -> Bool {
+  charted = if piece.layer == :shell { cut.shell } else { cut.liner }
+  -allowance.under <= reading - (charted + alteration) <= allowance.over
+}
+
+// The piece's faults, as README.md gives the rule. An omitted alteration is blamed just where it
+// explains all that's wrong with the piece, and never on a piece whose label looks switched.
+pub spec fn are_faults(
+  allowances: [Allowance],
+  order: Order,
+  piece: Piece,
+  looks_switched: Bool,
+  faults: [Fault],
+) -> Bool {
+  if order.cuts.size != allowances.size or piece.readings.size != allowances.size { return false }
+  fabric = if piece.layer == :shell { order.shell_fabric } else { order.liner_fabric }
+  is_blamed = not looks_switched and piece.fabric == fabric and every at, cut in order.cuts {
+    would_pass(allowances[at], cut, piece, piece.readings[at], cut.alteration)
+      or would_pass(allowances[at], cut, piece, piece.readings[at], 0)
+  }
+
+  faults.has(:wrong_fabric) == (piece.fabric != fabric)
+    and (every fault in faults {
+      if fault is :omitted_alteration(at) | :out_of_allowance(at) { at < allowances.size }
+    })
+    and every at, cut in order.cuts {
+      has_failed = not would_pass(allowances[at], cut, piece, piece.readings[at], cut.alteration)
+      faults.has(:omitted_alteration(at)) == (has_failed and is_blamed)
+        and faults.has(:out_of_allowance(at)) == (has_failed and not is_blamed)
+    }
+}
 
 pub fn find(
   allowances: [Allowance],
@@ -13,6 +52,12 @@ pub fn find(
 ) -> List<Fault> {
   require order.cuts.size == allowances.size, piece.readings.size == allowances.size
   claim result.is_empty() == fit.is_as_ordered(allowances, order, piece)
+  claim are_faults(allowances, order, piece, looks_switched, result)
+
+  // Nobody is blamed for leaving out an alteration that wasn't ordered.
+  claim every fault in result {
+    if fault is :omitted_alteration(at) { order.cuts[at].alteration != 0 }
+  }
 
   // An omitted alteration is blamed only where it explains all that's wrong with the piece, and
   // never on a piece whose label looks switched.
@@ -34,6 +79,19 @@ pub fn find(
 
   var failed = List<Size>()
   for at, allowance in allowances {
+    invariant every done in failed { done < at }
+    invariant every done, cut in order.cuts[..at] {
+      failed.has(done)
+        != would_pass(allowances[done], cut, piece, piece.readings[done], cut.alteration)
+    }
+
+    invariant looks_omitted
+      == (not looks_switched
+        and piece.fabric == order.fabric(piece.layer)
+        and every done in failed {
+          would_pass(allowances[done], order.cuts[done], piece, piece.readings[done], 0)
+        })
+
     cut = order.cuts[at]
     reading = piece.readings[at]
     if fit.order_window(allowance, cut, piece.layer).has(reading) { continue }
@@ -42,9 +100,9 @@ pub fn find(
     if not unaltered.has(reading) { looks_omitted = false }
   }
 
-  for at in failed {
-    faults.push(if looks_omitted { :omitted_alteration(at) } else { :out_of_allowance(at) })
-  }
-
-  faults
+  faults + failed.map(at => if looks_omitted {
+    Fault.omitted_alteration(at)
+  } else {
+    Fault.out_of_allowance(at)
+  })
 }

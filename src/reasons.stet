@@ -2,6 +2,7 @@
 import ./batch { Batch, Order, Piece, show }
 import ./faults { Fault }
 import ./fit { Window }
+import ./labels
 import ./plan { Plan }
 import ./switches
 
@@ -21,9 +22,7 @@ pub fn against_label(plan: Plan, by_label: ByLabel, at: Size) -> List<Text> {
   }
 
   order = batch.orders[own]
-  looks_switched = plan.holders[at] is some(holder)
-    and switches.partner(batch, plan.coats, holder, piece.layer) is not none
-  found = faults.find(batch.allowances, order, piece, looks_switched)
+  found = faults_under_label(plan, at, own)
   if not found.is_empty() {
     return found.map(fault => describe(batch, order, piece, fault))
   }
@@ -37,6 +36,29 @@ pub fn against_label(plan: Plan, by_label: ByLabel, at: Size) -> List<Text> {
     .first()
   if misfit is some(gap) { return ["it meets {order.id}, but {gap}"] }
   ["it meets {order.id}, but {obstacle(plan, own, piece, plan.holders[at])}"]
+}
+
+// Every fault that the report gives comes from here. `own` is the order on the piece's label.
+fn faults_under_label(plan: Plan, at: Size, own: Size) -> List<Fault> {
+  require at < plan.batch.pieces.size, own < plan.batch.orders.size
+  proved require labels.is_labeled(plan.batch, at, own)
+  claim {
+    looks_switched = any other in 0..plan.batch.pieces.size {
+      switches.look_switched(plan, at, other)
+    }
+
+    faults.are_faults(
+      plan.batch.allowances,
+      plan.batch.orders[own],
+      plan.batch.pieces[at],
+      looks_switched,
+      result,
+    )
+  }
+
+  batch = plan.batch
+  looks_switched = switches.switched_with(plan, at) is not none
+  faults.find(batch.allowances, batch.orders[own], batch.pieces[at], looks_switched)
 }
 
 // The other orders that an unused piece meets, starting with those that still lack its layer.

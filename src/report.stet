@@ -89,7 +89,7 @@ fn relabelings(plan: Plan, by_label: ByLabel) -> List<Text> {
       piece = coat.piece(layer) else continue
       if not plan.is_relabeled(piece, order) { continue }
       lines.push("{with_label(plan.batch, piece)}: relabel as {plan.batch.orders[order].id}")
-      if switches.partner(plan.batch, plan.coats, order, layer) is some(partner) {
+      if switches.switched_with(plan, piece) is some(partner) {
         lines.push("  its label looks switched with that of {plan.batch.pieces[partner].title()}")
       }
 

@@ -1,9 +1,9 @@
 // Labels that were switched between two pieces.
-import ./batch { Batch, Layer }
+import ./batch { Batch, Layer, Piece }
 import ./fit
 import ./labels
 import ./openings { Opening }
-import ./plan { Coat }
+import ./plan { Coat, Plan }
 
 // A piece, and the order that it would go to.
 pub data Move { piece: Size, order: Size }
@@ -43,9 +43,36 @@ fn meets(batch: Batch, order: Size, piece: Size) -> Bool {
   fit.meets(batch.allowances, batch.orders[order], batch.pieces[piece])
 }
 
+spec fn goes_to_label_of(batch: Batch, coats: [Coat], piece: Int, other: Int) -> Bool {
+  batch.pieces.get(other) is some(Piece { label: :order(order), .. })
+    and order < coats.size
+    and plan.is_in(piece, coats[order])
+}
+
+// Two pieces of one layer, where each goes to the order on the other's label.
+pub spec fn look_switched(plan: Plan, one: Int, other: Int) -> Bool {
+  0 <= one < plan.batch.pieces.size
+    and 0 <= other < plan.batch.pieces.size
+    and one != other
+    and plan.batch.pieces[one].layer == plan.batch.pieces[other].layer
+    and goes_to_label_of(plan.batch, plan.coats, one, other)
+    and goes_to_label_of(plan.batch, plan.coats, other, one)
+}
+
+// The piece whose label looks switched with this one's, if there is one.
+pub fn switched_with(plan: Plan, piece: Size) -> Size? {
+  require piece < plan.batch.pieces.size
+  claim if result is some(other) { look_switched(plan, piece, other) }
+  claim every other in 0..plan.batch.pieces.size {
+    if look_switched(plan, piece, other) { result == other }
+  }
+
+  partner(plan.batch, plan.coats, try plan.holders[piece], plan.batch.pieces[piece].layer)
+}
+
 // If `order` gets a piece with another order's label, and that order gets one with this label in
 // return, returns the second piece.
-pub fn partner(batch: Batch, coats: [Coat], order: Size, layer: Layer) -> Size? {
+fn partner(batch: Batch, coats: [Coat], order: Size, layer: Layer) -> Size? {
   other = try taken_from(batch, coats, order, layer)
   if taken_from(batch, coats, other, layer) == order { coats[other].piece(layer) } else { none }
 }
