@@ -43,6 +43,13 @@ pub fn Piece.title(self) -> Text { "{@layer.name} {@id}" }
 pub data Batch { allowances: List<Allowance>, orders: List<Order>, pieces: List<Piece> }
   where orders.all(order => order.cuts.size == allowances.size),
     pieces.all(piece => piece.readings.size == allowances.size),
-    pieces.all(piece => not (piece.label is :order(order) and order >= orders.size))
+    pieces.all(piece => not (piece.label is :order(order) and order >= orders.size)),
+    allowances.all(allowance => allowance.under >= 0 and allowance.over >= 0),
+    every order in orders {
+      // The chart's own layers fit each other.
+      every at, cut in order.cuts {
+        allowances[at].min_gap <= cut.shell - cut.liner <= allowances[at].max_gap
+      }
+    }
 
 pub fn show(length: Length) -> Text { length.text().without_trailing_zeros() }

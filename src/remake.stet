@@ -1,16 +1,72 @@
 // The measurements that a new piece has to have.
-import ./batch { Allowance, Figure, Layer, Order, Piece }
+import ./batch { Allowance, Batch, Figure, Layer, Order, Piece }
 import ./fit { Window }
+import ./plan { Coat, Plan }
+
+// A piece to make for an order. `held` is the coat's other layer, unless that's remade too.
+pub data Ticket { order: Size, layer: Layer, fabric: Text, held: Size?, windows: List<Window> }
+
+spec fn is_made_to(ticket: Ticket, piece: Piece) -> Bool {
+  piece.layer == ticket.layer
+    and piece.fabric == ticket.fabric
+    and piece.readings.size == ticket.windows.size
+    and every at, window in ticket.windows { window.low <= piece.readings[at] <= window.high }
+}
+
+// Whether a new piece is what the order lacks in this layer, beside any piece that it has.
+spec fn fills(plan: Plan, order: Size, layer: Layer, piece: Piece) -> Bool {
+  Batch { allowances, orders, pieces } = plan.batch
+  order < orders.size and piece.layer == layer and match (layer, plan.coats[order]) {
+    (:shell, Coat { liner: some(held), .. }) =>
+      fit.is_good_coat(allowances, orders[order], piece, pieces[held])
+    (:liner, Coat { shell: some(held), .. }) =>
+      fit.is_good_coat(allowances, orders[order], pieces[held], piece)
+    else => fit.is_as_ordered(allowances, orders[order], piece)
+  }
+}
+
+// A piece will do exactly when it's made to the ticket, and no range on the ticket is empty.
+pub spec fn is_right(plan: Plan, ticket: Ticket) -> Bool {
+  ticket.order < plan.coats.size
+    and ticket.held
+      == (if ticket.layer == :shell {
+        plan.coats[ticket.order].liner
+      } else {
+        plan.coats[ticket.order].shell
+      })
+    and ticket.windows.size == plan.batch.allowances.size
+    and (every window in ticket.windows { window.low <= window.high })
+    and every piece: Piece {
+      is_made_to(ticket, piece) == fills(plan, ticket.order, ticket.layer, piece)
+    }
+}
+
+pub fn ticket(plan: Plan, at: Size, layer: Layer) -> Ticket {
+  require at < plan.coats.size
+  claim result.order == at and result.layer == layer
+  claim is_right(plan, result)
+
+  batch = plan.batch
+  order = batch.orders[at]
+  held = plan.coats[at].piece(layer.other())
+  windows = if held is some(piece) {
+    windows_beside(batch.allowances, order, batch.pieces[piece])
+  } else {
+    windows_alone(batch.allowances, order, layer)
+  }
+
+  Ticket { order: at, layer, fabric: order.fabric(layer), held, windows }
+}
 
 // The readings that meet the order, for a coat that has neither layer.
-pub fn windows_alone(allowances: [Allowance], order: Order, layer: Layer) -> List<Window> {
+fn windows_alone(allowances: [Allowance], order: Order, layer: Layer) -> List<Window> {
   require order.cuts.size == allowances.size
 
   List.filled_by(allowances.size, at => fit.order_window(allowances[at], order.cuts[at], layer))
 }
 
 // The readings that meet the order and also fit `held`, which is the coat's other layer.
-pub fn windows_beside(allowances: [Allowance], order: Order, held: Piece) -> List<Window> {
+fn windows_beside(allowances: [Allowance], order: Order, held: Piece) -> List<Window> {
   require order.cuts.size == allowances.size, held.readings.size == allowances.size
 
   List.filled_by(allowances.size, at => {

@@ -5,7 +5,7 @@ import ./batch { Batch, Layer }
 import ./labels
 import ./plan { Plan, Status }
 import ./reasons { ByLabel }
-import ./remake
+import ./remake { Ticket }
 import ./search { Outcome }
 import ./switches
 
@@ -105,7 +105,7 @@ fn remakes(plan: Plan, by_label: ByLabel) -> List<Text> {
   for order, coat in plan.coats {
     for layer in Layer.all {
       if coat.piece(layer) is not none { continue }
-      lines.append(remake_ticket(plan, order, layer))
+      lines.append(ticket_lines(plan.batch, remake.ticket(plan, order, layer)))
       lines.append(indented(remake_causes(plan, by_label, order, layer)))
     }
   }
@@ -113,22 +113,20 @@ fn remakes(plan: Plan, by_label: ByLabel) -> List<Text> {
   lines
 }
 
-fn remake_ticket(plan: Plan, at: Size, layer: Layer) -> List<Text> {
-  batch = plan.batch
-  order = batch.orders[at]
-  (mate, windows) = if plan.coats[at].piece(layer.other()) is some(held) {
-    piece = batch.pieces[held]
-    (piece.title(), remake.windows_beside(batch.allowances, order, piece))
+fn ticket_lines(batch: Batch, ticket: Ticket) -> List<Text> {
+  order = batch.orders[ticket.order]
+  mate = if ticket.held is some(held) {
+    batch.pieces[held].title()
   } else {
-    ("the new {layer.other().name}", remake.windows_alone(batch.allowances, order, layer))
+    "the new {ticket.layer.other().name}"
   }
 
   lengths = List.filled_by(
-    windows.size,
-    at_window => "{batch.allowances[at_window].name} {windows[at_window].text()}",
+    ticket.windows.size,
+    at => "{batch.allowances[at].name} {ticket.windows[at].text()}",
   )
   [
-    "{order.id}: new {layer.name}, size {order.size} in {order.fabric(layer)}, to fit {mate}",
+    "{order.id}: new {ticket.layer.name}, size {order.size} in {ticket.fabric}, to fit {mate}",
     "  make it to {lengths.join(", ")}",
   ]
 }
