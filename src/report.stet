@@ -2,25 +2,27 @@
 import printf
 import unicode
 import ./batch { Batch, Layer }
+import ./contents { Contents }
 import ./labels
-import ./plan { Plan, Status }
+import ./plan { Plan }
 import ./reasons { ByLabel }
 import ./remake { Ticket }
 import ./search { Outcome }
-import ./switches
+import ./switches { Move }
 
 pub fn render(outcome: Outcome) -> Text {
   plan = outcome.plan
   by_label = labels.pieces_by_label(plan.batch)
+  listed = contents.of(plan)
   sections = [
-    ("READY TO SHIP", coat_table(plan, :ready)),
-    ("RELABEL", relabelings(plan, by_label)),
-    ("READY TO SHIP AFTER RELABELING", coat_table(plan, :ready_after_relabeling)),
-    ("REMAKE", remakes(plan, by_label)),
-    ("SET ASIDE", set_aside(plan, by_label)),
+    ("READY TO SHIP", coat_table(plan, listed.ready)),
+    ("RELABEL", listed.relabelings.flat_map(move => relabeling(plan, by_label, move))),
+    ("READY TO SHIP AFTER RELABELING", coat_table(plan, listed.ready_after_relabeling)),
+    ("REMAKE", listed.remakes.flat_map(ticket => remaking(plan, by_label, ticket))),
+    ("SET ASIDE", listed.set_aside.flat_map(piece => set_aside(plan, by_label, piece))),
   ]
 
-  var text = summary(outcome)
+  var text = summary(outcome, listed)
   for (title, lines) in sections {
     if lines.is_empty() { continue }
     text += "\n{title}\n"
@@ -34,16 +36,17 @@ pub fn render(outcome: Outcome) -> Text {
 
 // Whether every order ships as it's labeled, with no piece left over.
 pub fn is_all_clear(plan: Plan) -> Bool {
-  orders_with(plan, :ready).size == plan.coats.size
-    and plan.batch.pieces.size == 2 * plan.coats.size
+  listed = contents.of(plan)
+  listed.ready.size == plan.coats.size and listed.set_aside.is_empty()
 }
 
-fn summary(outcome: Outcome) -> Text {
-  plan = outcome.plan
-  var text = "{plan.coats.size.with_noun("order", "orders")}: "
-  text += "{orders_with(plan, :ready).size.with_commas()} ready to ship, "
-  text += "{orders_with(plan, :ready_after_relabeling).size.with_commas()} ready after relabeling, "
-  text += "{orders_with(plan, :waiting).size.with_commas()} waiting for a remake\n"
+fn summary(outcome: Outcome, listed: Contents) -> Text {
+  orders = outcome.plan.coats.size
+  waiting = orders - listed.ready.size - listed.ready_after_relabeling.size
+  var text = "{orders.with_noun("order", "orders")}: "
+  text += "{listed.ready.size.with_commas()} ready to ship, "
+  text += "{listed.ready_after_relabeling.size.with_commas()} ready after relabeling, "
+  text += "{waiting.with_commas()} waiting for a remake\n"
   if outcome.unsettled > 0 {
     text += "The search stopped early for {outcome.unsettled.with_noun("order", "orders")}. "
     text += if outcome.may_waste_pieces {
@@ -56,17 +59,7 @@ fn summary(outcome: Outcome) -> Text {
   text
 }
 
-fn orders_with(plan: Plan, status: Status) -> List<Size> {
-  var orders = List<Size>()
-  for order in 0..plan.coats.size {
-    if plan.status(order) == status { orders.push(order) }
-  }
-
-  orders
-}
-
-fn coat_table(plan: Plan, status: Status) -> List<Text> {
-  orders = orders_with(plan, status)
+fn coat_table(plan: Plan, orders: [Size]) -> List<Text> {
   if orders.is_empty() { return [] }
   var rows: List<List<Text>> = [["Order", "Size", "Shell", "Liner"]]
   for at in orders {
@@ -82,35 +75,21 @@ fn coat_table(plan: Plan, status: Status) -> List<Text> {
   unicode.format_table(rows, []).lines().map(line => "{line}")
 }
 
-fn relabelings(plan: Plan, by_label: ByLabel) -> List<Text> {
-  var lines = List<Text>()
-  for order, coat in plan.coats {
-    for layer in Layer.all {
-      piece = coat.piece(layer) else continue
-      if not plan.is_relabeled(piece, order) { continue }
-      lines.push("{with_label(plan.batch, piece)}: relabel as {plan.batch.orders[order].id}")
-      if switches.switched_with(plan, piece) is some(partner) {
-        lines.push("  its label looks switched with that of {plan.batch.pieces[partner].title()}")
-      }
-
-      lines.append(indented(reasons.against_label(plan, by_label, piece)))
-    }
+fn relabeling(plan: Plan, by_label: ByLabel, move: Move) -> List<Text> {
+  batch = plan.batch
+  var lines: List<Text> = [
+    "{with_label(batch, move.piece)}: relabel as {batch.orders[move.order].id}",
+  ]
+  if switches.switched_with(plan, move.piece) is some(partner) {
+    lines.push("  its label looks switched with that of {batch.pieces[partner].title()}")
   }
 
-  lines
+  lines + indented(reasons.against_label(plan, by_label, move.piece))
 }
 
-fn remakes(plan: Plan, by_label: ByLabel) -> List<Text> {
-  var lines = List<Text>()
-  for order, coat in plan.coats {
-    for layer in Layer.all {
-      if coat.piece(layer) is not none { continue }
-      lines.append(ticket_lines(plan.batch, remake.ticket(plan, order, layer)))
-      lines.append(indented(remake_causes(plan, by_label, order, layer)))
-    }
-  }
-
-  lines
+fn remaking(plan: Plan, by_label: ByLabel, ticket: Ticket) -> List<Text> {
+  ticket_lines(plan.batch, ticket)
+    + indented(remake_causes(plan, by_label, ticket.order, ticket.layer))
 }
 
 fn ticket_lines(batch: Batch, ticket: Ticket) -> List<Text> {
@@ -141,17 +120,11 @@ fn remake_causes(plan: Plan, by_label: ByLabel, order: Size, layer: Layer) -> Li
   })
 }
 
-fn set_aside(plan: Plan, by_label: ByLabel) -> List<Text> {
-  var lines = List<Text>()
-  for piece, holder in plan.holders {
-    if holder is not none { continue }
-    lines.push(with_label(plan.batch, piece))
-    others = reasons.other_orders(plan, piece)
-    lines.append(indented(reasons.against_label(plan, by_label, piece)))
-    lines.append(indented(if others.is_empty() { ["it meets no other order"] } else { others }))
-  }
-
-  lines
+fn set_aside(plan: Plan, by_label: ByLabel, piece: Size) -> List<Text> {
+  others = reasons.other_orders(plan, piece)
+  [with_label(plan.batch, piece)]
+    + indented(reasons.against_label(plan, by_label, piece))
+    + indented(if others.is_empty() { ["it meets no other order"] } else { others })
 }
 
 fn indented(lines: [Text]) -> List<Text> { lines.map(line => "  {line}") }

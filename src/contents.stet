@@ -1,0 +1,125 @@
+// What each section of the report lists, before it's put into words.
+import ./batch { Layer }
+import ./labels
+import ./plan { Coat, Plan, Status, is_in }
+import ./remake { Ticket }
+import ./switches { Move }
+
+// Orders and pieces are named by their positions in the batch.
+pub data Contents {
+  ready: List<Size>,
+  relabelings: List<Move>,
+  ready_after_relabeling: List<Size>,
+  remakes: List<Ticket>,
+  set_aside: List<Size>,
+}
+
+spec fn ships_as_labeled(plan: Plan, order: Int) -> Bool {
+  plan.coats.get(order) is some(Coat { shell: some(shell), liner: some(liner) })
+    and labels.passes_as_labeled(plan.batch, order, shell, liner)
+}
+
+pub fn of(plan: Plan) -> Contents {
+  // Each order is in just one of the sections for orders.
+  claim every order in 0..plan.coats.size {
+    is_remade = any ticket in result.remakes { ticket.order == order }
+    result.ready.count_of(order) + result.ready_after_relabeling.count_of(order)
+      == if is_remade { 0 } else { 1 }
+  }
+
+  // Each piece is set aside, or else named in its order's coat or on its order's ticket.
+  claim every piece in 0..plan.batch.pieces.size {
+    is_shipped = any order in result.ready + result.ready_after_relabeling {
+      is_in(piece, plan.coats[order])
+    }
+
+    is_held = any ticket in result.remakes { ticket.held == piece }
+    result.set_aside.has(piece) != (is_shipped or is_held)
+  }
+
+  // No coat is called ready unless it passes under the labels that it has now.
+  claim every order in result.ready { ships_as_labeled(plan, order) }
+
+  // Each relabeling that's needed is asked for, and each missing layer has the right ticket.
+  claim every move: Move { result.relabelings.has(move) == is_needed(plan, move) }
+  claim are_tickets(plan, result.remakes)
+
+  Contents {
+    ready: orders_with(plan, :ready),
+    relabelings: relabelings(plan),
+    ready_after_relabeling: orders_with(plan, :ready_after_relabeling),
+    remakes: remakes(plan),
+    set_aside: unused_pieces(plan),
+  }
+}
+
+fn orders_with(plan: Plan, status: Status) -> List<Size> {
+  claim every order in result { order < plan.coats.size }
+  claim every order in 0..plan.coats.size {
+    result.count_of(order) == if plan.status(order) == status { 1 } else { 0 }
+  }
+
+  var orders = List<Size>()
+  for order in 0..plan.coats.size {
+    if plan.status(order) == status { orders.push(order) }
+  }
+
+  orders
+}
+
+spec fn is_needed(plan: Plan, move: Move) -> Bool {
+  move.order < plan.coats.size
+    and is_in(move.piece, plan.coats[move.order])
+    and not labels.is_labeled(plan.batch, move.piece, move.order)
+}
+
+fn relabelings(plan: Plan) -> List<Move> {
+  claim every move: Move { result.has(move) == is_needed(plan, move) }
+
+  var moves = List<Move>()
+  for order, coat in plan.coats {
+    if coat.shell is some(piece) and plan.is_relabeled(piece, order) {
+      moves.push(Move { piece, order })
+    }
+
+    if coat.liner is some(piece) and plan.is_relabeled(piece, order) {
+      moves.push(Move { piece, order })
+    }
+  }
+
+  moves
+}
+
+spec fn has_ticket(tickets: [Ticket], order: Int, layer: Layer) -> Bool {
+  any ticket in tickets { ticket.order == order and ticket.layer == layer }
+}
+
+spec fn are_tickets(plan: Plan, tickets: [Ticket]) -> Bool {
+  (every ticket in tickets { remake.is_right(plan, ticket) }) and every order, coat in plan.coats {
+    has_ticket(tickets, order, :shell) == (coat.shell is none)
+      and has_ticket(tickets, order, :liner) == (coat.liner is none)
+  }
+}
+
+fn remakes(plan: Plan) -> List<Ticket> {
+  claim are_tickets(plan, result)
+
+  var tickets = List<Ticket>()
+  for order, coat in plan.coats {
+    if coat.shell is none { tickets.push(remake.ticket(plan, order, :shell)) }
+    if coat.liner is none { tickets.push(remake.ticket(plan, order, :liner)) }
+  }
+
+  tickets
+}
+
+fn unused_pieces(plan: Plan) -> List<Size> {
+  claim every piece, holder in plan.holders { result.has(piece) == (holder is none) }
+
+  var pieces = List<Size>()
+  for piece, holder in plan.holders {
+    if holder is none { pieces.push(piece) }
+  }
+
+  pieces
+}
