@@ -21,6 +21,25 @@ pub spec fn passes_as_labeled(batch: Batch, order: Int, shell: Int, liner: Int) 
     )
 }
 
+pub spec fn has_passing_coat(batch: Batch, order: Int) -> Bool {
+  any shell in 0..batch.pieces.size {
+    any liner in 0..batch.pieces.size { passes_as_labeled(batch, order, shell, liner) }
+  }
+}
+
+// The shop can ship all that it has, going by the labels alone. Every order has a coat that passes,
+// and every piece is the only one of its layer with some order's label.
+pub spec fn can_all_ship(batch: Batch) -> Bool {
+  (every order in 0..batch.orders.size { has_passing_coat(batch, order) })
+    and every at, piece in batch.pieces {
+      piece.label is :order(order) and every other in 0..batch.pieces.size {
+        if is_labeled(batch, other, order) and batch.pieces[other].layer == piece.layer {
+          other == at
+        }
+      }
+    }
+}
+
 // For each order, the pieces that carry its label.
 pub fn pieces_by_label(batch: Batch) -> List<List<Size>> {
   claim result.size == batch.orders.size

@@ -5,6 +5,7 @@ import cli
 import io
 import system
 import ./input { Files }
+import ./labels
 import ./report
 import ./search
 import ./sheet { Mistake, Source }
@@ -48,7 +49,26 @@ fn complain(exit_code: u8, message: Str) -> u8 {
 }
 
 fn main() -> u8 {
+  claim every check_batch(_) returned exit_code { result == exit_code }
+
   options = cli.read<Options>("coats") catch e { return cli.report(e) }
+  check_batch(options)
+}
+
+fn check_batch(options: Options) -> u8 {
+  // 0 means that everything can ship, and 1 that it can't. Either way, the whole report was
+  // printed.
+  claim if result <= 1 {
+    any input.read_batch(_) returned batch {
+      (result == 0) == labels.can_all_ship(batch) and any search.best_plan(_) returned outcome {
+        outcome.plan.batch == batch and io.printed() == report.render(outcome)
+      }
+    }
+  }
+
+  // A run that reports a mistake in the input prints no coat.
+  claim if result == 2 { io.printed() == "" }
+
   files = read_files(options) catch e { return complain(bad_input, "{e.unquoted()}") }
   batch = input.read_batch(files) catch e {
     return complain(bad_input, "{options.file(e.source)}, line {e.line}: {e.message}")
@@ -59,5 +79,5 @@ fn main() -> u8 {
     return complain(output_lost, "the report is incomplete: {e.text()}")
   }
 
-  if report.is_all_clear(outcome.plan) { all_clear } else { needs_work }
+  if outcome.plan.is_all_clear() { all_clear } else { needs_work }
 }

@@ -129,6 +129,17 @@ pub fn Plan.is_relabeled(self, piece: Size, order: Size) -> Bool {
   @batch.pieces[piece].label != :order(order)
 }
 
+// Whether every order ships as it's labeled, with no piece left over.
+pub fn Plan.is_all_clear(self) -> Bool {
+  claim result == labels.can_all_ship(@batch)
+
+  for order in 0..@coats.size {
+    if @status(order) != :ready { return false }
+  }
+
+  @holders.all(holder => holder is not none)
+}
+
 // The harms that the rules are there to prevent.
 pub proof fn no_wrong_coat_ships(plan: Plan, order: Size, shell: Size, liner: Size) {
   require order < plan.coats.size, plan.coats[order] == Coat { shell, liner }

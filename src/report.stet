@@ -34,12 +34,6 @@ pub fn render(outcome: Outcome) -> Text {
   text
 }
 
-// Whether every order ships as it's labeled, with no piece left over.
-pub fn is_all_clear(plan: Plan) -> Bool {
-  listed = contents.of(plan)
-  listed.ready.size == plan.coats.size and listed.set_aside.is_empty()
-}
-
 fn summary(outcome: Outcome, listed: Contents) -> Text {
   orders = outcome.plan.coats.size
   waiting = orders - listed.ready.size - listed.ready_after_relabeling.size

@@ -154,7 +154,7 @@ fn checked_report(shop: model.Shop, outcome: Outcome) -> Text {
   expected = Transcript { shop, choices: outcome.plan.coats.map(coat => (coat.shell, coat.liner)) }
   text = render(Outcome { ..outcome, unsettled: 0 })
   expect text == expected.text()
-  expect is_all_clear(outcome.plan) == expected.is_all_clear()
+  expect outcome.plan.is_all_clear() == expected.is_all_clear()
   text
 }
 
