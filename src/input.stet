@@ -6,6 +6,9 @@ import ./sheet { Mistake, Row }
 
 pub data Files { allowances: Text, chart: Text, orders: Text, inspection: Text }
 
+const allowance_columns: List<Text> = ["measurement", "under", "over", "min_gap", "max_gap"]
+const order_columns: List<Text> = ["order", "size", "shell_fabric", "liner_fabric", "alterations"]
+
 // The chart and the inspection table have these columns, and then one for each measurement.
 const chart_columns: List<Text> = ["size", "layer"]
 const inspection_columns: List<Text> = ["piece", "layer", "fabric", "label"]
@@ -15,36 +18,41 @@ type Chart = Map<Text, List<Cut>>
 
 // Gives every spelling of a fabric as the first one seen, so that fabrics compare with `==`.
 type Fabrics { spellings: Map<Text, Text> = Map() }
+  claim every key, spelling in @spellings { name_key(spelling) == key }
 
-fn Fabrics.named(edit self, name: Str) -> Text { @spellings.get_or_insert(name_key(name), name) }
+fn Fabrics.named(edit self, name: Str) -> Text {
+  claim name_key(result) == name_key(name)
+
+  @spellings.get_or_insert(name_key(name), name)
+}
 
 pub fn read_batch(files: Files) -> Batch {
   var fabrics = Fabrics {}
-  allowances = read_allowances(files.allowances)
-  chart = read_chart(files.chart, allowances)
-  orders = read_orders(files.orders, allowances, chart, edit fabrics)
-  pieces = read_pieces(files.inspection, allowances, orders, edit fabrics)
+  allowances = read_allowances(sheet.rows(:allowances, files.allowances, allowance_columns))
+  measurements = allowances.map(allowance => allowance.name)
+  chart = read_chart(sheet.rows(:chart, files.chart, chart_columns + measurements), allowances)
+  order_rows = sheet.rows(:orders, files.orders, order_columns)
+  orders = read_orders(order_rows, allowances, chart, edit fabrics)
+  piece_rows = sheet.rows(:inspection, files.inspection, inspection_columns + measurements)
+  pieces = read_pieces(piece_rows, allowances, orders, edit fabrics)
   Batch { allowances, orders, pieces }
 }
 
-fn read_allowances(text: Str) -> List<Allowance> {
-  columns: List<Text> = ["measurement", "under", "over", "min_gap", "max_gap"]
-  var allowances = List<Allowance>(), seen = Set<Text>()
-  for row in sheet.rows(:allowances, text, columns) {
-    name = unique_name(row, "measurement", edit seen)
-    key = name_key(name)
-    if chart_columns.has(key) or inspection_columns.has(key) or key == sheet.note_column {
-      fail row.mistake("a measurement can't be called \"{name}\", which is another column's name")
-    }
+spec fn is_allowance_in(row: Row, allowance: Allowance) -> Bool {
+  row.has_text("measurement", allowance.name)
+    and row.has_length("under", allowance.under)
+    and row.has_length("over", allowance.over)
+    and row.has_length("min_gap", allowance.min_gap)
+    and row.has_length("max_gap", allowance.max_gap)
+}
 
-    under = row.figure("under")
-    over = row.figure("over")
-    min_gap = row.figure("min_gap")
-    max_gap = row.figure("max_gap")
-    if under < 0 or over < 0 { fail row.mistake("under and over can't be negative") }
-    if min_gap > max_gap { fail row.mistake("min_gap is more than max_gap") }
-    allowances.push(Allowance { name, under, over, min_gap, max_gap })
+fn read_allowances(rows: [Row]) -> List<Allowance> {
+  claim if succeeds {
+    result.size == rows.size and every at, row in rows { is_allowance_in(row, result[at]) }
   }
+
+  var allowances = List<Allowance>(), seen = Set<Text>()
+  for row in rows { allowances.push(read_allowance(row, edit seen)) }
 
   // With nothing to measure, every coat would be cleared.
   if allowances.is_empty() {
@@ -54,21 +62,39 @@ fn read_allowances(text: Str) -> List<Allowance> {
   allowances
 }
 
-fn read_chart(text: Str, allowances: [Allowance]) -> Chart {
-  var rows = Map<(Text, Layer), Row>()
-  for row in sheet.rows(:chart, text, chart_columns + allowances.map(allowance => allowance.name)) {
+fn read_allowance(row: Row, edit seen: Set<Text>) -> Allowance {
+  claim if succeeds { is_allowance_in(row, result) }
+
+  name = unique_name(row, "measurement", edit seen)
+  key = name_key(name)
+  if chart_columns.has(key) or inspection_columns.has(key) or key == sheet.note_column {
+    fail row.mistake("a measurement can't be called \"{name}\", which is another column's name")
+  }
+
+  under = row.figure("under")
+  over = row.figure("over")
+  min_gap = row.figure("min_gap")
+  max_gap = row.figure("max_gap")
+  if under < 0 or over < 0 { fail row.mistake("under and over can't be negative") }
+  if min_gap > max_gap { fail row.mistake("min_gap is more than max_gap") }
+  Allowance { name, under, over, min_gap, max_gap }
+}
+
+fn read_chart(rows: [Row], allowances: [Allowance]) -> Chart {
+  var layers = Map<(Text, Layer), Row>()
+  for row in rows {
     size = row.filled("size")
     layer = read_layer(row)
-    if rows.has((name_key(size), layer)) {
+    if layers.has((name_key(size), layer)) {
       fail row.mistake("size {size} has a second {layer.name}")
     }
 
-    rows[(name_key(size), layer)] = row
+    layers[(name_key(size), layer)] = row
   }
 
   var chart = Map<Text, List<Cut>>()
-  for (key, layer), row in rows {
-    other = rows.get((key, layer.other()))
+  for (key, layer), row in layers {
+    other = layers.get((key, layer.other()))
       else fail row.mistake("size {row.cell("size")} has no {layer.other().name}")
     if layer == :shell { chart[key] = read_cuts(row, other, allowances) }
   }
@@ -94,14 +120,13 @@ fn read_cuts(shell: Row, liner: Row, allowances: [Allowance]) -> List<Cut> {
 }
 
 fn read_orders(
-  text: Str,
+  rows: [Row],
   allowances: [Allowance],
   chart: Chart,
   edit fabrics: Fabrics,
 ) -> List<Order> {
-  columns: List<Text> = ["order", "size", "shell_fabric", "liner_fabric", "alterations"]
   var orders = List<Order>(), seen = Set<Text>()
-  for row in sheet.rows(:orders, text, columns) {
+  for row in rows {
     id = unique_name(row, "order", edit seen)
     size = row.filled("size")
     charted = chart.get(name_key(size)) else fail row.mistake("size {size} isn't in the chart")
@@ -146,38 +171,104 @@ fn read_alteration(row: Row, text: Str) -> (Text, Figure) {
   fail row.mistake("write an alteration as in \"sleeve +1.5\", and not \"{text}\"")
 }
 
+spec fn is_label_in(row: Row, orders: [Order], label: Label) -> Bool {
+  match label {
+    :order(order) => order < orders.size and row.has_key("label", name_key(orders[order].id))
+    :blank => row.has_key("label", "")
+    :unknown(name) => row.has_text("label", name)
+      and every order in orders { not row.has_key("label", name_key(order.id)) }
+  }
+}
+
+spec fn is_piece_in(row: Row, allowances: [Allowance], orders: [Order], piece: Piece) -> Bool {
+  row.has_text("piece", piece.id)
+    and row.has_key("layer", piece.layer.name)
+    and row.has_key("fabric", name_key(piece.fabric))
+    and is_label_in(row, orders, piece.label)
+    and piece.readings.size == allowances.size
+    and every at, allowance in allowances { row.has_length(allowance.name, piece.readings[at]) }
+}
+
 fn read_pieces(
-  text: Str,
+  rows: [Row],
   allowances: [Allowance],
   orders: [Order],
   edit fabrics: Fabrics,
 ) -> List<Piece> {
-  var labels = Map<Text, Label>()
-  labels[""] = :blank
-  for at, order in orders { labels[name_key(order.id)] = :order(at) }
+  claim if succeeds {
+    result.size == rows.size
+      and every at, row in rows { is_piece_in(row, allowances, orders, result[at]) }
+  }
 
-  columns = inspection_columns + allowances.map(allowance => allowance.name)
+  labels = labels_of(orders)
   var pieces = List<Piece>(), seen = Set<Text>()
-  for row in sheet.rows(:inspection, text, columns) {
-    pieces.push(Piece {
+  for at, row in rows {
+    invariant pieces.size == at
+      and every done in 0..at { is_piece_in(rows[done], allowances, orders, pieces[done]) }
+
+    piece = Piece {
       id: unique_name(row, "piece", edit seen),
       layer: read_layer(row),
       fabric: fabrics.named(row.filled("fabric")),
-      label: labels.get(name_key(row.cell("label"))) else :unknown(row.cell("label")),
-      readings: allowances.map(allowance => row.positive(allowance.name)),
-    })
+      label: read_label(row, proof_only(orders), labels),
+      readings: read_readings(row, allowances),
+    }
+
+    prove is_piece_in(row, allowances, orders, piece)
+    pieces.push(piece)
   }
 
   pieces
 }
 
+spec fn are_labels_of(orders: [Order], labels: Map<Text, Size>) -> Bool {
+  (every key, order in labels { order < orders.size and name_key(orders[order].id) == key })
+    and every order in orders { labels.has(name_key(order.id)) }
+}
+
+fn labels_of(orders: [Order]) -> Map<Text, Size> {
+  claim are_labels_of(orders, result)
+
+  var labels = Map<Text, Size>()
+  for at, order in orders { labels[name_key(order.id)] = at }
+  labels
+}
+
+fn read_label(row: Row, orders: ProofOnly<[Order]>, labels: Map<Text, Size>) -> Label {
+  proved require are_labels_of(orders, labels)
+  claim is_label_in(row, orders, result)
+
+  cell = row.cell("label")
+  key = name_key(cell)
+  if labels.get(key) is some(order) {
+    :order(order)
+  } else if key.is_empty() {
+    :blank
+  } else {
+    :unknown(cell)
+  }
+}
+
+fn read_readings(row: Row, allowances: [Allowance]) -> List<Figure> {
+  claim if succeeds {
+    result.size == allowances.size
+      and every at, allowance in allowances { row.has_length(allowance.name, result[at]) }
+  }
+
+  allowances.map(allowance => row.positive(allowance.name))
+}
+
 fn read_layer(row: Row) -> Layer {
+  claim if succeeds { row.has_key("layer", result.name) }
+
   cell = row.cell("layer")
   Layer.from_name(name_key(cell))
     else fail row.mistake("layer is \"{cell}\", and not shell or liner")
 }
 
 fn unique_name(row: Row, column: Str, edit seen: Set<Text>) -> Text {
+  claim if succeeds { row.has_text(column, result) }
+
   name = row.filled(column)
   if not seen.add(name_key(name)) { fail row.mistake("{column} {name} is listed twice") }
   name

@@ -53,23 +53,47 @@ fn check_header(header: Row, keys: [Text], columns: [Text]) {
   }
 }
 
+// Whether the row has this text in the column.
+pub spec fn Row.has_text(self, column: Str, text: Str) -> Bool {
+  @cells.get(unicode.name_key(column)) is some(cell) and cell == text
+}
+
+// Whether it has a name with this `name_key` there.
+pub spec fn Row.has_key(self, column: Str, key: Str) -> Bool {
+  @cells.get(unicode.name_key(column)) is some(cell) and unicode.name_key(cell) == key
+}
+
+pub spec fn Row.has_length(self, column: Str, length: Length) -> Bool {
+  @cells.get(unicode.name_key(column)) is some(cell) and Length.read(cell) == length
+}
+
 pub fn Row.mistake(self, message: Str) -> Mistake {
   Mistake { source: @source, line: @line, message }
 }
 
 pub fn Row.cell(self, column: Str) -> Str {
+  claim @has_text(column, result)
+
   @cells.get(unicode.name_key(column)) else panic("the header was checked for this column")
 }
 
 pub fn Row.filled(self, column: Str) -> Str {
+  claim if succeeds { @has_text(column, result) }
+
   cell = @cell(column)
   if cell.is_empty() { fail @mistake("{column} is blank") }
   cell
 }
 
-pub fn Row.figure(self, column: Str) -> Figure { @parse_figure(column, @filled(column)) }
+pub fn Row.figure(self, column: Str) -> Figure {
+  claim if succeeds { @has_length(column, result) }
+
+  @parse_figure(column, @filled(column))
+}
 
 pub fn Row.positive(self, column: Str) -> Figure {
+  claim if succeeds { @has_length(column, result) and result > 0 }
+
   figure = @figure(column)
   if figure <= 0 { fail @mistake("{column} has to be more than 0") }
   figure
