@@ -3,6 +3,7 @@ import unicode { name_key }
 import ./batch { Allowance, Batch, Cut, Figure, Label, Layer, Order, Piece, show }
 import ./fit
 import ./sheet { Mistake, Row }
+import ./written
 
 pub data Files { allowances: Text, chart: Text, orders: Text, inspection: Text }
 
@@ -27,28 +28,40 @@ fn Fabrics.named(edit self, name: Str) -> Text {
 }
 
 pub fn read_batch(files: Files) -> Batch {
+  // The batch has an allowance, an order and a piece for each row of their files, as it's written.
+  claim if succeeds {
+    measurements = result.allowances.map(allowance => allowance.name)
+    allowance_rows = sheet.rows(:allowances, files.allowances, allowance_columns)
+    chart_rows = sheet.rows(:chart, files.chart, chart_columns + measurements)
+    order_rows = sheet.rows(:orders, files.orders, order_columns)
+    piece_rows = sheet.rows(:inspection, files.inspection, inspection_columns + measurements)
+    result.allowances.size == allowance_rows.size
+      and result.orders.size == order_rows.size
+      and result.pieces.size == piece_rows.size
+      and (every at, row in allowance_rows { written.is_allowance_in(row, result.allowances[at]) })
+      and (every at, row in order_rows {
+        written.is_order_in(row, chart_rows, result.allowances, result.orders[at])
+      })
+      and (every at, row in piece_rows {
+        written.is_piece_in(row, result.allowances, result.orders, result.pieces[at])
+      })
+  }
+
   var fabrics = Fabrics {}
   allowances = read_allowances(sheet.rows(:allowances, files.allowances, allowance_columns))
   measurements = allowances.map(allowance => allowance.name)
-  chart = read_chart(sheet.rows(:chart, files.chart, chart_columns + measurements), allowances)
+  chart_rows = sheet.rows(:chart, files.chart, chart_columns + measurements)
+  chart = read_chart(chart_rows, allowances)
   order_rows = sheet.rows(:orders, files.orders, order_columns)
-  orders = read_orders(order_rows, allowances, chart, edit fabrics)
+  orders = read_orders(order_rows, allowances, chart, proof_only(chart_rows[..]), edit fabrics)
   piece_rows = sheet.rows(:inspection, files.inspection, inspection_columns + measurements)
   pieces = read_pieces(piece_rows, allowances, orders, edit fabrics)
   Batch { allowances, orders, pieces }
 }
 
-spec fn is_allowance_in(row: Row, allowance: Allowance) -> Bool {
-  row.has_text("measurement", allowance.name)
-    and row.has_length("under", allowance.under)
-    and row.has_length("over", allowance.over)
-    and row.has_length("min_gap", allowance.min_gap)
-    and row.has_length("max_gap", allowance.max_gap)
-}
-
 fn read_allowances(rows: [Row]) -> List<Allowance> {
   claim if succeeds {
-    result.size == rows.size and every at, row in rows { is_allowance_in(row, result[at]) }
+    result.size == rows.size and every at, row in rows { written.is_allowance_in(row, result[at]) }
   }
 
   var allowances = List<Allowance>(), seen = Set<Text>()
@@ -63,7 +76,7 @@ fn read_allowances(rows: [Row]) -> List<Allowance> {
 }
 
 fn read_allowance(row: Row, edit seen: Set<Text>) -> Allowance {
-  claim if succeeds { is_allowance_in(row, result) }
+  claim if succeeds { written.is_allowance_in(row, result) }
 
   name = unique_name(row, "measurement", edit seen)
   key = name_key(name)
@@ -80,7 +93,35 @@ fn read_allowance(row: Row, edit seen: Set<Text>) -> Allowance {
   Allowance { name, under, over, min_gap, max_gap }
 }
 
+spec fn is_chart_in(rows: [Row], allowances: [Allowance], chart: Chart) -> Bool {
+  every key, cuts in chart {
+    written.is_charted(rows, allowances, key, cuts) and every cut in cuts { cut.alteration == 0 }
+  }
+}
+
 fn read_chart(rows: [Row], allowances: [Allowance]) -> Chart {
+  claim if succeeds { is_chart_in(rows, allowances, result) }
+
+  layers = by_size_and_layer(rows)
+  var chart = Map<Text, List<Cut>>()
+  for (key, layer), row in layers {
+    invariant is_chart_in(rows, allowances, chart)
+
+    other = layers.get((key, layer.other()))
+      else fail row.mistake("size {row.cell("size")} has no {layer.other().name}")
+    if layer == :shell { chart[key] = read_cuts(row, other, allowances) }
+  }
+
+  chart
+}
+
+fn by_size_and_layer(rows: [Row]) -> Map<(Text, Layer), Row> {
+  claim if succeeds {
+    every key, found in result {
+      written.is_row_for(found, key.0, key.1) and any row in rows { identical(row, found) }
+    }
+  }
+
   var layers = Map<(Text, Layer), Row>()
   for row in rows {
     size = row.filled("size")
@@ -92,18 +133,16 @@ fn read_chart(rows: [Row], allowances: [Allowance]) -> Chart {
     layers[(name_key(size), layer)] = row
   }
 
-  var chart = Map<Text, List<Cut>>()
-  for (key, layer), row in layers {
-    other = layers.get((key, layer.other()))
-      else fail row.mistake("size {row.cell("size")} has no {layer.other().name}")
-    if layer == :shell { chart[key] = read_cuts(row, other, allowances) }
-  }
-
-  chart
+  layers
 }
 
 // A size whose own layers don't fit is refused, since sewing it again wouldn't help.
 fn read_cuts(shell: Row, liner: Row, allowances: [Allowance]) -> List<Cut> {
+  claim if succeeds {
+    written.are_cuts_in(shell, liner, allowances, result)
+      and every cut in result { cut.alteration == 0 }
+  }
+
   var cuts = List<Cut>()
   for allowance in allowances {
     cut = Cut { shell: shell.positive(allowance.name), liner: liner.positive(allowance.name) }
@@ -123,36 +162,70 @@ fn read_orders(
   rows: [Row],
   allowances: [Allowance],
   chart: Chart,
+  chart_rows: ProofOnly<[Row]>,
   edit fabrics: Fabrics,
 ) -> List<Order> {
+  proved require is_chart_in(chart_rows, allowances, chart)
+  claim if succeeds {
+    result.size == rows.size
+      and every at, row in rows { written.is_order_in(row, chart_rows, allowances, result[at]) }
+  }
+
   var orders = List<Order>(), seen = Set<Text>()
   for row in rows {
     id = unique_name(row, "order", edit seen)
-    size = row.filled("size")
-    charted = chart.get(name_key(size)) else fail row.mistake("size {size} isn't in the chart")
-    shell_fabric = fabrics.named(row.filled("shell_fabric"))
-    liner_fabric = fabrics.named(row.filled("liner_fabric"))
-    orders.push(Order {
-      id,
-      size,
-      shell_fabric,
-      liner_fabric,
-      cuts: altered(row, allowances, charted),
-    })
+    orders.push(read_order(row, id, allowances, chart, chart_rows, edit fabrics))
   }
 
   orders
 }
 
+fn read_order(
+  row: Row,
+  id: Str,
+  allowances: [Allowance],
+  chart: Chart,
+  chart_rows: ProofOnly<[Row]>,
+  edit fabrics: Fabrics,
+) -> Order {
+  proved require row.has_text("order", id) and is_chart_in(chart_rows, allowances, chart)
+  claim if succeeds { written.is_order_in(row, chart_rows, allowances, result) }
+
+  size = row.filled("size")
+  charted = chart.get(name_key(size)) else fail row.mistake("size {size} isn't in the chart")
+  shell_fabric = fabrics.named(row.filled("shell_fabric"))
+  liner_fabric = fabrics.named(row.filled("liner_fabric"))
+  cuts = altered(row, allowances, charted)
+  prove written.is_charted(chart_rows, allowances, name_key(size), cuts)
+  Order { id, size, shell_fabric, liner_fabric, cuts }
+}
+
 // Applies the row's alterations, which are written as in "sleeve +3; back length -1.5".
 fn altered(row: Row, allowances: [Allowance], take cuts: List<Cut>) -> List<Cut> {
-  var seen = Set<Int>()
-  for part in row.cell("alterations").split(';') {
-    if part.is_blank() { continue }
-    (name, amount) = read_alteration(row, part.trim())
-    at = allowances.find_where(allowance => name_key(allowance.name) == name_key(name))
-      else fail row.mistake("there's no measurement \"{name}\" to alter")
-    if not seen.add(at) { fail row.mistake("{name} is altered twice") }
+  proved require cuts.size == allowances.size and every cut in cuts { cut.alteration == 0 }
+  claim if succeeds {
+    written.are_alterations(row.items("alterations"), allowances, result)
+  }
+
+  claim if succeeds {
+    every at, cut in old cuts {
+      result[at].shell == cut.shell and result[at].liner == cut.liner
+    }
+  }
+
+  texts = row.items("alterations")
+  var altered_at = List<Size>()
+  for count, text in texts {
+    invariant altered_at.size == count and cuts.size == allowances.size
+    invariant every done, at in altered_at {
+      at < cuts.size and written.is_alteration(texts[done], allowances[at], cuts[at].alteration)
+    }
+
+    invariant every at, cut in cuts { cut.alteration == 0 or altered_at.has(at) }
+
+    Alteration { name, at, amount } = read_alteration(row, allowances, text)
+    if altered_at.has(at) { fail row.mistake("{name} is altered twice") }
+    altered_at.push(at)
     cuts[at].alteration = amount
     if cuts[at].intended(:shell) <= 0 or cuts[at].intended(:liner) <= 0 {
       fail row.mistake("the alteration leaves no {name}")
@@ -162,31 +235,25 @@ fn altered(row: Row, allowances: [Allowance], take cuts: List<Cut>) -> List<Cut>
   cuts
 }
 
+// `name` is the measurement as it was typed, and `at` is its position among the allowances.
+data Alteration { name: Text, at: Size, amount: Figure }
+
 // The sign is required, because "sleeve 34" could mean a finished length.
-fn read_alteration(row: Row, text: Str) -> (Text, Figure) {
-  if text.cut_last(' ') is (name, some(amount)) and amount.get(0) is some('+' | '-') {
-    return (name.trim(), row.parse_figure("the alteration", amount))
+fn read_alteration(row: Row, allowances: [Allowance], text: Str) -> Alteration {
+  claim if succeeds {
+    result.at < allowances.size
+      and written.is_alteration(text, allowances[result.at], result.amount)
+  }
+
+  if text.cut_last(' ') is (typed, some(signed)) and signed.get(0) is some('+' | '-') {
+    name = typed.trim()
+    amount = row.parse_figure("the alteration", signed)
+    at = allowances.find_where(allowance => name_key(allowance.name) == name_key(name))
+      else fail row.mistake("there's no measurement \"{name}\" to alter")
+    return Alteration { name, at, amount }
   }
 
   fail row.mistake("write an alteration as in \"sleeve +1.5\", and not \"{text}\"")
-}
-
-spec fn is_label_in(row: Row, orders: [Order], label: Label) -> Bool {
-  match label {
-    :order(order) => order < orders.size and row.has_key("label", name_key(orders[order].id))
-    :blank => row.has_key("label", "")
-    :unknown(name) => row.has_text("label", name)
-      and every order in orders { not row.has_key("label", name_key(order.id)) }
-  }
-}
-
-spec fn is_piece_in(row: Row, allowances: [Allowance], orders: [Order], piece: Piece) -> Bool {
-  row.has_text("piece", piece.id)
-    and row.has_key("layer", piece.layer.name)
-    and row.has_key("fabric", name_key(piece.fabric))
-    and is_label_in(row, orders, piece.label)
-    and piece.readings.size == allowances.size
-    and every at, allowance in allowances { row.has_length(allowance.name, piece.readings[at]) }
 }
 
 fn read_pieces(
@@ -197,14 +264,15 @@ fn read_pieces(
 ) -> List<Piece> {
   claim if succeeds {
     result.size == rows.size
-      and every at, row in rows { is_piece_in(row, allowances, orders, result[at]) }
+      and every at, row in rows { written.is_piece_in(row, allowances, orders, result[at]) }
   }
 
   labels = labels_of(orders)
   var pieces = List<Piece>(), seen = Set<Text>()
   for at, row in rows {
-    invariant pieces.size == at
-      and every done in 0..at { is_piece_in(rows[done], allowances, orders, pieces[done]) }
+    invariant pieces.size == at and every done in 0..at {
+      written.is_piece_in(rows[done], allowances, orders, pieces[done])
+    }
 
     piece = Piece {
       id: unique_name(row, "piece", edit seen),
@@ -214,7 +282,7 @@ fn read_pieces(
       readings: read_readings(row, allowances),
     }
 
-    prove is_piece_in(row, allowances, orders, piece)
+    prove written.is_piece_in(row, allowances, orders, piece)
     pieces.push(piece)
   }
 
@@ -236,7 +304,7 @@ fn labels_of(orders: [Order]) -> Map<Text, Size> {
 
 fn read_label(row: Row, orders: ProofOnly<[Order]>, labels: Map<Text, Size>) -> Label {
   proved require are_labels_of(orders, labels)
-  claim is_label_in(row, orders, result)
+  claim written.is_label_in(row, orders, result)
 
   cell = row.cell("label")
   key = name_key(cell)

@@ -77,6 +77,11 @@ pub fn Row.cell(self, column: Str) -> Str {
   @cells.get(unicode.name_key(column)) else panic("the header was checked for this column")
 }
 
+// The items of a cell that's a list, with semicolons between them.
+pub fn Row.items(self, column: Str) -> List<Text> {
+  @cell(column).split(';').filter(part => not part.is_blank()).map(part => "{part.trim()}")
+}
+
 pub fn Row.filled(self, column: Str) -> Str {
   claim if succeeds { @has_text(column, result) }
 

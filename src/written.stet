@@ -1,0 +1,96 @@
+// What it means for a value to be the one that's written in a row. input.stet is proved against
+// these, since the audit has to trust what was read.
+import unicode { name_key }
+import ./batch { Allowance, Cut, Figure, Label, Layer, Length, Order, Piece }
+import ./sheet { Row }
+
+pub spec fn is_allowance_in(row: Row, allowance: Allowance) -> Bool {
+  row.has_text("measurement", allowance.name)
+    and row.has_length("under", allowance.under)
+    and row.has_length("over", allowance.over)
+    and row.has_length("min_gap", allowance.min_gap)
+    and row.has_length("max_gap", allowance.max_gap)
+}
+
+pub spec fn is_row_for(row: Row, size_key: Str, layer: Layer) -> Bool {
+  row.has_key("size", size_key) and row.has_key("layer", layer.name)
+}
+
+// The cuts have these two rows' lengths, which fit each other.
+pub spec fn are_cuts_in(shell: Row, liner: Row, allowances: [Allowance], cuts: [Cut]) -> Bool {
+  cuts.size == allowances.size and every at, allowance in allowances {
+    shell.has_length(allowance.name, cuts[at].shell)
+      and liner.has_length(allowance.name, cuts[at].liner)
+      and allowance.min_gap <= cuts[at].shell - cuts[at].liner <= allowance.max_gap
+  }
+}
+
+pub spec fn is_charted(
+  chart_rows: [Row],
+  allowances: [Allowance],
+  size_key: Str,
+  cuts: [Cut],
+) -> Bool {
+  opaque
+  any shell in chart_rows {
+    any liner in chart_rows {
+      is_row_for(shell, size_key, :shell)
+        and is_row_for(liner, size_key, :liner)
+        and are_cuts_in(shell, liner, allowances, cuts)
+    }
+  }
+}
+
+pub spec fn is_order_in(
+  row: Row,
+  chart_rows: [Row],
+  allowances: [Allowance],
+  order: Order,
+) -> Bool {
+  opaque
+  row.has_text("order", order.id)
+    and row.has_text("size", order.size)
+    and row.has_key("shell_fabric", name_key(order.shell_fabric))
+    and row.has_key("liner_fabric", name_key(order.liner_fabric))
+    and is_charted(chart_rows, allowances, name_key(order.size), order.cuts)
+    and are_alterations(row.items("alterations"), allowances, order.cuts)
+}
+
+// Whether the text is this measurement's name, and then this amount with its sign.
+pub spec fn is_alteration(text: Str, allowance: Allowance, amount: Figure) -> Bool {
+  text.cut_last(' ') is (name, some(signed))
+    and name_key(name.trim()) == name_key(allowance.name)
+    and Length.read(signed) == amount
+}
+
+// Each alteration that's written is made, and no other is.
+pub spec fn are_alterations(written: [Text], allowances: [Allowance], cuts: [Cut]) -> Bool {
+  opaque
+  cuts.size == allowances.size
+    and (every text in written {
+      any at, cut in cuts { is_alteration(text, allowances[at], cut.alteration) }
+    })
+    and every at, cut in cuts {
+      cut.alteration == 0
+        or any text in written { is_alteration(text, allowances[at], cut.alteration) }
+    }
+}
+
+pub spec fn is_label_in(row: Row, orders: [Order], label: Label) -> Bool {
+  match label {
+    :order(order) => order < orders.size and row.has_key("label", name_key(orders[order].id))
+    :blank => row.has_key("label", "")
+    :unknown(name) => row.has_text("label", name)
+      and every order in orders { not row.has_key("label", name_key(order.id)) }
+  }
+}
+
+pub spec fn is_piece_in(row: Row, allowances: [Allowance], orders: [Order], piece: Piece) -> Bool {
+  opaque
+  row.has_text("piece", piece.id)
+    and row.has_key("layer", piece.layer.name)
+    and row.has_key("fabric", name_key(piece.fabric))
+    and is_label_in(row, orders, piece.label)
+    and piece.readings.size == allowances.size
+    and every at, allowance in allowances { row.has_length(allowance.name, piece.readings[at]) }
+}
