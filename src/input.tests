@@ -67,6 +67,7 @@ test "an unclear alteration is refused" {
     == "orders 2: write an alteration as in \"sleeve +1.5\", and not \"{unclear}\""
   expect with_alterations("cuff +1") == "orders 2: there's no measurement \"cuff\" to alter"
   expect with_alterations("sleeve +1; sleeve +1") == "orders 2: sleeve is altered twice"
+  expect with_alterations("sleeve +1; chest +1; Sleeve -1") == "orders 2: Sleeve is altered twice"
   expect with_alterations("sleeve -62") == "orders 2: the alteration leaves no sleeve"
 }
 

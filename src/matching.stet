@@ -22,6 +22,18 @@ pub fn Score.gain(self, count: Size) -> Int {
   (@complete * base + @placed) * base + @unchanged
 }
 
+spec fn is_possible(score: Score, count: Int) -> Bool {
+  0 <= score.complete <= count
+    and 0 <= score.placed <= 2 * count
+    and 0 <= score.unchanged <= 2 * count
+}
+
+// No number of saved relabelings can pay for a remake, nor any number of remakes for a coat.
+pub proof fn gain_ranks_scores(better: Score, worse: Score, count: Size) {
+  require is_possible(better, count), is_possible(worse, count), better > worse
+  claim better.gain(count) > worse.gain(count)
+}
+
 pub fn score(batch: Batch, openings: [Opening], coats: [Coat]) -> Score {
   var total = Score {}
   for at, coat in coats {

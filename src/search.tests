@@ -209,3 +209,32 @@ test "on batches of dozens of orders, the plan is the best and misses no plain s
 
   expect settled >= 30 and made >= 100 and left_out >= 100 and most_rivals >= 30
 }
+
+// In each of these shops, some efforts run out in the middle of the search for the last switch.
+test "however soon the work runs out, a missed switch is reported" {
+  (seed, orders) = each((1566, 4), (2777, 5), (1538, 6), (1389, 7))
+  shop = model.careless_shop(u64(seed), Size(orders))
+  batch = input.read_batch(shop.files())
+  var settled = 0
+  for effort in 0..400_000 by 10_000 {
+    outcome = best_plan(batch, effort)
+    if outcome.unsettled > 0 { continue }
+    _ = checked_switches(shop, outcome)
+    settled += 1
+  }
+
+  expect settled > 0
+}
+
+test "an early stop counts each order in the group that it stopped in, and no other" {
+  batch =
+    batch_of(two_mediums + ["C,L,PBI,quilt,"], ["SA,shell,PBI,A,109,64", "LA,liner,quilt,A,105,62"])
+  expect best_plan(batch, effort: 0).unsettled == 2
+}
+
+test "a ring of liners is reported as switches, though they aren't plain ones" {
+  shop = model.careless_shop(2795, 4)
+  expect shop.plain_switches().all(((piece, _)) => shop.pieces[piece].is_shell)
+  text = report.render(best_plan(input.read_batch(shop.files())))
+  expect text.contains("its label looks switched with that of liner")
+}

@@ -14,6 +14,10 @@ test "a spreadsheet's export is read, whatever its columns' order and case" {
     == [44.0625, 46]
 }
 
+test "a no-break space around a cell is trimmed too" {
+  expect chests("size,chest\nL,\u{a0}44\u{a0}\n\u{a0},\n") == [44]
+}
+
 test "the header has to have exactly the columns asked for" {
   expect refusal("") == "1: there's no column \"size\""
   expect refusal("size\n") == "1: there's no column \"Chest\""
