@@ -22,7 +22,7 @@ pub fn Score.gain(self, count: Size) -> Int {
   (@complete * base + @placed) * base + @unchanged
 }
 
-spec fn is_possible(score: Score, count: Int) -> Bool {
+pub spec fn is_possible(score: Score, count: Int) -> Bool {
   0 <= score.complete <= count
     and 0 <= score.placed <= 2 * count
     and 0 <= score.unchanged <= 2 * count
@@ -35,8 +35,12 @@ pub proof fn gain_ranks_scores(better: Score, worse: Score, count: Size) {
 }
 
 pub fn score(batch: Batch, openings: [Opening], coats: [Coat]) -> Score {
+  claim is_possible(result, coats.size)
+
   var total = Score {}
   for at, coat in coats {
+    invariant is_possible(total, at)
+
     if coat.is_complete() { total.complete += 1 }
     for slot in [coat.shell, coat.liner] {
       piece = slot else continue
@@ -50,6 +54,8 @@ pub fn score(batch: Batch, openings: [Opening], coats: [Coat]) -> Score {
 
 // Returns a coat for each opening. No way to fill the openings has a higher score.
 pub fn ignoring_fit(batch: Batch, openings: [Opening]) -> List<Coat> {
+  claim result.size == openings.size
+
   count = openings.size
   shells = numbered(openings.flat_map(opening => opening.shells))
   liners = numbered(openings.flat_map(opening => opening.liners))
@@ -89,8 +95,10 @@ pub fn ignoring_fit(batch: Batch, openings: [Opening]) -> List<Coat> {
   coats
 }
 
+pub type Work = Int where it > 0
+
 // Roughly what one call of `ignoring_fit` costs: its cells, and a fixed part for setting them up.
-pub fn work(openings: [Opening]) -> Int {
+pub fn work(openings: [Opening]) -> Work {
   shells = Set.of(openings.flat_map(opening => opening.shells))
   liners = Set.of(openings.flat_map(opening => opening.liners))
   (shells.size + openings.size) * (liners.size + openings.size) + 500

@@ -4,7 +4,7 @@
 import ./batch { Batch, Layer }
 import ./fit
 import ./labels
-import ./matching { Score }
+import ./matching { Score, Work }
 import ./openings { Opening }
 import ./plan { Coat, Plan }
 import ./switches
@@ -25,6 +25,7 @@ const polish_price = 20
 pub data Outcome { plan: Plan, unsettled: Size, may_waste_pieces: Bool }
 
 pub fn best_plan(take batch: Batch, effort: Int = usual_effort) -> Outcome {
+  claim terminates
   claim result.plan.batch == old batch
 
   // Making the switches never leaves a worse plan than the one that was found without them.
@@ -69,7 +70,7 @@ type Search {
   score: Score = Score {},
   ceiling: Score,
   effort_left: Int,
-  step_effort: Int,
+  step_effort: Work,
   gave_up: Bool = false,
 }
 
@@ -127,8 +128,17 @@ pub fn reach(batch: Batch, take group: List<Opening>, target: Score, effort: Int
 // Finds a good plan quickly, to prune with and to fall back on. With the shells fixed, choosing the
 // liners is an exact matching, and the other way round, so this takes turns while that helps.
 fn Search.repair(edit self, batch: Batch, group: [Opening], take coats: List<Coat>) {
+  proved require matching.is_possible(@score, group.size)
+
   var fixed = Layer.shell
   loop {
+    invariant matching.is_possible(@score, group.size)
+    decreases (
+      group.size - @score.complete,
+      2 * group.size - @score.placed,
+      2 * group.size - @score.unchanged,
+    )
+
     var narrowed = copy group
     for at, coat in coats {
       narrowed[at] = pinned(batch, group[at], fixed, coat.piece(fixed))
@@ -145,6 +155,9 @@ fn Search.repair(edit self, batch: Batch, group: [Opening], take coats: List<Coa
 
 // `hoped` is `ignoring_fit` of the group as it stands. The group is left as it was found.
 fn Search.explore(edit self, batch: Batch, edit group: List<Opening>, hoped: [Coat]) {
+  claim @effort_left <= old @effort_left
+  decreases max(@effort_left, 0)
+
   bound = matching.score(batch, group, hoped)
   if bound <= @score or @score >= @ceiling { return }
   (at, shell) = first_misfit(batch, hoped) else {
@@ -161,6 +174,9 @@ fn Search.explore(edit self, batch: Batch, edit group: List<Opening>, hoped: [Co
   whole = copy group[at]
   var branches = List<(Score, Opening, List<Coat>)>()
   for narrowed in alternatives(batch, whole, shell) {
+    invariant @effort_left <= old @effort_left
+    invariant branches.is_empty() or @effort_left < old @effort_left
+
     group[at] = narrowed
     @effort_left -= if @is_polishing() { polish_price * @step_effort } else { @step_effort }
     next = matching.ignoring_fit(batch, group)
@@ -169,6 +185,9 @@ fn Search.explore(edit self, batch: Batch, edit group: List<Opening>, hoped: [Co
 
   branches.sort_with((a, b) => a.0 > b.0)
   for (_, narrowed, next) in branches {
+    invariant branches.is_empty() or @effort_left < old @effort_left
+    invariant @effort_left <= old @effort_left
+
     group[at] = narrowed
     @explore(batch, edit group, next)
   }
