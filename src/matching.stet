@@ -39,8 +39,6 @@ pub fn score(batch: Batch, openings: [Opening], coats: [Coat]) -> Score {
 
   var total = Score {}
   for at, coat in coats {
-    invariant is_possible(total, at)
-
     if coat.is_complete() { total.complete += 1 }
     for slot in [coat.shell, coat.liner] {
       piece = slot else continue

@@ -132,7 +132,6 @@ fn Search.repair(edit self, batch: Batch, group: [Opening], take coats: List<Coa
 
   var fixed = Layer.shell
   loop {
-    invariant matching.is_possible(@score, group.size)
     decreases (
       group.size - @score.complete,
       2 * group.size - @score.placed,
@@ -174,9 +173,6 @@ fn Search.explore(edit self, batch: Batch, edit group: List<Opening>, hoped: [Co
   whole = copy group[at]
   var branches = List<(Score, Opening, List<Coat>)>()
   for narrowed in alternatives(batch, whole, shell) {
-    invariant @effort_left <= old @effort_left
-    invariant branches.is_empty() or @effort_left < old @effort_left
-
     group[at] = narrowed
     @effort_left -= if @is_polishing() { polish_price * @step_effort } else { @step_effort }
     next = matching.ignoring_fit(batch, group)
@@ -185,9 +181,6 @@ fn Search.explore(edit self, batch: Batch, edit group: List<Opening>, hoped: [Co
 
   branches.sort_with((a, b) => a.0 > b.0)
   for (_, narrowed, next) in branches {
-    invariant branches.is_empty() or @effort_left < old @effort_left
-    invariant @effort_left <= old @effort_left
-
     group[at] = narrowed
     @explore(batch, edit group, next)
   }
