@@ -37,8 +37,8 @@ pub fn of(plan: Plan) -> Contents {
     result.set_aside.has(piece) != (is_shipped or is_held)
   }
 
-  // No coat is called ready unless it passes under the labels that it has now.
-  claim every order in result.ready { ships_as_labeled(plan, order) }
+  // A coat is called ready just when it passes under the labels that it has now.
+  claim every order: Size { result.ready.has(order) == ships_as_labeled(plan, order) }
 
   // Each relabeling that's needed is asked for, and each missing layer has the right ticket.
   claim every move: Move { result.relabelings.has(move) == is_needed(plan, move) }
