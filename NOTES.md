@@ -1,7 +1,10 @@
 # Notes
 
 ## Open questions
-None.
+- Does rule 9 forbid a better plan that has more relabelings? If a search has stopped early, looking for
+  a switch now and then comes upon a plan with another complete coat or one remake fewer, which takes
+  more relabelings. That plan is kept, since coats and remakes come first, and it's they that the
+  relabelings pay for. If the search didn't stop early, the switches change none of the three counts.
 
 ## Rules that must always hold
 1. A coat is cleared only when its shell and its liner both meet the order, and fit each other within the allowances.
@@ -13,6 +16,7 @@ None.
 7. An omitted alteration is blamed only where it explains all that's wrong with the piece, and never on a piece whose label looks switched.
 8. A plain switch that costs nothing is made and named, unless the report says that the search stopped early.
 9. No switch is made at the cost of a complete coat, another remake or another relabeling.
+10. A batch exits with 0 only if every order ships as it's labeled, and no piece is left over.
 
 ## Other rules
 - The inspection table's fabric is what the inspector saw, and a piece only goes to an order for that fabric. So two labels that were switched between a PBI shell and a Nomex shell are switched back.
