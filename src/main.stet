@@ -75,7 +75,7 @@ fn check_batch(options: Options) -> u8 {
   }
 
   outcome = search.best_plan(batch)
-  io.with_stdout(add => add(report.render(outcome))) catch e {
+  io.write_stdout(report.render(outcome)) catch e {
     return complain(output_lost, "the report is incomplete: {e.text()}")
   }
 
