@@ -29,7 +29,8 @@ exec 3<> pipe 4> pipe 3<&-
 expect_exit 3 >&4
 grep -q 'the report is incomplete' err
 
-printf '\377\n' >> orders.csv
+# A u with an umlaut, as a spreadsheet saves it in Windows-1252.
+printf 'M\374ller,M,PBI,quilt,\n' >> orders.csv
 expect_exit 2 > out
-grep -q '^coats: orders.csv: ' err
+grep -q '^coats: orders.csv, line 3: ' err
 [ ! -s out ]
