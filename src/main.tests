@@ -1,5 +1,5 @@
 // These run the real main on a simulated machine.
-import server/scenarios { CommandResult, run_command }
+import server/scenarios { CommandResult, run_command, write_file }
 import ./samples { files_of }
 
 const arguments = "orders.csv inspection.csv --chart chart.csv --allowances allowances.csv"
@@ -74,6 +74,18 @@ test "the example has each kind of finding" with scenarios {
   scenarios.run(main, autostart: false, files: example_files, () => {
     expect run_command(arguments)
       == CommandResult { exit_code: 1, stdout: example_report.utf8_lossy() }
+  })
+}
+
+test "a byte that isn't UTF-8 is reported by its file and line, wherever it is" with scenarios {
+  (name, contents) = each(example_files.filter(file => file.0.ends_with(".csv")))
+  scenarios.run(main, autostart: false, files: example_files, () => {
+    for at in 0..=contents.size by 7 {
+      write_file(name, concat([contents[..at], [u8(0xbd)], contents[at..]]))
+      line = contents[..at].count(byte => byte == '\n') + 1
+      stderr = "coats: {name}, line {line}: this isn't UTF-8, so save the file as UTF-8 CSV\n"
+      expect run_command(arguments) == CommandResult { exit_code: 2, stderr }
+    }
   })
 }
 
