@@ -30,12 +30,16 @@ fn Options.file(self, source: Source) -> cli.File {
   }
 }
 
+fn Options.text(self, source: Source) -> Text {
+  sheet.decoded(source, io.read(@file(source).path()))
+}
+
 fn read_files(options: Options) -> Files {
   Files {
-    allowances: io.read_text(options.allowances.path()),
-    chart: io.read_text(options.chart.path()),
-    orders: io.read_text(options.orders.path()),
-    inspection: io.read_text(options.inspection.path()),
+    allowances: options.text(:allowances),
+    chart: options.text(:chart),
+    orders: options.text(:orders),
+    inspection: options.text(:inspection),
   }
 }
 
@@ -69,9 +73,11 @@ fn check_batch(options: Options) -> u8 {
   // A run that reports a mistake in the input prints no coat.
   claim if result == 2 { io.printed() == "" }
 
-  files = read_files(options) catch e { return complain(bad_input, "{e.unquoted()}") }
-  batch = input.read_batch(files) catch e {
-    return complain(bad_input, "{options.file(e.source)}, line {e.line}: {e.message}")
+  batch = input.read_batch(read_files(options)) catch e {
+    return complain(bad_input, match e {
+      io.Error(failure) => "{failure.unquoted()}"
+      Mistake(found) => "{options.file(found.source)}, line {found.line}: {found.message}"
+    })
   }
 
   outcome = search.best_plan(batch)

@@ -13,6 +13,13 @@ pub const note_column = "note"
 // Cells are trimmed, and kept by the `name_key` of their column.
 pub type Row { source: Source, line: Int, cells: Map<Text, Text> }
 
+pub fn decoded(source: Source, bytes: [u8]) -> Text {
+  if bytes.utf8() is some(text) { return text }
+  at = bytes.split('\n').list().find_where(line => line.utf8() is none)
+    else panic("lines of UTF-8 make a file of UTF-8")
+  fail Mistake { source, line: at + 1, message: "this isn't UTF-8, so save the file as UTF-8 CSV" }
+}
+
 // Reads a file that has exactly these columns, in any order. An unknown column is refused, because
 // it could be a measurement that would go unchecked.
 pub fn rows(source: Source, text: Str, columns: [Text]) -> List<Row> {
