@@ -52,7 +52,7 @@ spec fn may_serve(batch: Batch, order: Int, piece: Int, layer: Layer) -> Bool {
     and fit.is_as_ordered(batch.allowances, batch.orders[order], batch.pieces[piece])
 }
 
-spec fn is_sound(batch: Batch, order: Int, coat: Coat) -> Bool {
+pub spec fn is_sound(batch: Batch, order: Int, coat: Coat) -> Bool {
   (if coat.shell is some(shell) { may_serve(batch, order, shell, :shell) })
     and (if coat.liner is some(liner) { may_serve(batch, order, liner, :liner) })
     and (if coat.shell is some(shell) and coat.liner is some(liner) {

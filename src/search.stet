@@ -4,6 +4,7 @@
 import ./batch { Batch, Layer }
 import ./fit
 import ./labels
+import ./leftovers
 import ./matching { Score, Work }
 import ./openings { Opening }
 import ./plan { Coat, Plan }
@@ -27,6 +28,9 @@ pub data Outcome { plan: Plan, unsettled: Size, may_waste_pieces: Bool }
 pub fn best_plan(take batch: Batch, effort: Int = usual_effort) -> Outcome {
   claim terminates
   claim result.plan.batch == old batch
+
+  // However early the search stops, no layer is remade while a piece that would do is set aside.
+  claim leftovers.wastes_no_piece(result.plan.batch, result.plan.coats)
 
   // Making the switches never leaves a worse plan than the one that was found without them.
   claim if without_switches(old batch, effort) returns draft {

@@ -45,6 +45,15 @@ fn checked_score(shop: Shop, plan: Plan) -> (Int, Int, Int) {
     total = model.added(total, shop.score(order, choice))
   }
 
+  // No piece that's set aside would do for a layer that's remade.
+  for piece in 0..shop.pieces.size {
+    if used.has(piece) { continue }
+    for order, coat in plan.coats {
+      expect coat.shell is not none or not shop.allows(order, (piece, coat.liner))
+      expect coat.liner is not none or not shop.allows(order, (coat.shell, piece))
+    }
+  }
+
   total
 }
 
@@ -87,6 +96,17 @@ test "a search that's cut short keeps the rules, and says so whenever its plan i
 
   // These shops have to include some that need the branching.
   expect worse >= 10
+}
+
+type Effort = Size where it <= 50_000
+
+test "however early the search stops, it keeps the rules and wastes no piece" (
+  seed: u64,
+  effort: Effort,
+) {
+  for shop in [model.random_shop(seed, 12), model.careless_shop(seed, 12)] {
+    _ = checked_score(shop, best_plan(input.read_batch(shop.files()), effort).plan)
+  }
 }
 
 // Checks that the plan is one of the best, that the report names each plain switch that it makes,
