@@ -17,6 +17,7 @@
 8. A plain switch that costs nothing is made and named, unless the report says that the search stopped early.
 9. No switch is made at the cost of a complete coat, another remake or another relabeling.
 10. A batch exits with 0 only if every order ships as it's labeled, and no piece is left over.
+11. No layer is remade while a piece that would do for it is set aside, even if the search stopped early.
 
 ## Other rules
 - The inspection table's fabric is what the inspector saw, and a piece only goes to an order for that fabric. So two labels that were switched between a PBI shell and a Nomex shell are switched back.

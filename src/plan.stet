@@ -20,6 +20,10 @@ pub fn Coat.is_complete(self) -> Bool { @shell is not none and @liner is not non
 // For each piece, the order that gets it.
 pub fn holders_of(batch: Batch, coats: [Coat]) -> List<Size?> {
   claim if shares_no_piece(coats) { are_holders(batch, coats, result) }
+  claim result.size == batch.pieces.size
+  claim every piece, holder in result {
+    if holder is some(order) { order < coats.size and is_in(piece, coats[order]) }
+  }
 
   var holders = List.filled<Size?>(batch.pieces.size, none)
   for order, coat in coats {

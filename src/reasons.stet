@@ -115,10 +115,9 @@ fn obstacle(plan: Plan, at: Size, piece: Piece, holder: Size?) -> Text {
     gap
   } else if piece.label is :unknown(_) {
     "may belong to another batch"
-  } else if holder is some(other) {
-    "is of more use to {batch.orders[other].id}"
   } else {
-    "the search stopped before placing it"
+    other = holder else panic("a piece that would do for a remade layer isn't set aside")
+    "is of more use to {batch.orders[other].id}"
   }
 }
 

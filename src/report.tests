@@ -103,7 +103,6 @@ test "the report gives each order and piece just what the plan does" (
   expect entries(text, "REMAKE") == remade
   expect entries(text, "SET ASIDE") == unused
   expect text.contains("The search stopped early") == (outcome.unsettled > 0)
-  expect not text.contains("stopped before placing") or outcome.may_waste_pieces
 }
 
 fn tag(shop: model.Shop, piece: Size) -> Text {
@@ -208,11 +207,9 @@ test "the drawn reports have every kind of line" {
   }
 }
 
-test "a piece that only an early stop left unplaced says so" {
-  batch = batch_of(["A,M,PBI,quilt,"], ["S,shell,PBI,A,110,64"])
-  plan = plan.audit(batch, [plan.Coat {}]) else panic("an empty coat breaks no rule")
+test "an early stop that may have cost a coat or a remake says so" {
+  plan = search.best_plan(batch_of(["A,M,PBI,quilt,"], ["S,shell,PBI,A,110,64"])).plan
   text = render(Outcome { plan, unsettled: 1, may_waste_pieces: true })
   expect text.lines()[1]
     == "The search stopped early for 1 order. This plan keeps every rule, but a better one may exist."
-  expect text.contains("it meets A, but the search stopped before placing it")
 }

@@ -45,6 +45,8 @@ pub fn best_plan(take batch: Batch, effort: Int = usual_effort) -> Outcome {
     panic("a switch cost a coat, a remake or a relabeling")
   }
 
+  leftovers.place(batch, edit draft.coats)
+
   unsettled = draft.groups.sum(group => if group.gave_up { group.openings.size } else { 0 })
   plan = plan.audit(batch, draft.coats) else panic("the search proposed a plan that breaks a rule")
   Outcome { plan, unsettled, may_waste_pieces: draft.may_waste_pieces }

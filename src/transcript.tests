@@ -162,7 +162,7 @@ fn Transcript.obstacle(self, order: Int, piece: Size) -> Text {
   }
 
   if made.label == @choices.size { return "may belong to another batch" }
-  holder = @holder(piece) else return "the search stopped before placing it"
+  holder = @holder(piece) else panic("a piece that would do is set aside")
   "is of more use to O{holder}"
 }
 
