@@ -95,6 +95,12 @@ fn search_group(batch: Batch, take group: List<Opening>, effort: Int) -> Search 
 
   if first_misfit(batch, hoped) is not none { search.repair(batch, group, hoped) }
   search.explore(batch, edit group, hoped)
+
+  // The best so far may be from a branch that ruled out some useful pieces.
+  if search.gave_up {
+    for layer in Layer.all { search.repair(batch, group, search.best, first_fixed: layer) }
+  }
+
   search
 }
 
@@ -133,10 +139,17 @@ pub fn reach(batch: Batch, take group: List<Opening>, target: Score, effort: Int
 
 // Finds a good plan quickly, to prune with and to fall back on. With the shells fixed, choosing the
 // liners is an exact matching, and the other way round, so this takes turns while that helps.
-fn Search.repair(edit self, batch: Batch, group: [Opening], take coats: List<Coat>) {
+fn Search.repair(
+  edit self,
+  batch: Batch,
+  group: [Opening],
+  take coats: List<Coat>,
+  first_fixed: Layer = :shell,
+) {
   proved require matching.is_possible(@score, group.size)
+  claim matching.is_possible(@score, group.size)
 
-  var fixed = Layer.shell
+  var fixed = first_fixed
   loop {
     decreases (
       group.size - @score.complete,
@@ -160,7 +173,11 @@ fn Search.repair(edit self, batch: Batch, group: [Opening], take coats: List<Coa
 
 // `hoped` is `ignoring_fit` of the group as it stands. The group is left as it was found.
 fn Search.explore(edit self, batch: Batch, edit group: List<Opening>, hoped: [Coat]) {
-  claim @effort_left <= old @effort_left
+  claim @effort_left <= old @effort_left and group.size == old group.size
+  claim if hoped.size == group.size and matching.is_possible(old @score, group.size) {
+    matching.is_possible(@score, group.size)
+  }
+
   decreases max(@effort_left, 0)
 
   bound = matching.score(batch, group, hoped)

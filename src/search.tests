@@ -311,3 +311,24 @@ test "a search that stops early doesn't remake a liner while one that would do i
   // Several liners meet O2, and not all of them are needed elsewhere.
   expect best_plan(batch).plan.coats[2] != Coat {}
 }
+
+test "a search that stops early leaves nothing to gain by sharing out one layer afresh" {
+  set_time_limit(120s)
+  var stopped = 0
+  for seed in 0..200 {
+    batch = input.read_batch(model.random_shop(u64(seed), 12).files())
+    for group in openings.rivals(openings.find(batch, labels.passing_coats(batch))) {
+      search = search_group(batch, group, effort: 200 * seed)
+      if search.gave_up { stopped += 1 }
+      for fixed in Layer.all {
+        narrowed = List.filled_by(
+          group.size,
+          at => pinned(batch, group[at], fixed, search.best[at].piece(fixed)),
+        )
+        expect matching.score(batch, group, matching.ignoring_fit(batch, narrowed)) <= search.score
+      }
+    }
+  }
+
+  expect stopped >= 50
+}
