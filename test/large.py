@@ -20,14 +20,20 @@ def write(name, header, rows):
         file.writelines(",".join(map(str, row)) + "\n" for row in [header, *rows])
 
 
-def run(title, count, sizes, fabrics, alterations, noise, mislabeled, omitted, traded=0):
-    """Returns the summary's lines. `mislabeled`, `omitted` and `traded` are shares of the pieces."""
+def run(title, count, sizes, fabrics, alterations, noise, mislabeled, omitted, traded=0,
+        sewn=None):
+    """Returns the summary's lines. `mislabeled`, `omitted` and `traded` are shares of the pieces.
+
+    If `sewn` is given, only that many of the orders have pieces.
+    """
     rng = random.Random(1)
     orders, pieces = {}, {}
     for number in range(count):
         size, fabric = rng.randrange(sizes), f"F{rng.randrange(fabrics)}"
         changes = [0, rng.choice(alterations), rng.choice(alterations)]
         orders[f"O{number}"] = (size, fabric, changes)
+        if sewn is not None and number >= sewn:
+            continue
         for layer in ["shell", "liner"]:
             made = [0, 0, 0] if rng.random() < omitted else changes
             readings = [a + b + rng.randint(-noise, noise) for a, b in zip(charted(size, layer), made)]
@@ -100,6 +106,8 @@ run("a week", 2000, 12, 3, custom, noise=10, mislabeled=0.03, omitted=0.02)
 run("a stock run", 300, 3, 1, [0], noise=10, mislabeled=0.03, omitted=0.02)
 run("a quarter", 12000, 12, 4, custom, noise=10, mislabeled=0.03, omitted=0.02)
 run("one size, mixed up", 1000, 1, 1, [0], noise=11, mislabeled=1, omitted=0)
+run("a day's pieces and a long order book", 40000, 1, 1, [0], noise=10, mislabeled=0.03, omitted=0,
+    sewn=50)
 
 # Traded labels mustn't make the search stop early. In the last, many switches would cost something.
 for title, sizes, fabrics, alterations, omitted in [
