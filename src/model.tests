@@ -163,6 +163,17 @@ pub fn graded_shop(seed: u64, order_count: Size) -> Shop {
   shop
 }
 
+// The same pieces, with `copies` more of each order, which haven't been sewn yet.
+pub fn Shop.with_backlog(self, copies: Size) -> Shop {
+  var shop = copy self
+  for _ in 0..copies { shop.orders += @orders }
+  for edit made in shop.pieces {
+    if made.label == @orders.size { made.label = shop.orders.size }
+  }
+
+  shop
+}
+
 // A piece for the order. Now and then it's unaltered, in any fabric, or a step past a limit.
 fn Shop.sewn(self, edit rng: random.Rng, order: Size, is_shell: Bool) -> Made {
   want = @orders[order]

@@ -1,3 +1,5 @@
+import ./input
+import ./model { Shop }
 import ./samples { batch_of }
 
 test "an opening is offered only the free pieces of its own fabric and measurements" {
@@ -27,4 +29,21 @@ test "orders are rivals if a chain of wanted pieces links them" {
     Opening { order: 4, shells: [], liners: [] },
   ])
   expect groups.map(group => group.map(opening => opening.order)) == [[0, 2, 3], [1], [4]]
+}
+
+fn opening_count(shop: Shop) -> Size {
+  batch = input.read_batch(shop.files())
+  find(batch, labels.passing_coats(batch)).size
+}
+
+type OrderCount = Size where it <= 4
+
+test "once there are more alike orders than pieces, further ones add nothing to the search" (
+  seed: u64,
+  orders: OrderCount,
+) {
+  for shop in [model.random_shop(seed, orders), model.varied_shop(seed, orders)] {
+    enough = shop.pieces.size
+    expect opening_count(shop.with_backlog(2 * enough)) == opening_count(shop.with_backlog(enough))
+  }
 }

@@ -230,6 +230,25 @@ test "on batches of dozens of orders, the plan is the best and misses no plain s
   expect settled >= 30 and made >= 100 and left_out >= 100 and most_rivals >= 30
 }
 
+test "with many orders still to be sewn, the plan is the best and misses no plain switch" {
+  set_time_limit(120s)
+  var settled = 0
+  for seed in 0..100 {
+    for drawn in [model.careless_shop(u64(seed), 3), model.random_shop(u64(seed), 1 + seed % 2)] {
+      shop = drawn.with_backlog(5)
+      outcome = best_plan(input.read_batch(shop.files()), effort: 1_000_000)
+      score = checked_score(shop, outcome.plan)
+      best = shop.best_score()
+      expect outcome.may_waste_pieces or (score.0, score.1) == (best.0, best.1)
+      if outcome.unsettled > 0 { continue }
+      _ = checked_switches(shop, outcome)
+      settled += 1
+    }
+  }
+
+  expect settled >= 100
+}
+
 // In each of these shops, some efforts run out in the middle of the search for the last switch.
 test "however soon the work runs out, a missed switch is reported" {
   (seed, orders) = each((1566, 4), (2777, 5), (1538, 6), (1389, 7))
