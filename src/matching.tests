@@ -31,5 +31,5 @@ test "labels stay as they are when nothing is gained" {
 }
 
 test "an order with no candidates gets nothing" {
-  expect matched(["A,M,PBI,quilt,"], []) == [Coat {}]
+  expect matched(["A,M,PBI,quilt,"], ["large,shell,PBI,A,118,66"]) == [Coat {}]
 }

@@ -12,9 +12,13 @@ pub fn Opening.candidates(edit self, layer: Layer) -> edit List<Size> {
 }
 
 // `passing` has an item for each order, as `labels.passing_coats` returns it.
+//
+// Orders that no label names, and that the same pieces meet, can stand in for each other. No more
+// of them can get a piece than there are such pieces, so the rest are left out.
 pub fn find(batch: Batch, passing: [Pair?]) -> List<Opening> {
   free = free_pieces(batch, passing)
-  var openings = List<Opening>()
+  by_label = labels.pieces_by_label(batch)
+  var openings = List<Opening>(), stand_ins = Map<List<Size>, Int>()
   for at, order in batch.orders {
     if passing[at] is not none { continue }
     var opening = Opening { order: at, shells: [], liners: [] }
@@ -23,6 +27,13 @@ pub fn find(batch: Batch, passing: [Pair?]) -> List<Opening> {
       if fit.meets(batch.allowances, order, piece) {
         opening.candidates(piece.layer).push(candidate)
       }
+    }
+
+    if by_label[at].is_empty() {
+      candidates = opening.shells + opening.liners
+      edit count = stand_ins.get_or_insert(candidates, 0)
+      if count == candidates.size { continue }
+      count += 1
     }
 
     openings.push(opening)
