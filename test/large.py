@@ -7,7 +7,7 @@ import subprocess
 import time
 
 MEASUREMENTS = ["chest", "sleeve", "back"]
-TOLERANCE, MIN_GAP, MAX_GAP, CHART_GAP = 10, 45, 75, 60
+TOLERANCE, CHART_GAP = 10, 60
 
 
 def charted(size, layer):
@@ -21,12 +21,14 @@ def write(name, header, rows):
 
 
 def run(title, count, sizes, fabrics, alterations, noise, mislabeled, omitted, traded=0,
-        sewn=None):
+        sewn=None, slack=15):
     """Returns the summary's lines. `mislabeled`, `omitted` and `traded` are shares of the pieces.
 
-    If `sewn` is given, only that many of the orders have pieces.
+    If `sewn` is given, only that many of the orders have pieces. A gap may differ from the chart's
+    by `slack`.
     """
     rng = random.Random(1)
+    min_gap, max_gap = CHART_GAP - slack, CHART_GAP + slack
     orders, pieces = {}, {}
     for number in range(count):
         size, fabric = rng.randrange(sizes), f"F{rng.randrange(fabrics)}"
@@ -51,7 +53,7 @@ def run(title, count, sizes, fabrics, alterations, noise, mislabeled, omitted, t
         pieces[one][2], pieces[other][2] = pieces[other][2], pieces[one][2]
 
     write("allowances.csv", ["measurement", "under", "over", "min_gap", "max_gap"],
-          [[name, TOLERANCE, TOLERANCE, MIN_GAP, MAX_GAP] for name in MEASUREMENTS])
+          [[name, TOLERANCE, TOLERANCE, min_gap, max_gap] for name in MEASUREMENTS])
     write("chart.csv", ["size", "layer", *MEASUREMENTS],
           [[size, layer, *charted(size, layer)] for size in range(sizes) for layer in ["shell", "liner"]])
     write("orders.csv", ["order", "size", "shell_fabric", "liner_fabric", "alterations"],
@@ -81,7 +83,7 @@ def run(title, count, sizes, fabrics, alterations, noise, mislabeled, omitted, t
                 for reading, length, change in zip(pieces[name][3:], charted(size, layer), changes):
                     assert abs(reading - length - change) <= TOLERANCE, row
             for outer, inner in zip(pieces[shell][3:], pieces[liner][3:]):
-                assert MIN_GAP <= outer - inner <= MAX_GAP, row
+                assert min_gap <= outer - inner <= max_gap, row
 
     # If all was sewn right, a trade between unlike orders costs nothing to undo. So it's named, unless
     # one of its pieces is in another switch.
@@ -108,6 +110,12 @@ run("a quarter", 12000, 12, 4, custom, noise=10, mislabeled=0.03, omitted=0.02)
 run("one size, mixed up", 1000, 1, 1, [0], noise=11, mislabeled=1, omitted=0)
 run("a day's pieces and a long order book", 40000, 1, 1, [0], noise=10, mislabeled=0.03, omitted=0,
     sewn=50)
+
+# A group of orders whose search can't tell that it has the most coats uses all of its effort, which
+# is about a second's worth. These batches have dozens of groups, so none of them may.
+for title, noise, slack in [("many stock sizes", 11, 10), ("many stock sizes, tight gaps", 10, 5)]:
+    summary = run(title, 2000, 20, 4, [0], noise, mislabeled=0.03, omitted=0, slack=slack)
+    assert "a better one may exist" not in summary[-1]
 
 # Traded labels mustn't make the search stop early. In the last, many switches would cost something.
 for title, sizes, fabrics, alterations, omitted in [
