@@ -163,6 +163,24 @@ pub fn graded_shop(seed: u64, order_count: Size) -> Shop {
   shop
 }
 
+// Every order is the same, and every piece meets it, but few of the layers fit each other.
+pub fn stock_shop(seed: u64, order_count: Size) -> Shop {
+  var rng = random.new(seed)
+  var shop = one_size_shop(Limits { under: 1, over: 1, min_gap: 10, max_gap: 10 + rng.below(2) })
+  for order in 0..order_count {
+    shop.orders.push(Want { shell_fabric: 0, liner_fabric: 0, alterations: [0, 0] })
+    for is_shell in [true, false] {
+      for _ in 0..[0, 1, 1, 1, 1, 2][rng.below(6)] {
+        readings =
+          shop.measurements().map(at => shop.intended(order, is_shell, at) + rng.below(3) - 1)
+        shop.pieces.push(Made { is_shell, fabric: 0, label: order, readings })
+      }
+    }
+  }
+
+  shop
+}
+
 // The same pieces, with `copies` more of each order, which haven't been sewn yet.
 pub fn Shop.with_backlog(self, copies: Size) -> Shop {
   var shop = copy self

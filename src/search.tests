@@ -98,6 +98,17 @@ test "a search that's cut short keeps the rules, and says so whenever its plan i
   expect worse >= 10
 }
 
+test "among alike orders, a search knows just when it has the most coats and the fewest remakes" (
+  seed: u64,
+  orders: OrderCount,
+) {
+  shop = model.stock_shop(seed, orders)
+  outcome = best_plan(input.read_batch(shop.files()), effort: 0)
+  (score, best) = (checked_score(shop, outcome.plan), shop.best_score())
+  expect outcome.may_waste_pieces == ((score.0, score.1) != (best.0, best.1))
+  expect outcome.unsettled > 0 or score == best
+}
+
 type Effort = Size where it <= 50_000
 
 test "however early the search stops, it keeps the rules and wastes no piece" (
