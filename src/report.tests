@@ -33,8 +33,15 @@ test "a name can't forge a line or send an escape" {
   expect text.lines().size == 5 and not text.contains("\u{1b}")
 }
 
+// Only a search can tell that neither of A's own pieces is of use, since neither fits anything.
 test "a search that stopped early is reported" {
-  batch = batch_of(["A,M,PBI,quilt,"], ["S,shell,PBI,A,109,64", "L,liner,quilt,A,105,62"])
+  batch = batch_of(
+    ["A,M,PBI,quilt,"],
+    [
+      "S,shell,PBI,A,109,65", "L,liner,quilt,A,105,61.5", "T,shell,PBI,,109,63.5",
+      "M,liner,quilt,,104,61.5",
+    ],
+  )
   expect render(search.best_plan(batch, effort: 0))
     .contains("The search stopped early for 1 order.")
   expect not render(search.best_plan(batch)).contains("stopped")
@@ -43,7 +50,7 @@ test "a search that stopped early is reported" {
 test "a search that could only have saved relabelings says so" {
   batch = batch_of(
     ["A,M,PBI,quilt,"],
-    ["S,shell,PBI,A,109,64", "L,liner,quilt,A,105,62", "spare,liner,quilt,,103,62"],
+    ["S,shell,PBI,,109,64", "L,liner,quilt,A,105,62", "spare,liner,quilt,,103,62"],
   )
   expect render(search.best_plan(batch, effort: 0)).contains("No plan completes more coats, but")
 }

@@ -2,6 +2,7 @@
 // branch and bound: it shares out the pieces as if all layers fitted, and wherever a shell doesn't
 // fit its liner, tries each way to narrow that order's choices, the most promising first.
 import ./batch { Batch, Layer }
+import ./ceiling
 import ./fit
 import ./labels
 import ./leftovers
@@ -93,7 +94,11 @@ fn search_group(batch: Batch, take group: List<Opening>, effort: Int) -> Search 
     step_effort: matching.work(group),
   }
 
-  if first_misfit(batch, hoped) is not none { search.repair(batch, group, hoped) }
+  if first_misfit(batch, hoped) is not none {
+    search.ceiling = ceiling.of(batch, group, search.ceiling)
+    search.repair(batch, group, hoped)
+  }
+
   search.explore(batch, edit group, hoped)
 
   // The best so far may be from a branch that ruled out some useful pieces.

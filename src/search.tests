@@ -266,7 +266,7 @@ test "however soon the work runs out, a missed switch is reported" {
   shop = model.careless_shop(u64(seed), Size(orders))
   batch = input.read_batch(shop.files())
   var settled = 0
-  for effort in 0..400_000 by 10_000 {
+  for effort in List.filled_by(40, at => at * 10_000) + [usual_effort] {
     outcome = best_plan(batch, effort)
     if outcome.unsettled > 0 { continue }
     _ = checked_switches(shop, outcome)
@@ -277,8 +277,13 @@ test "however soon the work runs out, a missed switch is reported" {
 }
 
 test "an early stop counts each order in the group that it stopped in, and no other" {
-  batch =
-    batch_of(two_mediums + ["C,L,PBI,quilt,"], ["SA,shell,PBI,A,109,64", "LA,liner,quilt,A,105,62"])
+  batch = batch_of(
+    ["A,M,PBI,quilt,", "B,M,PBI,wool,", "C,L,PBI,quilt,"],
+    [
+      "S,shell,PBI,,109,64", "LA,liner,quilt,A,105,62", "L,liner,quilt,,103,62",
+      "SC,shell,PBI,C,118,66",
+    ],
+  )
   expect best_plan(batch, effort: 0).unsettled == 2
 }
 
