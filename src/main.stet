@@ -55,6 +55,10 @@ fn complain(exit_code: u8, message: Str) -> u8 {
 fn main() -> u8 {
   claim every check_batch(_) returned exit_code { result == exit_code }
 
+  // The batch is always checked, unless the command line asks for help or is wrong.
+  claim check_batch(_) returned _ or any cli.report(_) returned exit_code { result == exit_code }
+  claim after cli.read(_, _, _, _, _) returned _ { check_batch(_) returned _ }
+
   options = cli.read<Options>("coats") catch e { return cli.report(e) }
   check_batch(options)
 }
