@@ -96,11 +96,11 @@ pub fn untangle(batch: Batch, edit coats: List<Coat>) {
       if batch.pieces[present].label == :order(giver) { continue }
       if partner(batch, coats, giver, layer) is not none { continue }
 
-      // Look for a piece with this order's label that `giver` could have in return.
+      // Look for a piece with this order's label that `giver` could have in return. It can't be in
+      // a switch now, since that would be with this order, whose piece has the giver's label.
       for returned in by_label[order] {
         holder = holders[returned] else continue
         if batch.pieces[returned].layer != layer { continue }
-        if partner(batch, coats, holder, layer) is not none { continue }
         if not can_take(batch, coats[giver], giver, returned) { continue }
         if not can_take(batch, coats[holder], holder, present) { continue }
         coats[giver] = coats[giver].using(layer, returned)
