@@ -25,6 +25,7 @@
 - A good piece may leave a coat that fails, if that makes a better plan. Orders have no due dates, so none is preferred.
 - Names of orders, pieces, sizes, fabrics and measurements are compared without regard to case or surrounding spaces.
 - A mistake in the input stops the run with its file and line, and no coat is cleared. Of several, just one is reported, and it needn't be the earliest. Mistakes include a byte that isn't UTF-8, a blank reading, an unknown column, a repeated order or piece, and an alteration with no sign or for the same measurement twice.
+- A batch is refused if more than 32,767 failing orders compete for the same pieces. Alike orders with no pieces of their own only count up to the number of pieces that meet them.
 - A chart size whose own shell and liner don't fit within the allowances is refused, even if no order uses it.
 - Chart lengths, readings and altered lengths have to be above 0. No number in a file may be beyond a million.
 - A label may be on several pieces of one layer. If several pairs pass, the coat is the one nearest the order, or the first listed on a tie, and the others are free for other orders.

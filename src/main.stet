@@ -6,6 +6,7 @@ import io
 import system
 import ./input { Files }
 import ./labels
+import ./matching
 import ./report
 import ./search
 import ./sheet { Mistake, Source }
@@ -84,7 +85,12 @@ fn check_batch(options: Options) -> u8 {
     })
   }
 
-  outcome = search.best_plan(batch)
+  outcome = search.best_plan(batch) catch e {
+    rivals = "{e.orders.with_commas()} orders compete for the same pieces"
+    limit = matching.max_openings.with_commas()
+    return complain(bad_input, "{rivals}, and the limit is {limit}: split the batch")
+  }
+
   io.write_stdout(report.render(outcome)) catch e {
     return complain(output_lost, "the report is incomplete: {e.text()}")
   }

@@ -50,6 +50,14 @@ pub fn score(batch: Batch, openings: [Opening], coats: [Coat]) -> Score {
   total
 }
 
+// With any more openings, the gains wouldn't fit the assignment's costs.
+pub const max_openings = 32_767
+
+pub proof fn gains_fit_costs(count: Size) {
+  claim (Score { complete: 1, placed: 1, unchanged: 1 }.gain(count) <= u32.max_value())
+    == (count <= max_openings)
+}
+
 // Returns a coat for each opening. No way to fill the openings has a higher score.
 pub fn ignoring_fit(batch: Batch, openings: [Opening]) -> List<Coat> {
   claim result.size == openings.size

@@ -26,15 +26,19 @@ const polish_price = 20
 // or make more plain switches.
 pub data Outcome { plan: Plan, unsettled: Size, may_waste_pieces: Bool }
 
+pub data TooManyRivals { orders: Size }
+
 pub fn best_plan(take batch: Batch, effort: Int = usual_effort) -> Outcome {
   claim terminates
-  claim result.plan.batch == old batch
+  claim if succeeds { result.plan.batch == old batch }
 
   // However early the search stops, no layer is remade while a piece that would do is set aside.
-  claim leftovers.wastes_no_piece(result.plan.batch, result.plan.coats)
+  claim if succeeds {
+    leftovers.wastes_no_piece(result.plan.batch, result.plan.coats)
+  }
 
   // Making the switches never leaves a worse plan than the one that was found without them.
-  claim if without_switches(old batch, effort) returns draft {
+  claim if succeeds and without_switches(old batch, effort) returns draft {
     tally.is_no_worse(old batch, result.plan.coats, draft.coats)
   }
 
@@ -61,6 +65,7 @@ fn without_switches(batch: Batch, effort: Int) -> Draft {
   var coats = passing.map(found => Coat { shell: found?.shell, liner: found?.liner })
   var groups = List<Group>(), may_waste_pieces = false
   for group in openings.rivals(openings.find(batch, passing)) {
+    if group.size > matching.max_openings { fail TooManyRivals { orders: group.size } }
     search = search_group(batch, group, effort)
     if search.gave_up and not search.is_polishing() { may_waste_pieces = true }
     for at, opening in group { coats[opening.order] = search.best[at] }
