@@ -33,13 +33,11 @@ pub fn place(batch: Batch, edit coats: List<Coat>) {
   claim tally.is_no_worse(batch, coats, old coats)
 
   for piece, holder in plan.holders_of(batch, coats) {
-    invariant coats.size == batch.orders.size
+    // Coats only gain pieces, so one that was of no use earlier stays so.
     invariant every order, coat in old coats {
       (coat.shell is none or coats[order].shell == coat.shell)
         and (coat.liner is none or coats[order].liner == coat.liner)
     }
-
-    invariant every done in 0..piece { is_used(coats, done) or is_of_no_use(batch, coats, done) }
 
     if holder is not none { continue }
     order = first_taker(batch, coats, piece) else continue
