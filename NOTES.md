@@ -5,6 +5,21 @@
   a switch now and then comes upon a plan with another complete coat or one remake fewer, which takes
   more relabelings. That plan is kept, since coats and remakes come first, and it's they that the
   relabelings pay for. If the search didn't stop early, the switches change none of the three counts.
+  With the usual effort, it happened in 26 of 4,000 drawn batches that had many wrong labels.
+- When several pairs pass under one label, may the coat be whichever leaves the best plan? It's the pair
+  nearest the order, and that can cost a remake. In the example's size 42, say that B is A with
+  `chest +0.5`, and that both shells are labeled A, with chests of 49.75 and 50.125. A gets the second,
+  and B's shell is remade, though giving A the first would ship both. But that would take a piece from
+  a pair that passes, which the spec may forbid.
+- Should the tickets for a coat with both layers to make be narrowed, or give the gaps? Each has the
+  order's whole allowance, so two pieces that are made to them may not fit. In the example's size 42,
+  chests of 49.5 and 48.5 are both on their tickets, and the coat then fails.
+- Does "about a second" for 2,000 orders come before a better plan? Each group of rival orders has its
+  own effort, so some such batches take 3 to 11 s. A tenth of the effort took one from 5 s to 0.7 s, but
+  lost about 90 of its coats, and didn't help the slowest. So the effort is unchanged.
+- Should the report say when only the search for switches stopped early? It says that another plan "may
+  relabel fewer pieces", though none can, and not that a switch may be missed. That was 124 of those
+  4,000 batches. The words are unchanged because the owner asked that the wording stay.
 
 ## Rules that must always hold
 1. A coat is cleared only when its shell and its liner both meet the order, and fit each other within the allowances.
