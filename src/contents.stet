@@ -44,6 +44,9 @@ pub fn of(plan: Plan) -> Contents {
   claim every move: Move { result.relabelings.has(move) == is_needed(plan, move) }
   claim are_tickets(plan, result.remakes)
 
+  // Pieces that are made to the tickets complete their coats, whether one layer is remade or both.
+  claim remake.complete_every_coat(plan, result.remakes)
+
   Contents {
     ready: orders_with(plan, :ready),
     relabelings: relabelings(plan),

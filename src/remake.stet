@@ -41,6 +41,36 @@ pub spec fn is_right(plan: Plan, ticket: Ticket) -> Bool {
     }
 }
 
+// Whether the coat could end up with this piece, which the plan gives it or is made to its ticket.
+spec fn is_supplied(
+  plan: Plan,
+  tickets: [Ticket],
+  order: Size,
+  layer: Layer,
+  piece: Piece,
+) -> Bool {
+  order < plan.coats.size and match plan.coats[order].piece(layer) {
+    some(given) => piece == plan.batch.pieces[given]
+    none => any ticket in tickets {
+      ticket.order == order and ticket.layer == layer and is_made_to(ticket, piece)
+    }
+  }
+}
+
+// However the new pieces are sewn within their ranges, every coat then passes.
+pub spec fn complete_every_coat(plan: Plan, tickets: [Ticket]) -> Bool {
+  every at, order in plan.batch.orders {
+    every shell: Piece {
+      every liner: Piece {
+        if is_supplied(plan, tickets, at, :shell, shell)
+            and is_supplied(plan, tickets, at, :liner, liner) {
+          fit.is_good_coat(plan.batch.allowances, order, shell, liner)
+        }
+      }
+    }
+  }
+}
+
 pub fn ticket(plan: Plan, at: Size, layer: Layer) -> Ticket {
   require at < plan.coats.size
   claim result.order == at and result.layer == layer

@@ -1,3 +1,4 @@
+import random
 import ./input
 import ./model
 import ./samples { batch_of }
@@ -175,6 +176,43 @@ test "every reading, range, gap and reason that's printed is the model's" (
   ] {
     _ = checked_report(shop, search.best_plan(input.read_batch(shop.files()), effort: 100_000))
   }
+}
+
+// The ends of each range that the report gives for a new piece.
+fn printed_ranges(text: Str, order: Int, layer: Layer) -> List<[Text; 2]> {
+  lines = text.lines()
+  at = lines.find_where(line => line.starts_with("  O{order}: new {layer.name},"))
+    else panic("a missing layer is remade")
+  lines[at + 1].split(',').map(range => {
+    [.., low, "to", high] = range.words().list() else panic("a range has two ends")
+    ["{low}", "{high}"]
+  })
+}
+
+test "once the new pieces are sewn to either end of the printed ranges, the next run clears all" (
+  seed: u64,
+  orders: OrderCount,
+) {
+  var rng = random.new(seed)
+  shop = model.varied_shop(seed, orders).with_backlog(1)
+  files = shop.files()
+  outcome = search.best_plan(input.read_batch(files), effort: 100_000)
+  text = render(outcome)
+  var inspection = "{files.inspection.lines()[0]}\n"
+  for order, coat in outcome.plan.coats {
+    for layer in Layer.all {
+      readings = if coat.piece(layer) is some(piece) {
+        shop.pieces[piece].readings.map(reading => shop.written(reading))
+      } else {
+        printed_ranges(text, order, layer).map(ends => ends[rng.below(2)])
+      }
+
+      fabric = shop.orders[order].fabric(layer == :shell)
+      inspection += "{layer.name}{order},{layer.name},F{fabric},O{order},{readings.join(",")}\n"
+    }
+  }
+
+  expect search.best_plan(input.read_batch(input.Files { ..files, inspection })).plan.is_all_clear()
 }
 
 test "the drawn reports have every kind of line" {
