@@ -11,9 +11,6 @@
   `chest +0.5`, and that both shells are labeled A, with chests of 49.75 and 50.125. A gets the second,
   and B's shell is remade, though giving A the first would ship both. But that would take a piece from
   a pair that passes, which the spec may forbid.
-- Should the tickets for a coat with both layers to make be narrowed, or give the gaps? Each has the
-  order's whole allowance, so two pieces that are made to them may not fit. In the example's size 42,
-  chests of 49.5 and 48.5 are both on their tickets, and the coat then fails.
 - Does "about a second" for 2,000 orders come before a better plan? Each group of rival orders has its
   own effort, so some such batches take 3 to 11 s. A tenth of the effort took one from 5 s to 0.7 s, but
   lost about 90 of its coats, and didn't help the slowest. So the effort is unchanged.
@@ -26,7 +23,7 @@
 2. No piece is given to two orders.
 3. A relabeling never puts a piece on an order for another fabric.
 4. A coat that already passes ships as it is, and loses no piece to another order.
-5. A piece that's remade to the printed measurements completes its coat with the piece that was held for it.
+5. Pieces that are remade to the printed measurements always complete their coat, whether one layer is remade or both.
 6. No order and no piece is left out of the report.
 7. An omitted alteration is blamed only where it explains all that's wrong with the piece, and never on a piece whose label looks switched.
 8. A plain switch that costs nothing is made and named, unless the report says that the search stopped early.
@@ -45,7 +42,6 @@
 - Chart lengths, readings and altered lengths have to be above 0. No number in a file may be beyond a million.
 - A label may be on several pieces of one layer. If several pairs pass, the coat is the one nearest the order, or the first listed on a tie, and the others are free for other orders.
 - An order with no inspected piece is listed as needing both layers made.
-- When both layers are remade, each is given the order's whole allowance, so the two still have to be sewn to fit each other.
 - Two labels look switched when each piece goes to the order on the other's label, even if the switch isn't plain.
 - A piece that's set aside names up to three other orders that it would meet, those that lack its layer first, and counts the rest.
 - A search that runs out of work while it looks for plain switches is reported in the same words as one that could only have saved relabelings.

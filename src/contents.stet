@@ -106,6 +106,9 @@ spec fn are_tickets(plan: Plan, tickets: [Ticket]) -> Bool {
 
 fn remakes(plan: Plan) -> List<Ticket> {
   claim are_tickets(plan, result)
+  claim every one in result {
+    every other in result { remake.fit_each_other(plan, one, other) }
+  }
 
   var tickets = List<Ticket>()
   for order, coat in plan.coats {

@@ -1,5 +1,5 @@
 // The measurements that a new piece has to have.
-import ./batch { Allowance, Batch, Figure, Layer, Order, Piece }
+import ./batch { Allowance, Batch, Cut, Figure, Layer, Length, Order, Piece }
 import ./fit { Window }
 import ./plan { Coat, Plan }
 
@@ -25,7 +25,8 @@ spec fn fills(plan: Plan, order: Size, layer: Layer, piece: Piece) -> Bool {
   }
 }
 
-// A piece will do exactly when it's made to the ticket, and no range on the ticket is empty.
+// A piece that's made to the ticket will do, and beside a held piece no other will. No range on the
+// ticket is empty.
 pub spec fn is_right(plan: Plan, ticket: Ticket) -> Bool {
   ticket.order < plan.coats.size
     and ticket.held
@@ -37,8 +38,21 @@ pub spec fn is_right(plan: Plan, ticket: Ticket) -> Bool {
     and ticket.windows.size == plan.batch.allowances.size
     and (every window in ticket.windows { window.low <= window.high })
     and every piece: Piece {
-      is_made_to(ticket, piece) == fills(plan, ticket.order, ticket.layer, piece)
+      will_do = fills(plan, ticket.order, ticket.layer, piece)
+      if is_made_to(ticket, piece) { will_do } else { ticket.held is none or not will_do }
     }
+}
+
+// If these are for one coat's shell and its liner, their ranges only allow gaps that are allowed.
+pub spec fn fit_each_other(plan: Plan, shell: Ticket, liner: Ticket) -> Bool {
+  if shell.order == liner.order and shell.layer == :shell and liner.layer == :liner {
+    every at, allowance in plan.batch.allowances {
+      at < shell.windows.size
+        and at < liner.windows.size
+        and shell.windows[at].low - liner.windows[at].high >= allowance.min_gap
+        and shell.windows[at].high - liner.windows[at].low <= allowance.max_gap
+    }
+  }
 }
 
 // Whether the coat could end up with this piece, which the plan gives it or is made to its ticket.
@@ -88,11 +102,29 @@ pub fn ticket(plan: Plan, at: Size, layer: Layer) -> Ticket {
   Ticket { order: at, layer, fabric: order.fabric(layer), held, windows }
 }
 
-// The readings that meet the order, for a coat that has neither layer.
+// The readings for a coat that has neither layer. The two are sewn separately, so each reading here
+// meets the order and also fits all of the other layer's.
 fn windows_alone(allowances: [Allowance], order: Order, layer: Layer) -> List<Window> {
   require order.cuts.size == allowances.size
 
-  List.filled_by(allowances.size, at => fit.order_window(allowances[at], order.cuts[at], layer))
+  List.filled_by(allowances.size, at => shared_window(allowances[at], order.cuts[at], layer))
+}
+
+// The gap grows toward the top of the shell's window and the bottom of the liner's, and shrinks
+// toward their other ends.
+fn shared_window(allowance: Allowance, cut: Cut, layer: Layer) -> Window {
+  gap = cut.intended(:shell) - cut.intended(:liner)
+  (to_grow, to_shrink) = (allowance.max_gap - gap, gap - allowance.min_gap)
+  (below, above) = if layer == :shell { (to_shrink, to_grow) } else { (to_grow, to_shrink) }
+  Window {
+    low: cut.intended(layer) - share(below, limit: allowance.under, other_limit: allowance.over),
+    high: cut.intended(layer) + share(above, limit: allowance.over, other_limit: allowance.under),
+  }
+}
+
+// One end gets half of the room, or all that the other end can't use, up to its own limit.
+fn share(room: Length, limit: Length, other_limit: Length) -> Length {
+  min(limit, max(room.div(2, :down), room - other_limit))
 }
 
 // The readings that meet the order and also fit `held`, which is the coat's other layer.
@@ -144,5 +176,26 @@ pub proof fn remade_piece_completes_the_coat(
     fit.is_good_coat(allowances, order, shell, liner) == every at in 0..allowances.size {
       windows[at].low <= remade.readings[at] <= windows[at].high
     }
+  }
+}
+
+// Two new layers may have their intended lengths, and are held no tighter than their fit needs.
+// Where an end stops short of the order's allowance, the gap is at its limit, but for rounding.
+pub proof fn two_new_layers_waste_no_room(plan: Plan, order: Size, at: Size) {
+  require order < plan.coats.size, plan.coats[order] == Coat {}, at < plan.batch.allowances.size
+  claim {
+    Allowance { under, over, min_gap, max_gap, .. } = plan.batch.allowances[at]
+    cut = plan.batch.orders[order].cuts[at]
+    shell = ticket(plan, order, :shell).windows[at]
+    liner = ticket(plan, order, :liner).windows[at]
+    (outer, inner) = (cut.shell + cut.alteration, cut.liner + cut.alteration)
+    shell.low <= outer <= shell.high
+      and liner.low <= inner <= liner.high
+      and (if shell.high < outer + over or liner.low > inner - under {
+        shell.high - liner.low >= max_gap - 0.0001
+      })
+      and (if shell.low > outer - under or liner.high < inner + over {
+        shell.low - liner.high <= min_gap + 0.0001
+      })
   }
 }

@@ -5,10 +5,10 @@ fn beside(piece: Str) -> List<Window> {
   windows_beside(batch.allowances, batch.orders[0], batch.pieces[0])
 }
 
-test "with nothing held, a remake has the order's whole allowance" {
+test "with nothing held, a remake leaves room for the other new layer" {
   batch = batch_of(["A,M,PBI,quilt,sleeve +3"], [])
   expect windows_alone(batch.allowances, batch.orders[0], :liner)
-    == [Window { low: 103, high: 105 }, Window { low: 64.5, high: 66 }]
+    == [Window { low: 103.5, high: 104.5 }, Window { low: 64.5, high: 65.5 }]
 }
 
 test "a tight shell needs a small liner, and a large liner needs a roomy shell" {

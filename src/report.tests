@@ -15,10 +15,10 @@ test "an order with no pieces has both layers made" {
 
     REMAKE
       A: new shell, size M in PBI, to fit the new liner
-        make it to chest 109 to 111, sleeve 66.5 to 68
+        make it to chest 109.5 to 110.5, sleeve 66.5 to 67.5
         no shell was inspected with this label
       A: new liner, size M in quilt, to fit the new shell
-        make it to chest 103 to 105, sleeve 64.5 to 66
+        make it to chest 103.5 to 104.5, sleeve 64.5 to 65.5
         no liner was inspected with this label
 
     """

@@ -1,6 +1,6 @@
 // The model's report: what should be printed for a shop, given the pieces that each order gets. It
-// finds each range by trying every reading, and calls nothing of the program's.
-import ./model { Choice, Shop, layer_name, measurement_names, size_names }
+// works each range out the long way, and calls nothing of the program's.
+import ./model { Choice, Limits, Shop, layer_name, measurement_names, size_names }
 
 pub data Transcript { shop: Shop, choices: List<Choice> }
 
@@ -69,8 +69,16 @@ fn Transcript.remake(self, order: Int, is_shell: Bool) -> List<Text> {
   want = @shop.orders[order]
   held = @given(order, not is_shell)
   mate = if held is some(piece) { @title(piece) } else { "the new {layer_name(not is_shell)}" }
-  ranges =
-    @shop.measurements().map(at => "{measurement_names[at]} {@range(order, is_shell, at, held)}")
+  ranges = @shop.measurements().map(at => {
+    range = if held is none {
+      @shared_range(order, is_shell, at)
+    } else {
+      @range(order, is_shell, at, held)
+    }
+
+    "{measurement_names[at]} {range}"
+  })
+
   meant = @labeled(order, is_shell)
   var causes = meant.flat_map(piece => @reasons(piece).map(reason => "{@title(piece)}: {reason}"))
   if meant.is_empty() {
@@ -99,6 +107,35 @@ fn Transcript.range(self, order: Int, is_shell: Bool, at: Int, held: Size?) -> T
   }
 
   "{@shop.written(good[0])} to {@shop.written(good[good.size - 1])}"
+}
+
+// The readings for one of two new layers, which needn't end on a whole step.
+fn Transcript.shared_range(self, order: Int, is_shell: Bool, at: Int) -> Text {
+  gap = @shop.intended(order, true, at) - @shop.intended(order, false, at)
+  (shell_top, liner_bottom) = @shares(at, room: @shop.limits[at].max_gap - gap)
+  (liner_top, shell_bottom) = @shares(at, room: gap - @shop.limits[at].min_gap)
+  (bottom, top) = if is_shell { (shell_bottom, shell_top) } else { (liner_bottom, liner_top) }
+  intended = @shop.intended(order, is_shell, at) * @shop.step
+  fine = Shop { ..@shop, step: 1 }
+  "{fine.written(intended - bottom)} to {fine.written(intended + top)}"
+}
+
+// What a top and a bottom get of the room, in ten-thousandths. It's worked out in half steps, so
+// that nothing is rounded until the end.
+fn Transcript.shares(self, at: Int, room: Int) -> (Int, Int) {
+  Limits { under, over, .. } = @shop.limits[at]
+  var top = room, bottom = room
+  if top > 2 * over {
+    bottom += top - 2 * over
+    top = 2 * over
+  }
+
+  if bottom > 2 * under {
+    top = min(top + bottom - 2 * under, 2 * over)
+    bottom = 2 * under
+  }
+
+  (top * @shop.step / 2, bottom * @shop.step / 2)
 }
 
 fn Transcript.set_aside(self, piece: Size) -> List<Text> {
