@@ -459,3 +459,53 @@ test "a coat that meets its order and fits is cleared, even outside a remake's r
     """
   with_files(files, () => { expect run_command(arguments) == CommandResult { stdout } })
 }
+
+test "if only the search for switches ran out, no saving is suggested" with scenarios {
+  files = Files {
+    allowances: "{samples.allowances_header}chest,0.5,0.5,1.75,2.25\nsleeve,0.5,0.5,0.5,1\n",
+    chart: "{samples.chart_header}42,shell,50,34\n42,liner,48,33.25\n",
+    orders: """
+      order,size,shell_fabric,liner_fabric,alterations
+      O1,42,PBI,Glide,chest +1
+      O2,42,PBI,Glide,
+      O3,42,PBI,Glide,
+      O4,42,PBI,Glide,
+      O5,42,PBI,Glide,chest -0.5
+      O6,42,PBI,Glide,chest +0.5; sleeve -0.5
+      O7,42,PBI,Glide,
+      O8,42,PBI,Glide,chest +0.5
+      O9,42,PBI,Glide,chest +0.5
+      O10,42,PBI,Glide,
+      """,
+    inspection: """
+      piece,layer,fabric,label,chest,sleeve
+      S1,shell,PBI,O1,50.5,34
+      S2,shell,PBI,O2,50.5,34
+      S3,shell,PBI,O3,50.25,34.5
+      S4,shell,PBI,O8,50.5,33.75
+      S5,shell,PBI,O6,49.75,34.25
+      S6,shell,PBI,O5,51,33.25
+      S7,shell,PBI,O7,50,33.75
+      S8,shell,PBI,O4,50.25,34.5
+      S9,shell,PBI,O10,50.5,34
+      S10,shell,PBI,O9,50,34.25
+      L1,liner,Glide,O1,48.75,33
+      L2,liner,Glide,O2,48,33
+      L3,liner,Glide,O5,47.5,33.5
+      L4,liner,Glide,O3,48.25,33.5
+      L5,liner,Glide,O7,47,33.5
+      L6,liner,Glide,O6,48,32.5
+      L7,liner,Glide,O10,47.75,33.5
+      L8,liner,Glide,O9,48.75,33.25
+      L9,liner,Glide,O8,48.25,33.5
+      L10,liner,Glide,O4,48,33.25
+      """,
+  }
+
+  with_files(files, () => {
+    run = run_command(arguments)
+    expect run.exit_code == 1 and run.stdout.count(": relabel as ") == 5
+    expect run.stdout.lines()[1]
+      == "The search stopped early for 8 orders. No plan is better, but a switched label may have been missed."
+  })
+}
