@@ -276,6 +276,66 @@ test "however soon the work runs out, a missed switch is reported" {
   expect settled > 0
 }
 
+// The searches that stopped early: those for the best plan, those for switches, or some of each.
+type Stopped = neither | for_plan | for_switches | both
+
+// Checks that the report's warning names what those searches may have missed, and that the model
+// finds nothing that it rules out.
+fn checked_warning(shop: Shop, effort: Int) -> Stopped {
+  batch = input.read_batch(shop.files())
+  outcome = best_plan(batch, effort)
+  (score, best) = (checked_score(shop, outcome.plan), shop.best_score())
+  warning = report.render(outcome).cut_text("\n\n").0.lines().get(1)?.cut_text(". ").1
+  unplanned = without_switches(batch, effort).groups
+    .sum(group => if group.gave_up { group.openings.size } else { 0 })
+  if unplanned == 0 {
+    expect score == best
+    if outcome.unsettled == 0 {
+      expect warning is none
+      return :neither
+    }
+
+    expect warning == "No plan is better, but a switched label may have been missed."
+    return :for_switches
+  }
+
+  if warning == "No plan completes more coats, but one may relabel fewer pieces." {
+    expect (score.0, score.1) == (best.0, best.1)
+  } else {
+    expect warning == "This plan keeps every rule, but a better one may exist."
+  }
+
+  if outcome.unsettled > unplanned { :both } else { :for_plan }
+}
+
+test "the warning names the search that stopped early, and what it rules out is so" (
+  seed: u64,
+  orders: OrderCount,
+  effort: Effort,
+) {
+  for shop in [
+    model.careless_shop(seed, orders),
+    model.random_shop(seed, orders),
+    model.varied_shop(seed, orders),
+  ] {
+    _ = checked_warning(shop, effort)
+  }
+}
+
+test "the warning is right for each mix of searches that stop early" {
+  set_time_limit(120s)
+  var seen = List<Stopped>()
+  for seed in 0..600 {
+    effort = [0, 1, 20_000][seed % 3]
+    seen.push(checked_warning(model.careless_shop(u64(seed), 7), effort))
+    seen.push(checked_warning(model.graded_shop(u64(seed), 20), effort))
+  }
+
+  for stopped in Stopped.all {
+    expect (stopped, seen.count(one => one == stopped) >= 10) == (stopped, true)
+  }
+}
+
 test "an early stop counts each order in the group that it stopped in, and no other" {
   batch = batch_of(
     ["A,M,PBI,quilt,", "B,M,PBI,wool,", "C,L,PBI,quilt,"],
