@@ -14,9 +14,6 @@
 - Does "about a second" for 2,000 orders come before a better plan? Each group of rival orders has its
   own effort, so some such batches take 3 to 11 s. A tenth of the effort took one from 5 s to 0.7 s, but
   lost about 90 of its coats, and didn't help the slowest. So the effort is unchanged.
-- Should the report say when only the search for switches stopped early? It says that another plan "may
-  relabel fewer pieces", though none can, and not that a switch may be missed. That was 124 of those
-  4,000 batches. The words are unchanged because the owner asked that the wording stay.
 
 ## Rules that must always hold
 1. A coat is cleared only when its shell and its liner both meet the order, and fit each other within the allowances.
@@ -30,6 +27,7 @@
 9. No switch is made at the cost of a complete coat, another remake or another relabeling.
 10. A batch exits with 0 only if every order ships as it's labeled, and no piece is left over.
 11. No layer is remade while a piece that would do for it is set aside, even if the search stopped early.
+12. When the report says that no plan is better, none is, going by complete coats, then remakes, then relabelings.
 
 ## Other rules
 - The inspection table's fabric is what the inspector saw, and a piece only goes to an order for that fabric. So two labels that were switched between a PBI shell and a Nomex shell are switched back.
@@ -44,5 +42,4 @@
 - An order with no inspected piece is listed as needing both layers made.
 - Two labels look switched when each piece goes to the order on the other's label, even if the switch isn't plain.
 - A piece that's set aside names up to three other orders that it would meet, those that lack its layer first, and counts the rest.
-- A search that runs out of work while it looks for plain switches is reported in the same words as one that could only have saved relabelings.
 - Any choice that's left after the plain switches is arbitrary, but the same files always give the same report.

@@ -43,10 +43,10 @@ fn summary(outcome: Outcome, listed: Contents) -> Text {
   text += "{waiting.with_commas()} waiting for a remake\n"
   if outcome.unsettled > 0 {
     text += "The search stopped early for {outcome.unsettled.with_noun("order", "orders")}. "
-    text += if outcome.may_waste_pieces {
-      "This plan keeps every rule, but a better one may exist.\n"
-    } else {
-      "No plan completes more coats, but one may relabel fewer pieces.\n"
+    text += match outcome.may_save {
+      :pieces => "This plan keeps every rule, but a better one may exist.\n"
+      :relabelings => "No plan completes more coats, but one may relabel fewer pieces.\n"
+      :nothing => "No plan is better, but a switched label may have been missed.\n"
     }
   }
 

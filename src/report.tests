@@ -254,7 +254,7 @@ test "the drawn reports have every kind of line" {
 
 test "an early stop that may have cost a coat or a remake says so" {
   plan = search.best_plan(batch_of(["A,M,PBI,quilt,"], ["S,shell,PBI,A,110,64"])).plan
-  text = render(Outcome { plan, unsettled: 1, may_waste_pieces: true })
+  text = render(Outcome { plan, unsettled: 1, may_save: :pieces })
   expect text.lines()[1]
     == "The search stopped early for 1 order. This plan keeps every rule, but a better one may exist."
 }

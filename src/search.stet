@@ -21,10 +21,12 @@ pub const usual_effort = 100_000_000
 // Once only relabelings or switches are left to gain, each step counts this many times.
 const polish_price = 20
 
+// The most that a better plan might save. Saving pieces means more coats or fewer remakes.
+pub type Saving = nothing | relabelings | pieces
+
 // `unsettled` counts the orders in groups whose search ran out of effort. Their coats keep every
-// rule, but a better plan may exist. Unless `may_waste_pieces`, it could only relabel fewer,
-// or make more plain switches.
-pub data Outcome { plan: Plan, unsettled: Size, may_waste_pieces: Bool }
+// rule, but a plain switch may be missed, and unless `may_save` is nothing, so may a better plan.
+pub data Outcome { plan: Plan, unsettled: Size, may_save: Saving }
 
 pub data TooManyRivals { orders: Size }
 
@@ -42,6 +44,11 @@ pub fn best_plan(take batch: Batch, effort: Int = usual_effort) -> Outcome {
     tally.is_no_worse(old batch, result.plan.coats, draft.coats)
   }
 
+  // A better plan is ruled out just when no search had stopped early before the switches.
+  claim if succeeds and without_switches(old batch, effort) returns draft {
+    (result.may_save == :nothing) == every group in draft.groups { not group.gave_up }
+  }
+
   var draft = without_switches(batch, effort)
   before = tally.of(batch, draft.coats)
   ties.make_plain_switches(batch, edit draft.groups, edit draft.coats)
@@ -54,25 +61,32 @@ pub fn best_plan(take batch: Batch, effort: Int = usual_effort) -> Outcome {
 
   unsettled = draft.groups.sum(group => if group.gave_up { group.openings.size } else { 0 })
   plan = plan.audit(batch, draft.coats) else panic("the search proposed a plan that breaks a rule")
-  Outcome { plan, unsettled, may_waste_pieces: draft.may_waste_pieces }
+  Outcome { plan, unsettled, may_save: draft.may_save }
 }
 
 // A coat for each order, before any choice among equally good plans.
-data Draft { coats: List<Coat>, groups: List<Group>, may_waste_pieces: Bool }
+data Draft { coats: List<Coat>, groups: List<Group>, may_save: Saving }
 
 fn without_switches(batch: Batch, effort: Int) -> Draft {
+  claim if succeeds {
+    (result.may_save == :nothing) == every group in result.groups { not group.gave_up }
+  }
+
   passing = labels.passing_coats(batch)
   var coats = passing.map(found => Coat { shell: found?.shell, liner: found?.liner })
-  var groups = List<Group>(), may_waste_pieces = false
+  var groups = List<Group>(), may_save = Saving.nothing
   for group in openings.rivals(openings.find(batch, passing)) {
     if group.size > matching.max_openings { fail TooManyRivals { orders: group.size } }
     search = search_group(batch, group, effort)
-    if search.gave_up and not search.is_polishing() { may_waste_pieces = true }
+    if search.gave_up and may_save != :pieces {
+      may_save = if search.is_polishing() { :relabelings } else { :pieces }
+    }
+
     for at, opening in group { coats[opening.order] = search.best[at] }
     groups.push(Group { openings: group, effort_left: effort, gave_up: search.gave_up })
   }
 
-  Draft { coats, groups, may_waste_pieces }
+  Draft { coats, groups, may_save }
 }
 
 // `best` has a coat for each opening in the group, and all of their layers fit. The search ends

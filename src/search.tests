@@ -87,7 +87,7 @@ test "a search that's cut short keeps the rules, and says so whenever its plan i
 
     hurried = best_plan(batch, effort: seed % 2)
     score = checked_score(shop, hurried.plan)
-    if (score.0, score.1) != (best.0, best.1) { expect hurried.may_waste_pieces }
+    if (score.0, score.1) != (best.0, best.1) { expect hurried.may_save == :pieces }
     if score != best {
       expect hurried.unsettled > 0
       worse += 1
@@ -105,7 +105,7 @@ test "among alike orders, a search knows just when it has the most coats and the
   shop = model.stock_shop(seed, orders)
   outcome = best_plan(input.read_batch(shop.files()), effort: 0)
   (score, best) = (checked_score(shop, outcome.plan), shop.best_score())
-  expect outcome.may_waste_pieces == ((score.0, score.1) != (best.0, best.1))
+  expect (outcome.may_save == :pieces) == ((score.0, score.1) != (best.0, best.1))
   expect outcome.unsettled > 0 or score == best
 }
 
@@ -225,7 +225,7 @@ test "on batches of dozens of orders, the plan is the best and misses no plain s
     if outcome.unsettled > 0 {
       score = checked_score(shop, outcome.plan)
       best = shop.best_score()
-      expect outcome.may_waste_pieces or (score.0, score.1) == (best.0, best.1)
+      expect outcome.may_save == :pieces or (score.0, score.1) == (best.0, best.1)
       continue
     }
 
@@ -250,7 +250,7 @@ test "with many orders still to be sewn, the plan is the best and misses no plai
       outcome = best_plan(input.read_batch(shop.files()), effort: 1_000_000)
       score = checked_score(shop, outcome.plan)
       best = shop.best_score()
-      expect outcome.may_waste_pieces or (score.0, score.1) == (best.0, best.1)
+      expect outcome.may_save == :pieces or (score.0, score.1) == (best.0, best.1)
       if outcome.unsettled > 0 { continue }
       _ = checked_switches(shop, outcome)
       settled += 1
