@@ -1,20 +1,5 @@
 # Notes
 
-## Open questions
-- Does rule 9 forbid a better plan that has more relabelings? If a search has stopped early, looking for
-  a switch now and then comes upon a plan with another complete coat or one remake fewer, which takes
-  more relabelings. That plan is kept, since coats and remakes come first, and it's they that the
-  relabelings pay for. If the search didn't stop early, the switches change none of the three counts.
-  With the usual effort, it happened in 26 of 4,000 drawn batches that had many wrong labels.
-- When several pairs pass under one label, may the coat be whichever leaves the best plan? It's the pair
-  nearest the order, and that can cost a remake. In the example's size 42, say that B is A with
-  `chest +0.5`, and that both shells are labeled A, with chests of 49.75 and 50.125. A gets the second,
-  and B's shell is remade, though giving A the first would ship both. But that would take a piece from
-  a pair that passes, which the spec may forbid.
-- Does "about a second" for 2,000 orders come before a better plan? Each group of rival orders has its
-  own effort, so some such batches take 3 to 11 s. A tenth of the effort took one from 5 s to 0.7 s, but
-  lost about 90 of its coats, and didn't help the slowest. So the effort is unchanged.
-
 ## Rules that must always hold
 1. A coat is cleared only when its shell and its liner both meet the order, and fit each other within the allowances.
 2. No piece is given to two orders.
@@ -24,7 +9,7 @@
 6. No order and no piece is left out of the report.
 7. An omitted alteration is blamed only where it explains all that's wrong with the piece, and never on a piece whose label looks switched.
 8. A plain switch that costs nothing is made and named, unless the report says that the search stopped early.
-9. No switch is made at the cost of a complete coat, another remake or another relabeling.
+9. The switches never leave the plan worse, going by complete coats, then remakes, then relabelings.
 10. A batch exits with 0 only if every order ships as it's labeled, and no piece is left over.
 11. No layer is remade while a piece that would do for it is set aside, even if the search stopped early.
 12. When the report says that no plan is better, none is, going by complete coats, then remakes, then relabelings.
@@ -38,8 +23,10 @@
 - A batch is refused if more than 32,767 failing orders compete for the same pieces. Alike orders with no pieces of their own only count up to the number of pieces that meet them.
 - A chart size whose own shell and liner don't fit within the allowances is refused, even if no order uses it.
 - Chart lengths, readings and altered lengths have to be above 0. No number in a file may be beyond a million.
-- A label may be on several pieces of one layer. If several pairs pass, the coat is the one nearest the order, or the first listed on a tie, and the others are free for other orders.
+- A label may be on several pieces of one layer. If several pairs pass, the coat is the one nearest the order, or the first listed on a tie, even if that costs a remake. The other pieces are free for other orders.
 - An order with no inspected piece is listed as needing both layers made.
 - Two labels look switched when each piece goes to the order on the other's label, even if the switch isn't plain.
 - A piece that's set aside names up to three other orders that it would meet, those that lack its layer first, and counts the rest.
+- A better plan that turns up during the search for switches is kept, even if it has more relabelings.
+- A better plan comes before speed. Each group of rival orders gets its full effort, however long the batch then takes.
 - Any choice that's left after the plain switches is arbitrary, but the same files always give the same report.

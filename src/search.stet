@@ -53,9 +53,7 @@ pub fn best_plan(take batch: Batch, effort: Int = usual_effort) -> Outcome {
   before = tally.of(batch, draft.coats)
   ties.make_plain_switches(batch, edit draft.groups, edit draft.coats)
   switches.untangle(batch, edit draft.coats)
-  if tally.of(batch, draft.coats) > before {
-    panic("a switch cost a coat, a remake or a relabeling")
-  }
+  if tally.of(batch, draft.coats) > before { panic("the switches left the plan worse") }
 
   leftovers.place(batch, edit draft.coats)
 

@@ -215,6 +215,14 @@ test "on larger batches, the switches leave the counts of coats, remakes and rel
   expect changed >= 30
 }
 
+// In the first of these shops it saves a remake, and in the second it completes a coat.
+test "a better plan that the search for switches comes upon is kept, even with more relabelings" {
+  batch = input.read_batch(model.careless_shop(each(140, 876), 8).files())
+  before = tally.of(batch, without_switches(batch, effort: 20_000).coats)
+  after = tally.of(batch, best_plan(batch, effort: 20_000).plan.coats)
+  expect after < before and after.relabelings > before.relabelings
+}
+
 test "on batches of dozens of orders, the plan is the best and misses no plain switch" {
   set_time_limit(120s)
   var made = 0, left_out = 0, settled = 0, most_rivals = 0
