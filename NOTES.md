@@ -5,14 +5,17 @@
 2. No piece is given to two orders.
 3. A relabeling never puts a piece on an order for another fabric.
 4. A coat that already passes ships as it is, and loses no piece to another order.
-5. Pieces that are remade to the printed measurements always complete their coat, whether one layer is remade or both.
+5. Pieces that are reworked or remade to any lengths in the printed ranges, with their other readings left alone, always complete their coat.
 6. No order and no piece is left out of the report.
 7. An omitted alteration is blamed only where it explains all that's wrong with the piece, and never on a piece whose label looks switched.
 8. A plain switch that costs nothing is made and named, unless the report says that the search stopped early.
-9. The switches never leave the plan worse, going by complete coats, then remakes, then relabelings.
+9. The switches never leave the plan worse, going by orders that wait for a remake, then remakes, then reworks, then relabelings.
 10. A batch exits with 0 only if every order ships as it's labeled, and no piece is left over.
-11. No layer is remade while a piece that would do for it is set aside, even if the search stopped early.
-12. When the report says that no plan is better, none is, going by complete coats, then remakes, then relabelings.
+11. No layer is remade while a piece that would do for it, with or without rework, is set aside, even if the search stopped early.
+12. When the report says that no plan is better, none is, going by the four counts of rule 9.
+13. A piece is only reworked for the order on its label, and only if it's in that order's fabric. No range goes past the rework limits.
+14. A coat with a reworked piece is never listed as ready, and a reworked piece is never set aside.
+15. `--rework` never leaves more orders waiting for a remake than the same batch has without it, even if the search stopped early.
 
 ## Other rules
 - The inspection table's fabric is what the inspector saw, and a piece only goes to an order for that fabric. So two labels that were switched between a PBI shell and a Nomex shell are switched back.
@@ -20,6 +23,7 @@
 - A good piece may leave a coat that fails, if that makes a better plan. Orders have no due dates, so none is preferred.
 - Names of orders, pieces, sizes, fabrics and measurements are compared without regard to case or surrounding spaces.
 - A mistake in the input stops the run with its file and line, and no coat is cleared. Of several, just one is reported, and it needn't be the earliest. Mistakes include a byte that isn't UTF-8, a blank reading, an unknown column, a repeated order or piece, and an alteration with no sign or for the same measurement twice.
+- In the rework file, an unknown layer or measurement, a repeated pair, and a blank or negative amount are mistakes too. A file with only its header is accepted, and lets nothing change.
 - A batch is refused if more than 32,767 failing orders compete for the same pieces. Alike orders with no pieces of their own only count up to the number of pieces that meet them.
 - A chart size whose own shell and liner don't fit within the allowances is refused, even if no order uses it.
 - Chart lengths, readings and altered lengths have to be above 0. No number in a file may be beyond a million.
@@ -27,6 +31,7 @@
 - An order with no inspected piece is listed as needing both layers made.
 - Two labels look switched when each piece goes to the order on the other's label, even if the switch isn't plain.
 - A piece that's set aside names up to three other orders that it would meet, those that lack its layer first, and counts the rest.
+- Where the report says why a piece doesn't fit another, it gives the gaps as they were measured, even if the other piece is to be reworked.
 - A better plan that turns up during the search for switches is kept, even if it has more relabelings.
 - A better plan comes before speed. Each group of rival orders gets its full effort, however long the batch then takes.
 - Any choice that's left after the plain switches is arbitrary, but the same files always give the same report.
