@@ -1,5 +1,5 @@
-// What a run is given: the allowances, the orders and the inspected pieces. Each list of lengths
-// has one item for each allowance, in the same order.
+// What a run is given: the allowances, the orders, the inspected pieces and any limits on rework.
+// Each list of lengths has one item for each allowance, in the same order.
 
 // Lengths are exact, so a reading on the edge of an allowance is never lost to rounding. Four
 // places hold a sixteenth of an inch.
@@ -40,8 +40,24 @@ pub data Piece { id: Text, layer: Layer, fabric: Text, label: Label, readings: L
 
 pub fn Piece.title(self) -> Text { "{@layer.name} {@id}" }
 
-pub data Batch { allowances: List<Allowance>, orders: List<Order>, pieces: List<Piece> }
-  where orders.all(order => order.cuts.size == allowances.size),
+// The most that rework may take off one reading, or add to it.
+pub data Leeway { shorten: Figure = 0, lengthen: Figure = 0 } where shorten >= 0, lengthen >= 0
+
+// One measurement's leeway in each layer.
+pub data Leeways { shell: Leeway = Leeway {}, liner: Leeway = Leeway {} }
+
+pub fn Leeways.of(self, layer: Layer) -> Leeway {
+  if layer == :shell { @shell } else { @liner }
+}
+
+pub data Batch {
+  allowances: List<Allowance>,
+  orders: List<Order>,
+  pieces: List<Piece>,
+  rework: List<Leeways>? = none,  // none unless the run is given a rework file
+}
+  where not (rework is some(leeways) and leeways.size != allowances.size),
+    orders.all(order => order.cuts.size == allowances.size),
     pieces.all(piece => piece.readings.size == allowances.size),
     pieces.all(piece => not (piece.label is :order(order) and order >= orders.size)),
     allowances.all(allowance => allowance.under >= 0 and allowance.over >= 0),

@@ -13,6 +13,7 @@ pub fn untidy(files: Files, seed: u64) -> Files {
     chart: exported(edit rng, chart),
     orders: exported(edit rng, orders),
     inspection: exported(edit rng, grid_of(files.inspection)),
+    rework: files.rework.map(text => exported(edit rng, grid_of(text))),
   }
 }
 

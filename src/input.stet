@@ -1,14 +1,21 @@
-// Turns the four files into a batch, or refuses them at the first mistake.
+// Turns the files into a batch, or refuses them at the first mistake.
 import unicode { name_key }
-import ./batch { Allowance, Batch, Cut, Figure, Label, Layer, Order, Piece, show }
+import ./batch { Allowance, Batch, Cut, Figure, Label, Layer, Leeway, Leeways, Order, Piece, show }
 import ./fit
 import ./sheet { Mistake, Row }
 import ./written
 
-pub data Files { allowances: Text, chart: Text, orders: Text, inspection: Text }
+pub data Files {
+  allowances: Text,
+  chart: Text,
+  orders: Text,
+  inspection: Text,
+  rework: Text? = none,
+}
 
 const allowance_columns: List<Text> = ["measurement", "under", "over", "min_gap", "max_gap"]
 const order_columns: List<Text> = ["order", "size", "shell_fabric", "liner_fabric", "alterations"]
+const rework_columns: List<Text> = ["layer", "measurement", "shorten", "lengthen"]
 
 // The chart and the inspection table have these columns, and then one for each measurement.
 const chart_columns: List<Text> = ["size", "layer"]
@@ -47,6 +54,19 @@ pub fn read_batch(files: Files) -> Batch {
       })
   }
 
+  // It allows just the rework that's written.
+  claim if succeeds {
+    match files.rework {
+      some(text) => result.rework is some(leeways)
+        and written.are_leeways_in(
+          sheet.rows(:rework, text, rework_columns),
+          result.allowances,
+          leeways,
+        )
+      none => result.rework is none
+    }
+  }
+
   var fabrics = Fabrics {}
   allowances = read_allowances(sheet.rows(:allowances, files.allowances, allowance_columns))
   measurements = allowances.map(allowance => allowance.name)
@@ -56,7 +76,9 @@ pub fn read_batch(files: Files) -> Batch {
   orders = read_orders(order_rows, allowances, chart, proof_only(chart_rows[..]), edit fabrics)
   piece_rows = sheet.rows(:inspection, files.inspection, inspection_columns + measurements)
   pieces = read_pieces(piece_rows, allowances, orders, edit fabrics)
-  Batch { allowances, orders, pieces }
+  rework =
+    files.rework.map(text => read_rework(sheet.rows(:rework, text, rework_columns), allowances))
+  Batch { allowances, orders, pieces, rework }
 }
 
 fn read_allowances(rows: [Row]) -> List<Allowance> {
@@ -324,6 +346,35 @@ fn read_readings(row: Row, allowances: [Allowance]) -> List<Figure> {
   }
 
   allowances.map(allowance => row.positive(allowance.name))
+}
+
+fn read_rework(rows: [Row], allowances: [Allowance]) -> List<Leeways> {
+  claim if succeeds { written.are_leeways_in(rows, allowances, result) }
+
+  var leeways = List.filled(allowances.size, Leeways {}), seen = List<(Layer, Size)>()
+  for row in rows {
+    layer = read_layer(row)
+    name = row.filled("measurement")
+    at = allowances.find_where(allowance => name_key(allowance.name) == name_key(name))
+      else fail row.mistake("there's no measurement \"{name}\" to rework")
+    if seen.has((layer, at)) { fail row.mistake("{layer.name} {name} is listed twice") }
+    seen.push((layer, at))
+    leeway = read_leeway(row)
+    if layer == :shell { leeways[at].shell = leeway } else { leeways[at].liner = leeway }
+  }
+
+  leeways
+}
+
+fn read_leeway(row: Row) -> Leeway {
+  claim if succeeds {
+    row.has_length("shorten", result.shorten) and row.has_length("lengthen", result.lengthen)
+  }
+
+  shorten = row.figure("shorten")
+  lengthen = row.figure("lengthen")
+  if shorten < 0 or lengthen < 0 { fail row.mistake("shorten and lengthen can't be negative") }
+  Leeway { shorten, lengthen }
 }
 
 fn read_layer(row: Row) -> Layer {

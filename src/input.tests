@@ -1,6 +1,6 @@
 import ./exports
 import ./model { Shop }
-import ./samples { allowances_header, batch_of, chart_header, files_of }
+import ./samples { allowances_header, batch_of, chart_header, files_of, rework_header }
 
 fn refusal(files: Files) -> Text {
   _ = read_batch(files) catch e { return "{e.source.name} {e.line}: {e.message}" }
@@ -79,6 +79,20 @@ test "a piece needs its own name, a layer and every reading" {
   expect with_pieces(["1,shell,PBI,,110,"]) == "inspection 2: sleeve is blank"
 }
 
+fn with_rework(lines: Str) -> Text {
+  refusal(Files { ..files_of([], []), rework: "{rework_header}{lines}" })
+}
+
+test "a rework row needs a layer and a measurement of its own, and amounts of 0 or more" {
+  expect with_rework(each("", "shell,sleeve,0,0\nliner,sleeve,2,0\nliner,chest,0,1")) == "accepted"
+  expect with_rework("hood,sleeve,1,1") == "rework 2: layer is \"hood\", and not shell or liner"
+  expect with_rework("shell,cuff,1,1") == "rework 2: there's no measurement \"cuff\" to rework"
+  expect with_rework("shell,sleeve,0,0\nShell, Sleeve,1,0")
+    == "rework 3: shell Sleeve is listed twice"
+  expect with_rework(each("shell,sleeve,-0.0001,1", "shell,sleeve,1,-1"))
+    == "rework 2: shorten and lengthen can't be negative"
+}
+
 // Whether the batch has these lengths, which the shop counts in steps.
 fn are_lengths(shop: Shop, found: [Figure], lengths: [Int]) -> Bool {
   found.map(figure => figure.units) == lengths.map(length => length * shop.step)
@@ -113,13 +127,24 @@ fn expect_pieces(shop: Shop, pieces: [Piece]) {
   }
 }
 
+fn expect_leeways(shop: Shop, leeways: [Leeways]) {
+  expect leeways.size == shop.limits.size
+  for at, both in leeways {
+    for layer in Layer.all {
+      Leeway { shorten, lengthen } = both.of(layer)
+      expected = shop.leeway(layer == :shell, at)
+      expect are_lengths(shop, [shorten, lengthen], [expected.0, expected.1])
+    }
+  }
+}
+
 type OrderCount = Size where it <= 8
 
 test "a drawn batch is read back exactly, however its files are laid out" (
   seed: u64,
   orders: OrderCount,
 ) {
-  shop = model.varied_shop(seed, orders)
+  shop = model.varied_shop(seed, orders).with_rework(seed)
   for files in [shop.files(), exports.untidy(shop.files(), seed)] {
     batch = read_batch(files)
     expect batch.allowances.size == shop.limits.size
@@ -135,6 +160,8 @@ test "a drawn batch is read back exactly, however its files are laid out" (
 
     expect_orders(shop, batch.orders)
     expect_pieces(shop, batch.pieces)
+    expect_leeways(shop, batch.rework else panic("there's a rework file"))
+    expect read_batch(Files { ..files, rework: none }) == Batch { ..batch, rework: none }
 
     // The audit compares fabrics with `==`, so each has to come out in one spelling.
     fabrics = batch.pieces.map(piece => piece.fabric)
@@ -149,11 +176,12 @@ fn text_of(edit files: Files, source: sheet.Source) -> edit Text {
     :chart => files.chart
     :orders => files.orders
     :inspection => files.inspection
+    :rework => files.rework else panic("there's a rework file")
   }
 }
 
 test "any cell but a label or an alteration is refused if it's blank, at its own line" {
-  var files = model.varied_shop(each(0, 1, 2), 3).files()
+  var files = model.varied_shop(each(0, 1, 2), 3).with_rework(1).files()
   source = each(sheet.Source.all)
   var grid = exports.grid_of(text_of(edit files, source))
   for line in 2..=grid.size {

@@ -1,4 +1,4 @@
-// coats ORDERS INSPECTION --chart FILE --allowances FILE
+// coats ORDERS INSPECTION --chart FILE --allowances FILE [--rework FILE]
 //
 // This is the only module that reads or prints.
 import cli
@@ -12,12 +12,13 @@ import ./search
 import ./sheet { Mistake, Source }
 
 // Pairs measured coat shells and liners with their orders, and prints the coats to ship, the pieces
-// to relabel and the pieces to remake. ORDERS and INSPECTION are CSV files, like the two options.
+// to relabel, rework or remake. ORDERS and INSPECTION are CSV files, like the options.
 data Options {
   orders: cli.File,      // order, size, shell_fabric, liner_fabric, alterations
   inspection: cli.File,  // piece, layer, fabric, label, and each measurement
   chart: cli.File,       // size, layer, and each measurement
   allowances: cli.File,  // measurement, under, over, min_gap, max_gap
+  rework: cli.File?,     // layer, measurement, shorten, lengthen
 }
 
 Options is cli.Cli { orders as "ORDERS", inspection as "INSPECTION" }
@@ -28,6 +29,7 @@ fn Options.file(self, source: Source) -> cli.File {
     :chart => @chart
     :orders => @orders
     :inspection => @inspection
+    :rework => @rework else panic("the rework file is only read if it's given")
   }
 }
 
@@ -41,6 +43,7 @@ fn read_files(options: Options) -> Files {
     chart: options.text(:chart),
     orders: options.text(:orders),
     inspection: options.text(:inspection),
+    rework: if options.rework is none { none } else { options.text(:rework) },
   }
 }
 

@@ -3,14 +3,16 @@ import server/scenarios { CommandResult, run_command, write_file }
 import ./samples { files_of }
 
 const arguments = "orders.csv inspection.csv --chart chart.csv --allowances allowances.csv"
+const rework_arguments = "{arguments} --rework rework.csv"
 
 fn with_files(files: Files, scene: fn()) {
-  disk = [
+  var disk: List<(Str, Str)> = [
     ("allowances.csv", files.allowances[..]),
     ("chart.csv", files.chart[..]),
     ("orders.csv", files.orders[..]),
     ("inspection.csv", files.inspection[..]),
   ]
+  if files.rework is some(text) { disk.push(("rework.csv", text[..])) }
   scenarios.run(main, autostart: false, files: disk.map(x => (x.0, x.1.bytes)), scene)
 }
 
@@ -63,6 +65,8 @@ test "a missing file or option exits with 2" with scenarios {
   with_files(files_of([], []), () => {
     expect run_command(arguments.replace("chart.csv", "x"))
       == CommandResult { exit_code: 2, stderr: "coats: x: no such file or folder\n" }
+    expect run_command(rework_arguments)
+      == CommandResult { exit_code: 2, stderr: "coats: rework.csv: no such file or folder\n" }
     expect run_command("orders.csv inspection.csv").exit_code == 2
   })
 }
@@ -536,4 +540,27 @@ test "of two pairs that pass, the coat is the nearer, even if that costs a remak
         it meets no other order
 
     """)
+}
+
+// Each order, piece and limit is a line of its file. Only the chest and the sleeve are measured.
+fn rework_files_of(orders: [Str], pieces: [Str], limits: [Str]) -> Files {
+  Files {
+    ..files_of(orders, pieces),
+    allowances: "{samples.allowances_header}chest,0.5,0.5,1.5,2.5\nsleeve,0.25,0.5,0.25,1.25\n",
+    chart: samples.chart_header
+      + "42,shell,50,34\n42,liner,48,33.25\n46,shell,54,35\n46,liner,52,34.25\n",
+    rework: samples.rework_header + limits.join("\n"),
+  }
+}
+
+test "a mistake in the rework file is reported by its line, and nothing is cleared" with scenarios {
+  files = rework_files_of(
+    ["A,42,PBI,Glide,"],
+    ["S1,shell,PBI,A,50.5,34.5", "L1,liner,Glide,A,48,33.25"],
+    ["shell,sleeve,2,0", "liner,sleeve,2,0", "Shell,Sleeve,1,0.5"],
+  )
+  stderr = "coats: rework.csv, line 4: shell Sleeve is listed twice\n"
+  with_files(files, () => {
+    expect run_command(rework_arguments) == CommandResult { exit_code: 2, stderr }
+  })
 }

@@ -11,7 +11,11 @@ pub data Shop {
   chart: List<Pattern>,
   orders: List<Want> = [],
   pieces: List<Made> = [],
+  rework: List<Sewing>? = none,
 }
+
+// A row of the rework file.
+pub data Sewing { is_shell: Bool, at: Int, shorten: Int, lengthen: Int }
 
 pub data Limits { under: Int, over: Int, min_gap: Int, max_gap: Int }
 
@@ -192,6 +196,20 @@ pub fn Shop.with_backlog(self, copies: Size) -> Shop {
   shop
 }
 
+// The same shop, where about two readings in three may be reworked by up to a few steps.
+pub fn Shop.with_rework(self, seed: u64) -> Shop {
+  var rng = random.new(~seed), rows = List<Sewing>()
+  for at in @measurements() {
+    for is_shell in [true, false] {
+      if rng.below(3) == 0 { continue }
+      rows.push(Sewing { is_shell, at, shorten: rng.below(5), lengthen: rng.below(4) })
+    }
+  }
+
+  rng.shuffle(edit rows)
+  Shop { ..self, rework: rows }
+}
+
 // A piece for the order. Now and then it's unaltered, in any fabric, or a step past a limit.
 fn Shop.sewn(self, edit rng: random.Rng, order: Size, is_shell: Bool) -> Made {
   want = @orders[order]
@@ -269,7 +287,24 @@ pub fn Shop.files(self) -> Files {
     inspection += "P{at},{layer_name(made.is_shell)},F{made.fabric},{label},{@cells(made.readings)}\n"
   }
 
-  Files { allowances, chart, orders, inspection }
+  Files { allowances, chart, orders, inspection, rework: @rework.map(rows => @rework_file(rows)) }
+}
+
+fn Shop.rework_file(self, rows: [Sewing]) -> Text {
+  var text = "layer,measurement,shorten,lengthen\n"
+  for row in rows {
+    cells = @cells([row.shorten, row.lengthen])
+    text += "{layer_name(row.is_shell)},{measurement_names[row.at]},{cells}\n"
+  }
+
+  text
+}
+
+// The most that may be taken off this reading, and added to it.
+pub fn Shop.leeway(self, is_shell: Bool, at: Int) -> (Int, Int) {
+  rows = @rework else return (0, 0)
+  row = rows.first_where(row => row.is_shell == is_shell and row.at == at) else return (0, 0)
+  (row.shorten, row.lengthen)
 }
 
 pub fn Shop.measurements(self) -> List<Int> { List.filled_by(@limits.size, at => at) }

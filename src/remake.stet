@@ -15,7 +15,7 @@ spec fn is_made_to(ticket: Ticket, piece: Piece) -> Bool {
 
 // Whether a new piece is what the order lacks in this layer, beside any piece that it has.
 spec fn fills(plan: Plan, order: Size, layer: Layer, piece: Piece) -> Bool {
-  Batch { allowances, orders, pieces } = plan.batch
+  Batch { allowances, orders, pieces, .. } = plan.batch
   order < orders.size and piece.layer == layer and match (layer, plan.coats[order]) {
     (:shell, Coat { liner: some(held), .. }) =>
       fit.is_good_coat(allowances, orders[order], piece, pieces[held])

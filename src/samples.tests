@@ -5,6 +5,7 @@ import ./input { Files }
 
 pub const allowances_header = "measurement,under,over,min_gap,max_gap\n"
 pub const chart_header = "size,layer,chest,sleeve\n"
+pub const rework_header = "layer,measurement,shorten,lengthen\n"
 
 // Each order and each piece is a line of its file.
 pub fn files_of(orders: [Str], pieces: [Str]) -> Files {

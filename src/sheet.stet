@@ -3,7 +3,7 @@ import csv
 import unicode
 import ./batch { Figure, Length }
 
-pub type Source = allowances | chart | orders | inspection
+pub type Source = allowances | chart | orders | inspection | rework
 
 pub data Mistake { source: Source, line: Int, message: Text }
 

@@ -1,7 +1,7 @@
 // What it means for a value to be the one that's written in a row. input.stet is proved against
 // these, since the audit has to trust what was read.
 import unicode { name_key }
-import ./batch { Allowance, Cut, Figure, Label, Layer, Length, Order, Piece }
+import ./batch { Allowance, Cut, Figure, Label, Layer, Leeway, Leeways, Length, Order, Piece }
 import ./sheet { Row }
 
 pub spec fn is_allowance_in(row: Row, allowance: Allowance) -> Bool {
@@ -93,4 +93,28 @@ pub spec fn is_piece_in(row: Row, allowances: [Allowance], orders: [Order], piec
     and is_label_in(row, orders, piece.label)
     and piece.readings.size == allowances.size
     and every at, allowance in allowances { row.has_length(allowance.name, piece.readings[at]) }
+}
+
+pub spec fn is_leeway_in(row: Row, allowance: Allowance, layer: Layer, leeway: Leeway) -> Bool {
+  row.has_key("layer", layer.name)
+    and row.has_key("measurement", name_key(allowance.name))
+    and row.has_length("shorten", leeway.shorten)
+    and row.has_length("lengthen", leeway.lengthen)
+}
+
+// Each row's limits are its reading's, and a reading with no row can't change.
+pub spec fn are_leeways_in(rows: [Row], allowances: [Allowance], leeways: [Leeways]) -> Bool {
+  leeways.size == allowances.size
+    and (every row in rows {
+      any at, both in leeways {
+        is_leeway_in(row, allowances[at], :shell, both.shell)
+          or is_leeway_in(row, allowances[at], :liner, both.liner)
+      }
+    })
+    and every at, both in leeways {
+      (both.shell == Leeway {}
+          or any row in rows { is_leeway_in(row, allowances[at], :shell, both.shell) })
+        and (both.liner == Leeway {}
+          or any row in rows { is_leeway_in(row, allowances[at], :liner, both.liner) })
+    }
 }
