@@ -41,6 +41,11 @@ pub data Window { low: Length, high: Length }
 
 pub fn Window.has(self, length: Length) -> Bool { @low <= length <= @high }
 
+// The window's lengths that are also from `low` to `high`.
+pub fn Window.between(self, low: Length, high: Length) -> Window {
+  Window { low: max(@low, low), high: min(@high, high) }
+}
+
 pub fn Window.text(self) -> Text { "{show(@low)} to {show(@high)}" }
 
 // The readings that meet one measurement of an order.

@@ -1,0 +1,136 @@
+// What sewing can do for a coat: which of its pieces have to change, and to what lengths.
+import ./batch { Allowance, Batch, Layer, Leeway, Length }
+import ./fit { Window }
+import ./plan { Coat }
+
+// Whether the order's layer could meet it with this length in one measurement. A new piece can be
+// made to any length. One that's in the batch has its reading, unless it's reworked, which is only
+// done for the order on its label.
+pub spec fn may_end_at(
+  batch: Batch,
+  order: Int,
+  layer: Layer,
+  slot: Size?,
+  at: Int,
+  is_reworked: Bool,
+  length: Length,
+) -> Bool {
+  if not (0 <= order < batch.orders.size and 0 <= at < batch.allowances.size) { return false }
+  cut = batch.orders[order].cuts[at]
+  error = length - ((if layer == :shell { cut.shell } else { cut.liner }) + cut.alteration)
+  if error < -batch.allowances[at].under or error > batch.allowances[at].over { return false }
+  held = slot else return true
+  piece = batch.pieces.get(held) else return false
+  if length == piece.readings[at] { return true }
+  leeways = batch.rework else return false
+  leeway = if layer == :shell { leeways[at].shell } else { leeways[at].liner }
+  is_reworked
+    and piece.label is :order(named)
+    and named == order
+    and -leeway.shorten <= length - piece.readings[at] <= leeway.lengthen
+}
+
+// The layers that are reworked, in a coat or in one of its measurements. Of the cases that will do,
+// the first is chosen.
+pub table Change | shell: Bool | liner: Bool | pieces: Size {
+  neither        | false       | false       | 0
+  just_liner     | false       | true        | 1
+  just_shell     | true        | false       | 1
+  both           | true        | true        | 2
+}
+
+pub fn Change.has(self, layer: Layer) -> Bool {
+  if layer == :shell { @shell } else { @liner }
+}
+
+// The lengths that each layer may have, in one measurement.
+pub data Ranges { shell: Window, liner: Window }
+
+pub fn Ranges.of(self, layer: Layer) -> Window {
+  if layer == :shell { @shell } else { @liner }
+}
+
+// The least that lets the coat's pieces meet the order, and fit each other or a new layer. Returns
+// none if no rework does. Fabrics aren't looked at.
+pub fn least_change(batch: Batch, order: Size, coat: Coat) -> Change? {
+  for change in Change.all {
+    if will_do(batch, order, coat, change) { return change }
+  }
+
+  none
+}
+
+pub fn will_do(batch: Batch, order: Size, coat: Coat, change: Change) -> Bool {
+  for at, allowance in batch.allowances {
+    if not within_reach(batch, order, coat, at, change).can_fit(allowance) { return false }
+  }
+
+  true
+}
+
+// Any two lengths in these ranges meet the order and fit each other. A reading that's left alone is
+// the only length in its range, and one that changes is outside its range.
+pub fn ranges(batch: Batch, order: Size, coat: Coat, at: Size, allowed: Change) -> Ranges {
+  allowance = batch.allowances[at]
+  for change in Change.all {
+    if (change.shell and not allowed.shell) or (change.liner and not allowed.liner) { continue }
+    found = within_reach(batch, order, coat, at, change)
+    if found.can_fit(allowance) { return found.trimmed(allowance).shared(allowance) }
+  }
+
+  panic("the change that's allowed will do")
+}
+
+fn within_reach(batch: Batch, order: Size, coat: Coat, at: Size, change: Change) -> Ranges {
+  Ranges {
+    shell: reach(batch, order, :shell, coat.shell, at, change.shell),
+    liner: reach(batch, order, :liner, coat.liner, at, change.liner),
+  }
+}
+
+// The lengths that meet the order, of those that the layer could be given.
+fn reach(
+  batch: Batch,
+  order: Size,
+  layer: Layer,
+  slot: Size?,
+  at: Size,
+  is_reworked: Bool,
+) -> Window {
+  ordered = fit.order_window(batch.allowances[at], batch.orders[order].cuts[at], layer)
+  piece = batch.pieces[slot else return ordered]
+  leeway = if is_reworked and piece.label == :order(order) and batch.rework is some(leeways) {
+    leeways[at].of(layer)
+  } else {
+    Leeway {}
+  }
+
+  ordered.between(piece.readings[at] - leeway.shorten, piece.readings[at] + leeway.lengthen)
+}
+
+// Whether some length in one range fits some length in the other.
+fn Ranges.can_fit(self, allowance: Allowance) -> Bool {
+  @shell.low <= @shell.high
+    and @liner.low <= @liner.high
+    and @shell.high - @liner.low >= allowance.min_gap
+    and @shell.low - @liner.high <= allowance.max_gap
+}
+
+// Drops the lengths that fit none in the other range.
+fn Ranges.trimmed(self, allowance: Allowance) -> Ranges {
+  Ranges {
+    shell: @shell.between(@liner.low + allowance.min_gap, @liner.high + allowance.max_gap),
+    liner: @liner.between(@shell.low - allowance.max_gap, @shell.high - allowance.min_gap),
+  }
+}
+
+// Where the gap could still pass a limit, takes half of the excess off each of the two ends that
+// allow that. An odd 0.0001 comes off the top, so between them the two cuts never empty a range.
+fn Ranges.shared(self, allowance: Allowance) -> Ranges {
+  above: Length = max(@shell.high - @liner.low - allowance.max_gap, 0)
+  below: Length = max(allowance.min_gap - (@shell.low - @liner.high), 0)
+  Ranges {
+    shell: Window { low: @shell.low + below.div(2, :down), high: @shell.high - above.div(2, :up) },
+    liner: Window { low: @liner.low + above.div(2, :down), high: @liner.high - below.div(2, :up) },
+  }
+}
