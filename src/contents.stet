@@ -3,6 +3,7 @@ import ./batch { Layer }
 import ./labels
 import ./plan { Coat, Plan, Status, is_in }
 import ./remake { Ticket }
+import ./rework { Job }
 import ./switches { Move }
 
 // Orders and pieces are named by their positions in the batch.
@@ -10,6 +11,8 @@ pub data Contents {
   ready: List<Size>,
   relabelings: List<Move>,
   ready_after_relabeling: List<Size>,
+  waiting_for_rework: List<Size>,  // the orders that need rework, and no remake
+  reworks: List<Job>,
   remakes: List<Ticket>,
   set_aside: List<Size>,
 }
@@ -23,18 +26,21 @@ pub fn of(plan: Plan) -> Contents {
   // Each order is in just one of the sections for orders.
   claim every order in 0..plan.coats.size {
     is_remade = any ticket in result.remakes { ticket.order == order }
-    result.ready.count_of(order) + result.ready_after_relabeling.count_of(order)
+    result.ready.count_of(order)
+        + result.ready_after_relabeling.count_of(order)
+        + result.waiting_for_rework.count_of(order)
       == if is_remade { 0 } else { 1 }
   }
 
-  // Each piece is set aside, or else named in its order's coat or on its order's ticket.
+  // Each piece is set aside, or else named in its order's coat, job or ticket.
   claim every piece in 0..plan.batch.pieces.size {
     is_shipped = any order in result.ready + result.ready_after_relabeling {
       is_in(piece, plan.coats[order])
     }
 
     is_held = any ticket in result.remakes { ticket.held == piece }
-    result.set_aside.has(piece) != (is_shipped or is_held)
+    is_in_rework = any job in result.reworks { job.piece == piece or job.mate == piece }
+    result.set_aside.has(piece) != (is_shipped or is_held or is_in_rework)
   }
 
   // A coat is called ready just when it passes under the labels that it has now.
@@ -44,13 +50,15 @@ pub fn of(plan: Plan) -> Contents {
   claim every move: Move { result.relabelings.has(move) == is_needed(plan, move) }
   claim are_tickets(plan, result.remakes)
 
-  // Pieces that are made to the tickets complete their coats, whether one layer is remade or both.
-  claim remake.complete_every_coat(plan, result.remakes)
+  // Pieces that are reworked and remade within their ranges complete their coats.
+  claim remake.complete_every_coat(plan, result.reworks, result.remakes)
 
   Contents {
     ready: orders_with(plan, :ready),
     relabelings: relabelings(plan),
     ready_after_relabeling: orders_with(plan, :ready_after_relabeling),
+    waiting_for_rework: orders_with(plan, :waiting_for_rework),
+    reworks: reworks(plan),
     remakes: remakes(plan),
     set_aside: unused_pieces(plan),
   }
@@ -91,6 +99,17 @@ fn relabelings(plan: Plan) -> List<Move> {
   }
 
   moves
+}
+
+fn reworks(plan: Plan) -> List<Job> {
+  var jobs = List<Job>()
+  for order, coat in plan.coats {
+    change = plan.change(order)
+    if change.shell and coat.shell is some(piece) { jobs.push(rework.job(plan, order, piece)) }
+    if change.liner and coat.liner is some(piece) { jobs.push(rework.job(plan, order, piece)) }
+  }
+
+  jobs
 }
 
 spec fn has_ticket(tickets: [Ticket], order: Int, layer: Layer) -> Bool {

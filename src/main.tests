@@ -107,8 +107,9 @@ fn inch_files_of(orders: [Str], pieces: [Str]) -> Files {
 }
 
 fn expect_work(files: Files, stdout: Str) {
+  command = if files.rework is none { arguments } else { rework_arguments }
   with_files(files, () => {
-    expect run_command(arguments) == CommandResult { exit_code: 1, stdout }
+    expect run_command(command) == CommandResult { exit_code: 1, stdout }
   })
 }
 
@@ -562,5 +563,101 @@ test "a mistake in the rework file is reported by its line, and nothing is clear
   stderr = "coats: rework.csv, line 4: shell Sleeve is listed twice\n"
   with_files(files, () => {
     expect run_command(rework_arguments) == CommandResult { exit_code: 2, stderr }
+  })
+}
+
+test "a sleeve is shortened as far as its limit, and remade if that's not enough" with scenarios {
+  files = rework_files_of(
+    [
+      "A,42,PBI,Glide,",
+      "B,42,PBI,Glide,sleeve -1.5",
+      "C,46,PBI,Glide,sleeve -2.5",
+      "D,46,Nomex,Quilt,sleeve -2.5",
+    ],
+    [
+      "S1,shell,PBI,A,50.25,34.25", "L1,liner,Glide,A,48,33.25", "S2,shell,PBI,B,50,32.5",
+      "L2,liner,Glide,B,48,33.25", "S3,shell,PBI,C,54,32.5", "L3,liner,Glide,C,52,34.25",
+      "S4,shell,Nomex,D,54,32.5", "L4,liner,Quilt,D,52,34.375",
+    ],
+    ["liner,sleeve,2,0"],
+  )
+  expect_work(files, """
+    4 orders: 1 ready to ship, 0 ready after relabeling, 2 waiting for rework, 1 waiting for a remake
+
+    READY TO SHIP
+      Order  Size  Shell  Liner
+      A      42    S1     L1
+
+    REWORK
+      B: liner L2, to fit shell S2
+        shorten sleeve from 33.25 to between 31.5 and 32.25
+        sleeve is 33.25, and B needs 31.5 to 32.25: the -1.5 alteration looks omitted
+      C: liner L3, to fit shell S3
+        shorten sleeve from 34.25 to between 32.25 and 32.25
+        sleeve is 34.25, and C needs 31.5 to 32.25: the -2.5 alteration looks omitted
+
+    REMAKE
+      D: new liner, size 46 in Quilt, to fit shell S4
+        make it to chest 51.5 to 52.5, sleeve 31.5 to 32.25
+        liner L4: sleeve is 34.375, and D needs 31.5 to 32.25: the -2.5 alteration looks omitted
+
+    SET ASIDE
+      liner L4, labeled D
+        sleeve is 34.375, and D needs 31.5 to 32.25: the -2.5 alteration looks omitted
+        it meets no other order
+
+    """)
+}
+
+test "a rework and a remake in one measurement share the gap's room, and wait for the remake"
+    with scenarios {
+  files = rework_files_of(
+    ["A,42,PBI,Glide,sleeve -1.5", "B,46,PBI,Glide,"],
+    ["S1,shell,PBI,A,50.25,34", "L1,liner,Glide,A,46,31.75", "L2,liner,Glide,B,52,36.2499"],
+    ["shell,sleeve,2,0", "liner,sleeve,2,0"],
+  )
+  expect_work(files, """
+    2 orders: 0 ready to ship, 0 ready after relabeling, 0 waiting for rework, 2 waiting for a remake
+
+    REWORK
+      A: shell S1, to fit the new liner
+        shorten sleeve from 34 to between 32.375 and 32.875
+        sleeve is 34, and A needs 32.25 to 33: the -1.5 alteration looks omitted
+      B: liner L2, to fit the new shell
+        shorten sleeve from 36.2499 to between 34.2499 and 34.625
+        sleeve is 36.2499, and B needs 34 to 34.75
+
+    REMAKE
+      A: new liner, size 42 in Glide, to fit shell S1
+        make it to chest 47.75 to 48.5, sleeve 31.625 to 32.125
+        liner L1: chest is 46, and A needs 47.5 to 48.5
+      B: new shell, size 46 in PBI, to fit liner L2
+        make it to chest 53.5 to 54.5, sleeve 34.875 to 35.4999
+        no shell was inspected with this label
+
+    SET ASIDE
+      liner L1, labeled A
+        chest is 46, and A needs 47.5 to 48.5
+        it meets no other order
+
+    """)
+}
+
+test "with nothing to rework, the first line still has four counts" with scenarios {
+  files = rework_files_of(
+    ["A,42,PBI,Glide,"],
+    ["S1,shell,PBI,A,50.5,34.5", "L1,liner,Glide,A,48,33.25"],
+    ["shell,sleeve,2,0", "liner,sleeve,2,0"],
+  )
+  stdout = """
+    1 order: 1 ready to ship, 0 ready after relabeling, 0 waiting for rework, 0 waiting for a remake
+
+    READY TO SHIP
+      Order  Size  Shell  Liner
+      A      42    S1     L1
+
+    """
+  with_files(files, () => {
+    expect run_command(rework_arguments) == CommandResult { stdout }
   })
 }

@@ -3,8 +3,10 @@
 import ./batch { Batch, Layer }
 import ./fit
 import ./labels
+import ./rework { Change }
 
-// An order's pieces, by their positions in the batch. A missing one has to be remade.
+// An order's pieces, by their positions in the batch. A missing one has to be remade, and one
+// that's there may have to be reworked.
 pub data Coat { shell: Size? = none, liner: Size? = none }
 
 pub fn Coat.piece(self, layer: Layer) -> Size? {
@@ -53,15 +55,19 @@ spec fn may_serve(batch: Batch, order: Int, piece: Int, layer: Layer) -> Bool {
     and 0 <= piece < batch.pieces.size
     and batch.pieces[piece].layer == layer
     and batch.pieces[piece].label is not :unknown(_)
-    and fit.is_as_ordered(batch.allowances, batch.orders[order], batch.pieces[piece])
+    and batch.pieces[piece].fabric
+      == (if layer == :shell {
+        batch.orders[order].shell_fabric
+      } else {
+        batch.orders[order].liner_fabric
+      })
 }
 
+// The pieces meet the order and fit each other, as they are or with the rework that's allowed.
 pub spec fn is_sound(batch: Batch, order: Int, coat: Coat) -> Bool {
   (if coat.shell is some(shell) { may_serve(batch, order, shell, :shell) })
     and (if coat.liner is some(liner) { may_serve(batch, order, liner, :liner) })
-    and (if coat.shell is some(shell) and coat.liner is some(liner) {
-      fit.is_nested(batch.allowances, batch.pieces[shell], batch.pieces[liner])
-    })
+    and rework.can_be_finished(batch, order, coat, :both)
 }
 
 spec fn shares_no_piece(coats: [Coat]) -> Bool {
@@ -112,21 +118,31 @@ pub fn audit(take batch: Batch, take coats: List<Coat>) -> Plan? {
   Plan { batch, coats, holders }
 }
 
-pub type Status = ready | ready_after_relabeling | waiting
+pub type Status = ready | ready_after_relabeling | waiting_for_rework | waiting_for_remake
 
 pub fn Plan.status(self, order: Size) -> Status {
   require order < @coats.size
-  claim (result == :waiting) == (@coats[order].shell is none or @coats[order].liner is none)
+  claim (result == :waiting_for_remake)
+    == (@coats[order].shell is none or @coats[order].liner is none)
   claim (result == :ready)
     == (@coats[order] is Coat { shell: some(shell), liner: some(liner) }
       and labels.passes_as_labeled(@batch, order, shell, liner))
 
-  Coat { shell: some(shell), liner: some(liner) } = @coats[order] else return :waiting
-  if @is_relabeled(shell, order) or @is_relabeled(liner, order) {
+  Coat { shell: some(shell), liner: some(liner) } = @coats[order] else return :waiting_for_remake
+  if @change(order) != :neither {
+    :waiting_for_rework
+  } else if @is_relabeled(shell, order) or @is_relabeled(liner, order) {
     :ready_after_relabeling
   } else {
     :ready
   }
+}
+
+// The layers of the order's coat that are reworked.
+pub fn Plan.change(self, order: Size) -> Change {
+  require order < @coats.size
+
+  rework.least_change(@batch, order, @coats[order]) else panic("a plan's coats can be finished")
 }
 
 pub fn Plan.is_relabeled(self, piece: Size, order: Size) -> Bool {
@@ -147,12 +163,19 @@ pub fn Plan.is_all_clear(self) -> Bool {
 // The harms that the rules are there to prevent.
 pub proof fn no_wrong_coat_ships(plan: Plan, order: Size, shell: Size, liner: Size) {
   require order < plan.coats.size, plan.coats[order] == Coat { shell, liner }
+  require plan.status(order) is :ready | :ready_after_relabeling
   claim fit.is_good_coat(
     plan.batch.allowances,
     plan.batch.orders[order],
     plan.batch.pieces[shell],
     plan.batch.pieces[liner],
   )
+}
+
+pub proof fn no_relabeled_piece_is_wrong(plan: Plan, order: Size, piece: Size) {
+  require order < plan.coats.size, is_in(piece, plan.coats[order])
+  claim labels.is_labeled(plan.batch, piece, order)
+    or fit.is_as_ordered(plan.batch.allowances, plan.batch.orders[order], plan.batch.pieces[piece])
 }
 
 pub proof fn nobody_gets_another_fabric(plan: Plan, order: Size) {
@@ -177,8 +200,7 @@ pub fn is_sound_coat(batch: Batch, order: Size, coat: Coat) -> Bool {
 
   if coat.shell is some(shell) and not can_serve(batch, order, shell, :shell) { return false }
   if coat.liner is some(liner) and not can_serve(batch, order, liner, :liner) { return false }
-  Coat { shell: some(shell), liner: some(liner) } = coat else return true
-  fit.fit_together(batch.allowances, batch.pieces[shell], batch.pieces[liner])
+  rework.will_do(batch, order, coat, :both)
 }
 
 fn can_serve(batch: Batch, order: Size, piece: Size, layer: Layer) -> Bool {
@@ -188,7 +210,7 @@ fn can_serve(batch: Batch, order: Size, piece: Size, layer: Layer) -> Bool {
   found = batch.pieces.get(piece) else return false
   found.layer == layer
     and found.label is not :unknown(_)
-    and fit.meets(batch.allowances, batch.orders[order], found)
+    and found.fabric == batch.orders[order].fabric(layer)
 }
 
 fn has_shared_piece(coats: [Coat]) -> Bool {

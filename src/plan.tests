@@ -1,4 +1,4 @@
-import ./samples { batch_of }
+import ./samples { batch_of, rework_batch_of }
 
 // A passes as it's labeled. B and C are the same coat as A, and have no pieces of their own.
 fn accepts(coats: [Coat]) -> Bool {
@@ -43,3 +43,31 @@ test "the audit refuses to break up a coat that passes" {
 }
 
 test "the audit refuses a plan that leaves out an order" { expect not accepts([passing, Coat {}]) }
+
+// B is the same coat as A, and a liner's sleeve may lose up to 2. Returns none if the audit
+// refuses.
+fn statuses(coats: [Coat]) -> List<Status>? {
+  batch = rework_batch_of(
+    ["A,M,PBI,quilt,", "B,M,PBI,quilt,"],
+    [
+      "0,shell,PBI,,110,63.5",
+      "long,liner,quilt,A,104,64",
+      "misfit,liner,quilt,A,104,63",
+      "too long,liner,quilt,A,104,65",
+      "wool,liner,wool,A,104,64",
+    ],
+    ["liner,sleeve,2,0"],
+  )
+  plan = try audit(batch, coats)
+  [plan.status(0), plan.status(1)]
+}
+
+test "a coat whose reading or gap can be mended waits for rework, unless it lacks a layer too" {
+  expect statuses([Coat { shell: 0, liner: each(1, 2) }, Coat {}])?.first() == :waiting_for_rework
+  expect statuses([Coat { liner: each(1, 3) }, Coat {}])?.first() == :waiting_for_remake
+}
+
+test "the audit refuses rework past the limits, in another fabric, or for another order" {
+  expect statuses([Coat { shell: 0, liner: each(3, 4) }, Coat {}]) is none
+  expect statuses([Coat {}, Coat { shell: 0, liner: each(1, 2) }]) is none
+}

@@ -22,10 +22,8 @@ pub fn against_label(plan: Plan, by_label: ByLabel, at: Size) -> List<Text> {
   }
 
   order = batch.orders[own]
-  found = faults_under_label(plan, at, own)
-  if not found.is_empty() {
-    return found.map(fault => describe(batch, order, piece, fault))
-  }
+  failed = failures(plan, at)
+  if not failed.is_empty() { return failed }
 
   // What the inspector saw comes first: a misfit with the layer that has the same label.
   misfit = by_label[own]
@@ -36,6 +34,14 @@ pub fn against_label(plan: Plan, by_label: ByLabel, at: Size) -> List<Text> {
     .first()
   if misfit is some(gap) { return ["it meets {order.id}, but {gap}"] }
   ["it meets {order.id}, but {obstacle(plan, own, piece, plan.holders[at])}"]
+}
+
+// Each way in which the piece fails the order on its label.
+pub fn failures(plan: Plan, at: Size) -> List<Text> {
+  piece = plan.batch.pieces[at]
+  :order(own) = piece.label else return []
+  faults_under_label(plan, at, own)
+    .map(fault => describe(plan.batch, plan.batch.orders[own], piece, fault))
 }
 
 // Every fault that the report gives comes from here. `own` is the order on the piece's label.

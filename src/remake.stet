@@ -1,7 +1,8 @@
 // The measurements that a new piece has to have.
-import ./batch { Allowance, Batch, Cut, Figure, Layer, Length, Order, Piece }
+import ./batch { Allowance, Batch, Cut, Layer, Length, Order, Piece }
 import ./fit { Window }
 import ./plan { Coat, Plan }
+import ./rework { Job }
 
 // A piece to make for an order. `held` is the coat's other layer, unless that's remade too.
 pub data Ticket { order: Size, layer: Layer, fabric: Text, held: Size?, windows: List<Window> }
@@ -25,8 +26,8 @@ spec fn fills(plan: Plan, order: Size, layer: Layer, piece: Piece) -> Bool {
   }
 }
 
-// A piece that's made to the ticket will do, and beside a held piece no other will. No range on the
-// ticket is empty.
+// No range on the ticket is empty. Unless the held piece is reworked, a piece that's made to the
+// ticket will do as things stand, and beside a held piece no other will.
 pub spec fn is_right(plan: Plan, ticket: Ticket) -> Bool {
   ticket.order < plan.coats.size
     and ticket.held
@@ -37,10 +38,17 @@ pub spec fn is_right(plan: Plan, ticket: Ticket) -> Bool {
       })
     and ticket.windows.size == plan.batch.allowances.size
     and (every window in ticket.windows { window.low <= window.high })
-    and every piece: Piece {
+    and (is_beside_rework(plan, ticket) or every piece: Piece {
       will_do = fills(plan, ticket.order, ticket.layer, piece)
       if is_made_to(ticket, piece) { will_do } else { ticket.held is none or not will_do }
-    }
+    })
+}
+
+spec fn is_beside_rework(plan: Plan, ticket: Ticket) -> Bool {
+  ticket.held is some(held)
+    and plan.batch.pieces.get(held) is some(piece)
+    and plan.batch.orders.get(ticket.order) is some(order)
+    and not fit.is_as_ordered(plan.batch.allowances, order, piece)
 }
 
 // If these are for one coat's shell and its liner, their ranges only allow gaps that are allowed.
@@ -55,29 +63,50 @@ pub spec fn fit_each_other(plan: Plan, shell: Ticket, liner: Ticket) -> Bool {
   }
 }
 
-// Whether the coat could end up with this piece, which the plan gives it or is made to its ticket.
+spec fn is_reworked_to(job: Job, before: Piece, after: Piece) -> Bool {
+  after.layer == before.layer
+    and after.fabric == before.fabric
+    and after.readings.size == before.readings.size
+    and job.windows.size == before.readings.size
+    and every at, reading in after.readings {
+      match job.windows[at] {
+        some(window) => window.low <= reading <= window.high
+        none => reading == before.readings[at]
+      }
+    }
+}
+
+// Whether the coat could end up with this piece. It's the one that the plan gives it, reworked if
+// it has a job, or else it's made to the coat's ticket.
 spec fn is_supplied(
   plan: Plan,
+  jobs: [Job],
   tickets: [Ticket],
   order: Size,
   layer: Layer,
   piece: Piece,
 ) -> Bool {
   order < plan.coats.size and match plan.coats[order].piece(layer) {
-    some(given) => piece == plan.batch.pieces[given]
+    some(given) => if any job in jobs { job.piece == given } {
+      any job in jobs {
+        job.piece == given and is_reworked_to(job, plan.batch.pieces[given], piece)
+      }
+    } else {
+      piece == plan.batch.pieces[given]
+    }
     none => any ticket in tickets {
       ticket.order == order and ticket.layer == layer and is_made_to(ticket, piece)
     }
   }
 }
 
-// However the new pieces are sewn within their ranges, every coat then passes.
-pub spec fn complete_every_coat(plan: Plan, tickets: [Ticket]) -> Bool {
+// However the pieces are sewn within their ranges, every coat then passes.
+pub spec fn complete_every_coat(plan: Plan, jobs: [Job], tickets: [Ticket]) -> Bool {
   every at, order in plan.batch.orders {
     every shell: Piece {
       every liner: Piece {
-        if is_supplied(plan, tickets, at, :shell, shell)
-            and is_supplied(plan, tickets, at, :liner, liner) {
+        if is_supplied(plan, jobs, tickets, at, :shell, shell)
+            and is_supplied(plan, jobs, tickets, at, :liner, liner) {
           fit.is_good_coat(plan.batch.allowances, order, shell, liner)
         }
       }
@@ -93,10 +122,10 @@ pub fn ticket(plan: Plan, at: Size, layer: Layer) -> Ticket {
   batch = plan.batch
   order = batch.orders[at]
   held = plan.coats[at].piece(layer.other())
-  windows = if held is some(piece) {
-    windows_beside(batch.allowances, order, batch.pieces[piece])
-  } else {
+  windows = if held is none {
     windows_alone(batch.allowances, order, layer)
+  } else {
+    rework.windows(plan, at, layer)
   }
 
   Ticket { order: at, layer, fabric: order.fabric(layer), held, windows }
@@ -127,55 +156,32 @@ fn share(room: Length, limit: Length, other_limit: Length) -> Length {
   min(limit, max(room.div(2, :down), room - other_limit))
 }
 
-// The readings that meet the order and also fit `held`, which is the coat's other layer.
-fn windows_beside(allowances: [Allowance], order: Order, held: Piece) -> List<Window> {
-  require order.cuts.size == allowances.size, held.readings.size == allowances.size
-
-  List.filled_by(allowances.size, at => {
-    ordered = fit.order_window(allowances[at], order.cuts[at], held.layer.other())
-    fitting = fitting_window(allowances[at], held.layer, held.readings[at])
-    Window { low: max(ordered.low, fitting.low), high: min(ordered.high, fitting.high) }
-  })
-}
-
-fn fitting_window(allowance: Allowance, held: Layer, reading: Figure) -> Window {
-  match held {
-    :shell => Window { low: reading - allowance.max_gap, high: reading - allowance.min_gap }
-    :liner => Window { low: reading + allowance.min_gap, high: reading + allowance.max_gap }
-  }
-}
-
 // Any piece that meets its order is worth holding, since some other layer would complete it. That
 // relies on the chart's own layers fitting, which is checked as the chart is read.
-pub proof fn held_piece_can_be_completed(
-  allowances: [Allowance],
-  order: Order,
-  held: Piece,
-  at: Size,
-) {
-  require fit.is_as_ordered(allowances, order, held), at < allowances.size
-  require fit.allows_gap(allowances[at], order.cuts[at].shell, order.cuts[at].liner)
-  claim {
-    window = windows_beside(allowances, order, held)[at]
-    window.low <= window.high
-  }
+pub proof fn held_piece_can_be_completed(batch: Batch, order: Size, held: Size) {
+  require order < batch.orders.size, held < batch.pieces.size
+  require fit.is_as_ordered(batch.allowances, batch.orders[order], batch.pieces[held])
+  claim rework.will_do(batch, order, Coat {}.using(batch.pieces[held].layer, held), :neither)
 }
 
-// A new piece in the order's fabric completes the coat exactly when it's within the windows.
-pub proof fn remade_piece_completes_the_coat(
-  allowances: [Allowance],
-  order: Order,
-  held: Piece,
-  remade: Piece,
-) {
-  require fit.is_as_ordered(allowances, order, held), remade.readings.size == allowances.size
-  require remade.layer != held.layer, remade.fabric == order.fabric(remade.layer)
+// Beside a piece that meets the order, a new one in the order's fabric completes the coat exactly
+// when it's within the windows.
+pub proof fn remade_piece_completes_the_coat(plan: Plan, at: Size, piece: Size, remade: Piece) {
+  require at < plan.coats.size, plan.coats[at] == Coat {}.using(remade.layer.other(), piece)
+  require fit.is_as_ordered(plan.batch.allowances, plan.batch.orders[at], plan.batch.pieces[piece])
+  require remade.readings.size == plan.batch.allowances.size
+  require remade.fabric == plan.batch.orders[at].fabric(remade.layer)
   claim {
-    windows = windows_beside(allowances, order, held)
-    (shell, liner) = if held.layer == :shell { (held, remade) } else { (remade, held) }
-    fit.is_good_coat(allowances, order, shell, liner) == every at in 0..allowances.size {
-      windows[at].low <= remade.readings[at] <= windows[at].high
+    Batch { allowances, orders, pieces, .. } = plan.batch
+    windows = ticket(plan, at, remade.layer).windows
+    (shell, liner) = if remade.layer == :liner {
+      (pieces[piece], remade)
+    } else {
+      (remade, pieces[piece])
     }
+
+    fit.is_good_coat(allowances, orders[at], shell, liner)
+      == every index, window in windows { window.low <= remade.readings[index] <= window.high }
   }
 }
 

@@ -2,7 +2,9 @@ import ./samples { batch_of }
 
 fn beside(piece: Str) -> List<Window> {
   batch = batch_of(["A,M,PBI,quilt,sleeve +3"], [piece])
-  windows_beside(batch.allowances, batch.orders[0], batch.pieces[0])
+  held = batch.pieces[0].layer
+  audited = plan.audit(batch, [Coat {}.using(held, 0)]) else panic("the piece meets the order")
+  ticket(audited, 0, held.other()).windows
 }
 
 test "with nothing held, a remake leaves room for the other new layer" {

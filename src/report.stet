@@ -1,12 +1,13 @@
 // The printed report, with its sections in the order that the work is done.
 import printf
 import unicode
-import ./batch { Batch, Layer }
+import ./batch { Batch, Layer, show }
 import ./contents { Contents }
 import ./labels
 import ./plan { Plan }
 import ./reasons { ByLabel }
 import ./remake { Ticket }
+import ./rework { Job }
 import ./search { Outcome }
 import ./switches { Move }
 
@@ -18,6 +19,7 @@ pub fn render(outcome: Outcome) -> Text {
     ("READY TO SHIP", coat_table(plan, listed.ready)),
     ("RELABEL", listed.relabelings.flat_map(move => relabeling(plan, by_label, move))),
     ("READY TO SHIP AFTER RELABELING", coat_table(plan, listed.ready_after_relabeling)),
+    ("REWORK", listed.reworks.flat_map(job => reworking(plan, job))),
     ("REMAKE", listed.remakes.flat_map(ticket => remaking(plan, by_label, ticket))),
     ("SET ASIDE", listed.set_aside.flat_map(piece => set_aside(plan, by_label, piece))),
   ]
@@ -36,11 +38,16 @@ pub fn render(outcome: Outcome) -> Text {
 
 fn summary(outcome: Outcome, listed: Contents) -> Text {
   orders = outcome.plan.coats.size
-  waiting = orders - listed.ready.size - listed.ready_after_relabeling.size
+  for_rework = listed.waiting_for_rework.size
+  for_remake = orders - listed.ready.size - listed.ready_after_relabeling.size - for_rework
   var text = "{orders.with_noun("order", "orders")}: "
   text += "{listed.ready.size.with_commas()} ready to ship, "
   text += "{listed.ready_after_relabeling.size.with_commas()} ready after relabeling, "
-  text += "{waiting.with_commas()} waiting for a remake\n"
+  if outcome.plan.batch.rework is not none {
+    text += "{for_rework.with_commas()} waiting for rework, "
+  }
+
+  text += "{for_remake.with_commas()} waiting for a remake\n"
   if outcome.unsettled > 0 {
     text += "The search stopped early for {outcome.unsettled.with_noun("order", "orders")}. "
     text += match outcome.may_save {
@@ -81,6 +88,26 @@ fn relabeling(plan: Plan, by_label: ByLabel, move: Move) -> List<Text> {
   lines + indented(reasons.against_label(plan, by_label, move.piece))
 }
 
+fn reworking(plan: Plan, job: Job) -> List<Text> {
+  batch = plan.batch
+  piece = batch.pieces[job.piece]
+  mate = mate_title(batch, piece.layer, job.mate)
+  var lines: List<Text> = ["{batch.orders[job.order].id}: {piece.title()}, to fit {mate}"]
+  for at, reading in piece.readings {
+    window = job.windows[at] else continue
+    verb = if reading > window.high { "shorten" } else { "lengthen" }
+    range = "between {show(window.low)} and {show(window.high)}"
+    lines.push("  {verb} {batch.allowances[at].name} from {show(reading)} to {range}")
+  }
+
+  lines + indented(reasons.failures(plan, job.piece))
+}
+
+// Names the layer that this one has to fit.
+fn mate_title(batch: Batch, layer: Layer, mate: Size?) -> Text {
+  if mate is some(piece) { batch.pieces[piece].title() } else { "the new {layer.other().name}" }
+}
+
 fn remaking(plan: Plan, by_label: ByLabel, ticket: Ticket) -> List<Text> {
   ticket_lines(plan.batch, ticket)
     + indented(remake_causes(plan, by_label, ticket.order, ticket.layer))
@@ -88,12 +115,7 @@ fn remaking(plan: Plan, by_label: ByLabel, ticket: Ticket) -> List<Text> {
 
 fn ticket_lines(batch: Batch, ticket: Ticket) -> List<Text> {
   order = batch.orders[ticket.order]
-  mate = if ticket.held is some(held) {
-    batch.pieces[held].title()
-  } else {
-    "the new {ticket.layer.other().name}"
-  }
-
+  mate = mate_title(batch, ticket.layer, ticket.held)
   lengths = List.filled_by(
     ticket.windows.size,
     at => "{batch.allowances[at].name} {ticket.windows[at].text()}",

@@ -1,7 +1,7 @@
 // What sewing can do for a coat: which of its pieces have to change, and to what lengths.
-import ./batch { Allowance, Batch, Layer, Leeway, Length }
+import ./batch { Allowance, Batch, Layer, Leeway, Length, Piece }
 import ./fit { Window }
-import ./plan { Coat }
+import ./plan { Coat, Plan }
 
 // Whether the order's layer could meet it with this length in one measurement. A new piece can be
 // made to any length. One that's in the batch has its reading, unless it's reworked, which is only
@@ -28,6 +28,27 @@ pub spec fn may_end_at(
     and piece.label is :order(named)
     and named == order
     and -leeway.shorten <= length - piece.readings[at] <= leeway.lengthen
+}
+
+// Whether the coat could be finished, if just the layers in `change` may be reworked.
+pub spec fn can_be_finished(batch: Batch, order: Int, coat: Coat, change: Change) -> Bool {
+  every at in 0..batch.allowances.size { can_be_finished_at(batch, order, coat, change, at) }
+}
+
+pub spec fn can_be_finished_at(
+  batch: Batch,
+  order: Int,
+  coat: Coat,
+  change: Change,
+  at: Int,
+) -> Bool {
+  0 <= at < batch.allowances.size and any shell: Length {
+    any liner: Length {
+      may_end_at(batch, order, :shell, coat.shell, at, change.shell, shell)
+        and may_end_at(batch, order, :liner, coat.liner, at, change.liner, liner)
+        and batch.allowances[at].min_gap <= shell - liner <= batch.allowances[at].max_gap
+    }
+  }
 }
 
 // The layers that are reworked, in a coat or in one of its measurements. Of the cases that will do,
@@ -61,6 +82,8 @@ pub fn least_change(batch: Batch, order: Size, coat: Coat) -> Change? {
 }
 
 pub fn will_do(batch: Batch, order: Size, coat: Coat, change: Change) -> Bool {
+  claim result == can_be_finished(batch, order, coat, change)
+
   for at, allowance in batch.allowances {
     if not within_reach(batch, order, coat, at, change).can_fit(allowance) { return false }
   }
@@ -68,9 +91,41 @@ pub fn will_do(batch: Batch, order: Size, coat: Coat, change: Change) -> Bool {
   true
 }
 
+// A piece to rework. `mate` is the coat's other layer, unless that's remade. A reading with no
+// window is left alone.
+pub data Job { order: Size, piece: Size, mate: Size?, windows: List<Window?> }
+
+pub fn job(plan: Plan, order: Size, piece: Size) -> Job {
+  require order < plan.coats.size, piece < plan.batch.pieces.size
+
+  Piece { layer, readings, .. } = plan.batch.pieces[piece]
+  allowed = windows(plan, order, layer)
+  Job {
+    order,
+    piece,
+    mate: plan.coats[order].piece(layer.other()),
+    windows: List.filled_by<Window?>(allowed.size, at => if allowed[at].has(readings[at]) {
+      none
+    } else {
+      allowed[at]
+    }),
+  }
+}
+
+// For each measurement, the lengths that this layer of the order's coat may end up with.
+pub fn windows(plan: Plan, order: Size, layer: Layer) -> List<Window> {
+  require order < plan.coats.size
+
+  change = plan.change(order)
+  List.filled_by(
+    plan.batch.allowances.size,
+    at => ranges(plan.batch, order, plan.coats[order], at, change).of(layer),
+  )
+}
+
 // Any two lengths in these ranges meet the order and fit each other. A reading that's left alone is
 // the only length in its range, and one that changes is outside its range.
-pub fn ranges(batch: Batch, order: Size, coat: Coat, at: Size, allowed: Change) -> Ranges {
+fn ranges(batch: Batch, order: Size, coat: Coat, at: Size, allowed: Change) -> Ranges {
   allowance = batch.allowances[at]
   for change in Change.all {
     if (change.shell and not allowed.shell) or (change.liner and not allowed.liner) { continue }

@@ -1,12 +1,8 @@
-import ./input { Files }
-import ./samples { files_of, rework_header }
+import ./samples { rework_batch_of }
 
 // Order A needs a shell of 109 to 111 by 63.5 to 65, and a liner of 103 to 105 by 61.5 to 63.
 fn sample(shell: Str, liner: Str, limits: [Str]) -> Batch {
-  files = files_of(["A,M,PBI,quilt,"], ["S,shell,PBI,{shell}", "L,liner,quilt,{liner}"])
-  input.read_batch(Files { ..files, rework: rework_header + limits.join("\n") }) catch e {
-    panic("line {e.line}: {e.message}")
-  }
+  rework_batch_of(["A,M,PBI,quilt,"], ["S,shell,PBI,{shell}", "L,liner,quilt,{liner}"], limits)
 }
 
 const both_pieces = Coat { shell: 0, liner: 1 }

@@ -17,6 +17,13 @@ pub fn files_of(orders: [Str], pieces: [Str]) -> Files {
   }
 }
 
-pub fn batch_of(orders: [Str], pieces: [Str]) -> Batch {
-  input.read_batch(files_of(orders, pieces)) catch e { panic("line {e.line}: {e.message}") }
+pub fn batch_of(orders: [Str], pieces: [Str]) -> Batch { parsed(files_of(orders, pieces)) }
+
+// Each limit is a line of the rework file.
+pub fn rework_batch_of(orders: [Str], pieces: [Str], limits: [Str]) -> Batch {
+  parsed(Files { ..files_of(orders, pieces), rework: rework_header + limits.join("\n") })
+}
+
+fn parsed(files: Files) -> Batch {
+  input.read_batch(files) catch e { panic("line {e.line}: {e.message}") }
 }
