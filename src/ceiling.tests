@@ -14,10 +14,10 @@ test "the model's best plan is never above the ceilings" (seed: u64, orders: Ord
     batch = input.read_batch(shop.files())
     passing = labels.passing_coats(batch)
     ready = passing.count(coat => coat is not none)
-    var total = (ready, 2 * ready, 2 * ready)
+    var total = (ready, 2 * ready, 0, 2 * ready)
     for group in openings.rivals(openings.find(batch, passing)) {
       top = of(batch, group, matching.score(batch, group, matching.ignoring_fit(batch, group)))
-      total = model.added(total, (top.complete, top.placed, top.unchanged))
+      total = model.added(total, (top.complete, top.placed, 0, top.unchanged))
     }
 
     expect shop.best_score() <= total

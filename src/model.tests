@@ -355,7 +355,76 @@ fn Shop.is_usable(self, order: Int, piece: Int, is_shell: Bool) -> Bool {
   true
 }
 
-pub fn Shop.allows(self, order: Int, choice: Choice) -> Bool {
+pub fn Shop.allows(self, order: Int, choice: Choice) -> Bool { @changes(order, choice) is not none }
+
+// Whether the shell's reading changes, and whether the liner's does.
+pub type Changed = (Bool, Bool)
+
+const ways_to_change: List<Changed> = [(false, false), (true, false), (false, true), (true, true)]
+
+// For each measurement, the readings to rework. Of all the ways that will do, this has the fewest
+// pieces, then the fewest readings, and then the fewest of the shell's.
+pub fn Shop.changes(self, order: Int, choice: Choice) -> List<Changed>? {
+  if @needs_no_rework(order, choice) { return @limits.map(_ => (false, false)) }
+  if @rework is none { return none }
+  for (slot, is_shell) in [(choice.0, true), (choice.1, false)] {
+    made = @pieces[slot else continue]
+    if made.is_shell != is_shell or made.fabric != @orders[order].fabric(is_shell) { return none }
+    if made.label == @orders.size { return none }
+  }
+
+  var ways: List<List<Changed>> = [[]]
+  for at in @measurements() {
+    good = ways_to_change.filter(changed => not @fitting(order, choice, at, changed).is_empty())
+    ways = ways.flat_map(way => good.map(changed => way + [changed]))
+  }
+
+  ways.min_by(way => {
+    (shells, liners) = (way.count(changed => changed.0), way.count(changed => changed.1))
+    (pieces_changed(way), shells + liners, shells)
+  })
+}
+
+fn pieces_changed(way: [Changed]) -> Int {
+  [way.any(changed => changed.0), way.any(changed => changed.1)].count(is_changed => is_changed)
+}
+
+// Every shell's length and liner's length that the coat could have, and pass in this measurement.
+pub fn Shop.fitting(
+  self,
+  order: Int,
+  choice: Choice,
+  at: Int,
+  changed: Changed,
+) -> List<(Int, Int)> {
+  liners = @lengths(order, false, choice.1, at, changed.1)
+  @lengths(order, true, choice.0, at, changed.0)
+    .flat_map(shell => liners.map(liner => (shell, liner)))
+    .filter(((shell, liner)) => @allows_gap(at, shell - liner))
+}
+
+// The lengths that meet the order, of those that the piece could have, or a new one.
+fn Shop.lengths(
+  self,
+  order: Int,
+  is_shell: Bool,
+  slot: Size?,
+  at: Int,
+  is_changed: Bool,
+) -> List<Int> {
+  Limits { under, over, .. } = @limits[at]
+  ordered = List.filled_by(under + over + 1, step => @intended(order, is_shell, at) - under + step)
+  made = @pieces[slot else return ordered]
+  (shorten, lengthen) = if is_changed and made.label == order {
+    @leeway(is_shell, at)
+  } else {
+    (0, 0)
+  }
+
+  ordered.filter(length => made.readings[at] - shorten <= length <= made.readings[at] + lengthen)
+}
+
+fn Shop.needs_no_rework(self, order: Int, choice: Choice) -> Bool {
   if choice.0 is some(shell) and not @is_usable(order, shell, true) { return false }
   if choice.1 is some(liner) and not @is_usable(order, liner, false) { return false }
   (some(shell), some(liner)) = choice else return true
@@ -367,7 +436,7 @@ pub fn Shop.allows(self, order: Int, choice: Choice) -> Bool {
 // order.
 pub fn Shop.passing(self, order: Int) -> Choice? {
   @choices(order)
-    .filter(choice => @score(order, choice) == (1, 2, 2))
+    .filter(choice => @score(order, choice) == (1, 2, 0, 2))
     .min_by(choice => @error(order, choice.0) + @error(order, choice.1))
 }
 
@@ -379,7 +448,7 @@ fn Shop.error(self, order: Int, piece: Size?) -> Int {
 fn Shop.choices(self, order: Int) -> List<Choice> {
   var slots: List<Size?> = [none], found = List<Choice>()
   for piece, made in @pieces {
-    if @is_usable(order, piece, made.is_shell) { slots.push(piece) }
+    if made.label == order or @is_usable(order, piece, made.is_shell) { slots.push(piece) }
   }
 
   for shell in slots {
@@ -391,17 +460,18 @@ fn Shop.choices(self, order: Int) -> List<Choice> {
   found
 }
 
-// Complete coats, pieces used, and pieces that keep their labels.
-pub fn Shop.score(self, order: Int, choice: Choice) -> (Int, Int, Int) {
+// Complete coats, pieces used, minus the pieces reworked, and pieces that keep their labels.
+pub type Counts = (Int, Int, Int, Int)
+
+pub fn Shop.score(self, order: Int, choice: Choice) -> Counts {
+  reworks = pieces_changed(@changes(order, choice) else panic("the choice is allowed"))
   pieces = pieces_of(choice)
-  (pieces.size / 2, pieces.size, pieces.count(piece => @pieces[piece].label == order))
+  (pieces.size / 2, pieces.size, -reworks, pieces.count(piece => @pieces[piece].label == order))
 }
 
 pub fn pieces_of(choice: Choice) -> List<Size> { [choice.0, choice.1].filter_map(slot => slot) }
 
-pub fn added(a: (Int, Int, Int), b: (Int, Int, Int)) -> (Int, Int, Int) {
-  (a.0 + b.0, a.1 + b.1, a.2 + b.2)
-}
+pub fn added(a: Counts, b: Counts) -> Counts { (a.0 + b.0, a.1 + b.1, a.2 + b.2, a.3 + b.3) }
 
 // Two pieces of one layer, where each fails the order on its own label and meets the other's.
 pub fn Shop.plain_switches(self) -> List<(Size, Size)> {
@@ -422,12 +492,12 @@ pub fn Shop.plain_switches(self) -> List<(Size, Size)> {
   found
 }
 
-pub fn Shop.best_score(self) -> (Int, Int, Int) {
+pub fn Shop.best_score(self) -> Counts {
   @best_score_making([]) else panic("leaving every failing order empty is always possible")
 }
 
 // The best score of the plans that make all of these switches, if any plan does.
-pub fn Shop.best_score_making(self, switches: [(Size, Size)]) -> (Int, Int, Int)? {
+pub fn Shop.best_score_making(self, switches: [(Size, Size)]) -> Counts? {
   var options = List<List<Choice>>(), last_wanted_by = Map<Size, Int>()
   for order in 0..@orders.size {
     var choices = @choices(order)
@@ -443,17 +513,17 @@ pub fn Shop.best_score_making(self, switches: [(Size, Size)]) -> (Int, Int, Int)
 
   // For each set of pieces that later orders could want, the best score of the orders so far that
   // uses just those of them.
-  var best = Map<List<Size>, (Int, Int, Int)>()
-  best[List<Size>()] = (0, 0, 0)
+  var best = Map<List<Size>, Counts>()
+  best[List<Size>()] = (0, 0, 0, 0)
   for order, choices in options {
-    var next = Map<List<Size>, (Int, Int, Int)>()
+    var next = Map<List<Size>, Counts>()
     for choice in choices {
       wanted = pieces_of(choice)
       gain = @score(order, choice)
       for used, score in best {
         if wanted.any(piece => used.has(piece)) { continue }
         contested = (used + wanted).filter(piece => last_wanted_by[piece] > order).sorted()
-        edit known = next.get_or_insert(contested, (0, 0, 0))
+        edit known = next.get_or_insert(contested, (0, 0, 0, 0))
         if added(score, gain) > known { known = added(score, gain) }
       }
     }

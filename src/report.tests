@@ -1,4 +1,5 @@
 import random
+import ./batch { Length }
 import ./input
 import ./model
 import ./samples { batch_of }
@@ -174,7 +175,9 @@ test "every reading, range, gap and reason that's printed is the model's" (
     model.random_shop(seed, orders),
     model.careless_shop(seed, orders),
   ] {
-    _ = checked_report(shop, search.best_plan(input.read_batch(shop.files()), effort: 100_000))
+    for drawn in [shop, shop.with_rework(seed)] {
+      _ = checked_report(drawn, search.best_plan(input.read_batch(drawn.files()), effort: 100_000))
+    }
   }
 }
 
@@ -189,12 +192,33 @@ fn printed_ranges(text: Str, order: Int, layer: Layer) -> List<[Text; 2]> {
   })
 }
 
-test "once the new pieces are sewn to either end of the printed ranges, the next run clears all" (
+// The ends of the range that the report gives for reworking a reading, if it asks for that.
+fn printed_rework(text: Str, order: Int, title: Str, at: Int) -> [Text; 2]? {
+  entry = try text.cut_text("\n  O{order}: {title}, to fit ").1
+  for line in entry.lines()[1..] {
+    if not line.starts_with("    ") { break }
+    if line.contains(" {model.measurement_names[at]} from ") {
+      [.., low, "and", high] = line.words().list() else panic("a range has two ends")
+      return ["{low}", "{high}"]
+    }
+  }
+
+  none
+}
+
+test "once the pieces are sewn to either end of the printed ranges, the next run clears all" (
   seed: u64,
   orders: OrderCount,
 ) {
   var rng = random.new(seed)
-  shop = model.varied_shop(seed, orders).with_backlog(1)
+  drawn = model.varied_shop(seed, orders).with_backlog(1)
+  for shop in [drawn, drawn.with_rework(seed), model.random_shop(seed, orders).with_rework(seed)] {
+    expect search.best_plan(input.read_batch(sewn_as_printed(shop, edit rng))).plan.is_all_clear()
+  }
+}
+
+// The shop's files once the report's work is done. No rework may go past its limits.
+fn sewn_as_printed(shop: model.Shop, edit rng: random.Rng) -> input.Files {
   files = shop.files()
   outcome = search.best_plan(input.read_batch(files), effort: 100_000)
   text = render(outcome)
@@ -202,7 +226,18 @@ test "once the new pieces are sewn to either end of the printed ranges, the next
   for order, coat in outcome.plan.coats {
     for layer in Layer.all {
       readings = if coat.piece(layer) is some(piece) {
-        shop.pieces[piece].readings.map(reading => shop.written(reading))
+        shop.measurements().map(at => {
+          reading = shop.pieces[piece].readings[at]
+          ends = printed_rework(text, order, "{layer.name} P{piece}", at)
+            else return shop.written(reading)
+          (shorten, lengthen) = shop.leeway(layer == :shell, at)
+          for end in ends {
+            units = Length.read(end)?.units else panic("a range ends at a length")
+            expect (reading - shorten) * shop.step <= units <= (reading + lengthen) * shop.step
+          }
+
+          ends[rng.below(2)]
+        })
       } else {
         printed_ranges(text, order, layer).map(ends => ends[rng.below(2)])
       }
@@ -212,7 +247,7 @@ test "once the new pieces are sewn to either end of the printed ranges, the next
     }
   }
 
-  expect search.best_plan(input.read_batch(input.Files { ..files, inspection })).plan.is_all_clear()
+  input.Files { ..files, inspection, rework: none }
 }
 
 test "the drawn reports have every kind of line" {

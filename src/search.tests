@@ -1,5 +1,5 @@
 import ./input
-import ./model { Shop }
+import ./model { Counts, Shop }
 import ./report
 import ./samples { allowances_header, batch_of }
 
@@ -34,8 +34,8 @@ test "a piece of another fabric is never used" {
 }
 
 // Checks the plan against the model's rules, and returns its score.
-fn checked_score(shop: Shop, plan: Plan) -> (Int, Int, Int) {
-  var total = (0, 0, 0), used = Set<Size>()
+fn checked_score(shop: Shop, plan: Plan) -> Counts {
+  var total = (0, 0, 0, 0), used = Set<Size>()
   expect plan.coats.size == shop.orders.size
   for order, coat in plan.coats {
     choice = (coat.shell, coat.liner)

@@ -1,6 +1,6 @@
 // The model's report: what should be printed for a shop, given the pieces that each order gets. It
 // works each range out the long way, and calls nothing of the program's.
-import ./model { Choice, Limits, Shop, layer_name, measurement_names, size_names }
+import ./model { Changed, Choice, Limits, Shop, layer_name, measurement_names, size_names }
 
 pub data Transcript { shop: Shop, choices: List<Choice> }
 
@@ -9,11 +9,17 @@ const both_layers: List<Bool> = [true, false]
 // Everything but the line about a search that stopped early.
 pub fn Transcript.text(self) -> Text {
   var ready = List<Int>(), later = List<Int>(), moves = List<Text>(), remakes = List<Text>()
+  var mended = 0, reworks = List<Text>()
   for order, choice in @choices {
     pieces = model.pieces_of(choice)
     moved = pieces.filter(piece => @shop.pieces[piece].label != order)
-    if pieces.size == 2 and moved.is_empty() { ready.push(order) }
-    if pieces.size == 2 and not moved.is_empty() { later.push(order) }
+    sewing = pieces.flat_map(piece => @rework(order, piece))
+    reworks += sewing
+    if pieces.size == 2 and not sewing.is_empty() { mended += 1 }
+    if pieces.size == 2 and sewing.is_empty() {
+      if moved.is_empty() { ready.push(order) } else { later.push(order) }
+    }
+
     for piece in moved { moves += @relabeling(piece, order) }
     for is_shell in both_layers {
       if @given(order, is_shell) is none { remakes += @remake(order, is_shell) }
@@ -23,17 +29,21 @@ pub fn Transcript.text(self) -> Text {
   unused = @pieces().filter(piece => @holder(piece) is none)
   count = @choices.size
   "{count} order{if count == 1 { "" } else { "s" }}: {ready.size} ready to ship, "
-    + "{later.size} ready after relabeling, {count - ready.size - later.size} waiting for a remake\n"
+    + "{later.size} ready after relabeling, "
+    + (if @shop.rework is none { "" } else { "{mended} waiting for rework, " })
+    + "{count - ready.size - later.size - mended} waiting for a remake\n"
     + section("READY TO SHIP", @coat_table(ready))
     + section("RELABEL", moves)
     + section("READY TO SHIP AFTER RELABELING", @coat_table(later))
+    + section("REWORK", reworks)
     + section("REMAKE", remakes)
     + section("SET ASIDE", unused.flat_map(piece => @set_aside(piece)))
 }
 
-// Whether every order has two pieces that carry its label, and there are no others.
+// Whether every order has two pieces that carry its label and need no rework, and there are no
+// others.
 pub fn Transcript.is_all_clear(self) -> Bool {
-  @choices.all(choice => model.pieces_of(choice).size == 2)
+  @orders().all(order => @shop.score(order, @choices[order]) == (1, 2, 0, 2))
     and @pieces().all(piece => @holder(piece) == @shop.pieces[piece].label)
 }
 
@@ -65,13 +75,71 @@ fn Transcript.relabeling(self, piece: Size, order: Int) -> List<Text> {
   lines + under(@reasons(piece))
 }
 
+fn Transcript.changes(self, order: Int) -> List<Changed> {
+  @shop.changes(order, @choices[order]) else panic("the coat can't be finished")
+}
+
+// There are no lines for a piece that isn't reworked.
+fn Transcript.rework(self, order: Int, piece: Size) -> List<Text> {
+  made = @shop.pieces[piece]
+  var lines = List<Text>()
+  for at, changed in @changes(order) {
+    if not (if made.is_shell { changed.0 } else { changed.1 }) { continue }
+    (low, high) = @narrowed(order, made.is_shell, at)
+    verb = if low < made.readings[at] * @shop.step { "shorten" } else { "lengthen" }
+    from = "{measurement_names[at]} from {@shop.written(made.readings[at])}"
+    lines.push("{verb} {from} to between {@fine(low)} and {@fine(high)}")
+  }
+
+  if lines.is_empty() { return [] }
+  heading: List<Text> = ["O{order}: {@title(piece)}, to fit {@mate(order, made.is_shell)}"]
+  heading + under(lines + @faults(order, piece, is_blamed: @shop.is_just_unaltered(piece)))
+}
+
+// The ends of one layer's range where a reading is reworked, in ten-thousandths.
+fn Transcript.narrowed(self, order: Int, is_shell: Bool, at: Int) -> (Int, Int) {
+  pairs = @shop.fitting(order, @choices[order], at, @changes(order)[at])
+  shells = pairs.map(pair => pair.0 * @shop.step).sorted()
+  liners = pairs.map(pair => pair.1 * @shop.step).sorted()
+  var shell = (shells[0], shells[shells.size - 1]), liner = (liners[0], liners[liners.size - 1])
+
+  // The excess comes off 0.0001 at a time, from a top and a bottom in turn.
+  var is_top_next = true
+  while shell.1 - liner.0 > @shop.limits[at].max_gap * @shop.step {
+    if is_top_next { shell.1 -= 1 } else { liner.0 += 1 }
+    is_top_next = not is_top_next
+  }
+
+  is_top_next = true
+  while shell.0 - liner.1 < @shop.limits[at].min_gap * @shop.step {
+    if is_top_next { liner.1 -= 1 } else { shell.0 += 1 }
+    is_top_next = not is_top_next
+  }
+
+  if is_shell { shell } else { liner }
+}
+
+// A length in ten-thousandths, as people write it.
+fn Transcript.fine(self, length: Int) -> Text { Shop { ..@shop, step: 1 }.written(length) }
+
+fn Transcript.mate(self, order: Int, is_shell: Bool) -> Text {
+  if @given(order, not is_shell) is some(piece) {
+    @title(piece)
+  } else {
+    "the new {layer_name(not is_shell)}"
+  }
+}
+
 fn Transcript.remake(self, order: Int, is_shell: Bool) -> List<Text> {
   want = @shop.orders[order]
   held = @given(order, not is_shell)
-  mate = if held is some(piece) { @title(piece) } else { "the new {layer_name(not is_shell)}" }
+  mate = @mate(order, is_shell)
   ranges = @shop.measurements().map(at => {
     range = if held is none {
       @shared_range(order, is_shell, at)
+    } else if @changes(order)[at] != (false, false) {
+      (low, high) = @narrowed(order, is_shell, at)
+      "{@fine(low)} to {@fine(high)}"
     } else {
       @range(order, is_shell, at, held)
     }
@@ -116,8 +184,7 @@ fn Transcript.shared_range(self, order: Int, is_shell: Bool, at: Int) -> Text {
   (liner_top, shell_bottom) = @shares(at, room: gap - @shop.limits[at].min_gap)
   (bottom, top) = if is_shell { (shell_bottom, shell_top) } else { (liner_bottom, liner_top) }
   intended = @shop.intended(order, is_shell, at) * @shop.step
-  fine = Shop { ..@shop, step: 1 }
-  "{fine.written(intended - bottom)} to {fine.written(intended + top)}"
+  "{@fine(intended - bottom)} to {@fine(intended + top)}"
 }
 
 // What a top and a bottom get of the room, in ten-thousandths. It's worked out in half steps, so
