@@ -2,41 +2,81 @@
 import graph
 import ./batch { Batch }
 import ./fit
+import ./labels { Pair }
 import ./matching { Score }
 import ./openings { Opening }
+import ./plan { Coat }
+import ./rework
 
 // `hoped` is the score of `matching.ignoring_fit`, which has both the most coats and the most
 // placed pieces. Where few layers fit, no plan comes near it.
 pub fn of(batch: Batch, group: [Opening], hoped: Score) -> Score {
-  complete = min(hoped.complete, most_pairs(batch, group))
+  as_they_are = most_pairs(batch, group, mended: [])
+  mended = if batch.rework is none {
+    List<Pair>()
+  } else {
+    group.flat_map(opening => mended_pairs(batch, opening))
+  }
+
+  complete = min(
+    hoped.complete,
+    if mended.is_empty() { as_they_are } else { most_pairs(batch, group, mended) },
+  )
 
   // An order that isn't complete holds one piece at most.
   placed = min(hoped.placed, group.size + complete)
 
-  // So does any order, of the pieces with its own label, or it would already have passed.
-  unchanged = group.count(opening => {
+  // Each coat beyond the pairs that fit as they are needs a rework.
+  var reworks = max(complete - as_they_are, 0)
+  if (complete, placed) == (hoped.complete, hoped.placed) {
+    reworks = max(reworks, -hoped.minus_reworks)
+  }
+
+  // Without a rework, an order holds at most one piece with its own label, or it would already have
+  // passed.
+  unchanged = reworks + group.count(opening => {
     (opening.shells + opening.liners).any(
       piece => batch.pieces[piece].label == :order(opening.order)
     )
   })
 
-  min(hoped, Score { complete, placed, unchanged })
+  min(hoped, Score { complete, placed, minus_reworks: -reworks, unchanged })
 }
 
-// How many of the group's shells could each have a liner that fits, whatever the orders.
-fn most_pairs(batch: Batch, group: [Opening]) -> Int {
-  shells = Set.of(group.flat_map(opening => opening.shells)).keys()
-  liners = Set.of(group.flat_map(opening => opening.liners)).keys()
-  var fitting = List<(Int, Int)>()
-  for one, shell in shells {
-    for other, liner in liners {
-      if fit.fit_together(batch.allowances, batch.pieces[shell], batch.pieces[liner]) {
-        fitting.push((one, shells.size + other))
+// The opening's shells and liners that make a coat, where one of them may be reworked.
+fn mended_pairs(batch: Batch, opening: Opening) -> List<Pair> {
+  var pairs = List<Pair>()
+  for own in opening.shells + opening.liners {
+    if batch.pieces[own].label != :order(opening.order) { continue }
+    is_shell = batch.pieces[own].layer == :shell
+    for mate in if is_shell { opening.liners } else { opening.shells } {
+      (shell, liner) = if is_shell { (own, mate) } else { (mate, own) }
+      if rework.will_do(batch, opening.order, Coat { shell, liner }, :both) {
+        pairs.push(Pair { shell, liner })
       }
     }
   }
 
-  network = graph.Network.undirected(shells.size + liners.size, fitting)
+  pairs
+}
+
+// How many of the group's shells could each have a liner that fits, whatever the orders, or else
+// make one of the `mended` pairs.
+fn most_pairs(batch: Batch, group: [Opening], mended: [Pair]) -> Int {
+  shells = matching.numbered(group.flat_map(opening => opening.shells))
+  liners = matching.numbered(group.flat_map(opening => opening.liners))
+  first_liner = shells.pieces.size
+  var fitting: List<(Int, Int)> =
+    mended.map(pair => (Int(shells.numbers[pair.shell]), first_liner + liners.numbers[pair.liner]))
+  for one, shell in shells.pieces {
+    for other, liner in liners.pieces {
+      if fit.fit_together(batch.allowances, batch.pieces[shell], batch.pieces[liner]) {
+        fitting.push((one, first_liner + other))
+      }
+    }
+  }
+
+  network = graph.Network.undirected(first_liner + liners.pieces.size, fitting)
     else panic("pairs join known pieces")
   network.maximum_matching().count(mate => mate is not none) / 2
 }

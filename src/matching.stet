@@ -9,33 +9,60 @@ import graph
 import ./batch { Batch }
 import ./openings { Opening }
 import ./plan { Coat }
+import ./rework
 
-// Scores are compared field by field: the most complete coats, then the fewest remakes, and then
-// the fewest relabelings.
-pub data Score { complete: Int = 0, placed: Int = 0, unchanged: Int = 0 }
+// Scores are compared field by field: the most complete coats, then the fewest remakes, then the
+// fewest reworks, and then the fewest relabelings.
+pub data Score { complete: Int = 0, placed: Int = 0, minus_reworks: Int = 0, unchanged: Int = 0 }
 
 Score is Ordered
 
 // The score of `count` openings as one number. Each field outweighs all the later ones together.
-pub fn Score.gain(self, count: Size) -> Int {
+pub fn Score.gain(self, count: Size, has_reworks: Bool) -> Int {
   base = 2 * count + 1
-  (@complete * base + @placed) * base + @unchanged
+  pieces = @complete * base + @placed
+  (if has_reworks { pieces * base + @minus_reworks } else { pieces }) * base + @unchanged
 }
 
 pub spec fn is_possible(score: Score, count: Int) -> Bool {
   0 <= score.complete <= count
     and 0 <= score.placed <= 2 * count
+    and 0 <= -score.minus_reworks <= 2 * count
     and 0 <= score.unchanged <= 2 * count
 }
 
-// No number of saved relabelings can pay for a remake, nor any number of remakes for a coat.
-pub proof fn gain_ranks_scores(better: Score, worse: Score, count: Size) {
+// No number of saved relabelings can pay for a rework, nor of reworks for a remake, nor of remakes
+// for a coat.
+pub proof fn gain_ranks_scores(better: Score, worse: Score, count: Size, has_reworks: Bool) {
   require is_possible(better, count), is_possible(worse, count), better > worse
-  claim better.gain(count) > worse.gain(count)
+  require has_reworks or better.minus_reworks == worse.minus_reworks
+  claim better.gain(count, has_reworks) > worse.gain(count, has_reworks)
 }
 
+// The score of coats that can all be finished.
 pub fn score(batch: Batch, openings: [Opening], coats: [Coat]) -> Score {
   claim is_possible(result, coats.size)
+
+  var total = score_without_reworks(batch, openings, coats)
+  for at, coat in coats {
+    total.minus_reworks -= rework.count(batch, openings[at].order, coat)
+  }
+
+  total
+}
+
+// What the coats would score, if they needed just the reworks that their openings foresee.
+pub fn hoped_score(batch: Batch, openings: [Opening], coats: [Coat]) -> Score {
+  var total = score_without_reworks(batch, openings, coats)
+  for at, coat in coats {
+    total.minus_reworks -= openings[at].foreseen_reworks(batch, coat)
+  }
+
+  total
+}
+
+fn score_without_reworks(batch: Batch, openings: [Opening], coats: [Coat]) -> Score {
+  claim is_possible(result, coats.size) and result.minus_reworks == 0
 
   var total = Score {}
   for at, coat in coats {
@@ -54,12 +81,31 @@ pub fn score(batch: Batch, openings: [Opening], coats: [Coat]) -> Score {
 pub const max_openings = 32_767
 
 pub proof fn gains_fit_costs(count: Size) {
-  claim (Score { complete: 1, placed: 1, unchanged: 1 }.gain(count) <= u32.max_value())
+  claim (Score { complete: 1, placed: 1, unchanged: 1 }.gain(count, has_reworks: false)
+      <= u32.max_value())
+    == (count <= max_openings)
+  claim (Score { placed: 1 }.gain(count, has_reworks: true) <= u32.max_value())
     == (count <= max_openings)
 }
 
-// Returns a coat for each opening. No way to fill the openings has a higher score.
+pub fn has_reworks(batch: Batch, openings: [Opening]) -> Bool {
+  batch.rework is not none and openings.any(opening => {
+    (opening.shells + opening.liners).any(piece => opening.reworks(batch, piece) > 0)
+  })
+}
+
+// Returns a coat for each opening. No way to fill the openings has a higher `hoped_score`.
 pub fn ignoring_fit(batch: Batch, openings: [Opening]) -> List<Coat> {
+  claim result.size == openings.size
+
+  if has_reworks(batch, openings) {
+    by_flow(batch, openings)
+  } else {
+    by_assignment(batch, openings)
+  }
+}
+
+fn by_assignment(batch: Batch, openings: [Opening]) -> List<Coat> {
   claim result.size == openings.size
 
   count = openings.size
@@ -69,8 +115,8 @@ pub fn ignoring_fit(batch: Batch, openings: [Opening]) -> List<Coat> {
   columns = count + liners.pieces.size
 
   // A label that stays gains 1.
-  piece_gain = Score { placed: 1 }.gain(count)
-  coat_gain = Score { complete: 1 }.gain(count)
+  piece_gain = Score { placed: 1 }.gain(count, has_reworks: false)
+  coat_gain = Score { complete: 1 }.gain(count, has_reworks: false)
 
   // A cost is the largest gain minus the cell's own.
   unmatched = u32(coat_gain + piece_gain + 1)
@@ -101,6 +147,57 @@ pub fn ignoring_fit(batch: Batch, openings: [Opening]) -> List<Coat> {
   coats
 }
 
+// With reworks to weigh too, the gains of about 800 openings would be too large for costs. So this
+// matches the same rows and columns by a flow, which is slower. The largest flow has the most
+// complete coats, whatever the costs, and that leaves just three counts for them to weigh.
+fn by_flow(batch: Batch, openings: [Opening]) -> List<Coat> {
+  claim result.size == openings.size
+
+  // The nodes are the needs for a shell, the needs for a liner, the pieces, and these two.
+  count = openings.size
+  pieces = numbered(openings.flat_map(opening => opening.shells + opening.liners))
+  source = 2 * count + pieces.pieces.size
+  sink = source + 1
+
+  var edges = List<(Int, Int)>(), costs = List<u32>()
+  rework_cost = Score { minus_reworks: 1 }.gain(count, has_reworks: true)
+  for at, opening in openings {
+    for piece in opening.shells + opening.liners {
+      node = 2 * count + pieces.numbers[piece]
+      edges.push(if batch.pieces[piece].layer == :shell { (node, at) } else { (count + at, node) })
+      reworks = opening.reworks(batch, piece)
+      costs.push(u32(reworks * rework_cost) + relabelings(batch, piece, opening.order))
+    }
+  }
+
+  // Among plans with as many complete coats, each order with no piece is one more remake.
+  for at in 0..count {
+    edges += [(count + at, at), (source, count + at), (at, sink)]
+    costs += [u32(Score { placed: 1 }.gain(count, has_reworks: true)), 0, 0]
+  }
+
+  for number, piece in pieces.pieces {
+    node = 2 * count + number
+    edges.push(if batch.pieces[piece].layer == :shell { (source, node) } else { (node, sink) })
+    costs.push(0)
+  }
+
+  network = graph.Network.from_edges(sink + 1, edges) else panic("edges join known nodes")
+  flow = network.min_cost_flow(source, sink, List.filled(edges.size, u32(1)), costs, 2 * count)
+  var coats = List.filled(count, Coat {}), edge = 0
+  for at, opening in openings {
+    for piece in opening.shells + opening.liners {
+      if flow.edge_flows[edge] > 0 {
+        coats[at] = coats[at].using(batch.pieces[piece].layer, piece)
+      }
+
+      edge += 1
+    }
+  }
+
+  coats
+}
+
 pub type Work = Int where it > 0
 
 // Roughly what one call of `ignoring_fit` costs: its cells, and a fixed part for setting them up.
@@ -115,9 +212,9 @@ fn relabelings(batch: Batch, piece: Size, order: Size) -> u32 {
 }
 
 // Distinct pieces, numbered from 0.
-data Numbering { pieces: List<Size>, numbers: Map<Size, Size> }
+pub data Numbering { pieces: List<Size>, numbers: Map<Size, Size> }
 
-fn numbered(wanted: [Size]) -> Numbering {
+pub fn numbered(wanted: [Size]) -> Numbering {
   pieces = Set.of(wanted).keys()
   var numbers = Map<Size, Size>()
   for at, piece in pieces { numbers[piece] = at }

@@ -210,6 +210,8 @@ pub fn Shop.with_rework(self, seed: u64) -> Shop {
   Shop { ..self, rework: rows }
 }
 
+pub fn Shop.without_and_with_rework(self, seed: u64) -> List<Shop> { [self, @with_rework(seed)] }
+
 // A piece for the order. Now and then it's unaltered, in any fabric, or a step past a limit.
 fn Shop.sewn(self, edit rng: random.Rng, order: Size, is_shell: Bool) -> Made {
   want = @orders[order]

@@ -3,9 +3,31 @@ import graph
 import ./batch { Batch, Layer }
 import ./fit
 import ./labels { Pair }
+import ./plan { Coat }
+import ./rework
 
-// An order that doesn't pass, with the free pieces that meet it.
-pub data Opening { order: Size, shells: List<Size>, liners: List<Size> }
+// An order that doesn't pass, with the free pieces that meet it, or would once they're reworked. If
+// a search has settled on a piece for it, that's `held`, and the other layer's all go with that
+// one.
+pub data Opening { order: Size, shells: List<Size>, liners: List<Size>, held: Size? = none }
+
+// The reworks that this candidate adds to the order's coat. That's exact beside a held piece.
+// Otherwise it leaves out any that the gaps may need.
+pub fn Opening.reworks(self, batch: Batch, piece: Size) -> Int {
+  if batch.rework is none { return 0 }
+  layer = batch.pieces[piece].layer
+  beside = if @held is some(held) and held != piece {
+    Coat {}.using(layer.other(), held)
+  } else {
+    Coat {}
+  }
+
+  rework.count(batch, @order, beside.using(layer, piece)) - rework.count(batch, @order, beside)
+}
+
+pub fn Opening.foreseen_reworks(self, batch: Batch, coat: Coat) -> Int {
+  [coat.shell, coat.liner].sum(slot => if slot is some(piece) { @reworks(batch, piece) } else { 0 })
+}
 
 pub fn Opening.candidates(edit self, layer: Layer) -> edit List<Size> {
   if layer == :shell { @shells } else { @liners }
@@ -26,6 +48,14 @@ pub fn find(batch: Batch, passing: [Pair?]) -> List<Opening> {
       piece = batch.pieces[candidate]
       if fit.meets(batch.allowances, order, piece) {
         opening.candidates(piece.layer).push(candidate)
+      }
+    }
+
+    for own in by_label[at] {
+      piece = batch.pieces[own]
+      if not fit.meets(batch.allowances, order, piece)
+          and plan.is_sound_coat(batch, at, Coat {}.using(piece.layer, own)) {
+        opening.candidates(piece.layer).push(own)
       }
     }
 

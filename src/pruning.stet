@@ -19,8 +19,10 @@ data Step { from: Size, to: Size, loss: Int }
 // Keeps every candidate that's in some way to fill the openings that scores `target` or more.
 pub fn pruned(batch: Batch, openings: [Opening], target: Score) -> List<Opening> {
   best = matching.ignoring_fit(batch, openings)
-  to_spare = matching.score(batch, openings, best).gain(openings.size) - target.gain(openings.size)
-  (cells, node_count) = cells_of(batch, openings, best)
+  has_reworks = batch.rework is not none
+  to_spare = matching.hoped_score(batch, openings, best).gain(openings.size, has_reworks)
+    - target.gain(openings.size, has_reworks)
+  (cells, node_count) = cells_of(batch, openings, best, has_reworks)
   steps = priced(steps_of(cells, node_count), node_count + 1)
     else panic("a cycle betters the assignment that was meant to be the best")
   affordable =
@@ -28,7 +30,7 @@ pub fn pruned(batch: Batch, openings: [Opening], target: Score) -> List<Opening>
   network = graph.Graph.from_edges(node_count + 1, affordable) else panic("steps join known nodes")
   components = network.strongly_connected_components().labels
 
-  var kept = openings.map(opening => Opening { order: opening.order, shells: [], liners: [] })
+  var kept = openings.map(opening => Opening { ..opening, shells: [], liners: [] })
   for at, cell in cells {
     piece = cell.piece else continue
     is_on_cycle = steps[at].loss <= to_spare and components[cell.row] == components[cell.column]
@@ -41,7 +43,12 @@ pub fn pruned(batch: Batch, openings: [Opening], target: Score) -> List<Opening>
 }
 
 // Also returns the count of nodes.
-fn cells_of(batch: Batch, openings: [Opening], best: [Coat]) -> (List<Cell>, Size) {
+fn cells_of(
+  batch: Batch,
+  openings: [Opening],
+  best: [Coat],
+  has_reworks: Bool,
+) -> (List<Cell>, Size) {
   count = openings.size
   var cells = List<Cell>(), nodes = Map<Size, Size>()
   for at, opening in openings {
@@ -50,7 +57,7 @@ fn cells_of(batch: Batch, openings: [Opening], best: [Coat]) -> (List<Cell>, Siz
       piece: none,
       row: count + at,
       column: at,
-      gain: Score { complete: 1 }.gain(count),
+      gain: Score { complete: 1 }.gain(count, has_reworks),
       is_used: best[at] == Coat {},
     })
 
@@ -59,7 +66,8 @@ fn cells_of(batch: Batch, openings: [Opening], best: [Coat]) -> (List<Cell>, Siz
       layer = batch.pieces[piece].layer
       (row, column) = if layer == :shell { (node, at) } else { (count + at, node) }
       unchanged = if batch.pieces[piece].label == :order(opening.order) { 1 } else { 0 }
-      gain = Score { complete: 1, placed: 1, unchanged }.gain(count)
+      minus_reworks = -opening.reworks(batch, piece)
+      gain = Score { complete: 1, placed: 1, minus_reworks, unchanged }.gain(count, has_reworks)
       cells.push(Cell { at, piece, row, column, gain, is_used: best[at].piece(layer) == piece })
     }
   }

@@ -8,7 +8,7 @@ fn score_placing(batch: Batch, take wanted: List<Opening>, at: Size, piece: Size
   for edit opening in wanted { opening.candidates(layer).retain(other => other != piece) }
   wanted[at].candidates(layer).clear()
   wanted[at].candidates(layer).push(piece)
-  matching.score(batch, wanted, matching.ignoring_fit(batch, wanted))
+  matching.hoped_score(batch, wanted, matching.ignoring_fit(batch, wanted))
 }
 
 type OrderCount = Size where it <= 10
@@ -18,14 +18,18 @@ test "a candidate that can reach the target is kept, and if that's the best scor
   seed: u64,
   orders: OrderCount,
   relabelings: Shortfall,
+  reworks: Shortfall,
   remakes: Shortfall,
+  may_rework: Bool,
 ) {
-  batch = input.read_batch(model.careless_shop(seed, orders).files())
+  shop = model.careless_shop(seed, orders)
+  batch = input.read_batch((if may_rework { shop.with_rework(seed) } else { shop }).files())
   wanted = openings.find(batch, labels.passing_coats(batch))
-  best = matching.score(batch, wanted, matching.ignoring_fit(batch, wanted))
+  best = matching.hoped_score(batch, wanted, matching.ignoring_fit(batch, wanted))
   lower = Score {
     ..best,
     placed: max(best.placed - remakes, 0),
+    minus_reworks: if may_rework { max(best.minus_reworks - reworks, -2 * wanted.size) } else { 0 },
     unchanged: max(best.unchanged - relabelings, 0),
   }
 

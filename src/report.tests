@@ -175,7 +175,7 @@ test "every reading, range, gap and reason that's printed is the model's" (
     model.random_shop(seed, orders),
     model.careless_shop(seed, orders),
   ] {
-    for drawn in [shop, shop.with_rework(seed)] {
+    for drawn in shop.without_and_with_rework(seed) {
       _ = checked_report(drawn, search.best_plan(input.read_batch(drawn.files()), effort: 100_000))
     }
   }

@@ -51,6 +51,21 @@ pub spec fn can_be_finished_at(
   }
 }
 
+// The fewest pieces to rework, in a coat that can be finished.
+pub spec fn fewest(batch: Batch, order: Int, coat: Coat) -> Int {
+  if can_be_finished(batch, order, coat, :neither)
+      or not can_be_finished(batch, order, coat, :both) {
+    return 0
+  }
+
+  if can_be_finished(batch, order, coat, :just_shell)
+      or can_be_finished(batch, order, coat, :just_liner) {
+    1
+  } else {
+    2
+  }
+}
+
 // The layers that are reworked, in a coat or in one of its measurements. Of the cases that will do,
 // the first is chosen.
 pub table Change | shell: Bool | liner: Bool | pieces: Size {
@@ -79,6 +94,21 @@ pub fn least_change(batch: Batch, order: Size, coat: Coat) -> Change? {
   }
 
   none
+}
+
+// Whether any of the coat's pieces is one that may be reworked for this order.
+pub fn is_allowed(batch: Batch, order: Size, coat: Coat) -> Bool {
+  batch.rework is not none and [coat.shell, coat.liner].any(slot => {
+    slot is some(piece) and batch.pieces[piece].label == :order(order)
+  })
+}
+
+// How many pieces are reworked, in a coat that can be finished.
+pub fn count(batch: Batch, order: Size, coat: Coat) -> Size {
+  claim result == fewest(batch, order, coat)
+
+  if not is_allowed(batch, order, coat) { return 0 }
+  least_change(batch, order, coat)?.pieces else panic("the coat can be finished")
 }
 
 pub fn will_do(batch: Batch, order: Size, coat: Coat, change: Change) -> Bool {

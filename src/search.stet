@@ -1,6 +1,7 @@
 // Finds the best plan. Matching orders, shells and liners all at once is NP-hard, so this is a
 // branch and bound: it shares out the pieces as if all layers fitted, and wherever a shell doesn't
-// fit its liner, tries each way to narrow that order's choices, the most promising first.
+// fit its liner, or only with more rework, tries each way to narrow that order's choices, the most
+// promising first.
 import ./batch { Batch, Layer }
 import ./ceiling
 import ./fit
@@ -9,6 +10,7 @@ import ./leftovers
 import ./matching { Score, Work }
 import ./openings { Opening }
 import ./plan { Coat, Plan }
+import ./rework
 import ./switches
 import ./tally
 import ./ties { Group }
@@ -21,7 +23,8 @@ pub const usual_effort = 100_000_000
 // Once only relabelings or switches are left to gain, each step counts this many times.
 const polish_price = 20
 
-// The most that a better plan might save. Saving pieces means more coats or fewer remakes.
+// The most that a better plan might save. Saving pieces means more coats, or fewer remakes or
+// reworks.
 pub type Saving = nothing | relabelings | pieces
 
 // `unsettled` counts the orders in groups whose search ran out of effort. Their coats keep every
@@ -87,7 +90,7 @@ fn without_switches(batch: Batch, effort: Int) -> Draft {
   Draft { coats, groups, may_save }
 }
 
-// `best` has a coat for each opening in the group, and all of their layers fit. The search ends
+// `best` has a coat for each opening in the group, and all of them can be finished. The search ends
 // once it scores `ceiling`.
 type Search {
   best: List<Coat>,
@@ -99,19 +102,21 @@ type Search {
 }
 
 fn Search.is_polishing(self) -> Bool {
-  @score.complete == @ceiling.complete and @score.placed == @ceiling.placed
+  @score.complete == @ceiling.complete
+    and @score.placed == @ceiling.placed
+    and @score.minus_reworks == @ceiling.minus_reworks
 }
 
 fn search_group(batch: Batch, take group: List<Opening>, effort: Int) -> Search {
   hoped = matching.ignoring_fit(batch, group)
   var search = Search {
-    ceiling: matching.score(batch, group, hoped),
+    ceiling: matching.hoped_score(batch, group, hoped),
     best: List.filled(group.size, Coat {}),
     effort_left: effort,
     step_effort: matching.work(group),
   }
 
-  if first_misfit(batch, hoped) is not none {
+  if first_surprise(batch, group, hoped) is not none {
     search.ceiling = ceiling.of(batch, group, search.ceiling)
     search.repair(batch, group, hoped)
   }
@@ -134,8 +139,11 @@ pub fn reach(batch: Batch, take group: List<Opening>, target: Score, effort: Int
   step_effort = matching.work(group)
   effort_used = polish_price * step_effort
   hoped = matching.ignoring_fit(batch, group)
-  if matching.score(batch, group, hoped) < target { return Attempt { coats: none, effort_used } }
-  if first_misfit(batch, hoped) is none { return Attempt { coats: hoped, effort_used } }
+  if matching.hoped_score(batch, group, hoped) < target {
+    return Attempt { coats: none, effort_used }
+  }
+
+  if first_surprise(batch, group, hoped) is none { return Attempt { coats: hoped, effort_used } }
 
   var search = Search {
     best: List.filled(group.size, Coat {}),
@@ -176,6 +184,7 @@ fn Search.repair(
     decreases (
       group.size - @score.complete,
       2 * group.size - @score.placed,
+      -@score.minus_reworks,
       2 * group.size - @score.unchanged,
     )
 
@@ -202,11 +211,11 @@ fn Search.explore(edit self, batch: Batch, edit group: List<Opening>, hoped: [Co
 
   decreases max(@effort_left, 0)
 
-  bound = matching.score(batch, group, hoped)
+  bound = matching.hoped_score(batch, group, hoped)
   if bound <= @score or @score >= @ceiling { return }
-  (at, shell) = first_misfit(batch, hoped) else {
+  (at, shell) = first_surprise(batch, group, hoped) else {
     @best = hoped
-    @score = bound
+    @score = matching.score(batch, group, hoped)
     return
   }
 
@@ -221,7 +230,7 @@ fn Search.explore(edit self, batch: Batch, edit group: List<Opening>, hoped: [Co
     group[at] = narrowed
     @effort_left -= if @is_polishing() { polish_price * @step_effort } else { @step_effort }
     next = matching.ignoring_fit(batch, group)
-    branches.push((matching.score(batch, group, next), narrowed, next))
+    branches.push((matching.hoped_score(batch, group, next), narrowed, next))
   }
 
   branches.sort_with((a, b) => a.0 > b.0)
@@ -234,13 +243,17 @@ fn Search.explore(edit self, batch: Batch, edit group: List<Opening>, hoped: [Co
 }
 
 // Narrower openings that between them allow every good way to fill this one, whose `shell` was
-// given a liner that doesn't fit.
+// given a liner that doesn't fit, or only with more rework.
 fn alternatives(batch: Batch, opening: Opening, shell: Size) -> List<Opening> {
   // A piece that fits none of the other layer's can only be used alone, so that's settled first.
   paired = Opening {
-    order: opening.order,
-    shells: opening.shells.filter(one => opening.liners.any(other => fits(batch, one, other))),
-    liners: opening.liners.filter(one => opening.shells.any(other => fits(batch, other, one))),
+    ..opening,
+    shells: opening.shells.filter(
+      one => opening.liners.any(other => fits(batch, opening.order, one, other))
+    ),
+    liners: opening.liners.filter(
+      one => opening.shells.any(other => fits(batch, opening.order, other, one))
+    ),
   }
 
   if paired == opening {
@@ -258,25 +271,37 @@ fn alternatives(batch: Batch, opening: Opening, shell: Size) -> List<Opening> {
 // Narrows one layer to `piece` or to nothing, and the other layer to what fits.
 pub fn pinned(batch: Batch, take opening: Opening, layer: Layer, piece: Size?) -> Opening {
   opening.candidates(layer).retain(candidate => piece == candidate)
+  opening.held = piece
   held = piece else return opening
+  order = opening.order
   opening.candidates(layer.other()).retain(other => {
-    if layer == :shell { fits(batch, held, other) } else { fits(batch, other, held) }
+    if layer == :shell { fits(batch, order, held, other) } else { fits(batch, order, other, held) }
   })
 
   opening
 }
 
-// Returns the position and the shell of the first coat whose layers don't fit.
-fn first_misfit(batch: Batch, coats: [Coat]) -> (Size, Size)? {
+// Returns the position and the shell of the first coat whose layers don't fit, or else of the first
+// that needs more reworks than its opening foresees.
+fn first_surprise(batch: Batch, group: [Opening], coats: [Coat]) -> (Size, Size)? {
+  var found: (Size, Size)? = none
   for at, coat in coats {
-    if coat.shell is some(shell) and coat.liner is some(liner) and not fits(batch, shell, liner) {
-      return (at, shell)
+    Coat { shell: some(shell), liner: some(liner) } = coat else continue
+    order = group[at].order
+    if not fits(batch, order, shell, liner) { return (at, shell) }
+    if found is none
+        and rework.count(batch, order, coat) > group[at].foreseen_reworks(batch, coat) {
+      found = (at, shell)
     }
   }
 
-  none
+  found
 }
 
-fn fits(batch: Batch, shell: Size, liner: Size) -> Bool {
+// Whether two of the order's candidates make a coat, with rework if need be. If they fit as they
+// are, they still can once their failed readings are mended, since the chart's own layers fit.
+fn fits(batch: Batch, order: Size, shell: Size, liner: Size) -> Bool {
+  coat = Coat { shell, liner }
   fit.fit_together(batch.allowances, batch.pieces[shell], batch.pieces[liner])
+    or (rework.is_allowed(batch, order, coat) and rework.will_do(batch, order, coat, :both))
 }

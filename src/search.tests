@@ -308,7 +308,7 @@ fn checked_warning(shop: Shop, effort: Int) -> Stopped {
   }
 
   if warning == "No plan completes more coats, but one may relabel fewer pieces." {
-    expect (score.0, score.1) == (best.0, best.1)
+    expect (score.0, score.1, score.2) == (best.0, best.1, best.2)
   } else {
     expect warning == "This plan keeps every rule, but a better one may exist."
   }
@@ -434,4 +434,53 @@ test "a search that stops early leaves nothing to gain by sharing out one layer 
   }
 
   expect stopped >= 50
+}
+
+// A shop of each kind, which may rework some of its readings.
+fn rework_shops(seed: u64, orders: Size) -> List<Shop> {
+  [
+    model.careless_shop(seed, orders),
+    model.random_shop(seed, orders),
+    model.varied_shop(seed, orders),
+    model.stock_shop(seed, orders),
+  ].map(shop => shop.with_rework(seed))
+}
+
+type FewOrders = Size where it <= 5
+
+test "with rework, the plan is the best by all four counts, and misses no plain switch" (
+  seed: u64,
+  orders: FewOrders,
+) {
+  set_time_limit(120s)
+  for shop in rework_shops(seed, orders) {
+    outcome = best_plan(input.read_batch(shop.files()), effort: Int.max_value())
+    expect outcome.unsettled == 0
+    _ = checked_switches(shop, outcome)
+  }
+}
+
+test "with rework, a search that stops early wastes no piece, and what it rules out is so" (
+  seed: u64,
+  orders: FewOrders,
+  effort: Effort,
+) {
+  set_time_limit(120s)
+  for shop in rework_shops(seed, orders) { _ = checked_warning(shop, effort) }
+}
+
+test "a search that stops while looking for fewer reworks says that a better plan may exist" {
+  set_time_limit(120s)
+  var stopped = 0
+  for seed in 0..300 {
+    shop = model.random_shop(u64(seed), 5).with_rework(u64(seed))
+    outcome = best_plan(input.read_batch(shop.files()), effort: 0)
+    (score, best) = (checked_score(shop, outcome.plan), shop.best_score())
+    if (score.0, score.1) == (best.0, best.1) and score.2 < best.2 {
+      expect report.render(outcome).lines()[1].ends_with("a better one may exist.")
+      stopped += 1
+    }
+  }
+
+  expect stopped >= 5
 }

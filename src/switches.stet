@@ -4,6 +4,7 @@ import ./fit
 import ./labels
 import ./openings { Opening }
 import ./plan { Coat, Plan }
+import ./rework
 
 // A piece, and the order that it would go to.
 pub data Move { piece: Size, order: Size }
@@ -85,7 +86,7 @@ fn taken_from(batch: Batch, coats: [Coat], order: Size, layer: Layer) -> Size? {
 
 // Among alike orders, the search may pass labels around a long ring where switches would do.
 // This trades pieces to bring those switches out, even ones that aren't plain. It adds no
-// relabeling and no remake, and undoes no switch.
+// relabeling, rework or remake, and undoes no switch.
 pub fn untangle(batch: Batch, edit coats: List<Coat>) {
   by_label = labels.pieces_by_label(batch)
   var holders = plan.holders_of(batch, coats)
@@ -103,6 +104,9 @@ pub fn untangle(batch: Batch, edit coats: List<Coat>) {
         if batch.pieces[returned].layer != layer { continue }
         if not can_take(batch, coats[giver], giver, returned) { continue }
         if not can_take(batch, coats[holder], holder, present) { continue }
+        added = reworks_added(batch, coats[giver], giver, returned)
+          + reworks_added(batch, coats[holder], holder, present)
+        if added > 0 { continue }
         coats[giver] = coats[giver].using(layer, returned)
         coats[holder] = coats[holder].using(layer, present)
         holders[returned] = giver
@@ -115,4 +119,9 @@ pub fn untangle(batch: Batch, edit coats: List<Coat>) {
 
 fn can_take(batch: Batch, coat: Coat, order: Size, piece: Size) -> Bool {
   plan.is_sound_coat(batch, order, coat.using(batch.pieces[piece].layer, piece))
+}
+
+fn reworks_added(batch: Batch, coat: Coat, order: Size, piece: Size) -> Int {
+  rework.count(batch, order, coat.using(batch.pieces[piece].layer, piece))
+    - rework.count(batch, order, coat)
 }

@@ -2,6 +2,7 @@
 import ./batch { Batch }
 import ./labels
 import ./plan { Coat }
+import ./rework
 
 spec fn coats_waiting(coats: [Coat]) -> Int {
   coats.count(coat => coat.shell is none or coat.liner is none)
@@ -9,6 +10,10 @@ spec fn coats_waiting(coats: [Coat]) -> Int {
 
 spec fn pieces_remade(coats: [Coat]) -> Int {
   coats.count(coat => coat.shell is none) + coats.count(coat => coat.liner is none)
+}
+
+spec fn pieces_reworked(batch: Batch, coats: [Coat]) -> Int {
+  range_list(0, coats.size).sum(order => rework.fewest(batch, order, coats[order]))
 }
 
 spec fn needs_label(batch: Batch, slot: Size?, order: Int) -> Bool {
@@ -20,33 +25,38 @@ spec fn pieces_relabeled(batch: Batch, coats: [Coat]) -> Int {
     + range_list(0, coats.size).count(order => needs_label(batch, coats[order].liner, order))
 }
 
-// The first count that differs decides: coats, then remakes, and then relabelings.
+// The first count that differs decides: coats, then remakes, then reworks, and then relabelings.
 pub spec fn is_no_worse(batch: Batch, coats: [Coat], other: [Coat]) -> Bool {
   if coats_waiting(coats) != coats_waiting(other) {
     coats_waiting(coats) < coats_waiting(other)
   } else if pieces_remade(coats) != pieces_remade(other) {
     pieces_remade(coats) < pieces_remade(other)
+  } else if pieces_reworked(batch, coats) != pieces_reworked(batch, other) {
+    pieces_reworked(batch, coats) < pieces_reworked(batch, other)
   } else {
     pieces_relabeled(batch, coats) <= pieces_relabeled(batch, other)
   }
 }
 
 // Less is better, field by field.
-pub data Tally { waiting: Int = 0, remakes: Int = 0, relabelings: Int = 0 }
+pub data Tally { waiting: Int = 0, remakes: Int = 0, reworks: Int = 0, relabelings: Int = 0 }
 
 Tally is Ordered
 
 // `coats` has an item for each order.
 pub fn of(batch: Batch, coats: [Coat]) -> Tally {
   claim result.waiting == coats_waiting(coats) and result.remakes == pieces_remade(coats)
+  claim result.reworks == pieces_reworked(batch, coats)
   claim result.relabelings == pieces_relabeled(batch, coats)
 
-  var relabelings = 0
+  var reworks = 0, relabelings = 0
   for order, coat in coats {
+    invariant reworks == range_list(0, order).sum(done => rework.fewest(batch, done, coats[done]))
     invariant relabelings
       == range_list(0, order).count(done => needs_label(batch, coats[done].shell, done))
         + range_list(0, order).count(done => needs_label(batch, coats[done].liner, done))
 
+    reworks += rework.count(batch, order, coat)
     if is_relabeled(batch, coat.shell, order) { relabelings += 1 }
     if is_relabeled(batch, coat.liner, order) { relabelings += 1 }
   }
@@ -54,6 +64,7 @@ pub fn of(batch: Batch, coats: [Coat]) -> Tally {
   Tally {
     waiting: coats.count(coat => not coat.is_complete()),
     remakes: coats.count(coat => coat.shell is none) + coats.count(coat => coat.liner is none),
+    reworks,
     relabelings,
   }
 }

@@ -14,7 +14,8 @@ test "a blank label and another order's both count as relabelings" {
   expect tally_of([Coat { shell: 0 }, Coat { liner: 1 }]) == Tally { waiting: 2, remakes: 2 }
 }
 
-test "a coat outweighs a remake, and a remake outweighs a relabeling" {
+test "a coat outweighs a remake, a remake a rework, and a rework a relabeling" {
   expect Tally { waiting: 1, remakes: 9, relabelings: 9 } < Tally { waiting: 2 }
-  expect Tally { remakes: 1, relabelings: 9 } < Tally { remakes: 2 }
+  expect Tally { remakes: 1, reworks: 9, relabelings: 9 } < Tally { remakes: 2 }
+  expect Tally { reworks: 1, relabelings: 9 } < Tally { reworks: 2 }
 }
