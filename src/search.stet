@@ -42,17 +42,45 @@ pub fn best_plan(take batch: Batch, effort: Int = usual_effort) -> Outcome {
     leftovers.wastes_no_piece(result.plan.batch, result.plan.coats)
   }
 
+  if batch.rework is none { return plan_from(batch, effort, known: none) }
+
+  // A search with more choices may stop at a worse plan, so it starts from the one without rework.
+  known = plan_from(Batch { ..batch, rework: none }, effort, known: none).plan.coats
+  outcome = plan_from(batch, effort, known)
+  if tally.waiting(outcome.plan.coats) > tally.waiting(known) {
+    panic("rework left more orders waiting for a remake")
+  }
+
+  outcome
+}
+
+// However early the searches stop, allowing rework never leaves more orders waiting for a remake.
+pub proof fn rework_adds_no_wait(batch: Batch, effort: Int) {
+  claim if best_plan(batch, effort) returns outcome
+      and best_plan(Batch { ..batch, rework: none }, effort) returns plain {
+    tally.coats_waiting(outcome.plan.coats) <= tally.coats_waiting(plain.plan.coats)
+  }
+}
+
+// `known` is a plan to improve on, with a coat for each order.
+fn plan_from(take batch: Batch, effort: Int, known: List<Coat>?) -> Outcome {
+  claim terminates
+  claim if succeeds { result.plan.batch == old batch }
+  claim if succeeds {
+    leftovers.wastes_no_piece(result.plan.batch, result.plan.coats)
+  }
+
   // Making the switches never leaves a worse plan than the one that was found without them.
-  claim if succeeds and without_switches(old batch, effort) returns draft {
+  claim if succeeds and without_switches(old batch, effort, known) returns draft {
     tally.is_no_worse(old batch, result.plan.coats, draft.coats)
   }
 
   // A better plan is ruled out just when no search had stopped early before the switches.
-  claim if succeeds and without_switches(old batch, effort) returns draft {
+  claim if succeeds and without_switches(old batch, effort, known) returns draft {
     (result.may_save == :nothing) == every group in draft.groups { not group.gave_up }
   }
 
-  var draft = without_switches(batch, effort)
+  var draft = without_switches(batch, effort, known)
   before = tally.of(batch, draft.coats)
   ties.make_plain_switches(batch, edit draft.groups, edit draft.coats)
   switches.untangle(batch, edit draft.coats)
@@ -68,7 +96,7 @@ pub fn best_plan(take batch: Batch, effort: Int = usual_effort) -> Outcome {
 // A coat for each order, before any choice among equally good plans.
 data Draft { coats: List<Coat>, groups: List<Group>, may_save: Saving }
 
-fn without_switches(batch: Batch, effort: Int) -> Draft {
+fn without_switches(batch: Batch, effort: Int, known: List<Coat>? = none) -> Draft {
   claim if succeeds {
     (result.may_save == :nothing) == every group in result.groups { not group.gave_up }
   }
@@ -78,7 +106,7 @@ fn without_switches(batch: Batch, effort: Int) -> Draft {
   var groups = List<Group>(), may_save = Saving.nothing
   for group in openings.rivals(openings.find(batch, passing)) {
     if group.size > matching.max_openings { fail TooManyRivals { orders: group.size } }
-    search = search_group(batch, group, effort)
+    search = search_group(batch, group, effort, known)
     if search.gave_up and may_save != :pieces {
       may_save = if search.is_polishing() { :relabelings } else { :pieces }
     }
@@ -107,7 +135,12 @@ fn Search.is_polishing(self) -> Bool {
     and @score.minus_reworks == @ceiling.minus_reworks
 }
 
-fn search_group(batch: Batch, take group: List<Opening>, effort: Int) -> Search {
+fn search_group(
+  batch: Batch,
+  take group: List<Opening>,
+  effort: Int,
+  known: List<Coat>? = none,
+) -> Search {
   hoped = matching.ignoring_fit(batch, group)
   var search = Search {
     ceiling: matching.hoped_score(batch, group, hoped),
@@ -119,6 +152,16 @@ fn search_group(batch: Batch, take group: List<Opening>, effort: Int) -> Search 
   if first_surprise(batch, group, hoped) is not none {
     search.ceiling = ceiling.of(batch, group, search.ceiling)
     search.repair(batch, group, hoped)
+  }
+
+  // On a tie the known coats stay, so that rework which doesn't help changes no choice.
+  if known is some(all) {
+    coats = group.map(opening => all[opening.order])
+    score = matching.score(batch, group, coats)
+    if score >= search.score {
+      search.best = coats
+      search.score = score
+    }
   }
 
   search.explore(batch, edit group, hoped)

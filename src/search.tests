@@ -294,7 +294,8 @@ fn checked_warning(shop: Shop, effort: Int) -> Stopped {
   outcome = best_plan(batch, effort)
   (score, best) = (checked_score(shop, outcome.plan), shop.best_score())
   warning = report.render(outcome).cut_text("\n\n").0.lines().get(1)?.cut_text(". ").1
-  unplanned = without_switches(batch, effort).groups
+  known = batch.rework.map(_ => best_plan(Batch { ..batch, rework: none }, effort).plan.coats)
+  unplanned = without_switches(batch, effort, known).groups
     .sum(group => if group.gave_up { group.openings.size } else { 0 })
   if unplanned == 0 {
     expect score == best
@@ -483,4 +484,21 @@ test "a search that stops while looking for fewer reworks says that a better pla
   }
 
   expect stopped >= 5
+}
+
+test "however early the search stops, rework never makes the plan worse" {
+  set_time_limit(120s)
+  var stopped = 0
+  for seed in 0..150 {
+    for shop in rework_shops(u64(seed), 8 + seed % 12) {
+      effort = [0, 1, 5_000, 50_000][seed % 4]
+      plain = Shop { ..shop, rework: none }
+      outcome = best_plan(input.read_batch(shop.files()), effort)
+      without = best_plan(input.read_batch(plain.files()), effort)
+      expect checked_score(shop, outcome.plan) >= checked_score(plain, without.plan)
+      if outcome.may_save == :pieces { stopped += 1 }
+    }
+  }
+
+  expect stopped >= 50
 }

@@ -4,7 +4,7 @@ import ./labels
 import ./plan { Coat }
 import ./rework
 
-spec fn coats_waiting(coats: [Coat]) -> Int {
+pub spec fn coats_waiting(coats: [Coat]) -> Int {
   coats.count(coat => coat.shell is none or coat.liner is none)
 }
 
@@ -62,11 +62,18 @@ pub fn of(batch: Batch, coats: [Coat]) -> Tally {
   }
 
   Tally {
-    waiting: coats.count(coat => not coat.is_complete()),
+    waiting: waiting(coats),
     remakes: coats.count(coat => coat.shell is none) + coats.count(coat => coat.liner is none),
     reworks,
     relabelings,
   }
+}
+
+// The orders that wait for a remake.
+pub fn waiting(coats: [Coat]) -> Int {
+  claim result == coats_waiting(coats)
+
+  coats.count(coat => not coat.is_complete())
 }
 
 fn is_relabeled(batch: Batch, slot: Size?, order: Size) -> Bool {
