@@ -21,11 +21,11 @@ def write(name, header, rows):
 
 
 def run(title, count, sizes, fabrics, alterations, noise, mislabeled, omitted, traded=0,
-        sewn=None, slack=15):
+        sewn=None, slack=15, rework=None):
     """Returns the summary's lines. `mislabeled`, `omitted` and `traded` are shares of the pieces.
 
     If `sewn` is given, only that many of the orders have pieces. A gap may differ from the chart's
-    by `slack`.
+    by `slack`. `rework` is how much any reading but the chest may be shortened, and lengthened.
     """
     rng = random.Random(1)
     min_gap, max_gap = CHART_GAP - slack, CHART_GAP + slack
@@ -62,10 +62,16 @@ def run(title, count, sizes, fabrics, alterations, noise, mislabeled, omitted, t
     write("inspection.csv", ["piece", "layer", "fabric", "label", *MEASUREMENTS],
           [[name, *piece] for name, piece in pieces.items()])
 
+    options = []
+    if rework:
+        write("rework.csv", ["layer", "measurement", "shorten", "lengthen"],
+              [[layer, name, *rework] for layer in ["shell", "liner"] for name in MEASUREMENTS[1:]])
+        options = ["--rework", "rework.csv"]
+
     start = time.monotonic()
     done = subprocess.run(
         [os.environ["PROGRAM"], "orders.csv", "inspection.csv", "--chart", "chart.csv",
-         "--allowances", "allowances.csv"], capture_output=True, text=True)
+         "--allowances", "allowances.csv", *options], capture_output=True, text=True)
     assert (done.returncode, done.stderr) == (1, ""), done.stderr
     summary, *sections = done.stdout.split("\n\n")
     print(f"{title}, {time.monotonic() - start:.1f} s: {summary}", flush=True)
@@ -93,8 +99,17 @@ def run(title, count, sizes, fabrics, alterations, noise, mislabeled, omitted, t
             is_alike = orders[pieces[one][2]] == orders[pieces[other][2]]
             assert is_alike or one in named or other in named, (one, other)
 
-    assert summary.splitlines()[0].endswith(f" {count - len(shipped) // 2:,} waiting for a remake")
+    mended = set(re.findall(r"^  (\w+): (?:shell|liner) \w+, to fit", done.stdout, re.M))
+    remade = set(re.findall(r"^  (\w+): new ", done.stdout, re.M))
+    assert len(mended | remade) == count - len(shipped) // 2
+    assert waiting_for_remake(summary.splitlines()) == len(remade)
+    if rework:
+        assert f" {len(mended - remade):,} waiting for rework" in summary
     return summary.splitlines()
+
+
+def waiting_for_remake(summary):
+    return int(re.search(r" (\S+) waiting for a remake$", summary[0])[1].replace(",", ""))
 
 
 custom = [0, 0, 0, -50, -25, 25, 50]
@@ -125,3 +140,16 @@ for title, sizes, fabrics, alterations, omitted in [
     summary = run(title, 2000, sizes, fabrics, alterations, noise=7, mislabeled=0, omitted=omitted,
                   traded=0.3)
     assert len(summary) == 1
+
+# Rework saves remakes. The last of these has one group of rivals, too large for an assignment's
+# costs to weigh four counts.
+for title, count, sizes, fabrics, alterations, noise, mislabeled in [
+        ("a small week", 60, 12, 3, custom, 11, 0.03),
+        ("a week", 2000, 12, 3, custom, 10, 0.03),
+        ("a stock run", 300, 3, 1, [0], 12, 0.03),
+        ("one size, mixed up", 1200, 1, 1, [0], 11, 1)]:
+    plain, mended = (
+        run(title + suffix, count, sizes, fabrics, alterations, noise, mislabeled, omitted=0.02,
+            rework=rework)
+        for suffix, rework in [("", None), (", with rework", (50, 10))])
+    assert waiting_for_remake(mended) < waiting_for_remake(plain)
