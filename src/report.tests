@@ -287,6 +287,28 @@ test "the drawn reports have every kind of line" {
   }
 }
 
+test "the drawn reports have every kind of rework" {
+  set_time_limit(120s)
+  var reworks = List<Text>()
+  for seed in 0..300 {
+    shop = model.varied_shop(u64(seed), seed % 12).with_rework(u64(seed))
+    text = checked_report(shop, search.best_plan(input.read_batch(shop.files()), effort: 100_000))
+    reworks.push((text.cut_text("\nREWORK\n").1 else continue).cut_text("\n\n").0)
+  }
+
+  for words in [
+    "shorten",
+    "lengthen",
+    "to fit shell",
+    "to fit liner",
+    "to fit the new shell",
+    "to fit the new liner",
+    "looks omitted",
+  ] {
+    expect (words, reworks.count(text => text.contains(words)) >= 5) == (words, true)
+  }
+}
+
 test "an early stop that may have cost a coat or a remake says so" {
   plan = search.best_plan(batch_of(["A,M,PBI,quilt,"], ["S,shell,PBI,A,110,64"])).plan
   text = render(Outcome { plan, unsettled: 1, may_save: :pieces })

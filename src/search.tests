@@ -502,3 +502,34 @@ test "however early the search stops, rework never makes the plan worse" {
 
   expect stopped >= 50
 }
+
+test "with rework, on a dozen orders or more, the plan is the best and misses no plain switch" {
+  set_time_limit(120s)
+  var made = 0, left_out = 0, reworks = 0
+  for seed in 0..100 {
+    var shop = model.graded_shop(u64(seed), 12 + seed % 10).with_rework(u64(seed))
+    for at in 0..shop.pieces.size by 5 { shop.pieces[at].readings[1] += 2 }
+    batch = input.read_batch(shop.files())
+    outcome = best_plan(batch, effort: 1_000_000)
+    if outcome.unsettled > 0 {
+      _ = checked_warning(shop, effort: 1_000_000)
+      continue
+    }
+
+    counts = checked_switches(shop, outcome)
+    made += counts.0
+    left_out += counts.1
+    reworks += tally.of(batch, outcome.plan.coats).reworks
+  }
+
+  expect made >= 30 and left_out >= 30 and reworks >= 100
+}
+
+test "a rework file that lets nothing change leaves the plan as it is" (
+  seed: u64,
+  orders: FewOrders,
+) {
+  shop = model.careless_shop(seed, orders)
+  expect best_plan(input.read_batch(Shop { ..shop, rework: some([]) }.files())).plan.coats
+    == best_plan(input.read_batch(shop.files())).plan.coats
+}

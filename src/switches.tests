@@ -1,3 +1,4 @@
+import ./batch { Leeway, Leeways }
 import ./samples { batch_of }
 
 // Shell 0 has A's label and so on, but each is the other size. A's liner needs a roomy shell.
@@ -36,4 +37,16 @@ test "a switch isn't brought out at the cost of a coat" {
   untangle(batch, edit coats)
   expect coats[0] == ring[0]
   expect plan.audit(batch, coats) is not none
+}
+
+test "a switch isn't brought out at the cost of a rework" {
+  batch = Batch {
+    ..crossed_shells(109),
+    rework: [Leeways { liner: Leeway { shorten: 1 } }, Leeways {}],
+  }
+
+  var coats = copy ring
+  expect can_take(batch, coats[0], 0, 1)
+  untangle(batch, edit coats)
+  expect coats[0] == ring[0]
 }
