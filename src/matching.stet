@@ -6,6 +6,7 @@
 // `coat + piece`. So an order gains `coat` with no piece, `coat + piece` with one, and twice that
 // with both, which pays one extra `coat` for each complete coat.
 import graph
+import ./assignment { Cell }
 import ./batch { Batch }
 import ./openings { Opening }
 import ./plan { Coat }
@@ -43,7 +44,7 @@ pub proof fn gain_ranks_scores(better: Score, worse: Score, count: Size, has_rew
 pub fn score(batch: Batch, openings: [Opening], coats: [Coat]) -> Score {
   claim is_possible(result, coats.size)
 
-  var total = score_without_reworks(batch, openings, coats)
+  var total = score_before_reworks(batch, openings, coats)
   for at, coat in coats {
     total.minus_reworks -= rework.count(batch, openings[at].order, coat)
   }
@@ -53,7 +54,7 @@ pub fn score(batch: Batch, openings: [Opening], coats: [Coat]) -> Score {
 
 // What the coats would score, if they needed just the reworks that their openings foresee.
 pub fn hoped_score(batch: Batch, openings: [Opening], coats: [Coat]) -> Score {
-  var total = score_without_reworks(batch, openings, coats)
+  var total = score_before_reworks(batch, openings, coats)
   for at, coat in coats {
     total.minus_reworks -= openings[at].foreseen_reworks(batch, coat)
   }
@@ -61,7 +62,7 @@ pub fn hoped_score(batch: Batch, openings: [Opening], coats: [Coat]) -> Score {
   total
 }
 
-fn score_without_reworks(batch: Batch, openings: [Opening], coats: [Coat]) -> Score {
+fn score_before_reworks(batch: Batch, openings: [Opening], coats: [Coat]) -> Score {
   claim is_possible(result, coats.size) and result.minus_reworks == 0
 
   var total = Score {}
@@ -84,11 +85,9 @@ pub proof fn gains_fit_costs(count: Size) {
   claim (Score { complete: 1, placed: 1, unchanged: 1 }.gain(count, has_reworks: false)
       <= u32.max_value())
     == (count <= max_openings)
-  claim (Score { placed: 1 }.gain(count, has_reworks: true) <= u32.max_value())
-    == (count <= max_openings)
 }
 
-pub fn has_reworks(batch: Batch, openings: [Opening]) -> Bool {
+fn has_reworks(batch: Batch, openings: [Opening]) -> Bool {
   batch.rework is not none and openings.any(opening => {
     (opening.shells + opening.liners).any(piece => opening.reworks(batch, piece) > 0)
   })
@@ -99,13 +98,13 @@ pub fn ignoring_fit(batch: Batch, openings: [Opening]) -> List<Coat> {
   claim result.size == openings.size
 
   if has_reworks(batch, openings) {
-    by_flow(batch, openings)
+    weighing_reworks(batch, openings)
   } else {
-    by_assignment(batch, openings)
+    without_reworks(batch, openings)
   }
 }
 
-fn by_assignment(batch: Batch, openings: [Opening]) -> List<Coat> {
+fn without_reworks(batch: Batch, openings: [Opening]) -> List<Coat> {
   claim result.size == openings.size
 
   count = openings.size
@@ -133,65 +132,62 @@ fn by_assignment(batch: Batch, openings: [Opening]) -> List<Coat> {
     }
   }
 
+  assigned = graph.min_cost_assignment(rows, columns, costs)
+  matched = List.filled_by<Size?>(rows, row => {
+    column = Size(try assigned[row])
+    if costs[row * columns + column] == unmatched { none } else { column }
+  })
+
+  coats_of(matched, count, shells, liners)
+}
+
+// With reworks to weigh too, the gains of about 800 openings would be too large for the library's
+// costs. So the same rows and columns go to assignment.stet.
+fn weighing_reworks(batch: Batch, openings: [Opening]) -> List<Coat> {
+  claim result.size == openings.size
+
+  count = openings.size
+  shells = numbered(openings.flat_map(opening => opening.shells))
+  liners = numbered(openings.flat_map(opening => opening.liners))
+  var rows = List.filled(shells.pieces.size + count, List<Cell>())
+  for at, opening in openings {
+    for shell in opening.shells {
+      rows[shells.numbers[shell]].push(Cell {
+        column: at,
+        gain: placing(batch, opening, shell).gain(count, has_reworks: true),
+      })
+    }
+
+    edit liner_row = rows[shells.pieces.size + at]
+    liner_row.push(Cell { column: at, gain: Score { complete: 1 }.gain(count, has_reworks: true) })
+    for liner in opening.liners {
+      liner_row.push(Cell {
+        column: count + liners.numbers[liner],
+        gain: placing(batch, opening, liner).gain(count, has_reworks: true),
+      })
+    }
+  }
+
+  coats_of(assignment.best(rows, count + liners.pieces.size), count, shells, liners)
+}
+
+// What a cell gains by giving this piece to the opening.
+pub fn placing(batch: Batch, opening: Opening, piece: Size) -> Score {
+  unchanged = 1 - Int(relabelings(batch, piece, opening.order))
+  Score { complete: 1, placed: 1, minus_reworks: -opening.reworks(batch, piece), unchanged }
+}
+
+// `columns` has each row's column, if it has one.
+fn coats_of(columns: [Size?], count: Size, shells: Numbering, liners: Numbering) -> List<Coat> {
+  claim result.size == count
+
   var coats = List.filled(count, Coat {})
-  for row, assigned in graph.min_cost_assignment(rows, columns, costs) {
-    column = Int(assigned else continue)
-    if costs[row * columns + column] == unmatched { continue }
+  for row, assigned in columns {
+    column = assigned else continue
     if row < shells.pieces.size {
       coats[column].shell = shells.pieces[row]
     } else if column >= count {
       coats[row - shells.pieces.size].liner = liners.pieces[column - count]
-    }
-  }
-
-  coats
-}
-
-// With reworks to weigh too, the gains of about 800 openings would be too large for costs. So this
-// matches the same rows and columns by a flow, which is slower. The largest flow has the most
-// complete coats, whatever the costs, and that leaves just three counts for them to weigh.
-fn by_flow(batch: Batch, openings: [Opening]) -> List<Coat> {
-  claim result.size == openings.size
-
-  // The nodes are the needs for a shell, the needs for a liner, the pieces, and these two.
-  count = openings.size
-  pieces = numbered(openings.flat_map(opening => opening.shells + opening.liners))
-  source = 2 * count + pieces.pieces.size
-  sink = source + 1
-
-  var edges = List<(Int, Int)>(), costs = List<u32>()
-  rework_cost = Score { minus_reworks: 1 }.gain(count, has_reworks: true)
-  for at, opening in openings {
-    for piece in opening.shells + opening.liners {
-      node = 2 * count + pieces.numbers[piece]
-      edges.push(if batch.pieces[piece].layer == :shell { (node, at) } else { (count + at, node) })
-      reworks = opening.reworks(batch, piece)
-      costs.push(u32(reworks * rework_cost) + relabelings(batch, piece, opening.order))
-    }
-  }
-
-  // Among plans with as many complete coats, each order with no piece is one more remake.
-  for at in 0..count {
-    edges += [(count + at, at), (source, count + at), (at, sink)]
-    costs += [u32(Score { placed: 1 }.gain(count, has_reworks: true)), 0, 0]
-  }
-
-  for number, piece in pieces.pieces {
-    node = 2 * count + number
-    edges.push(if batch.pieces[piece].layer == :shell { (source, node) } else { (node, sink) })
-    costs.push(0)
-  }
-
-  network = graph.Network.from_edges(sink + 1, edges) else panic("edges join known nodes")
-  flow = network.min_cost_flow(source, sink, List.filled(edges.size, u32(1)), costs, 2 * count)
-  var coats = List.filled(count, Coat {}), edge = 0
-  for at, opening in openings {
-    for piece in opening.shells + opening.liners {
-      if flow.edge_flows[edge] > 0 {
-        coats[at] = coats[at].using(batch.pieces[piece].layer, piece)
-      }
-
-      edge += 1
     }
   }
 

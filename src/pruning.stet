@@ -65,9 +65,7 @@ fn cells_of(
       node: Size = nodes.get_or_insert(piece, 2 * count + nodes.size)
       layer = batch.pieces[piece].layer
       (row, column) = if layer == :shell { (node, at) } else { (count + at, node) }
-      unchanged = if batch.pieces[piece].label == :order(opening.order) { 1 } else { 0 }
-      minus_reworks = -opening.reworks(batch, piece)
-      gain = Score { complete: 1, placed: 1, minus_reworks, unchanged }.gain(count, has_reworks)
+      gain = matching.placing(batch, opening, piece).gain(count, has_reworks)
       cells.push(Cell { at, piece, row, column, gain, is_used: best[at].piece(layer) == piece })
     }
   }
