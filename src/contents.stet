@@ -1,9 +1,11 @@
 // What each section of the report lists, before it's put into words.
 import ./batch { Layer }
+import ./fit
+import ./jobs { Job }
 import ./labels
 import ./plan { Coat, Plan, Status, is_in }
 import ./remake { Ticket }
-import ./rework { Job }
+import ./rework
 import ./switches { Move }
 
 // Orders and pieces are named by their positions in the batch.
@@ -46,9 +48,30 @@ pub fn of(plan: Plan) -> Contents {
   // A coat is called ready just when it passes under the labels that it has now.
   claim every order: Size { result.ready.has(order) == ships_as_labeled(plan, order) }
 
+  // One that's to ship after relabeling passes as it was measured, too.
+  claim every order in result.ready_after_relabeling {
+    plan.coats.get(order) is some(Coat { shell: some(shell), liner: some(liner) })
+      and fit.is_good_coat(
+        plan.batch.allowances,
+        plan.batch.orders[order],
+        plan.batch.pieces[shell],
+        plan.batch.pieces[liner],
+      )
+  }
+
   // Each relabeling that's needed is asked for, and each missing layer has the right ticket.
   claim every move: Move { result.relabelings.has(move) == is_needed(plan, move) }
   claim are_tickets(plan, result.remakes)
+
+  // Each coat has as few pieces reworked as will do.
+  claim every order, coat in plan.coats {
+    (if has_job(result.reworks, coat.shell) { 1 } else { 0 })
+        + (if has_job(result.reworks, coat.liner) { 1 } else { 0 })
+      == rework.fewest(plan.batch, order, coat)
+  }
+
+  // No rework goes past the limits, or is for another order than the one on the piece's label.
+  claim every job in result.reworks { jobs.keeps_the_limits(plan, job) }
 
   // Pieces that are reworked and remade within their ranges complete their coats.
   claim remake.complete_every_coat(plan, result.reworks, result.remakes)
@@ -101,15 +124,34 @@ fn relabelings(plan: Plan) -> List<Move> {
   moves
 }
 
+spec fn has_job(listed: [Job], slot: Size?) -> Bool {
+  any job in listed { slot == job.piece }
+}
+
 fn reworks(plan: Plan) -> List<Job> {
-  var jobs = List<Job>()
-  for order, coat in plan.coats {
-    change = plan.change(order)
-    if change.shell and coat.shell is some(piece) { jobs.push(rework.job(plan, order, piece)) }
-    if change.liner and coat.liner is some(piece) { jobs.push(rework.job(plan, order, piece)) }
+  claim every job in result {
+    jobs.is_right(plan, job) and jobs.keeps_the_limits(plan, job)
   }
 
-  jobs
+  claim every order, coat in plan.coats {
+    has_job(result, coat.shell) == plan.change(order).shell
+      and has_job(result, coat.liner) == plan.change(order).liner
+  }
+
+  var found = List<Job>()
+  for order in 0..plan.coats.size {
+    invariant every job in found { job.order < order and jobs.is_right(plan, job) }
+    invariant every done, coat in plan.coats[..order] {
+      has_job(found, coat.shell) == plan.change(done).shell
+        and has_job(found, coat.liner) == plan.change(done).liner
+    }
+
+    change = plan.change(order)
+    if change.shell { found.push(jobs.job(plan, order, :shell)) }
+    if change.liner { found.push(jobs.job(plan, order, :liner)) }
+  }
+
+  found
 }
 
 spec fn has_ticket(tickets: [Ticket], order: Int, layer: Layer) -> Bool {
@@ -125,6 +167,7 @@ spec fn are_tickets(plan: Plan, tickets: [Ticket]) -> Bool {
 
 fn remakes(plan: Plan) -> List<Ticket> {
   claim are_tickets(plan, result)
+  claim every ticket in result { remake.has_the_ranges(plan, ticket) }
   claim every one in result {
     every other in result { remake.fit_each_other(plan, one, other) }
   }

@@ -352,7 +352,18 @@ fn read_rework(rows: [Row], allowances: [Allowance]) -> List<Leeways> {
   claim if succeeds { written.are_leeways_in(rows, allowances, result) }
 
   var leeways = List.filled(allowances.size, Leeways {}), seen = List<(Layer, Size)>()
-  for row in rows {
+  for count, row in rows {
+    invariant seen.size == count and leeways.size == allowances.size
+    invariant every done, (layer, at) in seen {
+      at < leeways.size
+        and written.is_leeway_in(rows[done], allowances[at], layer, leeways[at].of(layer))
+    }
+
+    invariant every at, both in leeways {
+      (both.shell == Leeway {} or seen.has((:shell, at)))
+        and (both.liner == Leeway {} or seen.has((:liner, at)))
+    }
+
     layer = read_layer(row)
     name = row.filled("measurement")
     at = allowances.find_where(allowance => name_key(allowance.name) == name_key(name))

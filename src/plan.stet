@@ -3,7 +3,7 @@
 import ./batch { Batch, Layer }
 import ./fit
 import ./labels
-import ./rework { Change }
+import ./rework { Change, Ranges }
 
 // An order's pieces, by their positions in the batch. A missing one has to be remade, and one
 // that's there may have to be reworked.
@@ -141,8 +141,17 @@ pub fn Plan.status(self, order: Size) -> Status {
 // The layers of the order's coat that are reworked.
 pub fn Plan.change(self, order: Size) -> Change {
   require order < @coats.size
+  claim never panics
 
   rework.least_change(@batch, order, @coats[order]) else panic("a plan's coats can be finished")
+}
+
+// The lengths that the order's layers may end up with in one measurement, if it has either.
+pub fn Plan.ranges(self, order: Size, at: Size) -> Ranges {
+  require order < @coats.size, at < @batch.allowances.size
+  claim never panics
+
+  rework.ranges(@batch, order, @coats[order], at, @change(order))
 }
 
 pub fn Plan.is_relabeled(self, piece: Size, order: Size) -> Bool {

@@ -1,8 +1,9 @@
 // The measurements that a new piece has to have.
 import ./batch { Allowance, Batch, Cut, Layer, Length, Order, Piece }
 import ./fit { Window }
+import ./jobs { Job, is_reworked_to }
 import ./plan { Coat, Plan }
-import ./rework { Job }
+import ./rework
 
 // A piece to make for an order. `held` is the coat's other layer, unless that's remade too.
 pub data Ticket { order: Size, layer: Layer, fabric: Text, held: Size?, windows: List<Window> }
@@ -51,6 +52,16 @@ spec fn is_beside_rework(plan: Plan, ticket: Ticket) -> Bool {
     and not fit.is_as_ordered(plan.batch.allowances, order, piece)
 }
 
+// Beside a held piece, the ticket asks for the lengths that the coat's ranges have.
+pub spec fn has_the_ranges(plan: Plan, ticket: Ticket) -> Bool {
+  ticket.order < plan.coats.size
+    and ticket.fabric == plan.batch.orders[ticket.order].fabric(ticket.layer)
+    and ticket.windows.size == plan.batch.allowances.size
+    and (ticket.held is none or every at, window in ticket.windows {
+      window == plan.ranges(ticket.order, at).of(ticket.layer)
+    })
+}
+
 // If these are for one coat's shell and its liner, their ranges only allow gaps that are allowed.
 pub spec fn fit_each_other(plan: Plan, shell: Ticket, liner: Ticket) -> Bool {
   if shell.order == liner.order and shell.layer == :shell and liner.layer == :liner {
@@ -63,32 +74,19 @@ pub spec fn fit_each_other(plan: Plan, shell: Ticket, liner: Ticket) -> Bool {
   }
 }
 
-spec fn is_reworked_to(job: Job, before: Piece, after: Piece) -> Bool {
-  after.layer == before.layer
-    and after.fabric == before.fabric
-    and after.readings.size == before.readings.size
-    and job.windows.size == before.readings.size
-    and every at, reading in after.readings {
-      match job.windows[at] {
-        some(window) => window.low <= reading <= window.high
-        none => reading == before.readings[at]
-      }
-    }
-}
-
 // Whether the coat could end up with this piece. It's the one that the plan gives it, reworked if
 // it has a job, or else it's made to the coat's ticket.
 spec fn is_supplied(
   plan: Plan,
-  jobs: [Job],
+  reworks: [Job],
   tickets: [Ticket],
   order: Size,
   layer: Layer,
   piece: Piece,
 ) -> Bool {
   order < plan.coats.size and match plan.coats[order].piece(layer) {
-    some(given) => if any job in jobs { job.piece == given } {
-      any job in jobs {
+    some(given) => if any job in reworks { job.piece == given } {
+      any job in reworks {
         job.piece == given and is_reworked_to(job, plan.batch.pieces[given], piece)
       }
     } else {
@@ -101,12 +99,12 @@ spec fn is_supplied(
 }
 
 // However the pieces are sewn within their ranges, every coat then passes.
-pub spec fn complete_every_coat(plan: Plan, jobs: [Job], tickets: [Ticket]) -> Bool {
+pub spec fn complete_every_coat(plan: Plan, reworks: [Job], tickets: [Ticket]) -> Bool {
   every at, order in plan.batch.orders {
     every shell: Piece {
       every liner: Piece {
-        if is_supplied(plan, jobs, tickets, at, :shell, shell)
-            and is_supplied(plan, jobs, tickets, at, :liner, liner) {
+        if is_supplied(plan, reworks, tickets, at, :shell, shell)
+            and is_supplied(plan, reworks, tickets, at, :liner, liner) {
           fit.is_good_coat(plan.batch.allowances, order, shell, liner)
         }
       }
@@ -115,9 +113,10 @@ pub spec fn complete_every_coat(plan: Plan, jobs: [Job], tickets: [Ticket]) -> B
 }
 
 pub fn ticket(plan: Plan, at: Size, layer: Layer) -> Ticket {
-  require at < plan.coats.size
+  require at < plan.coats.size, plan.coats[at].piece(layer) is none
   claim result.order == at and result.layer == layer
   claim is_right(plan, result)
+  claim has_the_ranges(plan, result)
 
   batch = plan.batch
   order = batch.orders[at]
@@ -125,7 +124,7 @@ pub fn ticket(plan: Plan, at: Size, layer: Layer) -> Ticket {
   windows = if held is none {
     windows_alone(batch.allowances, order, layer)
   } else {
-    rework.windows(plan, at, layer)
+    List.filled_by(batch.allowances.size, index => plan.ranges(at, index).of(layer))
   }
 
   Ticket { order: at, layer, fabric: order.fabric(layer), held, windows }
@@ -161,7 +160,23 @@ fn share(room: Length, limit: Length, other_limit: Length) -> Length {
 pub proof fn held_piece_can_be_completed(batch: Batch, order: Size, held: Size) {
   require order < batch.orders.size, held < batch.pieces.size
   require fit.is_as_ordered(batch.allowances, batch.orders[order], batch.pieces[held])
-  claim rework.will_do(batch, order, Coat {}.using(batch.pieces[held].layer, held), :neither)
+  claim rework.can_be_finished(
+    batch,
+    order,
+    Coat {}.using(batch.pieces[held].layer, held),
+    :neither,
+  )
+
+  spec coat = Coat {}.using(batch.pieces[held].layer, held)
+  prove every at in 0..batch.allowances.size {
+    rework.can_be_finished_at(batch, order, coat, :neither, at)
+  } by {
+    // A mate that's off the chart by as much as this piece fits it.
+    cut = batch.orders[order].cuts[at]
+    error = batch.pieces[held].readings[at] - cut.charted(batch.pieces[held].layer)
+    prove rework.may_end_at(batch, order, :shell, coat.shell, at, false, cut.shell + error)
+    prove rework.may_end_at(batch, order, :liner, coat.liner, at, false, cut.liner + error)
+  }
 }
 
 // Beside a piece that meets the order, a new one in the order's fabric completes the coat exactly

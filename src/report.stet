@@ -3,11 +3,11 @@ import printf
 import unicode
 import ./batch { Batch, Layer, show }
 import ./contents { Contents }
+import ./jobs { Job }
 import ./labels
 import ./plan { Plan }
 import ./reasons { ByLabel }
 import ./remake { Ticket }
-import ./rework { Job }
 import ./search { Outcome }
 import ./switches { Move }
 

@@ -1,7 +1,7 @@
 // What sewing can do for a coat: which of its pieces have to change, and to what lengths.
-import ./batch { Allowance, Batch, Layer, Leeway, Length, Piece }
+import ./batch { Allowance, Batch, Layer, Leeway, Length }
 import ./fit { Window }
-import ./plan { Coat, Plan }
+import ./plan { Coat }
 
 // Whether the order's layer could meet it with this length in one measurement. A new piece can be
 // made to any length. One that's in the batch has its reading, unless it's reworked, which is only
@@ -75,10 +75,6 @@ pub table Change | shell: Bool | liner: Bool | pieces: Size {
   both           | true        | true        | 2
 }
 
-pub fn Change.has(self, layer: Layer) -> Bool {
-  if layer == :shell { @shell } else { @liner }
-}
-
 // The lengths that each layer may have, in one measurement.
 pub data Ranges { shell: Window, liner: Window }
 
@@ -86,9 +82,23 @@ pub fn Ranges.of(self, layer: Layer) -> Window {
   if layer == :shell { @shell } else { @liner }
 }
 
+spec fn is_in_batch(batch: Batch, order: Int, coat: Coat) -> Bool {
+  0 <= order < batch.orders.size
+    and (if coat.shell is some(shell) { shell < batch.pieces.size })
+    and (if coat.liner is some(liner) { liner < batch.pieces.size })
+}
+
 // The least that lets the coat's pieces meet the order, and fit each other or a new layer. Returns
 // none if no rework does. Fabrics aren't looked at.
 pub fn least_change(batch: Batch, order: Size, coat: Coat) -> Change? {
+  claim (result is not none) == can_be_finished(batch, order, coat, :both)
+  claim if result is some(change) {
+    can_be_finished(batch, order, coat, change) and change.pieces == fewest(batch, order, coat)
+  }
+
+  // Where either layer would do, it's the liner.
+  claim if result == :just_shell { not can_be_finished(batch, order, coat, :just_liner) }
+
   for change in Change.all {
     if will_do(batch, order, coat, change) { return change }
   }
@@ -114,56 +124,101 @@ pub fn count(batch: Batch, order: Size, coat: Coat) -> Size {
 pub fn will_do(batch: Batch, order: Size, coat: Coat, change: Change) -> Bool {
   claim result == can_be_finished(batch, order, coat, change)
 
-  for at, allowance in batch.allowances {
-    if not within_reach(batch, order, coat, at, change).can_fit(allowance) { return false }
+  for at in 0..batch.allowances.size {
+    if not will_do_at(batch, order, coat, change, at) { return false }
   }
 
   true
 }
 
-// A piece to rework. `mate` is the coat's other layer, unless that's remade. A reading with no
-// window is left alone.
-pub data Job { order: Size, piece: Size, mate: Size?, windows: List<Window?> }
+fn will_do_at(batch: Batch, order: Size, coat: Coat, change: Change, at: Size) -> Bool {
+  claim result == can_be_finished_at(batch, order, coat, change, at)
 
-pub fn job(plan: Plan, order: Size, piece: Size) -> Job {
-  require order < plan.coats.size, piece < plan.batch.pieces.size
-
-  Piece { layer, readings, .. } = plan.batch.pieces[piece]
-  allowed = windows(plan, order, layer)
-  Job {
-    order,
-    piece,
-    mate: plan.coats[order].piece(layer.other()),
-    windows: List.filled_by<Window?>(allowed.size, at => if allowed[at].has(readings[at]) {
-      none
-    } else {
-      allowed[at]
-    }),
-  }
-}
-
-// For each measurement, the lengths that this layer of the order's coat may end up with.
-pub fn windows(plan: Plan, order: Size, layer: Layer) -> List<Window> {
-  require order < plan.coats.size
-
-  change = plan.change(order)
-  List.filled_by(
-    plan.batch.allowances.size,
-    at => ranges(plan.batch, order, plan.coats[order], at, change).of(layer),
-  )
-}
-
-// Any two lengths in these ranges meet the order and fit each other. A reading that's left alone is
-// the only length in its range, and one that changes is outside its range.
-fn ranges(batch: Batch, order: Size, coat: Coat, at: Size, allowed: Change) -> Ranges {
+  found = within_reach(batch, order, coat, at, change)
   allowance = batch.allowances[at]
-  for change in Change.all {
-    if (change.shell and not allowed.shell) or (change.liner and not allowed.liner) { continue }
-    found = within_reach(batch, order, coat, at, change)
-    if found.can_fit(allowance) { return found.trimmed(allowance).shared(allowance) }
+
+  // If any two lengths fit, the lowest that are left after trimming do.
+  spec lowest = found.trimmed(allowance)
+  prove if found.can_fit(allowance) {
+    may_end_at(batch, order, :shell, coat.shell, at, change.shell, lowest.shell.low)
+      and may_end_at(batch, order, :liner, coat.liner, at, change.liner, lowest.liner.low)
   }
 
-  panic("the change that's allowed will do")
+  found.can_fit(allowance)
+}
+
+// No range is empty, and any two lengths in them are within reach, meet the order and fit.
+spec fn are_safe(
+  batch: Batch,
+  order: Int,
+  coat: Coat,
+  at: Int,
+  change: Change,
+  found: Ranges,
+) -> Bool {
+  0 <= at < batch.allowances.size
+    and found.shell.low <= found.shell.high
+    and found.liner.low <= found.liner.high
+    and may_end_at(batch, order, :shell, coat.shell, at, change.shell, found.shell.low)
+    and may_end_at(batch, order, :shell, coat.shell, at, change.shell, found.shell.high)
+    and may_end_at(batch, order, :liner, coat.liner, at, change.liner, found.liner.low)
+    and may_end_at(batch, order, :liner, coat.liner, at, change.liner, found.liner.high)
+    and found.shell.low - found.liner.high >= batch.allowances[at].min_gap
+    and found.shell.high - found.liner.low <= batch.allowances[at].max_gap
+}
+
+spec fn is_left_alone(batch: Batch, slot: Size?, at: Int, window: Window) -> Bool {
+  slot is some(held)
+    and batch.pieces.get(held) is some(piece)
+    and piece.readings.get(at) is some(reading)
+    and window.low <= reading <= window.high
+}
+
+// Beside a reading that's left alone, a range for a new or a changed one has every length that
+// would do.
+spec fn is_whole(
+  batch: Batch,
+  order: Int,
+  coat: Coat,
+  at: Int,
+  layer: Layer,
+  found: Ranges,
+) -> Bool {
+  (own, other) = (found.of(layer), found.of(layer.other()))
+  if is_left_alone(batch, coat.piece(layer), at, own) { return true }
+  if not is_left_alone(batch, coat.piece(layer.other()), at, other) { return true }
+  other.low == other.high and every length: Length {
+    gap = if layer == :shell { length - other.low } else { other.low - length }
+    if may_end_at(batch, order, layer, coat.piece(layer), at, true, length)
+        and batch.allowances[at].min_gap <= gap <= batch.allowances[at].max_gap {
+      own.low <= length <= own.high
+    }
+  }
+}
+
+// One measurement's ranges, where the layers in `allowed` may be reworked. As few readings change
+// as will do. One that's left alone is the only length in its range, and one that changes is
+// outside.
+pub fn ranges(batch: Batch, order: Size, coat: Coat, at: Size, allowed: Change) -> Ranges {
+  proved require is_in_batch(batch, order, coat)
+    and can_be_finished_at(batch, order, coat, allowed, at)
+  claim never panics
+  claim are_safe(batch, order, coat, at, allowed, result)
+  claim is_whole(batch, order, coat, at, :shell, result)
+    and is_whole(batch, order, coat, at, :liner, result)
+
+  change: Change = if will_do_at(batch, order, coat, :neither, at) {
+    :neither
+  } else if allowed.liner and will_do_at(batch, order, coat, :just_liner, at) {
+    :just_liner
+  } else if allowed.shell and will_do_at(batch, order, coat, :just_shell, at) {
+    :just_shell
+  } else {
+    allowed
+  }
+
+  allowance = batch.allowances[at]
+  within_reach(batch, order, coat, at, change).trimmed(allowance).shared(allowance)
 }
 
 fn within_reach(batch: Batch, order: Size, coat: Coat, at: Size, change: Change) -> Ranges {

@@ -42,6 +42,13 @@ pub fn best_plan(take batch: Batch, effort: Int = usual_effort) -> Outcome {
     leftovers.wastes_no_piece(result.plan.batch, result.plan.coats)
   }
 
+  // The outcome is one of `plan_from`'s, whose claims therefore hold of it.
+  claim if succeeds {
+    any plan_from(_, _, _) returned outcome {
+      result == outcome and outcome.plan.batch == old batch
+    }
+  }
+
   if batch.rework is none { return plan_from(batch, effort, known: none) }
 
   // A search with more choices may stop at a worse plan, so it starts from the one without rework.
