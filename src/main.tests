@@ -81,6 +81,15 @@ test "the example has each kind of finding" with scenarios {
   })
 }
 
+const example_rework_report: [u8] = embed "../example/rework-report.txt"
+
+test "with the example's rework file, a liner is saved" with scenarios {
+  scenarios.run(main, autostart: false, files: example_files, () => {
+    expect run_command(rework_arguments)
+      == CommandResult { exit_code: 1, stdout: example_rework_report.utf8_lossy() }
+  })
+}
+
 test "a byte that isn't UTF-8 is reported by its file and line, wherever it is" with scenarios {
   (name, contents) = each(example_files.filter(file => file.0.ends_with(".csv")))
   scenarios.run(main, autostart: false, files: example_files, () => {
@@ -88,7 +97,8 @@ test "a byte that isn't UTF-8 is reported by its file and line, wherever it is" 
       write_file(name, concat([contents[..at], [u8(0xbd)], contents[at..]]))
       line = contents[..at].count(byte => byte == '\n') + 1
       stderr = "coats: {name}, line {line}: this isn't UTF-8, so save the file as UTF-8 CSV\n"
-      expect run_command(arguments) == CommandResult { exit_code: 2, stderr }
+      command = if name == "rework.csv" { rework_arguments } else { arguments }
+      expect run_command(command) == CommandResult { exit_code: 2, stderr }
     }
   })
 }
