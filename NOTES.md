@@ -1,5 +1,13 @@
 # Notes
 
+## Open questions
+- Should an order be refused when its alterations take the gap between its own layers out of the
+  allowance? It is, as a chart size with those lengths would be, and so the run stops at that order's
+  line. Pieces sewn just as ordered wouldn't fit, and a remake could be left with no range that keeps
+  rule 5. It's refused even if two pieces could fit by using up their `under` and `over`. In the example's
+  files, `liner sleeve -0.75` makes a gap of 1.5 where `max_gap` is 1.25, so a wristlet needs a wider
+  allowance for the whole batch. Should the allowed gap move with such an alteration instead?
+
 ## Rules that must always hold
 1. A coat is cleared only when its shell and its liner both meet the order, and fit each other within the allowances.
 2. No piece is given to two orders.
@@ -16,16 +24,20 @@
 13. A piece is only reworked for the order on its label, and only if it's in that order's fabric. No range goes past the rework limits.
 14. A coat with a reworked piece is never listed as ready, and a reworked piece is never set aside.
 15. `--rework` never leaves more orders waiting for a remake than the same batch has without it, even if the search stopped early.
+16. An alteration for one layer never changes the other layer's intended length.
+17. A piece is never blamed for omitting an alteration that was only for the other layer.
+18. An alteration whose words are all a measurement's name is for that measurement in both layers, so files that name no layer keep their reports.
 
 ## Other rules
 - The inspection table's fabric is what the inspector saw, and a piece only goes to an order for that fabric. So two labels that were switched between a PBI shell and a Nomex shell are switched back.
 - A piece with an unknown label is set aside, since it may belong to a passing coat of another batch. Blanking its label in the table frees it.
 - A good piece may leave a coat that fails, if that makes a better plan. Orders have no due dates, so none is preferred.
 - Names of orders, pieces, sizes, fabrics and measurements are compared without regard to case or surrounding spaces.
-- A mistake in the input stops the run with its file and line, and no coat is cleared. Of several, just one is reported, and it needn't be the earliest. Mistakes include a byte that isn't UTF-8, a blank reading, an unknown column, a repeated order or piece, and an alteration with no sign or for the same measurement twice.
+- A mistake in the input stops the run with its file and line, and no coat is cleared. Of several, just one is reported, and it needn't be the earliest. Mistakes include a byte that isn't UTF-8, a blank reading, an unknown column, a repeated order or piece, and an alteration with no sign or for the same layer's measurement twice, even by 0.
 - In the rework file, an unknown layer or measurement, a repeated pair, and a blank or negative amount are mistakes too. A file with only its header is accepted, and lets nothing change.
 - A batch is refused if more than 32,767 failing orders compete for the same pieces. Alike orders with no pieces of their own only count up to the number of pieces that meet them.
-- A chart size whose own shell and liner don't fit within the allowances is refused, even if no order uses it.
+- A chart size whose own shell and liner don't fit within the allowances is refused, even if no order uses it. So is an order whose layers don't fit once all of its alterations are made.
+- Spaces inside a name count. So with measurements `cuff` and `liner cuff`, an alteration with two spaces after `liner` is for just the liner's `cuff`.
 - Chart lengths, readings and altered lengths have to be above 0. No number in a file may be beyond a million.
 - A label may be on several pieces of one layer. If several pairs pass, the coat is the one nearest the order, or the first listed on a tie, even if that costs a remake. The other pieces are free for other orders.
 - An order with no inspected piece is listed as needing both layers made.
