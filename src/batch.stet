@@ -18,14 +18,25 @@ pub fn Layer.other(self) -> Layer {
 // The gap is the shell's reading minus the liner's.
 pub data Allowance { name: Text, under: Figure, over: Figure, min_gap: Figure, max_gap: Figure }
 
-// One measurement of an order: the chart's length for each layer, and the customer's alteration.
-pub data Cut { shell: Figure, liner: Figure, alteration: Figure = 0 }
+// One measurement of an order: the chart's length for each layer, and the customer's alterations.
+pub data Cut {
+  shell: Figure,
+  liner: Figure,
+  shell_alteration: Figure = 0,
+  liner_alteration: Figure = 0,
+}
 
 pub fn Cut.charted(self, layer: Layer) -> Figure {
   if layer == :shell { @shell } else { @liner }
 }
 
-pub fn Cut.intended(self, layer: Layer) -> Length { @charted(layer) + @alteration }
+pub fn Cut.alteration(self, layer: Layer) -> Figure {
+  if layer == :shell { @shell_alteration } else { @liner_alteration }
+}
+
+pub fn Cut.intended(self, layer: Layer) -> Length { @charted(layer) + @alteration(layer) }
+
+pub fn Cut.unaltered(self) -> Cut { Cut { shell: @shell, liner: @liner } }
 
 pub data Order { id: Text, size: Text, shell_fabric: Text, liner_fabric: Text, cuts: List<Cut> }
 
@@ -62,9 +73,11 @@ pub data Batch {
     pieces.all(piece => not (piece.label is :order(order) and order >= orders.size)),
     allowances.all(allowance => allowance.under >= 0 and allowance.over >= 0),
     every order in orders {
-      // The chart's own layers fit each other.
+      // Layers that are sewn just as they're ordered fit each other.
       every at, cut in order.cuts {
-        allowances[at].min_gap <= cut.shell - cut.liner <= allowances[at].max_gap
+        allowances[at].min_gap
+          <= cut.intended(:shell) - cut.intended(:liner)
+          <= allowances[at].max_gap
       }
     }
 

@@ -5,6 +5,11 @@ import ./fit
 // A measurement is named by its position among the allowances.
 pub type Fault = wrong_fabric | omitted_alteration(Size) | out_of_allowance(Size)
 
+// The alteration that the order asks for in this piece's layer.
+spec fn asked_of(cut: Cut, piece: Piece) -> Figure {
+  if piece.layer == :shell { cut.shell_alteration } else { cut.liner_alteration }
+}
+
 // Whether a reading would pass, had the order asked for this alteration.
 spec fn would_pass(
   allowance: Allowance,
@@ -29,7 +34,7 @@ pub spec fn are_faults(
   if order.cuts.size != allowances.size or piece.readings.size != allowances.size { return false }
   fabric = if piece.layer == :shell { order.shell_fabric } else { order.liner_fabric }
   is_blamed = not looks_switched and piece.fabric == fabric and every at, cut in order.cuts {
-    would_pass(allowances[at], cut, piece, piece.readings[at], cut.alteration)
+    would_pass(allowances[at], cut, piece, piece.readings[at], asked_of(cut, piece))
       or would_pass(allowances[at], cut, piece, piece.readings[at], 0)
   }
 
@@ -38,7 +43,8 @@ pub spec fn are_faults(
       if fault is :omitted_alteration(at) | :out_of_allowance(at) { at < allowances.size }
     })
     and every at, cut in order.cuts {
-      has_failed = not would_pass(allowances[at], cut, piece, piece.readings[at], cut.alteration)
+      has_failed =
+        not would_pass(allowances[at], cut, piece, piece.readings[at], asked_of(cut, piece))
       faults.has(:omitted_alteration(at)) == (has_failed and is_blamed)
         and faults.has(:out_of_allowance(at)) == (has_failed and not is_blamed)
     }
@@ -54,9 +60,9 @@ pub fn find(
   claim result.is_empty() == fit.is_as_ordered(allowances, order, piece)
   claim are_faults(allowances, order, piece, looks_switched, result)
 
-  // Nobody is blamed for leaving out an alteration that wasn't ordered.
+  // Nobody is blamed for leaving out an alteration that wasn't ordered for the piece's own layer.
   claim every fault in result {
-    if fault is :omitted_alteration(at) { order.cuts[at].alteration != 0 }
+    if fault is :omitted_alteration(at) { asked_of(order.cuts[at], piece) != 0 }
   }
 
   // An omitted alteration is blamed only where it explains all that's wrong with the piece, and
@@ -67,7 +73,7 @@ pub fn find(
       and every at, reading in piece.readings {
         error = reading - order.cuts[at].charted(piece.layer)
         -allowances[at].under <= error <= allowances[at].over
-          or -allowances[at].under <= error - order.cuts[at].alteration <= allowances[at].over
+          or -allowances[at].under <= error - asked_of(order.cuts[at], piece) <= allowances[at].over
       }
   }
 
@@ -82,7 +88,7 @@ pub fn find(
     invariant every done in failed { done < at }
     invariant every done, cut in order.cuts[..at] {
       failed.has(done)
-        != would_pass(allowances[done], cut, piece, piece.readings[done], cut.alteration)
+        != would_pass(allowances[done], cut, piece, piece.readings[done], asked_of(cut, piece))
     }
 
     invariant looks_omitted
@@ -96,7 +102,7 @@ pub fn find(
     reading = piece.readings[at]
     if fit.order_window(allowance, cut, piece.layer).has(reading) { continue }
     failed.push(at)
-    unaltered = fit.order_window(allowance, Cut { ..cut, alteration: 0 }, piece.layer)
+    unaltered = fit.order_window(allowance, cut.unaltered(), piece.layer)
     if not unaltered.has(reading) { looks_omitted = false }
   }
 

@@ -10,7 +10,8 @@ pub spec fn is_as_ordered(allowances: [Allowance], order: Order, piece: Piece) -
     and every at in 0..allowances.size {
       cut = order.cuts[at]
       charted = if piece.layer == :shell { cut.shell } else { cut.liner }
-      error = piece.readings[at] - (charted + cut.alteration)
+      alteration = if piece.layer == :shell { cut.shell_alteration } else { cut.liner_alteration }
+      error = piece.readings[at] - (charted + alteration)
       -allowances[at].under <= error <= allowances[at].over
     }
 }

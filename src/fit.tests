@@ -8,7 +8,7 @@ const long_arms = Order {
   size: "L",
   shell_fabric: "PBI",
   liner_fabric: "quilt",
-  cuts: [Cut { shell: 65, liner: 63, alteration: 3 }],
+  cuts: [Cut { shell: 65, liner: 63, shell_alteration: 3, liner_alteration: 3 }],
 }
 
 fn shell_of(length: Figure, fabric: Str = "PBI") -> Piece {

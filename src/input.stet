@@ -117,7 +117,7 @@ fn read_allowance(row: Row, edit seen: Set<Text>) -> Allowance {
 
 spec fn is_chart_in(rows: [Row], allowances: [Allowance], chart: Chart) -> Bool {
   every key, cuts in chart {
-    written.is_charted(rows, allowances, key, cuts) and every cut in cuts { cut.alteration == 0 }
+    written.is_charted(rows, allowances, key, cuts) and every cut in cuts { cut == cut.unaltered() }
   }
 }
 
@@ -162,7 +162,7 @@ fn by_size_and_layer(rows: [Row]) -> Map<(Text, Layer), Row> {
 fn read_cuts(shell: Row, liner: Row, allowances: [Allowance]) -> List<Cut> {
   claim if succeeds {
     written.are_cuts_in(shell, liner, allowances, result)
-      and every cut in result { cut.alteration == 0 }
+      and every cut in result { cut == cut.unaltered() }
   }
 
   var cuts = List<Cut>()
@@ -224,7 +224,7 @@ fn read_order(
 
 // Applies the row's alterations, which are written as in "sleeve +3; back length -1.5".
 fn altered(row: Row, allowances: [Allowance], take cuts: List<Cut>) -> List<Cut> {
-  proved require cuts.size == allowances.size and every cut in cuts { cut.alteration == 0 }
+  proved require cuts.size == allowances.size and every cut in cuts { cut == cut.unaltered() }
   claim if succeeds {
     written.are_alterations(row.items("alterations"), allowances, result)
   }
@@ -240,15 +240,17 @@ fn altered(row: Row, allowances: [Allowance], take cuts: List<Cut>) -> List<Cut>
   for count, text in texts {
     invariant altered_at.size == count and cuts.size == allowances.size
     invariant every done, at in altered_at {
-      at < cuts.size and written.is_alteration(texts[done], allowances[at], cuts[at].alteration)
+      at < cuts.size
+        and written.is_alteration(texts[done], allowances[at], cuts[at].shell_alteration)
     }
 
-    invariant every at, cut in cuts { cut.alteration == 0 or altered_at.has(at) }
+    invariant every at, cut in cuts { cut == cut.unaltered() or altered_at.has(at) }
 
     Alteration { name, at, amount } = read_alteration(row, allowances, text)
     if altered_at.has(at) { fail row.mistake("{name} is altered twice") }
     altered_at.push(at)
-    cuts[at].alteration = amount
+    cuts[at].shell_alteration = amount
+    cuts[at].liner_alteration = amount
     if cuts[at].intended(:shell) <= 0 or cuts[at].intended(:liner) <= 0 {
       fail row.mistake("the alteration leaves no {name}")
     }

@@ -96,7 +96,7 @@ fn describe(batch: Batch, order: Order, piece: Piece, fault: Fault) -> Text {
       "the fabric is {piece.fabric}, and {order.id} needs {order.fabric(piece.layer)}"
     :out_of_allowance(at) => misreading(batch, order, piece, at)
     :omitted_alteration(at) => {
-      amount = order.cuts[at].alteration
+      amount = order.cuts[at].alteration(piece.layer)
       signed = if amount > 0 { "+{show(amount)}" } else { show(amount) }
       "{misreading(batch, order, piece, at)}: the {signed} alteration looks omitted"
     }

@@ -156,7 +156,7 @@ fn share(room: Length, limit: Length, other_limit: Length) -> Length {
 }
 
 // Any piece that meets its order is worth holding, since some other layer would complete it. That
-// relies on the chart's own layers fitting, which is checked as the chart is read.
+// relies on the order's intended lengths fitting, which is checked as the files are read.
 pub proof fn held_piece_can_be_completed(batch: Batch, order: Size, held: Size) {
   require order < batch.orders.size, held < batch.pieces.size
   require fit.is_as_ordered(batch.allowances, batch.orders[order], batch.pieces[held])
@@ -171,11 +171,27 @@ pub proof fn held_piece_can_be_completed(batch: Batch, order: Size, held: Size) 
   prove every at in 0..batch.allowances.size {
     rework.can_be_finished_at(batch, order, coat, :neither, at)
   } by {
-    // A mate that's off the chart by as much as this piece fits it.
+    // A mate that's off its intended length by as much as this piece fits it.
     cut = batch.orders[order].cuts[at]
-    error = batch.pieces[held].readings[at] - cut.charted(batch.pieces[held].layer)
-    prove rework.may_end_at(batch, order, :shell, coat.shell, at, false, cut.shell + error)
-    prove rework.may_end_at(batch, order, :liner, coat.liner, at, false, cut.liner + error)
+    error = batch.pieces[held].readings[at] - cut.intended(batch.pieces[held].layer)
+    prove rework.may_end_at(
+      batch,
+      order,
+      :shell,
+      coat.shell,
+      at,
+      false,
+      cut.intended(:shell) + error,
+    )
+    prove rework.may_end_at(
+      batch,
+      order,
+      :liner,
+      coat.liner,
+      at,
+      false,
+      cut.intended(:liner) + error,
+    )
   }
 }
 
@@ -209,7 +225,7 @@ pub proof fn two_new_layers_waste_no_room(plan: Plan, order: Size, at: Size) {
     cut = plan.batch.orders[order].cuts[at]
     shell = ticket(plan, order, :shell).windows[at]
     liner = ticket(plan, order, :liner).windows[at]
-    (outer, inner) = (cut.shell + cut.alteration, cut.liner + cut.alteration)
+    (outer, inner) = (cut.shell + cut.shell_alteration, cut.liner + cut.liner_alteration)
     shell.low <= outer <= shell.high
       and liner.low <= inner <= liner.high
       and (if shell.high < outer + over or liner.low > inner - under {

@@ -17,7 +17,9 @@ pub spec fn may_end_at(
 ) -> Bool {
   if not (0 <= order < batch.orders.size and 0 <= at < batch.allowances.size) { return false }
   cut = batch.orders[order].cuts[at]
-  error = length - ((if layer == :shell { cut.shell } else { cut.liner }) + cut.alteration)
+  charted = if layer == :shell { cut.shell } else { cut.liner }
+  alteration = if layer == :shell { cut.shell_alteration } else { cut.liner_alteration }
+  error = length - (charted + alteration)
   if error < -batch.allowances[at].under or error > batch.allowances[at].over { return false }
   held = slot else return true
   piece = batch.pieces.get(held) else return false

@@ -349,7 +349,7 @@ fn first_surprise(batch: Batch, group: [Opening], coats: [Coat]) -> (Size, Size)
 }
 
 // Whether two of the order's candidates make a coat, with rework if need be. If they fit as they
-// are, they still can once their failed readings are mended, since the chart's own layers fit.
+// are, they still can once their failed readings are mended, since the intended lengths fit.
 fn fits(batch: Batch, order: Size, shell: Size, liner: Size) -> Bool {
   coat = Coat { shell, liner }
   fit.fit_together(batch.allowances, batch.pieces[shell], batch.pieces[liner])

@@ -68,11 +68,12 @@ pub spec fn are_alterations(written: [Text], allowances: [Allowance], cuts: [Cut
   opaque
   cuts.size == allowances.size
     and (every text in written {
-      any at, cut in cuts { is_alteration(text, allowances[at], cut.alteration) }
+      any at, cut in cuts { is_alteration(text, allowances[at], cut.shell_alteration) }
     })
     and every at, cut in cuts {
-      cut.alteration == 0
-        or any text in written { is_alteration(text, allowances[at], cut.alteration) }
+      cut.liner_alteration == cut.shell_alteration
+        and (cut.shell_alteration == 0
+          or any text in written { is_alteration(text, allowances[at], cut.shell_alteration) })
     }
 }
 
