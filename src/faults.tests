@@ -16,6 +16,13 @@ test "any other reading is just out of allowance" {
   expect faults_of("", "S,shell,Nomex,A,112,64") == [:wrong_fabric, :out_of_allowance(0)]
 }
 
+test "a piece is only blamed for its own layer's alteration" {
+  expect faults_of("liner sleeve -1", "L,liner,quilt,A,104,62.5") == [:omitted_alteration(1)]
+  expect faults_of("liner sleeve -1", "S,shell,PBI,A,110,64") == []
+  expect faults_of("liner sleeve {each("-1", "+1")}", "S,shell,PBI,A,110,63")
+    == [:out_of_allowance(1)]
+}
+
 test "an alteration that's within the allowance isn't missed" {
   expect faults_of("chest +1", "S,shell,PBI,A,110,64") == []
 }

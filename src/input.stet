@@ -1,7 +1,7 @@
 // Turns the files into a batch, or refuses them at the first mistake.
 import unicode { name_key }
 import ./batch { Allowance, Batch, Cut, Figure, Label, Layer, Leeway, Leeways, Order, Piece, show }
-import ./fit
+import ./fit { Window }
 import ./sheet { Mistake, Row }
 import ./written
 
@@ -168,16 +168,22 @@ fn read_cuts(shell: Row, liner: Row, allowances: [Allowance]) -> List<Cut> {
   var cuts = List<Cut>()
   for allowance in allowances {
     cut = Cut { shell: shell.positive(allowance.name), liner: liner.positive(allowance.name) }
-    if not fit.allows_gap(allowance, cut.shell, cut.liner) {
-      gap = "a {allowance.name} gap of {show(cut.shell - cut.liner)}"
-      allowed = "{show(allowance.min_gap)} to {show(allowance.max_gap)}"
-      fail liner.mistake("size {liner.cell("size")} has {gap}, and the allowance is {allowed}")
+    if misfit(allowance, cut) is some(gap) {
+      fail liner.mistake("size {liner.cell("size")} has {gap}")
     }
 
     cuts.push(cut)
   }
 
   cuts
+}
+
+// Describes the gap between the cut's intended lengths, if it isn't allowed.
+fn misfit(allowance: Allowance, cut: Cut) -> Text? {
+  gap = cut.intended(:shell) - cut.intended(:liner)
+  allowed = Window { low: allowance.min_gap, high: allowance.max_gap }
+  if allowed.has(gap) { return none }
+  "a {allowance.name} gap of {show(gap)}, and the allowance is {allowed.text()}"
 }
 
 fn read_orders(
@@ -218,11 +224,17 @@ fn read_order(
   shell_fabric = fabrics.named(row.filled("shell_fabric"))
   liner_fabric = fabrics.named(row.filled("liner_fabric"))
   cuts = altered(row, allowances, charted)
+
+  // Like a size, an order whose own layers don't fit is refused.
+  for at, allowance in allowances {
+    if misfit(allowance, cuts[at]) is some(gap) { fail row.mistake("the alterations leave {gap}") }
+  }
+
   prove written.is_charted(chart_rows, allowances, name_key(size), cuts)
   Order { id, size, shell_fabric, liner_fabric, cuts }
 }
 
-// Applies the row's alterations, which are written as in "sleeve +3; back length -1.5".
+// Applies the row's alterations, which are written as in "sleeve +3; liner back length -1.5".
 fn altered(row: Row, allowances: [Allowance], take cuts: List<Cut>) -> List<Cut> {
   proved require cuts.size == allowances.size and every cut in cuts { cut == cut.unaltered() }
   claim if succeeds {
@@ -236,21 +248,29 @@ fn altered(row: Row, allowances: [Allowance], take cuts: List<Cut>) -> List<Cut>
   }
 
   texts = row.items("alterations")
-  var altered_at = List<Size>()
+  var made = List<Alteration>()
   for count, text in texts {
-    invariant altered_at.size == count and cuts.size == allowances.size
-    invariant every done, at in altered_at {
-      at < cuts.size
-        and written.is_alteration(texts[done], allowances[at], cuts[at].shell_alteration)
+    invariant made.size == count and cuts.size == allowances.size
+    invariant every done, earlier in made {
+      earlier.is_written(texts[done], allowances) and earlier.is_made(cuts)
     }
 
-    invariant every at, cut in cuts { cut == cut.unaltered() or altered_at.has(at) }
+    invariant every at, cut in cuts {
+      (cut.shell_alteration == 0
+          or any earlier in made { earlier.at == at and earlier.is_for(:shell) })
+        and (cut.liner_alteration == 0
+          or any earlier in made { earlier.at == at and earlier.is_for(:liner) })
+    }
 
-    Alteration { name, at, amount } = read_alteration(row, allowances, text)
-    if altered_at.has(at) { fail row.mistake("{name} is altered twice") }
-    altered_at.push(at)
-    cuts[at].shell_alteration = amount
-    cuts[at].liner_alteration = amount
+    alteration = read_alteration(row, allowances, text)
+    Alteration { name, at, amount, .. } = alteration
+    if made.any(earlier => earlier.overlaps(alteration)) {
+      fail row.mistake("{name} is altered twice")
+    }
+
+    made.push(alteration)
+    if alteration.is_for(:shell) { cuts[at].shell_alteration = amount }
+    if alteration.is_for(:liner) { cuts[at].liner_alteration = amount }
     if cuts[at].intended(:shell) <= 0 or cuts[at].intended(:liner) <= 0 {
       fail row.mistake("the alteration leaves no {name}")
     }
@@ -259,25 +279,56 @@ fn altered(row: Row, allowances: [Allowance], take cuts: List<Cut>) -> List<Cut>
   cuts
 }
 
-// `name` is the measurement as it was typed, and `at` is its position among the allowances.
-data Alteration { name: Text, at: Size, amount: Figure }
+// `name` is all that was typed before the amount, and `at` is the measurement's position among the
+// allowances. With no `layer`, it's for both.
+data Alteration { name: Text, layer: Layer?, at: Size, amount: Figure }
+
+fn Alteration.is_for(self, layer: Layer) -> Bool { @layer is none or @layer == layer }
+
+fn Alteration.overlaps(self, other: Alteration) -> Bool {
+  @at == other.at and (@layer is none or other.layer is none or @layer == other.layer)
+}
+
+spec fn Alteration.is_written(self, text: Str, allowances: [Allowance]) -> Bool {
+  @at < allowances.size
+    and written.is_alteration(text, allowances, @at, @amount)
+    and written.is_for(text, allowances, :shell) == @is_for(:shell)
+    and written.is_for(text, allowances, :liner) == @is_for(:liner)
+}
+
+spec fn Alteration.is_made(self, cuts: [Cut]) -> Bool {
+  @at < cuts.size
+    and (if @is_for(:shell) { cuts[@at].shell_alteration == @amount })
+    and (if @is_for(:liner) { cuts[@at].liner_alteration == @amount })
+}
 
 // The sign is required, because "sleeve 34" could mean a finished length.
 fn read_alteration(row: Row, allowances: [Allowance], text: Str) -> Alteration {
-  claim if succeeds {
-    result.at < allowances.size
-      and written.is_alteration(text, allowances[result.at], result.amount)
-  }
+  claim if succeeds { result.is_written(text, allowances) }
 
   if text.cut_last(' ') is (typed, some(signed)) and signed.get(0) is some('+' | '-') {
     name = typed.trim()
     amount = row.parse_figure("the alteration", signed)
-    at = allowances.find_where(allowance => name_key(allowance.name) == name_key(name))
-      else fail row.mistake("there's no measurement \"{name}\" to alter")
-    return Alteration { name, at, amount }
+
+    // A measurement's own name may begin with "shell" or "liner", so that's tried first.
+    if find_measurement(allowances, name) is some(at) {
+      return Alteration { name, layer: none, at, amount }
+    }
+
+    if name.cut(' ') is (word, some(rest))
+        and Layer.from_name(name_key(word)) is some(layer)
+        and find_measurement(allowances, rest) is some(at) {
+      return Alteration { name, layer, at, amount }
+    }
+
+    fail row.mistake("there's no measurement \"{name}\" to alter")
   }
 
   fail row.mistake("write an alteration as in \"sleeve +1.5\", and not \"{text}\"")
+}
+
+fn find_measurement(allowances: [Allowance], name: Str) -> Size? {
+  allowances.find_where(allowance => name_key(allowance.name) == name_key(name))
 }
 
 fn read_pieces(
@@ -368,7 +419,7 @@ fn read_rework(rows: [Row], allowances: [Allowance]) -> List<Leeways> {
 
     layer = read_layer(row)
     name = row.filled("measurement")
-    at = allowances.find_where(allowance => name_key(allowance.name) == name_key(name))
+    at = find_measurement(allowances, name)
       else fail row.mistake("there's no measurement \"{name}\" to rework")
     if seen.has((layer, at)) { fail row.mistake("{layer.name} {name} is listed twice") }
     seen.push((layer, at))

@@ -25,6 +25,40 @@ test "the intended lengths are the chart's plus the alterations, in both layers"
   expect cuts.map(cut => show(cut.intended(:liner))) == ["111", "66.5"]
 }
 
+// Each measurement's intended lengths, the shell's and then the liner's.
+fn intended_in(files: Files) -> List<Text> {
+  read_batch(files).orders[0].cuts
+    .map(cut => "{show(cut.intended(:shell))}/{show(cut.intended(:liner))}")
+}
+
+fn intended_with(cell: Str) -> List<Text> { intended_in(files_of(["A,M,PBI,quilt,{cell}"], [])) }
+
+test "an alteration that begins with a layer changes only that layer" {
+  expect intended_with(each("liner sleeve -0.75", "LINER   Sleeve  -0.75"))
+    == ["110/104", "64/61.25"]
+  expect intended_with("Shell sleeve +1; chest +2") == ["112/106", "65/62"]
+  expect intended_with("shell sleeve +1.5; liner sleeve +1") == ["110/104", "65.5/63"]
+}
+
+test "words that are all a measurement's name mean that measurement, in both layers" {
+  for (cell, expected) in [
+    ("liner cuff +1", "10/9 13/12 20/19"),
+    ("shell liner cuff +1", "10/9 13/11 20/19"),
+    ("liner Liner cuff +1", "10/9 12/12 20/19"),
+    ("shell cuff +1", "11/9 12/11 20/19"),
+    ("liner  cuff +1", "10/10 12/11 20/19"),
+    ("shell +1", "10/9 12/11 21/20"),
+    ("liner shell +1", "10/9 12/11 20/20"),
+  ] {
+    expect intended_in(Files {
+      allowances: "{allowances_header}cuff,1,1,0,2\nliner cuff,1,1,0,2\nshell,1,1,0,2",
+      chart: "size,layer,cuff,liner cuff,shell\nM,shell,10,12,20\nM,liner,9,11,19",
+      orders: files_of(["A,M,PBI,quilt,{cell}"], []).orders,
+      inspection: "piece,layer,fabric,label,cuff,liner cuff,shell",
+    }).join(" ") == expected
+  }
+}
+
 test "labels and fabrics are matched whatever their case" {
   pieces = batch_of(
     ["A,M,PBI,quilt,", "B,M,PBI,quilt,"],
@@ -69,6 +103,35 @@ test "an unclear alteration is refused" {
   expect with_alterations("sleeve +1; sleeve +1") == "orders 2: sleeve is altered twice"
   expect with_alterations("sleeve +1; chest +1; Sleeve -1") == "orders 2: Sleeve is altered twice"
   expect with_alterations("sleeve -62") == "orders 2: the alteration leaves no sleeve"
+}
+
+test "a layer needs a space and a measurement after it" {
+  name =
+    each("liner", "liner cuff", "linersleeve", "hood sleeve", "sleeve liner", "shell liner sleeve")
+  expect with_alterations("{name} +1") == "orders 2: there's no measurement \"{name}\" to alter"
+}
+
+test "no layer's measurement is altered twice, even by 0" {
+  names: List<Str> = ["sleeve", "shell sleeve", "Liner sleeve"]
+  (first, second) = (each(names), each(names))
+  are_apart = first != second and first != "sleeve" and second != "sleeve"
+  expect with_alterations("{first} +{each(0, 1)}; liner chest +1; {second} +0.5")
+    == if are_apart { "accepted" } else { "orders 2: {second} is altered twice" }
+}
+
+test "an order's layers have to fit each other, once all of its alterations are made" {
+  expect with_alterations(
+    each("shell sleeve +1", "liner sleeve +1", "shell sleeve +9; liner sleeve +8")
+  ) == "accepted"
+  expect with_alterations(each("shell sleeve +1.0001", "chest +2; liner sleeve -1.0001"))
+    == "orders 2: the alterations leave a sleeve gap of 3.0001, and the allowance is 1 to 3"
+  expect with_alterations("shell chest -0.5; liner chest +0.5001")
+    == "orders 2: the alterations leave a chest gap of 4.9999, and the allowance is 5 to 7"
+
+  // An intended length may pass the million that's the limit for a number in a file.
+  expect with_alterations("sleeve +1000000") == "accepted"
+  expect with_alterations("shell sleeve +1000000")
+    == "orders 2: the alterations leave a sleeve gap of 1000002, and the allowance is 1 to 3"
 }
 
 test "a piece needs its own name, a layer and every reading" {
@@ -209,6 +272,8 @@ test "every length has to be above 0, in the chart, the readings and both altere
   expect with_pieces(["1,shell,PBI,,110,{each(0, -64)}"])
     == "inspection 2: sleeve has to be more than 0"
   expect with_alterations("sleeve -61.9999") == "accepted"
+  expect with_alterations("shell sleeve -61; liner sleeve -62")
+    == "orders 2: the alteration leaves no liner sleeve"
 
   // Here it's the shell that's the shorter layer.
   expect refusal(Files {

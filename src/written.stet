@@ -56,25 +56,63 @@ pub spec fn is_order_in(
     and are_alterations(row.items("alterations"), allowances, order.cuts)
 }
 
-// Whether the text is this measurement's name, and then this amount with its sign.
-pub spec fn is_alteration(text: Str, allowance: Allowance, amount: Figure) -> Bool {
-  text.cut_last(' ') is (name, some(signed))
-    and name_key(name.trim()) == name_key(allowance.name)
-    and Length.read(signed) == amount
+// All that an alteration has before its amount.
+spec fn words_of(text: Str) -> Str { text.cut_last(' ').0.trim() }
+
+spec fn names_no_layer(text: Str, allowances: [Allowance]) -> Bool {
+  any allowance in allowances { name_key(words_of(text)) == name_key(allowance.name) }
 }
 
-// Each alteration that's written is made, and no other is.
+// An alteration is for both layers if all its words are a measurement's name. Otherwise it's for
+// the layer that its first word names.
+pub spec fn is_for(text: Str, allowances: [Allowance], layer: Layer) -> Bool {
+  names_no_layer(text, allowances) or name_key(words_of(text).cut(' ').0) == layer.name
+}
+
+// Whether the text, after any layer, is this measurement's name and then this amount with its sign.
+pub spec fn is_alteration(text: Str, allowances: [Allowance], at: Int, amount: Figure) -> Bool {
+  allowance = allowances.get(at) else return false
+  (_, some(signed)) = text.cut_last(' ') else return false
+  Length.read(signed) == amount
+    and if names_no_layer(text, allowances) {
+      name_key(words_of(text)) == name_key(allowance.name)
+    } else {
+      words_of(text).cut(' ') is (_, some(name)) and name_key(name) == name_key(allowance.name)
+    }
+}
+
+// Each alteration that's written is made in the layers that it's for, and no other is. So one
+// that's for just the shell never changes the liner, or the other way round.
 pub spec fn are_alterations(written: [Text], allowances: [Allowance], cuts: [Cut]) -> Bool {
   opaque
   cuts.size == allowances.size
     and (every text in written {
-      any at, cut in cuts { is_alteration(text, allowances[at], cut.shell_alteration) }
+      (is_for(text, allowances, :shell) or is_for(text, allowances, :liner))
+        and any at, cut in cuts {
+          (if is_for(text, allowances, :shell) {
+            is_alteration(text, allowances, at, cut.shell_alteration)
+          })
+            and (if is_for(text, allowances, :liner) {
+              is_alteration(text, allowances, at, cut.liner_alteration)
+            })
+        }
     })
     and every at, cut in cuts {
-      cut.liner_alteration == cut.shell_alteration
-        and (cut.shell_alteration == 0
-          or any text in written { is_alteration(text, allowances[at], cut.shell_alteration) })
+      is_asked_for(written, allowances, :shell, at, cut.shell_alteration)
+        and is_asked_for(written, allowances, :liner, at, cut.liner_alteration)
     }
+}
+
+spec fn is_asked_for(
+  written: [Text],
+  allowances: [Allowance],
+  layer: Layer,
+  at: Int,
+  amount: Figure,
+) -> Bool {
+  amount == 0 or any text in written {
+    is_for(text, allowances, layer) and is_alteration(text, allowances, at, amount)
+  }
 }
 
 pub spec fn is_label_in(row: Row, orders: [Order], label: Label) -> Bool {
