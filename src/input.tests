@@ -170,9 +170,8 @@ fn expect_orders(shop: Shop, orders: [Order]) {
     ) == ["O{at}", model.size_names[want.size], "F{want.shell_fabric}", "F{want.liner_fabric}"]
     expect are_lengths(shop, order.cuts.map(cut => cut.shell), shop.chart[want.size].shell)
     expect are_lengths(shop, order.cuts.map(cut => cut.liner), shop.chart[want.size].liner)
-    for layer in Layer.all {
-      expect are_lengths(shop, order.cuts.map(cut => cut.alteration(layer)), want.alterations)
-    }
+    expect are_lengths(shop, order.cuts.map(cut => cut.shell_alteration), want.alterations.shell)
+    expect are_lengths(shop, order.cuts.map(cut => cut.liner_alteration), want.alterations.liner)
   }
 }
 

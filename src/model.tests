@@ -22,7 +22,16 @@ pub data Limits { under: Int, over: Int, min_gap: Int, max_gap: Int }
 // One size of the chart.
 pub data Pattern { shell: List<Int>, liner: List<Int> }
 
-pub data Want { size: Size = 0, shell_fabric: Int, liner_fabric: Int, alterations: List<Int> }
+pub data Want { size: Size = 0, shell_fabric: Int, liner_fabric: Int, alterations: Alterations }
+
+// What the customer adds to each layer's lengths.
+pub data Alterations { shell: List<Int>, liner: List<Int> }
+
+fn in_both(amounts: [Int]) -> Alterations { Alterations { shell: amounts, liner: amounts } }
+
+pub fn Want.alteration(self, is_shell: Bool, at: Int) -> Int {
+  if is_shell { @alterations.shell[at] } else { @alterations.liner[at] }
+}
 
 pub fn Want.fabric(self, is_shell: Bool) -> Int {
   if is_shell { @shell_fabric } else { @liner_fabric }
@@ -54,7 +63,7 @@ pub fn random_shop(seed: u64, order_count: Size) -> Shop {
 
   for order in 0..order_count {
     fabric = rng.below(6) / 5
-    alterations: List<Int> = [rng.below(3), rng.below(2)]
+    alterations = in_both([rng.below(3), rng.below(2)])
     shop.orders.push(Want { shell_fabric: fabric, liner_fabric: fabric, alterations })
     for is_shell in [true, false] {
       for _ in 0..[0, 1, 1, 1, 1, 2][rng.below(6)] {
@@ -82,13 +91,13 @@ pub fn careless_shop(seed: u64, order_count: Size) -> Shop {
   })
 
   for order in 0..order_count {
-    alterations: List<Int> = [[0, 0, 1, 3, 3][rng.below(5)], [0, 0, 0, 2][rng.below(4)]]
+    alterations = in_both([[0, 0, 1, 3, 3][rng.below(5)], [0, 0, 0, 2][rng.below(4)]])
     fabric = rng.below(10) / 9
     shop.orders.push(Want { shell_fabric: fabric, liner_fabric: fabric, alterations })
     for is_shell in [true, false] {
       for _ in 0..[0, 1, 1, 1, 1, 1, 1, 2][rng.below(8)] {
         readings = shop.measurements().map(at => {
-          amount = if rng.below(5) == 0 { 0 } else { alterations[at] }
+          amount = if rng.below(5) == 0 { 0 } else { shop.orders[order].alteration(is_shell, at) }
           shop.charted(order, is_shell, at) + amount + rng.below(3) - 1
         })
 
@@ -105,7 +114,8 @@ pub fn careless_shop(seed: u64, order_count: Size) -> Shop {
 
 // A shop in which no two things have to be alike, so that mixing them up shows. It has up to three
 // sizes and three measurements, each with its own limits, and lengths that may have decimals. Its
-// layers' fabrics differ, and its alterations and gaps may be negative.
+// layers' fabrics differ, and its alterations and gaps may be negative. In about half of these
+// shops, some alterations are for just one layer, or differ between the two.
 pub fn varied_shop(seed: u64, order_count: Size) -> Shop {
   var rng = random.new(seed)
   limits = List.filled_by(rng.below(3) + 1, _ => {
@@ -123,13 +133,16 @@ pub fn varied_shop(seed: u64, order_count: Size) -> Shop {
   })
 
   var shop = Shop { step: [10_000, 2_500, 1_000, 625, 1][rng.below(5)], limits, chart }
+  alters_apart = rng.below(2) == 0
   for order in 0..order_count {
     shop.orders.push(Want {
       size: rng.below(chart.size),
       shell_fabric: [0, 0, 0, 1][rng.below(4)],
       liner_fabric: [1, 1, 1, 2][rng.below(4)],
-      alterations: limits.map(_ => [0, 0, 0, 0, -3, -1, 1, 3][rng.below(8)]),
+      alterations: in_both(limits.map(_ => [0, 0, 0, 0, -3, -1, 1, 3][rng.below(8)])),
     })
+
+    if alters_apart { shop.alter_apart(edit rng, order) }
 
     for is_shell in [true, false] {
       for _ in 0..[0, 1, 1, 1, 1, 1, 1, 2][rng.below(8)] {
@@ -152,7 +165,7 @@ pub fn graded_shop(seed: u64, order_count: Size) -> Shop {
   var shop = one_size_shop(Limits { under: 1, over: 1, min_gap: 10 - slack, max_gap: 12 })
   for order in 0..order_count {
     length += [0, 1, 1, 1][rng.below(4)]
-    shop.orders.push(Want { shell_fabric: 0, liner_fabric: 0, alterations: [length, 0] })
+    shop.orders.push(Want { shell_fabric: 0, liner_fabric: 0, alterations: in_both([length, 0]) })
     for is_shell in [true, false] {
       for _ in 0..[0, 1, 1, 1, 1, 1, 1, 2][rng.below(8)] {
         readings =
@@ -172,7 +185,7 @@ pub fn stock_shop(seed: u64, order_count: Size) -> Shop {
   var rng = random.new(seed)
   var shop = one_size_shop(Limits { under: 1, over: 1, min_gap: 10, max_gap: 10 + rng.below(2) })
   for order in 0..order_count {
-    shop.orders.push(Want { shell_fabric: 0, liner_fabric: 0, alterations: [0, 0] })
+    shop.orders.push(Want { shell_fabric: 0, liner_fabric: 0, alterations: in_both([0, 0]) })
     for is_shell in [true, false] {
       for _ in 0..[0, 1, 1, 1, 1, 2][rng.below(6)] {
         readings =
@@ -212,6 +225,21 @@ pub fn Shop.with_rework(self, seed: u64) -> Shop {
 
 pub fn Shop.without_and_with_rework(self, seed: u64) -> List<Shop> { [self, @with_rework(seed)] }
 
+// In about half of the order's measurements, alters one layer so as to leave any gap that's
+// allowed.
+fn Shop.alter_apart(edit self, edit rng: random.Rng, order: Size) {
+  for at in @measurements() {
+    Limits { min_gap, max_gap, .. } = @limits[at]
+    gap = @intended(order, true, at) - @intended(order, false, at)
+    growth = min_gap + rng.below(max_gap - min_gap + 1) - gap
+    match rng.below(4) {
+      0 => @orders[order].alterations.shell[at] += growth
+      1 => @orders[order].alterations.liner[at] -= growth
+      else => {}
+    }
+  }
+}
+
 // A piece for the order. Now and then it's unaltered, in any fabric, or a step past a limit.
 fn Shop.sewn(self, edit rng: random.Rng, order: Size, is_shell: Bool) -> Made {
   want = @orders[order]
@@ -224,7 +252,9 @@ fn Shop.sewn(self, edit rng: random.Rng, order: Size, is_shell: Bool) -> Made {
       else => rng.below(under + over + 1) - under
     }
 
-    @charted(order, is_shell, at) + (if is_altered { want.alterations[at] } else { 0 }) + error
+    @charted(order, is_shell, at)
+      + (if is_altered { want.alteration(is_shell, at) } else { 0 })
+      + error
   })
 
   fabric = if rng.below(10) > 0 { want.fabric(is_shell) } else { rng.below(3) }
@@ -278,7 +308,7 @@ pub fn Shop.files(self) -> Files {
 
   var orders = "order,size,shell_fabric,liner_fabric,alterations\n"
   for order, want in @orders {
-    changes = @measurements().map(at => "{measurement_names[at]} {@signed(want.alterations[at])}")
+    changes = @measurements().flat_map(at => @written_alterations(want, at))
     fabrics = "F{want.shell_fabric},F{want.liner_fabric}"
     orders += "O{order},{size_names[want.size]},{fabrics},{changes.join("; ")}\n"
   }
@@ -290,6 +320,13 @@ pub fn Shop.files(self) -> Files {
   }
 
   Files { allowances, chart, orders, inspection, rework: @rework.map(rows => @rework_file(rows)) }
+}
+
+// The layers are only named where their amounts differ.
+fn Shop.written_alterations(self, want: Want, at: Int) -> List<Text> {
+  name = measurement_names[at]
+  (shell, liner) = (@signed(want.alteration(true, at)), @signed(want.alteration(false, at)))
+  if shell == liner { ["{name} {shell}"] } else { ["shell {name} {shell}", "liner {name} {liner}"] }
 }
 
 fn Shop.rework_file(self, rows: [Sewing]) -> Text {
@@ -317,7 +354,7 @@ fn Shop.charted(self, order: Int, is_shell: Bool, at: Int) -> Int {
 }
 
 pub fn Shop.intended(self, order: Int, is_shell: Bool, at: Int) -> Int {
-  @charted(order, is_shell, at) + @orders[order].alterations[at]
+  @charted(order, is_shell, at) + @orders[order].alteration(is_shell, at)
 }
 
 pub fn Shop.is_within(self, order: Int, is_shell: Bool, at: Int, reading: Int) -> Bool {
@@ -335,7 +372,12 @@ pub fn Shop.is_just_unaltered(self, piece: Size) -> Bool {
   want = @orders[made.label]
   made.fabric == want.fabric(made.is_shell) and @measurements().all(at => {
     @is_within(made.label, made.is_shell, at, made.readings[at])
-      or @is_within(made.label, made.is_shell, at, made.readings[at] + want.alterations[at])
+      or @is_within(
+        made.label,
+        made.is_shell,
+        at,
+        made.readings[at] + want.alteration(made.is_shell, at),
+      )
   })
 }
 

@@ -157,6 +157,31 @@ test "an omitted alteration is blamed just where it explains all, and no switch 
   expect blamed >= 50 and spared >= 50
 }
 
+test "a piece is blamed for its own layer's amount, and never for the other layer's" {
+  var blamed = 0, spared = 0
+  for seed in 0..300 {
+    shop = model.varied_shop(u64(seed), 8)
+    text = render(search.best_plan(input.read_batch(shop.files()), effort: 100_000))
+    for piece, made in shop.pieces {
+      want = shop.orders.get(made.label) else continue
+      for line in reasons_given(text, shop, piece) {
+        at = model.measurement_names.find(line.cut_text(" is ").0) else continue
+        own = want.alteration(made.is_shell, at)
+        if own == want.alteration(not made.is_shell, at) { continue }
+        if line.ends_with("looks omitted") {
+          expect own != 0 and line.ends_with(": the {shop.signed(own)} alteration looks omitted")
+          blamed += 1
+        } else if own == 0 {
+          spared += 1
+        }
+      }
+    }
+  }
+
+  // These shops have to include both outcomes.
+  expect blamed >= 20 and spared >= 20
+}
+
 // Compares the report with the model's, word for word, and returns it.
 fn checked_report(shop: model.Shop, outcome: Outcome) -> Text {
   expected = Transcript { shop, choices: outcome.plan.coats.map(coat => (coat.shell, coat.liner)) }

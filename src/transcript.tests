@@ -248,7 +248,7 @@ fn Transcript.faults(self, order: Int, piece: Size, is_blamed: Bool = false) -> 
     needs = @range(order, made.is_shell, at, held: none)
     var line = "{measurement_names[at]} is {@shop.written(reading)}, and O{order} needs {needs}"
     if is_blamed {
-      line += ": the {@shop.signed(want.alterations[at])} alteration looks omitted"
+      line += ": the {@shop.signed(want.alteration(made.is_shell, at))} alteration looks omitted"
     }
 
     lines.push(line)
