@@ -20,24 +20,36 @@ def write(name, header, rows):
         file.writelines(",".join(map(str, row)) + "\n" for row in [header, *rows])
 
 
+def written(changes):
+    return "; ".join(
+        f"{name} {shell:+}" if shell == liner else f"shell {name} {shell:+}; liner {name} {liner:+}"
+        for name, shell, liner in zip(MEASUREMENTS, changes["shell"], changes["liner"])
+        if name != "chest")
+
+
 def run(title, count, sizes, fabrics, alterations, noise, mislabeled, omitted, traded=0,
-        sewn=None, slack=15, rework=None):
+        sewn=None, slack=15, rework=None, apart=None):
     """Returns the summary's lines. `mislabeled`, `omitted` and `traded` are shares of the pieces.
 
     If `sewn` is given, only that many of the orders have pieces. A gap may differ from the chart's
     by `slack`. `rework` is how much any reading but the chest may be shortened, and lengthened.
+    `apart` has amounts to add to just the liner's sleeve, and to just the shell's back.
     """
     rng = random.Random(1)
     min_gap, max_gap = CHART_GAP - slack, CHART_GAP + slack
     orders, pieces = {}, {}
     for number in range(count):
         size, fabric = rng.randrange(sizes), f"F{rng.randrange(fabrics)}"
-        changes = [0, rng.choice(alterations), rng.choice(alterations)]
+        both = [0, rng.choice(alterations), rng.choice(alterations)]
+        changes = {"shell": list(both), "liner": list(both)}
+        if apart:
+            changes["liner"][1] += rng.choice(apart)
+            changes["shell"][2] += rng.choice(apart)
         orders[f"O{number}"] = (size, fabric, changes)
         if sewn is not None and number >= sewn:
             continue
         for layer in ["shell", "liner"]:
-            made = [0, 0, 0] if rng.random() < omitted else changes
+            made = [0, 0, 0] if rng.random() < omitted else changes[layer]
             readings = [a + b + rng.randint(-noise, noise) for a, b in zip(charted(size, layer), made)]
             pieces[f"{layer[0]}{number}"] = [layer, fabric, f"O{number}", *readings]
 
@@ -57,7 +69,7 @@ def run(title, count, sizes, fabrics, alterations, noise, mislabeled, omitted, t
     write("chart.csv", ["size", "layer", *MEASUREMENTS],
           [[size, layer, *charted(size, layer)] for size in range(sizes) for layer in ["shell", "liner"]])
     write("orders.csv", ["order", "size", "shell_fabric", "liner_fabric", "alterations"],
-          [[name, size, fabric, fabric, f"sleeve {changes[1]:+}; back {changes[2]:+}"]
+          [[name, size, fabric, fabric, written(changes)]
            for name, (size, fabric, changes) in orders.items()])
     write("inspection.csv", ["piece", "layer", "fabric", "label", *MEASUREMENTS],
           [[name, *piece] for name, piece in pieces.items()])
@@ -86,7 +98,8 @@ def run(title, count, sizes, fabrics, alterations, noise, mislabeled, omitted, t
             for layer, name in [("shell", shell), ("liner", liner)]:
                 assert name not in shipped and pieces[name][:2] == [layer, fabric], row
                 shipped.add(name)
-                for reading, length, change in zip(pieces[name][3:], charted(size, layer), changes):
+                for reading, length, change in zip(pieces[name][3:], charted(size, layer),
+                                                   changes[layer]):
                     assert abs(reading - length - change) <= TOLERANCE, row
             for outer, inner in zip(pieces[shell][3:], pieces[liner][3:]):
                 assert min_gap <= outer - inner <= max_gap, row
@@ -117,6 +130,15 @@ custom = [0, 0, 0, -50, -25, 25, 50]
 # With this little noise every coat was sewn right, so all of them have to be found again.
 summary = run("every label mixed up", 5000, 12, 4, custom, noise=7, mislabeled=1, omitted=0)
 assert len(summary) == 1 and summary[0].endswith(" 0 waiting for a remake")
+
+summary = run("one layer altered, every label mixed up", 5000, 12, 4, custom, noise=7, mislabeled=1,
+              omitted=0, slack=40, apart=[0, -25, 25])
+assert len(summary) == 1 and summary[0].endswith(" 0 waiting for a remake")
+
+# Some of these orders' own gaps are right at a limit.
+for suffix, rework in [("", None), (", with rework", (50, 10))]:
+    run("a week with one layer altered" + suffix, 2000, 12, 3, custom, noise=10, mislabeled=0.03,
+        omitted=0.02, slack=30, apart=[0, 0, -30, -15, 15, 30], rework=rework)
 
 run("a day", 300, 12, 3, custom, noise=10, mislabeled=0.03, omitted=0.02)
 run("a week", 2000, 12, 3, custom, noise=10, mislabeled=0.03, omitted=0.02)
