@@ -223,15 +223,25 @@ fn read_order(
   charted = chart.get(name_key(size)) else fail row.mistake("size {size} isn't in the chart")
   shell_fabric = fabrics.named(row.filled("shell_fabric"))
   liner_fabric = fabrics.named(row.filled("liner_fabric"))
+  prove row.has_key("shell_fabric", name_key(shell_fabric))
+    and row.has_key("liner_fabric", name_key(liner_fabric))
   cuts = altered(row, allowances, charted)
+  check_gaps(row, allowances, cuts)
+  prove written.is_charted(chart_rows, allowances, name_key(size), cuts)
+  Order { id, size, shell_fabric, liner_fabric, cuts }
+}
 
-  // Like a size, an order whose own layers don't fit is refused.
+// Like a size, an order whose own layers don't fit is refused. Remakes and rework rely on that.
+fn check_gaps(row: Row, allowances: [Allowance], cuts: [Cut]) {
+  require cuts.size == allowances.size
+  claim succeeds == every at, cut in cuts {
+    gap = (cut.shell + cut.shell_alteration) - (cut.liner + cut.liner_alteration)
+    allowances[at].min_gap <= gap <= allowances[at].max_gap
+  }
+
   for at, allowance in allowances {
     if misfit(allowance, cuts[at]) is some(gap) { fail row.mistake("the alterations leave {gap}") }
   }
-
-  prove written.is_charted(chart_rows, allowances, name_key(size), cuts)
-  Order { id, size, shell_fabric, liner_fabric, cuts }
 }
 
 // Applies the row's alterations, which are written as in "sleeve +3; liner back length -1.5".

@@ -66,11 +66,13 @@ spec fn names_no_layer(text: Str, allowances: [Allowance]) -> Bool {
 // An alteration is for both layers if all its words are a measurement's name. Otherwise it's for
 // the layer that its first word names.
 pub spec fn is_for(text: Str, allowances: [Allowance], layer: Layer) -> Bool {
+  opaque
   names_no_layer(text, allowances) or name_key(words_of(text).cut(' ').0) == layer.name
 }
 
 // Whether the text, after any layer, is this measurement's name and then this amount with its sign.
 pub spec fn is_alteration(text: Str, allowances: [Allowance], at: Int, amount: Figure) -> Bool {
+  opaque
   allowance = allowances.get(at) else return false
   (_, some(signed)) = text.cut_last(' ') else return false
   Length.read(signed) == amount
@@ -113,6 +115,25 @@ spec fn is_asked_for(
   amount == 0 or any text in written {
     is_for(text, allowances, layer) and is_alteration(text, allowances, at, amount)
   }
+}
+
+// If no alteration of a measurement is for this layer, the layer keeps the chart's length there,
+// whatever is asked of the other one.
+pub proof fn other_layer_is_left_alone(
+  written: [Text],
+  allowances: [Allowance],
+  cuts: [Cut],
+  layer: Layer,
+  at: Size,
+) {
+  require are_alterations(written, allowances, cuts), at < cuts.size
+  require every text in written {
+    every amount: Figure {
+      not (is_for(text, allowances, layer) and is_alteration(text, allowances, at, amount))
+    }
+  }
+
+  claim cuts[at].intended(layer) == if layer == :shell { cuts[at].shell } else { cuts[at].liner }
 }
 
 pub spec fn is_label_in(row: Row, orders: [Order], label: Label) -> Bool {
