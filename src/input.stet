@@ -228,7 +228,13 @@ fn read_order(
   cuts = altered(row, allowances, charted)
   check_gaps(row, allowances, cuts)
   prove written.is_charted(chart_rows, allowances, name_key(size), cuts)
-  Order { id, size, shell_fabric, liner_fabric, cuts }
+  order = Order { id, size, shell_fabric, liner_fabric, cuts }
+  prove written.are_alterations(row.items("alterations"), allowances, order.cuts)
+  prove written.is_order_in(row, chart_rows, allowances, order) by {
+    unfold written.is_order_in(row, chart_rows, allowances, order)
+  }
+
+  order
 }
 
 // Like a size, an order whose own layers don't fit is refused. Remakes and rework rely on that.
