@@ -66,3 +66,56 @@ These follow the rules as they're written, but could hurt a user.
    thirds failed, took 23 s, and 69 s with `--rework`. Both stopped early. 5,000 in 200 sizes took about
    1 and 3 minutes, on a busy machine. Nothing is printed meanwhile. As the table says, 10,000 identical
    orders with only their shells need 3 GB, though each shell already meets its own order.
+
+## 2027-01-07, at 8cdb94d
+No new bug was found. The bug and the seven gaps above are still open, since no code has changed.
+
+### What was tried
+The last review compared small batches with a model. This one tried larger ones, and what happens after a report.
+- About 1,300 drawn batches of 9 to 100 orders, with up to 12 measurements, and rework in over half. Each was
+  run again with its rows shuffled, with its layers exchanged, and with any rework limits tightened. Three
+  got a better plan that the first report had ruled out. All three came from a tie between two passing pairs
+  under one label, where NOTES.md gives the coat to the first listed.
+- Each of those reports was carried out, with every new length at an end of its range. The next run always
+  cleared every coat, with or without the set-aside pieces in the table.
+- 384 batches of up to 200 orders, built from good coats, with the labels blanked or the liners' mixed up.
+  Every coat was found again, unless a wrong liner happened to pass under its label, which the spec leaves alone.
+- Slips that spoil a whole batch, on up to 2,000 orders: one label filled down the column, labels one row off,
+  all blank or all unknown, and every liner cut wrong. Also 200 runs of a few orders against up to 5,000
+  spare pieces. None panicked, and the slowest took 8 s.
+- About 30 hand-typed files and command lines: stray commas, inch marks, empty columns, UTF-16, the line
+  numbers after a note of several lines, a pipe that's silent for a minute, and a closed output.
+- The limit itself, 32,767 rival orders. It's accepted, and took 91 s and 8.4 GB, or 105 s with `--rework`.
+  With no piece to compete for, as many failing orders still took 49 s.
+
+### For the owner to decide
+These follow the rules as they're written, but could hurt a user. Where lengths are given, they're for the
+chart, allowances and rework in example/.
+1. **A comma for a semicolon can drop an alteration, and clear the coat.** It takes a `note` column after
+   `alterations`, as in example/orders.csv, and a hand-typed row that leaves the note off:
+
+       order,size,shell_fabric,liner_fabric,alterations,note
+       A,42,P,G,sleeve +1, back length +3
+
+   The second alteration becomes the note. A coat that's 3 inches short is ready to ship, and the run exits
+   with 0. Likewise `sleeve +1,5` is read as `sleeve +1`. Should a note that reads as an alteration, or as a
+   bare number, get a warning?
+2. **A run while remakes are being sewn can undo them.** Nothing tells the program what's already under way.
+   A is a plain 42, and B a 42 with `sleeve +0.5`. The only piece is A's shell S1, with a sleeve of 34.25.
+   - The first run asks for A's liner, "to fit shell S1", and for both of B's layers.
+   - B's liner comes first, with a sleeve of 34. The second run gives S1 to B, and asks for both of A's layers.
+   - Then B's shell comes, with a sleeve of 34.75. It was sewn as told, but it's set aside, and A still needs a
+     shell. Without the second run, the same pieces make both coats.
+
+   A second run can also change which layer is remade, where both meet the order but don't fit. That happened
+   after nothing more than the first report's relabeling of another coat. Should there be a way to hold a piece?
+3. **A report can ask for a remake that its own relabeling makes needless.** A is a plain 42, and with
+   `--rework` these are its only pieces:
+
+       S1,shell,P,,50,34.5,32
+       L1,liner,G,,48,33,30
+
+   The report says to relabel S1 as A, set L1 aside and make a new liner. Once S1 has that label, the next
+   run keeps L1, and only shortens S1's sleeve. In 38 of 6,000 drawn batches of up to 4 orders, doing just
+   the relabelings and running again saved a remake or completed another coat. This is the rule behind gap 4
+   of the last review, but here the report itself asks for the label.
