@@ -996,3 +996,41 @@ test "a layer that's altered twice, or can't fit the other, stops the run" with 
     expect run_command(arguments) == CommandResult { exit_code: 2, stderr }
   })
 }
+
+fn expect_mistake(files: Files, message: Str) {
+  with_files(files, () => {
+    expect run_command(arguments) == CommandResult { exit_code: 2, stderr: "coats: {message}\n" }
+  })
+}
+
+// Each order and each piece is a line of its file, and ends with a note.
+fn noted_files_of(orders: [Str], pieces: [Str]) -> Files {
+  Files {
+    allowances: "{samples.allowances_header}sleeve,0.25,0.5,0.25,1.25\nback length,0.5,0.5,1,3\n",
+    chart: "size,layer,sleeve,back length\n"
+      + "42,shell,34,32\n42,liner,33.25,30\n46,shell,35,32\n46,liner,34.25,30\n",
+    orders: "order,size,shell_fabric,liner_fabric,alterations,note\n{orders.join("\n")}",
+    inspection: "piece,layer,fabric,label,sleeve,back length,note\n{pieces.join("\n")}",
+  }
+}
+
+const open_quote = "a quote isn't closed on this line, and a cell can't hold a line break"
+
+test "two ditto marks stop the run, and don't hide an order" with scenarios {
+  files = noted_files_of(
+    ["A,42,P,G,,Engine 4", "B,42,P,G,,\"", "C,46,P,G,,\"\n"],
+    [
+      "S1,shell,P,A,34,32,", "L1,liner,G,A,33.25,30,", "S2,shell,P,B,34,32,",
+      "L2,liner,G,B,33.25,30,",
+    ],
+  )
+  expect_mistake(files, "orders.csv, line 3: {open_quote}")
+}
+
+test "two ditto marks stop the run, and don't hide a piece" with scenarios {
+  files = noted_files_of(
+    ["A,42,P,G,,"],
+    ["S1,shell,P,A,34,32,bench 3", "L1,liner,G,A,33.25,30,\"", "L2,liner,G,,33.25,30,\""],
+  )
+  expect_mistake(files, "inspection.csv, line 3: {open_quote}")
+}
