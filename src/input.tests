@@ -265,6 +265,25 @@ fn blank_refusal(source: sheet.Source, line: Int, column: Str) -> Text {
   "{source.name} {line}: {column} {problem}"
 }
 
+test "any cell is refused if it holds a line break, at the line on which its row begins" {
+  var files = model.varied_shop(0, 2).with_rework(1).files()
+  source = each(sheet.Source.all)
+  line_break = each("\n", "\r\n", "\r")
+  var grid = exports.grid_of(text_of(edit files, source)).map(row => row + ["note"])
+  for line in 1..=grid.size {
+    for at, cell in copy grid[line - 1] {
+      for cut in [0, cell.size / 2, cell.size] {
+        grid[line - 1][at] = "\"{cell[..cut]}{line_break}{cell[cut..]}\""
+        text_of(edit files, source) = grid.map(row => row.join(",")).join("\n")
+        said = refusal(files)
+        expect said.starts_with("{source.name} {line}: ") and said.contains("line break")
+      }
+
+      grid[line - 1][at] = cell
+    }
+  }
+}
+
 test "every length has to be above 0, in the chart, the readings and both altered layers" {
   expect with_chart("M,shell,0,64\nM,liner,-6,62") == "chart 2: chest has to be more than 0"
   expect with_chart("M,shell,6,64\nM,liner,0,62") == "chart 3: chest has to be more than 0"

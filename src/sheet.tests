@@ -41,3 +41,25 @@ test "broken CSV is refused with its line" {
   expect refusal(each("size,chest\nL\n", "size,chest\nL,44,5\n", "size,chest\n\"L,44\n"))
     .starts_with("2: ")
 }
+
+// The cells of each row, or none if the file is refused.
+fn cells_under_header(lines: Str) -> List<List<Text>>? {
+  found = rows(:chart, "size,chest\n{lines}", ["size", "chest"]) catch _ { return none }
+  found.map(row => ["{row.cell("size")}", "{row.cell("chest")}"])
+}
+
+fn cells_line_by_line(lines: Str) -> List<List<Text>>? {
+  var found = List<List<Text>>()
+  for line in lines.lines() { found += try cells_under_header(line) }
+  found
+}
+
+test "every short file is read just as its lines would be, one at a time" {
+  var texts: List<Text> = [""]
+  for _ in 0..6 {
+    texts = texts.flat_map(text => ["x", ",", "\"", "\n", "\r"].map(next => text + next))
+    for text in texts {
+      expect (text, cells_under_header(text)) == (text, cells_line_by_line(text))
+    }
+  }
+}
