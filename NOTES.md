@@ -27,6 +27,7 @@
 16. An alteration for one layer never changes the other layer's intended length.
 17. A piece is never blamed for omitting an alteration that was only for the other layer.
 18. An alteration whose words are all a measurement's name is for that measurement in both layers, so files that name no layer keep their reports.
+19. In a file that's accepted, no line is read as part of another.
 
 ## Other rules
 - The inspection table's fabric is what the inspector saw, and a piece only goes to an order for that fabric. So two labels that were switched between a PBI shell and a Nomex shell are switched back.
@@ -34,6 +35,7 @@
 - A good piece may leave a coat that fails, if that makes a better plan. Orders have no due dates, so none is preferred.
 - Names of orders, pieces, sizes, fabrics and measurements are compared without regard to case or surrounding spaces.
 - A mistake in the input stops the run with its file and line, and no coat is cleared. Of several, just one is reported, and it needn't be the earliest. Mistakes include a byte that isn't UTF-8, a blank reading, an unknown column, a repeated order or piece, and an alteration with no sign or for the same layer's measurement twice, even by 0.
+- A line break is an LF or a CR. One in a heading is refused too, and so is a quote that's still open at the end of its line.
 - In the rework file, an unknown layer or measurement, a repeated pair, and a blank or negative amount are mistakes too. A file with only its header is accepted, and lets nothing change.
 - A batch is refused if more than 32,767 failing orders compete for the same pieces. Alike orders with no pieces of their own only count up to the number of pieces that meet them.
 - A chart size whose own shell and liner don't fit within the allowances is refused, even if no order uses it. So is an order whose layers don't fit once all of its alterations are made.

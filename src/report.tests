@@ -31,7 +31,9 @@ test "an empty batch has only a summary" {
 }
 
 test "a name can't forge a line or send an escape" {
-  text = report_of([], ["\"S\nREADY TO SHIP\u{1b}[2J\",shell,PBI,,110,64"])
+  var batch = batch_of([], ["S,shell,PBI,,110,64"])
+  batch.pieces[0].id = "S\nREADY TO SHIP\u{1b}[2J"
+  text = render(search.best_plan(batch))
   expect text.lines().size == 5 and not text.contains("\u{1b}")
 }
 

@@ -23,6 +23,7 @@ pub fn decoded(source: Source, bytes: [u8]) -> Text {
 // Reads a file that has exactly these columns, in any order. An unknown column is refused, because
 // it could be a measurement that would go unchecked.
 pub fn rows(source: Source, text: Str, columns: [Text]) -> List<Row> {
+  check_line_breaks(source, text)
   {
     var reader = csv.named_reader(text, ',')
     header = Row { source, line: reader.line, cells: Map() }
@@ -42,6 +43,28 @@ pub fn rows(source: Source, text: Str, columns: [Text]) -> List<Row> {
   } catch csv.ParseError(e) {
     fail Mistake { source, line: e.line, message: "{e.kind.message()}" }
   }
+}
+
+// CSV lets a quoted cell run over several lines, so two stray quotes would hide the rows between.
+// This comes before the rows are read, since the joined row may also be broken in some other way.
+fn check_line_breaks(source: Source, text: Str) {
+  for at, line in text.lines() {
+    cause = if line.has('\r') {
+      "a CR isn't followed by an LF"
+    } else if ends_inside_quotes(line) {
+      "a quote isn't closed on this line"
+    } else {
+      continue
+    }
+
+    fail Mistake { source, line: at + 1, message: "{cause}, and a cell can't hold a line break" }
+  }
+}
+
+fn ends_inside_quotes(line: Str) -> Bool {
+  if not line.has('"') { return false }
+  _ = csv.rows(line, ',') catch e { return e.kind == :unclosed_quote }
+  false
 }
 
 fn check_header(header: Row, keys: [Text], columns: [Text]) {

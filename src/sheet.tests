@@ -42,6 +42,16 @@ test "broken CSV is refused with its line" {
     .starts_with("2: ")
 }
 
+test "a quote that runs past its line is blamed, whatever it does to the next lines" {
+  rest = each("", "XL,46", "XL,\"", "\",46", "XL,\"46\"")
+  expect refusal("size,chest\n\n\"M, \"\"tall\"\"\",42\nL,\"\n{rest}")
+    == "4: a quote isn't closed on this line, and a cell can't hold a line break"
+}
+
+test "an inch mark isn't taken for a line break" {
+  expect refusal("size,chest\nL,44\"\nXL,46\n") == "2: an unquoted cell contains a quote"
+}
+
 // The cells of each row, or none if the file is refused.
 fn cells_under_header(lines: Str) -> List<List<Text>>? {
   found = rows(:chart, "size,chest\n{lines}", ["size", "chest"]) catch _ { return none }
