@@ -62,3 +62,55 @@ fn retyped(edit rng: random.Rng, cell: Str) -> Text {
 
   if typed.contains(",") or rng.below(6) == 0 { "\"{typed}\"" } else { typed }
 }
+
+const name_columns: List<Text> = [
+  "order", "label", "piece", "size", "fabric", "shell_fabric", "liner_fabric",
+]
+
+// Gives each order, piece, size and fabric of the tidy files a name of three words.
+pub fn with_long_names(files: Files) -> Files {
+  Files {
+    ..files,
+    chart: lengthened(files.chart),
+    orders: lengthened(files.orders),
+    inspection: lengthened(files.inspection),
+  }
+}
+
+fn lengthened(text: Str) -> Text {
+  var grid = grid_of(text)
+  for at, column in copy grid[0] {
+    for edit row in grid[1..] {
+      if name_columns.has(column) and not row[at].is_empty() { row[at] = "the new {row[at]}" }
+    }
+  }
+
+  grid.map(row => row.join(",")).join("\n")
+}
+
+pub const spaces: List<Text> = [" ", "\t", "\u{a0}", "\u{2009}", "\u{202f}", "\u{3000}"]
+
+// Puts a run of spaces of any kind in place of each space.
+pub fn respaced(files: Files, seed: u64) -> Files {
+  var rng = random.new(seed)
+  Files {
+    allowances: with_any_spaces(edit rng, files.allowances),
+    chart: with_any_spaces(edit rng, files.chart),
+    orders: with_any_spaces(edit rng, files.orders),
+    inspection: with_any_spaces(edit rng, files.inspection),
+    rework: files.rework.map(text => with_any_spaces(edit rng, text)),
+  }
+}
+
+fn with_any_spaces(edit rng: random.Rng, text: Str) -> Text {
+  var typed = ""
+  for char in text.chars {
+    if char == ' ' {
+      for _ in 0..=rng.below(3) { typed += spaces[rng.below(spaces.size)] }
+    } else {
+      typed.push_char(char)
+    }
+  }
+
+  typed
+}

@@ -41,19 +41,19 @@ test "an alteration that begins with a layer changes only that layer" {
 }
 
 test "words that are all a measurement's name mean that measurement, in both layers" {
+  space = each(exports.spaces) + each("", " ")
   for (cell, expected) in [
     ("liner cuff +1", "10/9 13/12 20/19"),
     ("shell liner cuff +1", "10/9 13/11 20/19"),
     ("liner Liner cuff +1", "10/9 12/12 20/19"),
     ("shell cuff +1", "11/9 12/11 20/19"),
-    ("liner  cuff +1", "10/10 12/11 20/19"),
     ("shell +1", "10/9 12/11 21/20"),
     ("liner shell +1", "10/9 12/11 20/20"),
   ] {
     expect intended_in(Files {
       allowances: "{allowances_header}cuff,1,1,0,2\nliner cuff,1,1,0,2\nshell,1,1,0,2",
       chart: "size,layer,cuff,liner cuff,shell\nM,shell,10,12,20\nM,liner,9,11,19",
-      orders: files_of(["A,M,PBI,quilt,{cell}"], []).orders,
+      orders: files_of(["A,M,PBI,quilt,{cell.replace(" ", space)}"], []).orders,
       inspection: "piece,layer,fabric,label,cuff,liner cuff,shell",
     }).join(" ") == expected
   }
@@ -67,6 +67,25 @@ test "labels and fabrics are matched whatever their case" {
   expect pieces.map(piece => piece.label) == [:order(1), :blank, :unknown("Z")]
   expect pieces.map(piece => piece.fabric) == ["PBI", "Nomex", "quilt"]
   expect pieces[2].readings == [104, 62.5]
+}
+
+test "names that differ only in spacing are repeats, and a mistake shows a name as it's typed" {
+  name = "a{each(exports.spaces)}{each(exports.spaces)}b"
+  expect with_allowances("a b,1,1,5,7\n{name},1,1,5,7")
+    == "allowances 3: measurement {name} is listed twice"
+  expect with_chart("a b,shell,110,64\n{name},shell,110,64")
+    == "chart 3: size {name} has a second shell"
+  expect refusal(files_of(["a b,M,PBI,quilt,", "{name},M,PBI,quilt,"], []))
+    == "orders 3: order {name} is listed twice"
+  expect with_pieces(["a b,shell,PBI,,110,64", "{name},shell,PBI,,110,64"])
+    == "inspection 3: piece {name} is listed twice"
+  expect with_alterations("{name} +1") == "orders 2: there's no measurement \"{name}\" to alter"
+
+  files = Files { ..files_of([], []), allowances: "{allowances_header}a b,1,1,5,7" }
+  expect refusal(Files { ..files, chart: "size,layer,a b,{name}" })
+    == "chart 1: the column \"a b\" is there twice"
+  expect refusal(Files { ..files, chart: "size,layer,a b,{name}c" })
+    == "chart 1: unknown column \"{name}c\": the columns are size, layer, a b"
 }
 
 test "allowances have to make sense" {

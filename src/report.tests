@@ -1,5 +1,7 @@
 import random
+import unicode
 import ./batch { Length }
+import ./exports
 import ./input
 import ./model
 import ./samples { batch_of }
@@ -205,6 +207,24 @@ test "every reading, range, gap and reason that's printed is the model's" (
     for drawn in shop.without_and_with_rework(seed) {
       _ = checked_report(drawn, search.best_plan(input.read_batch(drawn.files()), effort: 100_000))
     }
+  }
+}
+
+// The words of each line of the report. A tab in a name is printed as U+FFFD.
+fn words_reported(files: input.Files) -> List<Text> {
+  render(search.best_plan(input.read_batch(files), effort: 100_000))
+    .replace("\u{fffd}", " ")
+    .lines()
+    .map(line => unicode.words(line).join(" "))
+}
+
+test "the kind and number of spaces between two words change no word of the report" (
+  seed: u64,
+  orders: OrderCount,
+) {
+  for shop in model.varied_shop(seed, orders).without_and_with_rework(seed) {
+    files = exports.with_long_names(shop.files())
+    expect words_reported(exports.respaced(files, seed)) == words_reported(files)
   }
 }
 
