@@ -1,7 +1,7 @@
 // Turns the files into a batch, or refuses them at the first mistake.
-import unicode { name_key }
 import ./batch { Allowance, Batch, Cut, Figure, Label, Layer, Leeway, Leeways, Order, Piece, show }
 import ./fit { Window }
+import ./names { cut_first_word, cut_last_word, name_key }
 import ./sheet { Mistake, Row }
 import ./written
 
@@ -322,8 +322,8 @@ spec fn Alteration.is_made(self, cuts: [Cut]) -> Bool {
 fn read_alteration(row: Row, allowances: [Allowance], text: Str) -> Alteration {
   claim if succeeds { result.is_written(text, allowances) }
 
-  if text.cut_last(' ') is (typed, some(signed)) and signed.get(0) is some('+' | '-') {
-    name = typed.trim()
+  (name, signed) = cut_last_word(text)
+  if not name.is_empty() and signed.get(0) is some('+' | '-') {
     amount = row.parse_figure("the alteration", signed)
 
     // A measurement's own name may begin with "shell" or "liner", so that's tried first.
@@ -331,8 +331,8 @@ fn read_alteration(row: Row, allowances: [Allowance], text: Str) -> Alteration {
       return Alteration { name, layer: none, at, amount }
     }
 
-    if name.cut(' ') is (word, some(rest))
-        and Layer.from_name(name_key(word)) is some(layer)
+    (word, rest) = cut_first_word(name)
+    if Layer.from_name(name_key(word)) is some(layer)
         and find_measurement(allowances, rest) is some(at) {
       return Alteration { name, layer, at, amount }
     }

@@ -2,6 +2,7 @@
 import csv
 import unicode
 import ./batch { Figure, Length }
+import ./names { name_key }
 
 pub type Source = allowances | chart | orders | inspection | rework
 
@@ -27,8 +28,8 @@ pub fn rows(source: Source, text: Str, columns: [Text]) -> List<Row> {
   {
     var reader = csv.named_reader(text, ',')
     header = Row { source, line: reader.line, cells: Map() }
-    keys = reader.names.map(name => unicode.name_key(name))
-    check_header(header, keys, columns)
+    keys = reader.names.map(name => name_key(name))
+    check_header(header, reader.names, columns)
 
     var found = List<Row>()
     while reader.next() {
@@ -67,34 +68,36 @@ fn ends_inside_quotes(line: Str) -> Bool {
   false
 }
 
-fn check_header(header: Row, keys: [Text], columns: [Text]) {
+fn check_header(header: Row, headings: [Text], columns: [Text]) {
   for column in columns {
-    count = keys.count(key => key == unicode.name_key(column))
+    count = headings.count(heading => name_key(heading) == name_key(column))
     if count == 0 { fail header.mistake("there's no column \"{column}\"") }
     if count > 1 {
       fail header.mistake("the column \"{column}\" is there twice")
     }
   }
 
-  for key in keys {
-    if key != note_column and not columns.any(column => unicode.name_key(column) == key) {
-      fail header.mistake("unknown column \"{key}\": the columns are {columns.join(", ")}")
+  for heading in headings {
+    key = name_key(heading)
+    if key != note_column and not columns.any(column => name_key(column) == key) {
+      shown = unicode.name_key(heading)  // This keeps the spacing that was typed.
+      fail header.mistake("unknown column \"{shown}\": the columns are {columns.join(", ")}")
     }
   }
 }
 
 // Whether the row has this text in the column.
 pub spec fn Row.has_text(self, column: Str, text: Str) -> Bool {
-  @cells.get(unicode.name_key(column)) is some(cell) and cell == text
+  @cells.get(name_key(column)) is some(cell) and cell == text
 }
 
 // Whether it has a name with this `name_key` there.
 pub spec fn Row.has_key(self, column: Str, key: Str) -> Bool {
-  @cells.get(unicode.name_key(column)) is some(cell) and unicode.name_key(cell) == key
+  @cells.get(name_key(column)) is some(cell) and name_key(cell) == key
 }
 
 pub spec fn Row.has_length(self, column: Str, length: Length) -> Bool {
-  @cells.get(unicode.name_key(column)) is some(cell) and Length.read(cell) == length
+  @cells.get(name_key(column)) is some(cell) and Length.read(cell) == length
 }
 
 pub fn Row.mistake(self, message: Str) -> Mistake {
@@ -104,12 +107,12 @@ pub fn Row.mistake(self, message: Str) -> Mistake {
 pub fn Row.cell(self, column: Str) -> Str {
   claim @has_text(column, result)
 
-  @cells.get(unicode.name_key(column)) else panic("the header was checked for this column")
+  @cells.get(name_key(column)) else panic("the header was checked for this column")
 }
 
 // The items of a cell that's a list, with semicolons between them.
 pub fn Row.items(self, column: Str) -> List<Text> {
-  @cell(column).split(';').filter(part => not part.is_blank()).map(part => "{part.trim()}")
+  @cell(column).split(';').filter(part => not part.is_blank()).map(part => "{unicode.trim(part)}")
 }
 
 pub fn Row.filled(self, column: Str) -> Str {

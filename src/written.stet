@@ -1,7 +1,7 @@
 // What it means for a value to be the one that's written in a row. input.stet is proved against
 // these, since the audit has to trust what was read.
-import unicode { name_key }
 import ./batch { Allowance, Cut, Figure, Label, Layer, Leeway, Leeways, Length, Order, Piece }
+import ./names { cut_first_word, cut_last_word, name_key }
 import ./sheet { Row }
 
 pub spec fn is_allowance_in(row: Row, allowance: Allowance) -> Bool {
@@ -57,7 +57,7 @@ pub spec fn is_order_in(
 }
 
 // All that an alteration has before its amount.
-spec fn words_of(text: Str) -> Str { text.cut_last(' ').0.trim() }
+spec fn words_of(text: Str) -> Str { cut_last_word(text).0 }
 
 spec fn names_no_layer(text: Str, allowances: [Allowance]) -> Bool {
   any allowance in allowances { name_key(words_of(text)) == name_key(allowance.name) }
@@ -67,19 +67,18 @@ spec fn names_no_layer(text: Str, allowances: [Allowance]) -> Bool {
 // the layer that its first word names.
 pub spec fn is_for(text: Str, allowances: [Allowance], layer: Layer) -> Bool {
   opaque
-  names_no_layer(text, allowances) or name_key(words_of(text).cut(' ').0) == layer.name
+  names_no_layer(text, allowances) or name_key(cut_first_word(words_of(text)).0) == layer.name
 }
 
 // Whether the text, after any layer, is this measurement's name and then this amount with its sign.
 pub spec fn is_alteration(text: Str, allowances: [Allowance], at: Int, amount: Figure) -> Bool {
   opaque
   allowance = allowances.get(at) else return false
-  (_, some(signed)) = text.cut_last(' ') else return false
-  Length.read(signed) == amount
+  Length.read(cut_last_word(text).1) == amount
     and if names_no_layer(text, allowances) {
       name_key(words_of(text)) == name_key(allowance.name)
     } else {
-      words_of(text).cut(' ') is (_, some(name)) and name_key(name) == name_key(allowance.name)
+      name_key(cut_first_word(words_of(text)).1) == name_key(allowance.name)
     }
 }
 
