@@ -303,6 +303,98 @@ test "any cell is refused if it holds a line break, at the line on which its row
   }
 }
 
+test "a comma for any semicolon or decimal point is refused, in a row that leaves its note off" (
+  seed: u64,
+) {
+  good = exports.respaced(model.varied_shop(seed, 3).with_rework(seed).files(), seed)
+  for source in sheet.Source.all {
+    var files = copy good
+    lines = text_of(edit files, source).lines().map(line => "{line}")
+    var noted = lines.map(line => "{line},")
+    noted[0] += "note"
+    for row, line in lines {
+      for at, byte in line.bytes {
+        if byte is not ';' | '.' { continue }
+        var slipped = copy noted
+        slipped[row] = "{line[..at]},{line[at + 1..]}"
+        text_of(edit files, source) = slipped.join("\n")
+        expect refusal(files).starts_with("{source.name} {row + 1}: the note has ")
+      }
+    }
+  }
+}
+
+// Gives every row of one file these cells, under these headings.
+fn with_notes(source: sheet.Source, headings: Str, notes: Str) -> Text {
+  var files = Files {
+    ..files_of(["A,M,PBI,quilt,"], ["S,shell,PBI,A,110,64"]),
+    rework: "{rework_header}shell,sleeve,1,1",
+  }
+
+  lines = text_of(edit files, source).lines().map(line => "{line}")
+  text_of(edit files, source) =
+    "{headings},{lines[0]}\n" + lines[1..].map(line => "{notes},{line}").join("\n")
+  refusal(files)
+}
+
+// The part alone, among others, and in either of two columns for notes.
+fn notes_with(part: Str) -> List<(Text, Text)> {
+  [
+    ("note", "{part}"),
+    ("note", "Engine 4;\u{a0}{part}\t; rush;"),
+    ("note,Note", "{part},"),
+    ("note,Note", "rush,{part}"),
+  ]
+}
+
+test "in any file, no part of a note is only a number" {
+  source = each(sheet.Source.all)
+  number = each("", "+", "-") + each("9", "007", "0.5", ".5", "5.", "0.03125", "9".repeat(30))
+  for (headings, notes) in notes_with(number) {
+    expect with_notes(source, headings, notes)
+      .starts_with("{source.name} 2: the note has \"{number}\", which is only a number")
+  }
+}
+
+test "in the orders, no part of a note is an alteration, even one with too fine or large an amount" {
+  space = each(" ", "\u{a0}\t")
+  words = each("", "shell ", "LINER ") + each("sleeve", "Chest")
+  part = "{words} {each("+1", "-.5", "+0", "+1e0", "+0.03125", "-2000000")}".replace(" ", space)
+  for (headings, notes) in notes_with(part) {
+    expect with_notes(:orders, headings, notes)
+      .starts_with("orders 2: the note has \"{part}\", which is an alteration")
+    expect with_notes(:inspection, headings, notes) == "accepted"
+  }
+}
+
+test "any other note is accepted" {
+  part = each(
+    "",
+    "-",
+    ".",
+    "+.",
+    "+-1",
+    "1.2.3",
+    "1e3",
+    "4 5",
+    "12-25",
+    "#4",
+    "PO 4471",
+    "sleeve",
+    "sleeve 34",
+    "sleeve +",
+    "sleeve -ish",
+    "sleeve +1 maybe",
+    "asked about sleeve +1",
+    "hood +1",
+    "liner +1",
+  )
+  source = each(sheet.Source.all)
+  for (headings, notes) in notes_with(part) {
+    expect with_notes(source, headings, notes) == "accepted"
+  }
+}
+
 test "every length has to be above 0, in the chart, the readings and both altered layers" {
   expect with_chart("M,shell,0,64\nM,liner,-6,62") == "chart 2: chest has to be more than 0"
   expect with_chart("M,shell,6,64\nM,liner,0,62") == "chart 3: chest has to be more than 0"
