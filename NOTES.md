@@ -29,6 +29,7 @@
 18. An alteration whose words are all a measurement's name is for that measurement in both layers, so files that name no layer keep their reports.
 19. In a file that's accepted, no line is read as part of another.
 20. The kind and number of spaces between two words never change what's shipped, relabeled, reworked or remade.
+21. In a file that's accepted, no note has a part that's only a number or, in the orders, an alteration.
 
 ## Other rules
 - The inspection table's fabric is what the inspector saw, and a piece only goes to an order for that fabric. So two labels that were switched between a PBI shell and a Nomex shell are switched back.
@@ -38,6 +39,8 @@
 - A name is printed as it was typed where it's defined, and a fabric as it was first typed. A tab in one is printed as U+FFFD.
 - A mistake in the input stops the run with its file and line, and no coat is cleared. Of several, just one is reported, and it needn't be the earliest. Mistakes include a byte that isn't UTF-8, a blank reading, an unknown column, a repeated order or piece, and an alteration with no sign or for the same layer's measurement twice, even by 0.
 - A line break is an LF or a CR. One in a heading is refused too, and so is a quote that's still open at the end of its line.
+- A number in a note counts however many digits it has, alone or as an alteration's amount. With no sign, as in `sleeve 34`, there's no alteration.
+- A header may have both `note` and `Note`, and each of those columns is a note.
 - In the rework file, an unknown layer or measurement, a repeated pair, and a blank or negative amount are mistakes too. A file with only its header is accepted, and lets nothing change.
 - A batch is refused if more than 32,767 failing orders compete for the same pieces. Alike orders with no pieces of their own only count up to the number of pieces that meet them.
 - A chart size whose own shell and liner don't fit within the allowances is refused, even if no order uses it. So is an order whose layers don't fit once all of its alterations are made.

@@ -1,5 +1,7 @@
 // Turns the files into a batch, or refuses them at the first mistake.
-import ./batch { Allowance, Batch, Cut, Figure, Label, Layer, Leeway, Leeways, Order, Piece, show }
+import ./batch {
+  Allowance, Batch, Cut, Figure, Label, Layer, Leeway, Leeways, Length, Order, Piece, show,
+}
 import ./fit { Window }
 import ./names { cut_first_word, cut_last_word, name_key }
 import ./sheet { Mistake, Row }
@@ -201,11 +203,23 @@ fn read_orders(
 
   var orders = List<Order>(), seen = Set<Text>()
   for row in rows {
+    check_notes(row, allowances)
     id = unique_name(row, "order", edit seen)
     orders.push(read_order(row, id, allowances, chart, chart_rows, edit fabrics))
   }
 
   orders
+}
+
+// An alteration in a note would never be made.
+fn check_notes(row: Row, allowances: [Allowance]) {
+  for note in row.notes {
+    (name, amount) = cut_alteration(note) else continue
+    has_amount = sheet.is_number(amount) or Length.read(amount) is not none
+    if has_amount and find_altered(allowances, name) is not none {
+      fail row.stray_note(note, "an alteration")
+    }
+  }
 }
 
 fn read_order(
@@ -318,29 +332,31 @@ spec fn Alteration.is_made(self, cuts: [Cut]) -> Bool {
     and (if @is_for(:liner) { cuts[@at].liner_alteration == @amount })
 }
 
-// The sign is required, because "sleeve 34" could mean a finished length.
 fn read_alteration(row: Row, allowances: [Allowance], text: Str) -> Alteration {
   claim if succeeds { result.is_written(text, allowances) }
 
+  (name, signed) = cut_alteration(text)
+    else fail row.mistake("write an alteration as in \"sleeve +1.5\", and not \"{text}\"")
+  amount = row.parse_figure("the alteration", signed)
+  (layer, at) = find_altered(allowances, name)
+    else fail row.mistake("there's no measurement \"{name}\" to alter")
+  Alteration { name, layer, at, amount }
+}
+
+// An alteration's name and its amount. The sign is required, because "sleeve 34" could mean a
+// finished length.
+fn cut_alteration(text: Str) -> (Str, Str)? {
   (name, signed) = cut_last_word(text)
-  if not name.is_empty() and signed.get(0) is some('+' | '-') {
-    amount = row.parse_figure("the alteration", signed)
+  if not name.is_empty() and signed.get(0) is some('+' | '-') { (name, signed) } else { none }
+}
 
-    // A measurement's own name may begin with "shell" or "liner", so that's tried first.
-    if find_measurement(allowances, name) is some(at) {
-      return Alteration { name, layer: none, at, amount }
-    }
-
-    (word, rest) = cut_first_word(name)
-    if Layer.from_name(name_key(word)) is some(layer)
-        and find_measurement(allowances, rest) is some(at) {
-      return Alteration { name, layer, at, amount }
-    }
-
-    fail row.mistake("there's no measurement \"{name}\" to alter")
-  }
-
-  fail row.mistake("write an alteration as in \"sleeve +1.5\", and not \"{text}\"")
+// The layer that an alteration's name begins with, if any, and its measurement.
+fn find_altered(allowances: [Allowance], name: Str) -> (Layer?, Size)? {
+  // A measurement's own name may begin with "shell" or "liner", so that's tried first.
+  if find_measurement(allowances, name) is some(at) { return (none, at) }
+  (word, rest) = cut_first_word(name)
+  layer = try Layer.from_name(name_key(word))
+  (layer, try find_measurement(allowances, rest))
 }
 
 fn find_measurement(allowances: [Allowance], name: Str) -> Size? {

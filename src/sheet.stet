@@ -8,11 +8,17 @@ pub type Source = allowances | chart | orders | inspection | rework
 
 pub data Mistake { source: Source, line: Int, message: Text }
 
-// Any file may have this column, and nothing reads it.
+// Any file may have this column, which is only looked at for what a stray comma pushed into it.
 pub const note_column = "note"
 
-// Cells are trimmed, and kept by the `name_key` of their column.
-pub type Row { source: Source, line: Int, cells: Map<Text, Text> }
+// Cells are trimmed, and kept by the `name_key` of their column. `notes` has the items of every
+// note, since a header may have both "note" and "Note".
+pub type Row {
+  source: Source,
+  line: Int,
+  cells: Map<Text, Text>,
+  pub readonly notes: List<Text> = [],
+}
 
 pub fn decoded(source: Source, bytes: [u8]) -> Text {
   if bytes.utf8() is some(text) { return text }
@@ -34,10 +40,19 @@ pub fn rows(source: Source, text: Str, columns: [Text]) -> List<Row> {
     var found = List<Row>()
     while reader.next() {
       var row = Row { source, line: reader.line, cells: Map() }
-      for at, cell in reader.row { row.cells[keys[at]] = unicode.trim(cell) }
+      for at, cell in reader.row {
+        row.cells[keys[at]] = unicode.trim(cell)
+        if keys[at] == note_column { row.notes += items_of(cell) }
+      }
+
+      for note in row.notes {
+        if is_number(note) { fail row.stray_note(note, "only a number") }
+      }
 
       // Spreadsheets write an empty row as a line of commas.
-      if row.cells.any((_, cell) => not cell.is_empty()) { found.push(row) }
+      if row.cells.any((_, cell) => not cell.is_empty()) or not row.notes.is_empty() {
+        found.push(row)
+      }
     }
 
     found
@@ -104,15 +119,23 @@ pub fn Row.mistake(self, message: Str) -> Mistake {
   Mistake { source: @source, line: @line, message }
 }
 
+// In a row that leaves its note off, a stray comma still gives the right number of cells.
+pub fn Row.stray_note(self, note: Str, what: Str) -> Mistake {
+  hint = "is there a comma for a semicolon or a decimal point?"
+  @mistake("the note has \"{note}\", which is {what}: {hint}")
+}
+
 pub fn Row.cell(self, column: Str) -> Str {
   claim @has_text(column, result)
 
   @cells.get(name_key(column)) else panic("the header was checked for this column")
 }
 
+pub fn Row.items(self, column: Str) -> List<Text> { items_of(@cell(column)) }
+
 // The items of a cell that's a list, with semicolons between them.
-pub fn Row.items(self, column: Str) -> List<Text> {
-  @cell(column).split(';').filter(part => not part.is_blank()).map(part => "{unicode.trim(part)}")
+fn items_of(cell: Str) -> List<Text> {
+  cell.split(';').filter(part => not part.is_blank()).map(part => "{unicode.trim(part)}")
 }
 
 pub fn Row.filled(self, column: Str) -> Str {
@@ -141,4 +164,11 @@ pub fn Row.parse_figure(self, what: Str, text: Str) -> Figure {
   length = Length.read(text)
     else fail @mistake("{what} is \"{text}\", which isn't a number with at most 4 decimal places")
   Figure.of(length) else fail @mistake("{what} is {text}, which is beyond a million")
+}
+
+// Digits, with perhaps a sign and a decimal point. It may be too fine or too large for a Figure.
+pub fn is_number(text: Str) -> Bool {
+  unsigned = text.strip_prefix("+") else text.strip_prefix("-") else text
+  digits = unsigned.bytes.count(byte => byte.is_digit())
+  digits > 0 and unsigned.size == digits + (if unsigned.has('.') { 1 } else { 0 })
 }
