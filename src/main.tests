@@ -1144,3 +1144,37 @@ test "a note may mention a number or an alteration, and be quoted" with scenario
     """
   with_files(files, () => { expect run_command(arguments) == CommandResult { stdout } })
 }
+
+// One order in size 42, whose only measurement is a short hem. Nobody orders size 38.
+fn hem_files_of(alterations: Str, piece: Str) -> Files {
+  Files {
+    allowances: "{samples.allowances_header}hem,0.5,0.5,0.5,1\n",
+    chart: "size,layer,hem\n42,shell,1\n42,liner,0.5\n38,shell,0.75\n38,liner,0.25\n",
+    orders: files_of(["A,42,P,G,{alterations}"], []).orders,
+    inspection: "piece,layer,fabric,label,hem\n{piece}\n",
+  }
+}
+
+test "an order whose allowance reaches 0 or passes a million stops the run" with scenarios {
+  (alterations, problem) = each(
+    ("", "the liner's hem could be 0 to 1"),
+    ("hem -0.25", "the liner's hem could be -0.25 to 0.75"),
+    ("hem +999998.5001", "the shell's hem could be 999999.0001 to 1000000.0001"),
+  )
+  expect_mistake(
+    hem_files_of(alterations, "S1,shell,P,A,0.5"),
+    "orders.csv, line 2: {problem}, and a reading has to be more than 0 and at most a million",
+  )
+}
+
+test "an alteration can lift a range above 0, and an unused size needn't be" with scenarios {
+  expect_work(hem_files_of("hem +0.0001", "S1,shell,P,A,0.5001"), """
+    1 order: 0 ready to ship, 0 ready after relabeling, 1 waiting for a remake
+
+    REMAKE
+      A: new liner, size 42 in G, to fit shell S1
+        make it to hem 0.0001 to 0.0001
+        no liner was inspected with this label
+
+    """)
+}
