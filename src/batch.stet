@@ -8,6 +8,9 @@ pub type Length = Decimal(4)
 // A length from a file. The bound is far beyond any coat in any unit, and keeps sums in range.
 pub type Figure = Length where -1_000_000 <= it <= 1_000_000
 
+// Whether the inspection table may have this length.
+pub spec fn is_reading(length: Length) -> Bool { 0 < length <= 1_000_000 }
+
 pub type Layer = shell | liner
 
 pub fn Layer.other(self) -> Layer {

@@ -1,6 +1,6 @@
 // What each section of the report lists, before it's put into words.
-import ./batch { Layer }
-import ./fit
+import ./batch { Layer, is_reading }
+import ./fit { Window }
 import ./jobs { Job }
 import ./labels
 import ./plan { Coat, Plan, Status, is_in }
@@ -22,6 +22,10 @@ pub data Contents {
 spec fn ships_as_labeled(plan: Plan, order: Int) -> Bool {
   plan.coats.get(order) is some(Coat { shell: some(shell), liner: some(liner) })
     and labels.passes_as_labeled(plan.batch, order, shell, liner)
+}
+
+spec fn has_only_readings(window: Window) -> Bool {
+  is_reading(window.low) and is_reading(window.high)
 }
 
 pub fn of(plan: Plan) -> Contents {
@@ -75,6 +79,17 @@ pub fn of(plan: Plan) -> Contents {
 
   // Pieces that are reworked and remade within their ranges complete their coats.
   claim remake.complete_every_coat(plan, result.reworks, result.remakes)
+
+  // Every length in those ranges is a reading that the next run accepts.
+  claim every ticket in result.remakes {
+    every window in ticket.windows { has_only_readings(window) }
+  }
+
+  claim every job in result.reworks {
+    every found in job.windows {
+      if found is some(window) { has_only_readings(window) }
+    }
+  }
 
   Contents {
     ready: orders_with(plan, :ready),

@@ -223,6 +223,21 @@ pub fn Shop.with_rework(self, seed: u64) -> Shop {
   Shop { ..self, rework: rows }
 }
 
+// The same shop, with this much added to each length in the chart and to each reading.
+pub fn Shop.shifted(self, amount: Int) -> Shop {
+  var shop = copy self
+  for at in @measurements() {
+    for edit pattern in shop.chart {
+      pattern.shell[at] += amount
+      pattern.liner[at] += amount
+    }
+
+    for edit made in shop.pieces { made.readings[at] += amount }
+  }
+
+  shop
+}
+
 pub fn Shop.without_and_with_rework(self, seed: u64) -> List<Shop> { [self, @with_rework(seed)] }
 
 // In about half of the order's measurements, alters one layer so as to leave any gap that's
@@ -359,6 +374,14 @@ pub fn Shop.intended(self, order: Int, is_shell: Bool, at: Int) -> Int {
 
 pub fn Shop.is_within(self, order: Int, is_shell: Bool, at: Int, reading: Int) -> Bool {
   -@limits[at].under <= reading - @intended(order, is_shell, at) <= @limits[at].over
+}
+
+// The shortest and the longest reading that the order allows, in any layer and measurement.
+pub fn Shop.extremes(self, order: Int) -> (Int, Int) {
+  lengths = @measurements().flat_map(at => {
+    @lengths(order, true, none, at, false) + @lengths(order, false, none, at, false)
+  }).sorted()
+  (lengths[0], lengths[lengths.size - 1])
 }
 
 pub fn Shop.allows_gap(self, at: Int, gap: Int) -> Bool {

@@ -6,6 +6,7 @@ import ./input
 import ./model
 import ./samples { batch_of }
 import ./search
+import ./sheet { Mistake }
 import ./transcript { Transcript }
 
 fn report_of(orders: [Str], pieces: [Str]) -> Text {
@@ -262,6 +263,43 @@ test "once the pieces are sewn to either end of the printed ranges, the next run
   for shop in [drawn, drawn.with_rework(seed), model.random_shop(seed, orders).with_rework(seed)] {
     expect search.best_plan(input.read_batch(sewn_as_printed(shop, edit rng))).plan.is_all_clear()
   }
+}
+
+test "near 0 and a million, an order is refused, or else its ranges are readings for the next run" {
+  set_time_limit(120s)
+  var rng = random.new(1), refused = 0, sewn = 0
+  for seed in 0..100 {
+    drawn = model.varied_shop(u64(seed), 1).with_rework(u64(seed))
+    (shortest, longest) = drawn.extremes(0)
+    million = 1_000_000 * 10_000 / drawn.step
+    for (shift, is_past_limit) in [
+      (1 - shortest, false),
+      (-shortest, true),
+      (million - longest, false),
+      (million + 1 - longest, true),
+    ] {
+      // A chart that's past a limit itself is refused before the orders are read.
+      var shop = drawn.shifted(shift)
+      shop.chart = [shop.chart[shop.orders[0].size]]
+      shop.orders[0].size = 0
+      if not (shop.chart[0].shell + shop.chart[0].liner).all(length => 0 < length <= million) {
+        continue
+      }
+
+      shop.pieces.retain(made => made.readings.all(reading => 0 < reading <= million))
+      if is_past_limit {
+        expect input.read_batch(shop.files()) fails Mistake { source: :orders, line: 2, .. }
+        refused += 1
+      } else {
+        next = input.read_batch(sewn_as_printed(shop, edit rng))
+        expect search.best_plan(next).plan.is_all_clear()
+        sewn += 1
+      }
+    }
+  }
+
+  // These shops have to include both outcomes.
+  expect refused >= 100 and sewn >= 100
 }
 
 // The shop's files once the report's work is done. No rework may go past its limits.

@@ -1,7 +1,7 @@
 // A CSV file with a header, whose mistakes are reported by file and line.
 import csv
 import unicode
-import ./batch { Figure, Length }
+import ./batch { Figure, Length, is_reading }
 import ./names { name_key }
 
 pub type Source = allowances | chart | orders | inspection | rework
@@ -154,6 +154,7 @@ pub fn Row.figure(self, column: Str) -> Figure {
 
 pub fn Row.positive(self, column: Str) -> Figure {
   claim if succeeds { @has_length(column, result) and result > 0 }
+  claim succeeds == (Length.read(@cell(column)) is some(length) and is_reading(length))
 
   figure = @figure(column)
   if figure <= 0 { fail @mistake("{column} has to be more than 0") }
