@@ -30,6 +30,7 @@
 19. In a file that's accepted, no line is read as part of another.
 20. The kind and number of spaces between two words never change what's shipped, relabeled, reworked or remade.
 21. In a file that's accepted, no note has a part that's only a number or, in the orders, an alteration.
+22. Every length in a range for a remake or a rework is a reading that the next run accepts.
 
 ## Other rules
 - The inspection table's fabric is what the inspector saw, and a piece only goes to an order for that fabric. So two labels that were switched between a PBI shell and a Nomex shell are switched back.
@@ -44,7 +45,6 @@
 - In the rework file, an unknown layer or measurement, a repeated pair, and a blank or negative amount are mistakes too. A file with only its header is accepted, and lets nothing change.
 - A batch is refused if more than 32,767 failing orders compete for the same pieces. Alike orders with no pieces of their own only count up to the number of pieces that meet them.
 - A chart size whose own shell and liner don't fit within the allowances is refused, even if no order uses it. So is an order whose layers don't fit once all of its alterations are made.
-- Chart lengths, readings and altered lengths have to be above 0. No number in a file may be beyond a million.
 - A label may be on several pieces of one layer. If several pairs pass, the coat is the one nearest the order, or the first listed on a tie, even if that costs a remake. The other pieces are free for other orders.
 - An order with no inspected piece is listed as needing both layers made.
 - Two labels look switched when each piece goes to the order on the other's label, even if the switch isn't plain.

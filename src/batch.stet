@@ -82,6 +82,13 @@ pub data Batch {
           <= cut.intended(:shell) - cut.intended(:liner)
           <= allowances[at].max_gap
       }
+    },
+    every order in orders {
+      // Each length that an order allows is one that the inspection table may have.
+      every at, cut in order.cuts {
+        min(cut.intended(:shell), cut.intended(:liner)) - allowances[at].under > 0
+          and max(cut.intended(:shell), cut.intended(:liner)) + allowances[at].over <= 1_000_000
+      }
     }
 
 pub fn show(length: Length) -> Text { length.text().without_trailing_zeros() }

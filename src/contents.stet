@@ -1,6 +1,6 @@
 // What each section of the report lists, before it's put into words.
-import ./batch { Layer, is_reading }
-import ./fit { Window }
+import ./batch { Layer }
+import ./fit
 import ./jobs { Job }
 import ./labels
 import ./plan { Coat, Plan, Status, is_in }
@@ -22,10 +22,6 @@ pub data Contents {
 spec fn ships_as_labeled(plan: Plan, order: Int) -> Bool {
   plan.coats.get(order) is some(Coat { shell: some(shell), liner: some(liner) })
     and labels.passes_as_labeled(plan.batch, order, shell, liner)
-}
-
-spec fn has_only_readings(window: Window) -> Bool {
-  is_reading(window.low) and is_reading(window.high)
 }
 
 pub fn of(plan: Plan) -> Contents {
@@ -82,12 +78,12 @@ pub fn of(plan: Plan) -> Contents {
 
   // Every length in those ranges is a reading that the next run accepts.
   claim every ticket in result.remakes {
-    every window in ticket.windows { has_only_readings(window) }
+    every window in ticket.windows { window.has_only_readings() }
   }
 
   claim every job in result.reworks {
     every found in job.windows {
-      if found is some(window) { has_only_readings(window) }
+      if found is some(window) { window.has_only_readings() }
     }
   }
 
@@ -183,6 +179,10 @@ spec fn are_tickets(plan: Plan, tickets: [Ticket]) -> Bool {
 fn remakes(plan: Plan) -> List<Ticket> {
   claim are_tickets(plan, result)
   claim every ticket in result { remake.has_the_ranges(plan, ticket) }
+  claim every ticket in result {
+    every window in ticket.windows { window.has_only_readings() }
+  }
+
   claim every one in result {
     every other in result { remake.fit_each_other(plan, one, other) }
   }

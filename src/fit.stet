@@ -1,5 +1,5 @@
 // When a piece meets an order, and when a shell and a liner fit each other.
-import ./batch { Allowance, Cut, Figure, Layer, Length, Order, Piece, show }
+import ./batch { Allowance, Cut, Figure, Layer, Length, Order, Piece, is_reading, show }
 
 // The rule for clearing a coat, written from the spec. It shares nothing with the code below.
 pub spec fn is_as_ordered(allowances: [Allowance], order: Order, piece: Piece) -> Bool {
@@ -41,6 +41,8 @@ pub spec fn is_good_coat(
 pub data Window { low: Length, high: Length }
 
 pub fn Window.has(self, length: Length) -> Bool { @low <= length <= @high }
+
+pub spec fn Window.has_only_readings(self) -> Bool { is_reading(@low) and is_reading(@high) }
 
 // The window's lengths that are also from `low` to `high`.
 pub fn Window.between(self, low: Length, high: Length) -> Window {

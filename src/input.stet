@@ -241,6 +241,7 @@ fn read_order(
     and row.has_key("liner_fabric", name_key(liner_fabric))
   cuts = altered(row, allowances, charted)
   check_gaps(row, allowances, cuts)
+  for layer in Layer.all { check_windows(row, allowances, cuts, layer) }
   prove written.is_charted(chart_rows, allowances, name_key(size), cuts)
   order = Order { id, size, shell_fabric, liner_fabric, cuts }
   prove written.are_alterations(row.items("alterations"), allowances, order.cuts)
@@ -261,6 +262,23 @@ fn check_gaps(row: Row, allowances: [Allowance], cuts: [Cut]) {
 
   for at, allowance in allowances {
     if misfit(allowance, cuts[at]) is some(gap) { fail row.mistake("the alterations leave {gap}") }
+  }
+}
+
+// A remake or a rework may be asked for any length that the order allows, and is then measured.
+fn check_windows(row: Row, allowances: [Allowance], cuts: [Cut], layer: Layer) {
+  require cuts.size == allowances.size
+  claim succeeds == every at, cut in cuts {
+    cut.intended(layer) - allowances[at].under > 0
+      and cut.intended(layer) + allowances[at].over <= 1_000_000
+  }
+
+  for at, allowance in allowances {
+    window = fit.order_window(allowance, cuts[at], layer)
+    if window.low <= 0 or window.high > 1_000_000 {
+      allowed = "the {layer.name}'s {allowance.name} could be {window.text()}"
+      fail row.mistake("{allowed}, and a reading has to be more than 0 and at most a million")
+    }
   }
 }
 

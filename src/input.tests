@@ -146,9 +146,6 @@ test "an order's layers have to fit each other, once all of its alterations are 
     == "orders 2: the alterations leave a sleeve gap of 3.0001, and the allowance is 1 to 3"
   expect with_alterations("shell chest -0.5; liner chest +0.5001")
     == "orders 2: the alterations leave a chest gap of 4.9999, and the allowance is 5 to 7"
-
-  // An intended length may pass the million that's the limit for a number in a file.
-  expect with_alterations("sleeve +1000000") == "accepted"
   expect with_alterations("shell sleeve +1000000")
     == "orders 2: the alterations leave a sleeve gap of 1000002, and the allowance is 1 to 3"
 }
@@ -400,7 +397,6 @@ test "every length has to be above 0, in the chart, the readings and both altere
   expect with_chart("M,shell,6,64\nM,liner,0,62") == "chart 3: chest has to be more than 0"
   expect with_pieces(["1,shell,PBI,,110,{each(0, -64)}"])
     == "inspection 2: sleeve has to be more than 0"
-  expect with_alterations("sleeve -61.9999") == "accepted"
   expect with_alterations("shell sleeve -61; liner sleeve -62")
     == "orders 2: the alteration leaves no liner sleeve"
 
@@ -410,4 +406,17 @@ test "every length has to be above 0, in the chart, the readings and both altere
     allowances: "{allowances_header}chest,1,1,5,7\nsleeve,1,1,-3,-1",
     chart: "{chart_header}M,shell,110,62\nM,liner,104,64",
   }) == "orders 2: the alteration leaves no sleeve"
+}
+
+test "an order has to keep its allowance above 0 and up to a million, in both layers" {
+  limits = "and a reading has to be more than 0 and at most a million"
+  expect with_alterations(each("sleeve -61.4999", "sleeve +999935")) == "accepted"
+  for (alteration, range) in [
+    ("sleeve -61.5", "the liner's sleeve could be 0 to 1.5"),
+    ("sleeve -61.9999", "the liner's sleeve could be -0.4999 to 1.0001"),
+    ("sleeve +999935.0001", "the shell's sleeve could be 999998.5001 to 1000000.0001"),
+    ("sleeve +1000000", "the shell's sleeve could be 1000063.5 to 1000065"),
+  ] {
+    expect with_alterations(alteration) == "orders 2: {range}, {limits}"
+  }
 }

@@ -378,9 +378,11 @@ pub fn Shop.is_within(self, order: Int, is_shell: Bool, at: Int, reading: Int) -
 
 // The shortest and the longest reading that the order allows, in any layer and measurement.
 pub fn Shop.extremes(self, order: Int) -> (Int, Int) {
-  lengths = @measurements().flat_map(at => {
-    @lengths(order, true, none, at, false) + @lengths(order, false, none, at, false)
-  }).sorted()
+  lengths = @measurements()
+    .flat_map(at => {
+      @lengths(order, true, none, at, false) + @lengths(order, false, none, at, false)
+    })
+    .sorted()
   (lengths[0], lengths[lengths.size - 1])
 }
 

@@ -117,6 +117,7 @@ pub fn ticket(plan: Plan, at: Size, layer: Layer) -> Ticket {
   claim result.order == at and result.layer == layer
   claim is_right(plan, result)
   claim has_the_ranges(plan, result)
+  claim every window in result.windows { window.has_only_readings() }
 
   batch = plan.batch
   order = batch.orders[at]
