@@ -1,12 +1,7 @@
 # Notes
 
 ## Open questions
-- Should an order be refused when its alterations take the gap between its own layers out of the
-  allowance? It is, as a chart size with those lengths would be, and so the run stops at that order's
-  line. Pieces sewn just as ordered wouldn't fit, and a remake could be left with no range that keeps
-  rule 5. It's refused even if two pieces could fit by using up their `under` and `over`. In the example's
-  files, `liner sleeve -0.75` makes a gap of 1.5 where `max_gap` is 1.25, so a wristlet needs a wider
-  allowance for the whole batch. Should the allowed gap move with such an alteration instead?
+None.
 
 ## Rules that must always hold
 1. A coat is cleared only when its shell and its liner both meet the order, and fit each other within the allowances.
@@ -44,7 +39,7 @@
 - A header may have both `note` and `Note`, and each of those columns is a note.
 - In the rework file, an unknown layer or measurement, a repeated pair, and a blank or negative amount are mistakes too. A file with only its header is accepted, and lets nothing change.
 - A batch is refused if more than 32,767 failing orders compete for the same pieces. Alike orders with no pieces of their own only count up to the number of pieces that meet them.
-- A chart size whose own shell and liner don't fit within the allowances is refused, even if no order uses it. So is an order whose layers don't fit once all of its alterations are made.
+- A chart size whose own shell and liner don't fit within the allowances is refused, even if no order uses it. So is an order whose layers don't fit once all of its alterations are made, even if two pieces could fit by using up their `under` and `over`.
 - A label may be on several pieces of one layer. If several pairs pass, the coat is the one nearest the order, or the first listed on a tie, even if that costs a remake. The other pieces are free for other orders.
 - An order with no inspected piece is listed as needing both layers made.
 - Two labels look switched when each piece goes to the order on the other's label, even if the switch isn't plain.

@@ -119,3 +119,7 @@ chart, allowances and rework in example/.
    run keeps L1, and only shortens S1's sleeve. In 38 of 6,000 drawn batches of up to 4 orders, doing just
    the relabelings and running again saved a remake or completed another coat. This is the rule behind gap 4
    of the last review, but here the report itself asks for the label.
+
+## Since those reviews
+The first review's bug is fixed, and so are its gaps 2 and 6, the ditto marks of its gap 3, and the second
+review's gap 1. The owner has decided that the other gaps stay as they are.
