@@ -1,23 +1,23 @@
 import ./exports
 import ./model { Shop }
-import ./samples { allowances_header, batch_of, chart_header, files_of, rework_header }
+import ./samples { Maker, batch_of, metric }
 
 fn refusal(files: Files) -> Text {
   _ = read_batch(files) catch e { return "{e.source.name} {e.line}: {e.message}" }
   "accepted"
 }
 
-fn with_allowances(lines: Str) -> Text {
-  refusal(Files { ..files_of([], []), allowances: "{allowances_header}{lines}" })
+fn allowances_refusal(rows: [Text]) -> Text {
+  refusal(Maker { ..metric, allowances: rows }.files([], []))
 }
 
-fn with_chart(lines: Str) -> Text {
-  refusal(Files { ..files_of([], []), chart: "{chart_header}{lines}" })
-}
+fn chart_refusal(rows: [Text]) -> Text { refusal(Maker { ..metric, chart: rows }.files([], [])) }
 
-fn with_alterations(cell: Str) -> Text { refusal(files_of(["A,M,PBI,quilt,{cell}"], [])) }
+fn alterations_refusal(cell: Str) -> Text { refusal(metric.files(["A,M,PBI,quilt,{cell}"], [])) }
 
-fn with_pieces(lines: [Str]) -> Text { refusal(files_of([], lines)) }
+fn pieces_refusal(rows: [Str]) -> Text { refusal(metric.files([], rows)) }
+
+fn rework_refusal(rows: [Text]) -> Text { refusal(metric.files([], [], rework: rows)) }
 
 test "the intended lengths are the chart's plus the alterations, in both layers" {
   cuts = batch_of(["A,l,PBI,quilt,Sleeve  +2.5; chest -1;"], []).orders[0].cuts
@@ -31,7 +31,9 @@ fn intended_in(files: Files) -> List<Text> {
     .map(cut => "{show(cut.intended(:shell))}/{show(cut.intended(:liner))}")
 }
 
-fn intended_with(cell: Str) -> List<Text> { intended_in(files_of(["A,M,PBI,quilt,{cell}"], [])) }
+fn intended_with(cell: Str) -> List<Text> {
+  intended_in(metric.files(["A,M,PBI,quilt,{cell}"], []))
+}
 
 test "an alteration that begins with a layer changes only that layer" {
   expect intended_with(each("liner sleeve -0.75", "LINER   Sleeve  -0.75"))
@@ -41,6 +43,11 @@ test "an alteration that begins with a layer changes only that layer" {
 }
 
 test "words that are all a measurement's name mean that measurement, in both layers" {
+  maker = Maker {
+    allowances: ["cuff,1,1,0,2", "liner cuff,1,1,0,2", "shell,1,1,0,2"],
+    chart: ["M,shell,10,12,20", "M,liner,9,11,19"],
+  }
+
   space = each(exports.spaces) + each("", " ")
   for (cell, expected) in [
     ("liner cuff +1", "10/9 13/12 20/19"),
@@ -50,12 +57,8 @@ test "words that are all a measurement's name mean that measurement, in both lay
     ("shell +1", "10/9 12/11 21/20"),
     ("liner shell +1", "10/9 12/11 20/20"),
   ] {
-    expect intended_in(Files {
-      allowances: "{allowances_header}cuff,1,1,0,2\nliner cuff,1,1,0,2\nshell,1,1,0,2",
-      chart: "size,layer,cuff,liner cuff,shell\nM,shell,10,12,20\nM,liner,9,11,19",
-      orders: files_of(["A,M,PBI,quilt,{cell.replace(" ", space)}"], []).orders,
-      inspection: "piece,layer,fabric,label,cuff,liner cuff,shell",
-    }).join(" ") == expected
+    expect intended_in(maker.files(["A,M,PBI,quilt,{cell.replace(" ", space)}"], [])).join(" ")
+      == expected
   }
 }
 
@@ -71,17 +74,17 @@ test "labels and fabrics are matched whatever their case" {
 
 test "names that differ only in spacing are repeats, and a mistake shows a name as it's typed" {
   name = "a{each(exports.spaces)}{each(exports.spaces)}b"
-  expect with_allowances("a b,1,1,5,7\n{name},1,1,5,7")
+  expect allowances_refusal(["a b,1,1,5,7", "{name},1,1,5,7"])
     == "allowances 3: measurement {name} is listed twice"
-  expect with_chart("a b,shell,110,64\n{name},shell,110,64")
+  expect chart_refusal(["a b,shell,110,64", "{name},shell,110,64"])
     == "chart 3: size {name} has a second shell"
-  expect refusal(files_of(["a b,M,PBI,quilt,", "{name},M,PBI,quilt,"], []))
+  expect refusal(metric.files(["a b,M,PBI,quilt,", "{name},M,PBI,quilt,"], []))
     == "orders 3: order {name} is listed twice"
-  expect with_pieces(["a b,shell,PBI,,110,64", "{name},shell,PBI,,110,64"])
+  expect pieces_refusal(["a b,shell,PBI,,110,64", "{name},shell,PBI,,110,64"])
     == "inspection 3: piece {name} is listed twice"
-  expect with_alterations("{name} +1") == "orders 2: there's no measurement \"{name}\" to alter"
+  expect alterations_refusal("{name} +1") == "orders 2: there's no measurement \"{name}\" to alter"
 
-  files = Files { ..files_of([], []), allowances: "{allowances_header}a b,1,1,5,7" }
+  files = Maker { ..metric, allowances: ["a b,1,1,5,7"] }.files([], [])
   expect refusal(Files { ..files, chart: "size,layer,a b,{name}" })
     == "chart 1: the column \"a b\" is there twice"
   expect refusal(Files { ..files, chart: "size,layer,a b,{name}c" })
@@ -89,86 +92,85 @@ test "names that differ only in spacing are repeats, and a mistake shows a name 
 }
 
 test "allowances have to make sense" {
-  expect with_allowances("") == "allowances 1: there are no measurements"
-  expect with_allowances(each("chest,-1,1,5,7", "chest,1,-1,5,7"))
+  expect allowances_refusal([]) == "allowances 1: there are no measurements"
+  expect allowances_refusal([each("chest,-1,1,5,7", "chest,1,-1,5,7")])
     == "allowances 2: under and over can't be negative"
-  expect with_allowances("chest,1,1,7,5") == "allowances 2: min_gap is more than max_gap"
-  expect with_allowances("chest,1,1,5,7\nChest,1,1,5,7")
+  expect allowances_refusal(["chest,1,1,7,5"]) == "allowances 2: min_gap is more than max_gap"
+  expect allowances_refusal(["chest,1,1,5,7", "Chest,1,1,5,7"])
     == "allowances 3: measurement Chest is listed twice"
-  expect with_allowances("{each("Size", "label", "note")},1,1,5,7")
+  expect allowances_refusal(["{each("Size", "label", "note")},1,1,5,7"])
     .starts_with("allowances 2: a measurement can't be called")
 }
 
 test "each size has one shell and one liner, which fit each other" {
-  expect with_chart("M,shell,110,64") == "chart 2: size M has no liner"
-  expect with_chart("M,liner,104,62") == "chart 2: size M has no shell"
-  expect with_chart("M,shell,110,64\nm,shell,110,64") == "chart 3: size m has a second shell"
-  expect with_chart("M,shell,110,64\nM,liner,106,62")
+  expect chart_refusal(["M,shell,110,64"]) == "chart 2: size M has no liner"
+  expect chart_refusal(["M,liner,104,62"]) == "chart 2: size M has no shell"
+  expect chart_refusal(["M,shell,110,64", "m,shell,110,64"]) == "chart 3: size m has a second shell"
+  expect chart_refusal(["M,shell,110,64", "M,liner,106,62"])
     == "chart 3: size M has a chest gap of 4, and the allowance is 5 to 7"
 }
 
 test "an order needs its own name, a known size and its fabrics" {
-  expect refusal(files_of(["A,M,PBI,quilt,", "a,L,PBI,quilt,"], []))
+  expect refusal(metric.files(["A,M,PBI,quilt,", "a,L,PBI,quilt,"], []))
     == "orders 3: order a is listed twice"
-  expect refusal(files_of(["A,XL,PBI,quilt,"], [])) == "orders 2: size XL isn't in the chart"
-  expect refusal(files_of(["A,M,,quilt,"], [])) == "orders 2: shell_fabric is blank"
+  expect refusal(metric.files(["A,XL,PBI,quilt,"], [])) == "orders 2: size XL isn't in the chart"
+  expect refusal(metric.files(["A,M,,quilt,"], [])) == "orders 2: shell_fabric is blank"
 }
 
 test "an unclear alteration is refused" {
   unclear = each("sleeve 34", "sleeve", "+2", "sleeve + 2")
-  expect with_alterations(unclear)
+  expect alterations_refusal(unclear)
     == "orders 2: write an alteration as in \"sleeve +1.5\", and not \"{unclear}\""
-  expect with_alterations("cuff +1") == "orders 2: there's no measurement \"cuff\" to alter"
-  expect with_alterations("sleeve +1; sleeve +1") == "orders 2: sleeve is altered twice"
-  expect with_alterations("sleeve +1; chest +1; Sleeve -1") == "orders 2: Sleeve is altered twice"
-  expect with_alterations("sleeve -62") == "orders 2: the alteration leaves no sleeve"
+  expect alterations_refusal("cuff +1") == "orders 2: there's no measurement \"cuff\" to alter"
+  expect alterations_refusal("sleeve +1; sleeve +1") == "orders 2: sleeve is altered twice"
+  expect alterations_refusal("sleeve +1; chest +1; Sleeve -1")
+    == "orders 2: Sleeve is altered twice"
+  expect alterations_refusal("sleeve -62") == "orders 2: the alteration leaves no sleeve"
 }
 
 test "a layer needs a space and a measurement after it" {
   name =
     each("liner", "liner cuff", "linersleeve", "hood sleeve", "sleeve liner", "shell liner sleeve")
-  expect with_alterations("{name} +1") == "orders 2: there's no measurement \"{name}\" to alter"
+  expect alterations_refusal("{name} +1") == "orders 2: there's no measurement \"{name}\" to alter"
 }
 
 test "no layer's measurement is altered twice, even by 0" {
   names: List<Str> = ["sleeve", "shell sleeve", "Liner sleeve"]
   (first, second) = (each(names), each(names))
   are_apart = first != second and first != "sleeve" and second != "sleeve"
-  expect with_alterations("{first} +{each(0, 1)}; liner chest +1; {second} +0.5")
+  expect alterations_refusal("{first} +{each(0, 1)}; liner chest +1; {second} +0.5")
     == if are_apart { "accepted" } else { "orders 2: {second} is altered twice" }
 }
 
 test "an order's layers have to fit each other, once all of its alterations are made" {
-  expect with_alterations(
+  expect alterations_refusal(
     each("shell sleeve +1", "liner sleeve +1", "shell sleeve +9; liner sleeve +8")
   ) == "accepted"
-  expect with_alterations(each("shell sleeve +1.0001", "chest +2; liner sleeve -1.0001"))
+  expect alterations_refusal(each("shell sleeve +1.0001", "chest +2; liner sleeve -1.0001"))
     == "orders 2: the alterations leave a sleeve gap of 3.0001, and the allowance is 1 to 3"
-  expect with_alterations("shell chest -0.5; liner chest +0.5001")
+  expect alterations_refusal("shell chest -0.5; liner chest +0.5001")
     == "orders 2: the alterations leave a chest gap of 4.9999, and the allowance is 5 to 7"
-  expect with_alterations("shell sleeve +1000000")
+  expect alterations_refusal("shell sleeve +1000000")
     == "orders 2: the alterations leave a sleeve gap of 1000002, and the allowance is 1 to 3"
 }
 
 test "a piece needs its own name, a layer and every reading" {
-  expect with_pieces(["1,shell,PBI,,110,64", "1,liner,quilt,,104,62"])
+  expect pieces_refusal(["1,shell,PBI,,110,64", "1,liner,quilt,,104,62"])
     == "inspection 3: piece 1 is listed twice"
-  expect with_pieces(["1,hood,PBI,,110,64"])
+  expect pieces_refusal(["1,hood,PBI,,110,64"])
     == "inspection 2: layer is \"hood\", and not shell or liner"
-  expect with_pieces(["1,shell,PBI,,110,"]) == "inspection 2: sleeve is blank"
-}
-
-fn with_rework(lines: Str) -> Text {
-  refusal(Files { ..files_of([], []), rework: "{rework_header}{lines}" })
+  expect pieces_refusal(["1,shell,PBI,,110,"]) == "inspection 2: sleeve is blank"
 }
 
 test "a rework row needs a layer and a measurement of its own, and amounts of 0 or more" {
-  expect with_rework(each("", "shell,sleeve,0,0\nliner,sleeve,2,0\nliner,chest,0,1")) == "accepted"
-  expect with_rework("hood,sleeve,1,1") == "rework 2: layer is \"hood\", and not shell or liner"
-  expect with_rework("shell,cuff,1,1") == "rework 2: there's no measurement \"cuff\" to rework"
-  expect with_rework("shell,sleeve,0,0\nShell, Sleeve,1,0")
+  expect rework_refusal([]) == "accepted"
+  expect rework_refusal(["shell,sleeve,0,0", "liner,sleeve,2,0", "liner,chest,0,1"]) == "accepted"
+  expect rework_refusal(["hood,sleeve,1,1"])
+    == "rework 2: layer is \"hood\", and not shell or liner"
+  expect rework_refusal(["shell,cuff,1,1"]) == "rework 2: there's no measurement \"cuff\" to rework"
+  expect rework_refusal(["shell,sleeve,0,0", "Shell, Sleeve,1,0"])
     == "rework 3: shell Sleeve is listed twice"
-  expect with_rework(each("shell,sleeve,-0.0001,1", "shell,sleeve,1,-1"))
+  expect rework_refusal([each("shell,sleeve,-0.0001,1", "shell,sleeve,1,-1")])
     == "rework 2: shorten and lengthen can't be negative"
 }
 
@@ -322,12 +324,9 @@ test "a comma for any semicolon or decimal point is refused, in a row that leave
 }
 
 // Gives every row of one file these cells, under these headings.
-fn with_notes(source: sheet.Source, headings: Str, notes: Str) -> Text {
-  var files = Files {
-    ..files_of(["A,M,PBI,quilt,"], ["S,shell,PBI,A,110,64"]),
-    rework: "{rework_header}shell,sleeve,1,1",
-  }
-
+fn notes_refusal(source: sheet.Source, headings: Str, notes: Str) -> Text {
+  var files =
+    metric.files(["A,M,PBI,quilt,"], ["S,shell,PBI,A,110,64"], rework: ["shell,sleeve,1,1"])
   lines = text_of(edit files, source).lines().map(line => "{line}")
   text_of(edit files, source) =
     "{headings},{lines[0]}\n" + lines[1..].map(line => "{notes},{line}").join("\n")
@@ -348,7 +347,7 @@ test "in any file, no part of a note is only a number" {
   source = each(sheet.Source.all)
   number = each("", "+", "-") + each("9", "007", "0.5", ".5", "5.", "0.03125", "9".repeat(30))
   for (headings, notes) in notes_with(number) {
-    expect with_notes(source, headings, notes)
+    expect notes_refusal(source, headings, notes)
       .starts_with("{source.name} 2: the note has \"{number}\", which is only a number")
   }
 }
@@ -358,9 +357,9 @@ test "in the orders, no part of a note is an alteration, even one with too fine 
   words = each("", "shell ", "LINER ") + each("sleeve", "Chest")
   part = "{words} {each("+1", "-.5", "+0", "+1e0", "+0.03125", "-2000000")}".replace(" ", space)
   for (headings, notes) in notes_with(part) {
-    expect with_notes(:orders, headings, notes)
+    expect notes_refusal(:orders, headings, notes)
       .starts_with("orders 2: the note has \"{part}\", which is an alteration")
-    expect with_notes(:inspection, headings, notes) == "accepted"
+    expect notes_refusal(:inspection, headings, notes) == "accepted"
   }
 }
 
@@ -388,35 +387,37 @@ test "any other note is accepted" {
   )
   source = each(sheet.Source.all)
   for (headings, notes) in notes_with(part) {
-    expect with_notes(source, headings, notes) == "accepted"
+    expect notes_refusal(source, headings, notes) == "accepted"
   }
 }
 
 test "every length has to be above 0, in the chart, the readings and both altered layers" {
-  expect with_chart("M,shell,0,64\nM,liner,-6,62") == "chart 2: chest has to be more than 0"
-  expect with_chart("M,shell,6,64\nM,liner,0,62") == "chart 3: chest has to be more than 0"
-  expect with_pieces(["1,shell,PBI,,110,{each(0, -64)}"])
+  expect chart_refusal(["M,shell,0,64", "M,liner,-6,62"]) == "chart 2: chest has to be more than 0"
+  expect chart_refusal(["M,shell,6,64", "M,liner,0,62"]) == "chart 3: chest has to be more than 0"
+  expect pieces_refusal(["1,shell,PBI,,110,{each(0, -64)}"])
     == "inspection 2: sleeve has to be more than 0"
-  expect with_alterations("shell sleeve -61; liner sleeve -62")
+  expect alterations_refusal("shell sleeve -61; liner sleeve -62")
     == "orders 2: the alteration leaves no liner sleeve"
 
   // Here it's the shell that's the shorter layer.
-  expect refusal(Files {
-    ..files_of(["A,M,PBI,quilt,sleeve -62"], []),
-    allowances: "{allowances_header}chest,1,1,5,7\nsleeve,1,1,-3,-1",
-    chart: "{chart_header}M,shell,110,62\nM,liner,104,64",
-  }) == "orders 2: the alteration leaves no sleeve"
+  maker = Maker {
+    allowances: ["chest,1,1,5,7", "sleeve,1,1,-3,-1"],
+    chart: ["M,shell,110,62", "M,liner,104,64"],
+  }
+
+  expect refusal(maker.files(["A,M,PBI,quilt,sleeve -62"], []))
+    == "orders 2: the alteration leaves no sleeve"
 }
 
 test "an order has to keep its allowance above 0 and up to a million, in both layers" {
   limits = "and a reading has to be more than 0 and at most a million"
-  expect with_alterations(each("sleeve -61.4999", "sleeve +999935")) == "accepted"
+  expect alterations_refusal(each("sleeve -61.4999", "sleeve +999935")) == "accepted"
   for (alteration, range) in [
     ("sleeve -61.5", "the liner's sleeve could be 0 to 1.5"),
     ("sleeve -61.9999", "the liner's sleeve could be -0.4999 to 1.0001"),
     ("sleeve +999935.0001", "the shell's sleeve could be 999998.5001 to 1000000.0001"),
     ("sleeve +1000000", "the shell's sleeve could be 1000063.5 to 1000065"),
   ] {
-    expect with_alterations(alteration) == "orders 2: {range}, {limits}"
+    expect alterations_refusal(alteration) == "orders 2: {range}, {limits}"
   }
 }

@@ -1,6 +1,6 @@
 // These run the real main on a simulated machine.
 import server/scenarios { CommandResult, run_command, write_file }
-import ./samples { files_of }
+import ./samples { Maker, chest_and_sleeve, inches, metric }
 
 const arguments = "orders.csv inspection.csv --chart chart.csv --allowances allowances.csv"
 const rework_arguments = "{arguments} --rework rework.csv"
@@ -28,7 +28,7 @@ test "a batch that passes exits with 0" with scenarios {
       A      M     S1     L1
 
     """
-  with_files(files_of(one_order, its_pieces), () => {
+  with_files(metric.files(one_order, its_pieces), () => {
     expect run_command(arguments) == CommandResult { stdout }
   })
 }
@@ -39,20 +39,22 @@ test "a remake, a relabeling or a piece left over exits with 1" with scenarios {
     [its_pieces[0], "L1,liner,quilt,,104,65"],
     [its_pieces[0], its_pieces[1], "L2,liner,quilt,,104,65"],
   )
-  with_files(files_of(one_order, pieces), () => { expect run_command(arguments).exit_code == 1 })
+  with_files(metric.files(one_order, pieces), () => {
+    expect run_command(arguments).exit_code == 1
+  })
 }
 
 test "a mistake is reported by file and line, and nothing is cleared" with scenarios {
-  good = files_of(one_order, its_pieces)
+  good = metric.files(one_order, its_pieces)
   (files, message) = each(
     (Files { ..good, allowances: "" }, "allowances.csv, line 1: there's no column \"measurement\""),
     (
       Files { ..good, chart: "size,layer,chest" },
       "chart.csv, line 1: there's no column \"sleeve\"",
     ),
-    (files_of(["A,XL,PBI,quilt,"], []), "orders.csv, line 2: size XL isn't in the chart"),
+    (metric.files(["A,XL,PBI,quilt,"], []), "orders.csv, line 2: size XL isn't in the chart"),
     (
-      files_of(one_order, [its_pieces[0], "L1,liner,quilt,A,,65"]),
+      metric.files(one_order, [its_pieces[0], "L1,liner,quilt,A,,65"]),
       "inspection.csv, line 3: chest is blank",
     ),
   )
@@ -62,7 +64,7 @@ test "a mistake is reported by file and line, and nothing is cleared" with scena
 }
 
 test "a missing file or option exits with 2" with scenarios {
-  with_files(files_of([], []), () => {
+  with_files(metric.files([], []), () => {
     expect run_command(arguments.replace("chart.csv", "x"))
       == CommandResult { exit_code: 2, stderr: "coats: x: no such file or folder\n" }
     expect run_command(rework_arguments)
@@ -103,19 +105,6 @@ test "a byte that isn't UTF-8 is reported by its file and line, wherever it is" 
   })
 }
 
-const example_allowances: [u8] = embed "../example/allowances.csv"
-const example_chart: [u8] = embed "../example/chart.csv"
-
-// Each order and each piece is a line of its file. The chart and the allowances are the example's.
-fn inch_files_of(orders: [Str], pieces: [Str]) -> Files {
-  Files {
-    allowances: example_allowances.utf8_lossy(),
-    chart: example_chart.utf8_lossy(),
-    orders: files_of(orders, []).orders,
-    inspection: "piece,layer,fabric,label,chest,sleeve,back length\n{pieces.join("\n")}",
-  }
-}
-
 fn expect_work(files: Files, stdout: Str) {
   command = if files.rework is none { arguments } else { rework_arguments }
   with_files(files, () => {
@@ -124,7 +113,7 @@ fn expect_work(files: Files, stdout: Str) {
 }
 
 test "a switched piece of another size isn't blamed for an omitted alteration" with scenarios {
-  files = inch_files_of(
+  files = inches.files(
     ["A,42,PBI,Glide,", "B,46,PBI,Glide,back length +3"],
     [
       "SA,shell,PBI,B,50,34,32", "LA,liner,Glide,A,48,33.25,30", "SB,shell,PBI,A,54,35,35",
@@ -156,7 +145,7 @@ test "a switched piece of another size isn't blamed for an omitted alteration" w
 
 test "a switched piece isn't blamed, even if an omitted alteration would explain it"
     with scenarios {
-  files = inch_files_of(
+  files = inches.files(
     ["A,42,PBI,Glide,", "B,42,PBI,Glide,sleeve +2"],
     [
       "SA,shell,PBI,B,50,34,32", "LA,liner,Glide,A,48,33.25,30", "SB,shell,PBI,A,50,36,32",
@@ -183,7 +172,7 @@ test "a switched piece isn't blamed, even if an omitted alteration would explain
 }
 
 test "an omitted alteration is only blamed where it explains every fault" with scenarios {
-  files = inch_files_of(
+  files = inches.files(
     [
       "A,42,PBI,Glide,sleeve +2; back length -2",
       "B,46,PBI,Glide,sleeve +2",
@@ -230,7 +219,7 @@ test "an omitted alteration is only blamed where it explains every fault" with s
 
 test "a plain switch of shells is made, though a third order's shell would do as well"
     with scenarios {
-  files = inch_files_of(
+  files = inches.files(
     ["A,42,PBI,Glide,", "B,46,PBI,Glide,", "C,42,PBI,Glide,sleeve +2"],
     [
       "SA,shell,PBI,B,50,34,32", "LA,liner,Glide,A,48,33.25,30", "SB,shell,PBI,A,54,35,32",
@@ -269,7 +258,7 @@ test "a plain switch of shells is made, though a third order's shell would do as
 }
 
 test "a plain switch of liners is made, and the third liner goes where it's needed" with scenarios {
-  files = inch_files_of(
+  files = inches.files(
     ["A,42,PBI,Glide,", "B,46,PBI,Glide,", "C,42,PBI,Glide,sleeve +2", "D,42,Nomex,Glide,"],
     [
       "SA,shell,PBI,A,50,34,32", "LA,liner,Glide,B,48,33.25,30", "SB,shell,PBI,B,54,35,32",
@@ -307,7 +296,7 @@ test "a plain switch of liners is made, and the third liner goes where it's need
 }
 
 test "a plain switch isn't made at the cost of a coat" with scenarios {
-  files = inch_files_of(
+  files = inches.files(
     [
       "A,42,PBI,Glide,",
       "B,46,PBI,Glide,",
@@ -365,7 +354,7 @@ fn both_remade(shell: Str, liner: Str) -> Text {
 
 test "two new layers share the room that their gap has" with scenarios {
   expect_work(
-    inch_files_of(["A,42,PBI,Glide,"], []),
+    inches.files(["A,42,PBI,Glide,"], []),
     both_remade(
       shell: "chest 49.75 to 50.25, sleeve 33.75 to 34.25, back length 31.5 to 32.5",
       liner: "chest 47.75 to 48.25, sleeve 33 to 33.5, back length 29.5 to 30.5",
@@ -373,18 +362,14 @@ test "two new layers share the room that their gap has" with scenarios {
   )
 }
 
-fn with_allowances(files: Files, rows: [Str]) -> Files {
-  Files { ..files, allowances: samples.allowances_header + rows.join("\n") }
-}
-
 test "room that one new layer can't use goes to the other" with scenarios {
-  files = with_allowances(inch_files_of(["A,42,PBI,Glide,"], []), [
-    "chest,0.125,1,1,2.5",
-    "sleeve,0.5,0,0.25,1.5",
-    "back length,0.25,0.75,1.25,4",
-  ])
+  maker = Maker {
+    ..inches,
+    allowances: ["chest,0.125,1,1,2.5", "sleeve,0.5,0,0.25,1.5", "back length,0.25,0.75,1.25,4"],
+  }
+
   expect_work(
-    files,
+    maker.files(["A,42,PBI,Glide,"], []),
     both_remade(
       shell: "chest 49.875 to 50.375, sleeve 33.5 to 34, back length 31.75 to 32.75",
       liner: "chest 47.875 to 48.875, sleeve 32.75 to 33.25, back length 29.75 to 30.5",
@@ -393,13 +378,13 @@ test "room that one new layer can't use goes to the other" with scenarios {
 }
 
 test "a gap with no room leaves each new layer one length" with scenarios {
-  files = with_allowances(inch_files_of(["A,42,PBI,Glide,back length -1"], []), [
-    "chest,0.5,0.5,1.5,2",
-    "sleeve,0.25,0.5,0.75,0.75",
-    "back length,0.5,0.5,2,2.25",
-  ])
+  maker = Maker {
+    ..inches,
+    allowances: ["chest,0.5,0.5,1.5,2", "sleeve,0.25,0.5,0.75,0.75", "back length,0.5,0.5,2,2.25"],
+  }
+
   expect_work(
-    files,
+    maker.files(["A,42,PBI,Glide,back length -1"], []),
     both_remade(
       shell: "chest 49.75 to 50, sleeve 34 to 34, back length 31 to 31.125",
       liner: "chest 48 to 48.25, sleeve 33.25 to 33.25, back length 28.875 to 29",
@@ -408,13 +393,17 @@ test "a gap with no room leaves each new layer one length" with scenarios {
 }
 
 test "each new layer's share is rounded down, last of all" with scenarios {
-  files = with_allowances(inch_files_of(["A,42,PBI,Glide,"], []), [
-    "chest,0.5,0.5,1.9375,2.0625",
-    "sleeve,0.0001,0.5,0.7499,0.7503",
-    "back length,0.5,0.5,1,3",
-  ])
+  maker = Maker {
+    ..inches,
+    allowances: [
+      "chest,0.5,0.5,1.9375,2.0625",
+      "sleeve,0.0001,0.5,0.7499,0.7503",
+      "back length,0.5,0.5,1,3",
+    ],
+  }
+
   expect_work(
-    files,
+    maker.files(["A,42,PBI,Glide,"], []),
     both_remade(
       shell: "chest 49.9688 to 50.0312, sleeve 34 to 34.0002, back length 31.5 to 32.5",
       liner: "chest 47.9688 to 48.0312, sleeve 33.2499 to 33.25, back length 29.5 to 30.5",
@@ -423,7 +412,7 @@ test "each new layer's share is rounded down, last of all" with scenarios {
 }
 
 test "a fault, and a remake beside a held piece, still give the whole allowance" with scenarios {
-  files = inch_files_of(
+  files = inches.files(
     ["A,42,PBI,Glide,sleeve +2", "B,46,PBI,Glide,"],
     ["SA,shell,PBI,A,50,34,32", "LA,liner,Glide,A,48,33.25,30", "SB,shell,PBI,B,54,35,32"],
   )
@@ -454,7 +443,7 @@ test "a fault, and a remake beside a held piece, still give the whole allowance"
 
 test "a coat that meets its order and fits is cleared, even outside a remake's ranges"
     with scenarios {
-  files = inch_files_of(
+  files = inches.files(
     ["A,42,PBI,Glide,", "B,42,PBI,Glide,", "C,42,PBI,Glide,"],
     [
       "SA,shell,PBI,A,50.25,34.25,32.5", "LA,liner,Glide,A,47.75,33,29.5",
@@ -476,46 +465,34 @@ test "a coat that meets its order and fits is cleared, even outside a remake's r
 }
 
 test "if only the search for switches ran out, no saving is suggested" with scenarios {
-  files = Files {
-    allowances: "{samples.allowances_header}chest,0.5,0.5,1.75,2.25\nsleeve,0.5,0.5,0.5,1\n",
-    chart: "{samples.chart_header}42,shell,50,34\n42,liner,48,33.25\n",
-    orders: """
-      order,size,shell_fabric,liner_fabric,alterations
-      O1,42,PBI,Glide,chest +1
-      O2,42,PBI,Glide,
-      O3,42,PBI,Glide,
-      O4,42,PBI,Glide,
-      O5,42,PBI,Glide,chest -0.5
-      O6,42,PBI,Glide,chest +0.5; sleeve -0.5
-      O7,42,PBI,Glide,
-      O8,42,PBI,Glide,chest +0.5
-      O9,42,PBI,Glide,chest +0.5
-      O10,42,PBI,Glide,
-      """,
-    inspection: """
-      piece,layer,fabric,label,chest,sleeve
-      S1,shell,PBI,O1,50.5,34
-      S2,shell,PBI,O2,50.5,34
-      S3,shell,PBI,O3,50.25,34.5
-      S4,shell,PBI,O8,50.5,33.75
-      S5,shell,PBI,O6,49.75,34.25
-      S6,shell,PBI,O5,51,33.25
-      S7,shell,PBI,O7,50,33.75
-      S8,shell,PBI,O4,50.25,34.5
-      S9,shell,PBI,O10,50.5,34
-      S10,shell,PBI,O9,50,34.25
-      L1,liner,Glide,O1,48.75,33
-      L2,liner,Glide,O2,48,33
-      L3,liner,Glide,O5,47.5,33.5
-      L4,liner,Glide,O3,48.25,33.5
-      L5,liner,Glide,O7,47,33.5
-      L6,liner,Glide,O6,48,32.5
-      L7,liner,Glide,O10,47.75,33.5
-      L8,liner,Glide,O9,48.75,33.25
-      L9,liner,Glide,O8,48.25,33.5
-      L10,liner,Glide,O4,48,33.25
-      """,
+  tight = Maker {
+    ..chest_and_sleeve,
+    allowances: ["chest,0.5,0.5,1.75,2.25", "sleeve,0.5,0.5,0.5,1"],
   }
+
+  files = tight.files(
+    [
+      "O1,42,PBI,Glide,chest +1",
+      "O2,42,PBI,Glide,",
+      "O3,42,PBI,Glide,",
+      "O4,42,PBI,Glide,",
+      "O5,42,PBI,Glide,chest -0.5",
+      "O6,42,PBI,Glide,chest +0.5; sleeve -0.5",
+      "O7,42,PBI,Glide,",
+      "O8,42,PBI,Glide,chest +0.5",
+      "O9,42,PBI,Glide,chest +0.5",
+      "O10,42,PBI,Glide,",
+    ],
+    [
+      "S1,shell,PBI,O1,50.5,34", "S2,shell,PBI,O2,50.5,34", "S3,shell,PBI,O3,50.25,34.5",
+      "S4,shell,PBI,O8,50.5,33.75", "S5,shell,PBI,O6,49.75,34.25", "S6,shell,PBI,O5,51,33.25",
+      "S7,shell,PBI,O7,50,33.75", "S8,shell,PBI,O4,50.25,34.5", "S9,shell,PBI,O10,50.5,34",
+      "S10,shell,PBI,O9,50,34.25", "L1,liner,Glide,O1,48.75,33", "L2,liner,Glide,O2,48,33",
+      "L3,liner,Glide,O5,47.5,33.5", "L4,liner,Glide,O3,48.25,33.5", "L5,liner,Glide,O7,47,33.5",
+      "L6,liner,Glide,O6,48,32.5", "L7,liner,Glide,O10,47.75,33.5", "L8,liner,Glide,O9,48.75,33.25",
+      "L9,liner,Glide,O8,48.25,33.5", "L10,liner,Glide,O4,48,33.25",
+    ],
+  )
 
   with_files(files, () => {
     run = run_command(arguments)
@@ -526,7 +503,7 @@ test "if only the search for switches ran out, no saving is suggested" with scen
 }
 
 test "of two pairs that pass, the coat is the nearer, even if that costs a remake" with scenarios {
-  files = inch_files_of(
+  files = inches.files(
     ["A,42,PBI,Glide,", "B,42,PBI,Glide,chest +0.5"],
     [
       "S1,shell,PBI,A,49.75,34,32", "S2,shell,PBI,A,50.125,34,32", "LA,liner,Glide,A,48,33.25,30",
@@ -553,22 +530,11 @@ test "of two pairs that pass, the coat is the nearer, even if that costs a remak
     """)
 }
 
-// Each order, piece and limit is a line of its file. Only the chest and the sleeve are measured.
-fn rework_files_of(orders: [Str], pieces: [Str], limits: [Str]) -> Files {
-  Files {
-    ..files_of(orders, pieces),
-    allowances: "{samples.allowances_header}chest,0.5,0.5,1.5,2.5\nsleeve,0.25,0.5,0.25,1.25\n",
-    chart: samples.chart_header
-      + "42,shell,50,34\n42,liner,48,33.25\n46,shell,54,35\n46,liner,52,34.25\n",
-    rework: samples.rework_header + limits.join("\n"),
-  }
-}
-
 test "a mistake in the rework file is reported by its line, and nothing is cleared" with scenarios {
-  files = rework_files_of(
+  files = chest_and_sleeve.files(
     ["A,42,PBI,Glide,"],
     ["S1,shell,PBI,A,50.5,34.5", "L1,liner,Glide,A,48,33.25"],
-    ["shell,sleeve,2,0", "liner,sleeve,2,0", "Shell,Sleeve,1,0.5"],
+    rework: ["shell,sleeve,2,0", "liner,sleeve,2,0", "Shell,Sleeve,1,0.5"],
   )
   stderr = "coats: rework.csv, line 4: shell Sleeve is listed twice\n"
   with_files(files, () => {
@@ -577,7 +543,7 @@ test "a mistake in the rework file is reported by its line, and nothing is clear
 }
 
 test "a sleeve is shortened as far as its limit, and remade if that's not enough" with scenarios {
-  files = rework_files_of(
+  files = chest_and_sleeve.files(
     [
       "A,42,PBI,Glide,",
       "B,42,PBI,Glide,sleeve -1.5",
@@ -589,7 +555,7 @@ test "a sleeve is shortened as far as its limit, and remade if that's not enough
       "L2,liner,Glide,B,48,33.25", "S3,shell,PBI,C,54,32.5", "L3,liner,Glide,C,52,34.25",
       "S4,shell,Nomex,D,54,32.5", "L4,liner,Quilt,D,52,34.375",
     ],
-    ["liner,sleeve,2,0"],
+    rework: ["liner,sleeve,2,0"],
   )
   expect_work(files, """
     4 orders: 1 ready to ship, 0 ready after relabeling, 2 waiting for rework, 1 waiting for a remake
@@ -621,10 +587,10 @@ test "a sleeve is shortened as far as its limit, and remade if that's not enough
 
 test "a rework and a remake in one measurement share the gap's room, and wait for the remake"
     with scenarios {
-  files = rework_files_of(
+  files = chest_and_sleeve.files(
     ["A,42,PBI,Glide,sleeve -1.5", "B,46,PBI,Glide,"],
     ["S1,shell,PBI,A,50.25,34", "L1,liner,Glide,A,46,31.75", "L2,liner,Glide,B,52,36.2499"],
-    ["shell,sleeve,2,0", "liner,sleeve,2,0"],
+    rework: ["shell,sleeve,2,0", "liner,sleeve,2,0"],
   )
   expect_work(files, """
     2 orders: 0 ready to ship, 0 ready after relabeling, 0 waiting for rework, 2 waiting for a remake
@@ -654,10 +620,10 @@ test "a rework and a remake in one measurement share the gap's room, and wait fo
 }
 
 test "with nothing to rework, the first line still has four counts" with scenarios {
-  files = rework_files_of(
+  files = chest_and_sleeve.files(
     ["A,42,PBI,Glide,"],
     ["S1,shell,PBI,A,50.5,34.5", "L1,liner,Glide,A,48,33.25"],
-    ["shell,sleeve,2,0", "liner,sleeve,2,0"],
+    rework: ["shell,sleeve,2,0", "liner,sleeve,2,0"],
   )
   stdout = """
     1 order: 1 ready to ship, 0 ready after relabeling, 0 waiting for rework, 0 waiting for a remake
@@ -673,13 +639,13 @@ test "with nothing to rework, the first line still has four counts" with scenari
 }
 
 test "a gap is mended in the liner if that will do, or else in the shell alone" with scenarios {
-  files = rework_files_of(
+  files = chest_and_sleeve.files(
     ["A,42,PBI,Glide,", "B,42,Nomex,Quilt,", "C,46,PBI,Glide,"],
     [
       "S1,shell,PBI,A,50,33.75", "L1,liner,Glide,A,48,33.75", "S2,shell,Nomex,B,49.5,34",
       "L2,liner,Quilt,B,48.5,33.25", "S3,shell,PBI,C,53.5,34.75", "L3,liner,Glide,C,52.5,34.75",
     ],
-    ["shell,chest,0,0.75", "shell,sleeve,1,0.5", "liner,sleeve,1,0"],
+    rework: ["shell,chest,0,0.75", "shell,sleeve,1,0.5", "liner,sleeve,1,0"],
   )
   expect_work(files, """
     3 orders: 0 ready to ship, 0 ready after relabeling, 3 waiting for rework, 0 waiting for a remake
@@ -697,13 +663,13 @@ test "a gap is mended in the liner if that will do, or else in the shell alone" 
 }
 
 test "two layers reworked in one measurement share the gap's room" with scenarios {
-  files = rework_files_of(
+  files = chest_and_sleeve.files(
     ["A,42,PBI,Glide,sleeve -1.5", "B,42,Nomex,Quilt,sleeve -2.5"],
     [
       "L2,liner,Quilt,B,48,32.5", "S2,shell,Nomex,B,50,33.875", "S1,shell,PBI,A,50,34",
       "L1,liner,Glide,A,48,33.25",
     ],
-    ["shell,sleeve,2,0", "liner,sleeve,2,0"],
+    rework: ["shell,sleeve,2,0", "liner,sleeve,2,0"],
   )
   expect_work(files, """
     2 orders: 0 ready to ship, 0 ready after relabeling, 2 waiting for rework, 0 waiting for a remake
@@ -727,14 +693,14 @@ test "two layers reworked in one measurement share the gap's room" with scenario
 
 test "a switch comes before rework, and no piece is reworked in another fabric or without its label"
     with scenarios {
-  files = rework_files_of(
+  files = chest_and_sleeve.files(
     ["A,42,PBI,Glide,sleeve +1", "B,42,PBI,Glide,", "C,46,PBI,Glide,", "D,46,Nomex,Quilt,"],
     [
       "S1,shell,PBI,A,50,34", "L1,liner,Glide,A,48,34.25", "S2,shell,PBI,B,50,35",
       "L2,liner,Glide,B,48,33.25", "S3,shell,Armor,C,54,36", "L3,liner,Glide,C,52,34.25",
       "S4,shell,Nomex,,54,36", "L4,liner,Quilt,D,52,34.25",
     ],
-    ["shell,sleeve,2,1"],
+    rework: ["shell,sleeve,2,1"],
   )
   expect_work(files, """
     4 orders: 0 ready to ship, 2 ready after relabeling, 0 waiting for rework, 2 waiting for a remake
@@ -773,13 +739,13 @@ test "a switch comes before rework, and no piece is reworked in another fabric o
 }
 
 test "a spare piece goes where rework can't help" with scenarios {
-  files = rework_files_of(
+  files = chest_and_sleeve.files(
     ["A,42,PBI,Glide,", "B,42,Nomex,Glide,"],
     [
       "S1,shell,PBI,A,50,34", "L1,liner,Glide,A,48,34.5", "S2,shell,Nomex,B,50,35",
       "L2,liner,Glide,B,46,33.25", "L3,liner,Glide,,48,33.5",
     ],
-    ["shell,sleeve,2,0", "liner,sleeve,2,0"],
+    rework: ["shell,sleeve,2,0", "liner,sleeve,2,0"],
   )
   expect_work(files, """
     2 orders: 0 ready to ship, 0 ready after relabeling, 2 waiting for rework, 0 waiting for a remake
@@ -803,19 +769,14 @@ test "a spare piece goes where rework can't help" with scenarios {
     """)
 }
 
-// Each order and each piece is a line of its file. The gaps have room to alter just one layer.
-fn roomy_files_of(orders: [Str], pieces: [Str]) -> Files {
-  Files {
-    allowances: samples.allowances_header
-      + "sleeve,0.25,0.25,0.25,2\nback length,0.5,0.5,0.5,3.5\n",
-    chart: "size,layer,sleeve,back length\n42,shell,34,32\n42,liner,33,30\n",
-    orders: files_of(orders, []).orders,
-    inspection: "piece,layer,fabric,label,sleeve,back length\n{pieces.join("\n")}",
-  }
+// The gaps have room to alter just one layer.
+const roomy = Maker {
+  allowances: ["sleeve,0.25,0.25,0.25,2", "back length,0.5,0.5,0.5,3.5"],
+  chart: ["42,shell,34,32", "42,liner,33,30"],
 }
 
 test "coats with just one layer altered, or each by its own amount, ship" with scenarios {
-  files = roomy_files_of(
+  files = roomy.files(
     [
       "A,42,PBI,Glide,liner sleeve -0.75",
       "B,42,PBI,Glide,SHELL  Back Length +1; sleeve +1",
@@ -840,7 +801,7 @@ test "coats with just one layer altered, or each by its own amount, ship" with s
 }
 
 test "a liner is blamed for omitting the liner's alteration, and a shell isn't" with scenarios {
-  files = roomy_files_of(
+  files = roomy.files(
     ["A,42,PBI,Glide,liner sleeve -0.75", "B,42,Nomex,Quilt,liner sleeve -0.75"],
     [
       "S1,shell,PBI,A,34,32", "L1,liner,Glide,A,33,30", "S2,shell,Nomex,B,33.25,32",
@@ -870,7 +831,7 @@ test "a liner is blamed for omitting the liner's alteration, and a shell isn't" 
 }
 
 test "each layer is blamed for its own amount, and remade to its own length" with scenarios {
-  files = roomy_files_of(
+  files = roomy.files(
     ["A,42,PBI,Glide,shell sleeve +1.5; liner sleeve +0.75"],
     ["S1,shell,PBI,A,34,32", "L1,liner,Glide,A,33,30"],
   )
@@ -897,7 +858,7 @@ test "each layer is blamed for its own amount, and remade to its own length" wit
 }
 
 test "a relabeling goes by each layer's own intended lengths" with scenarios {
-  files = roomy_files_of(
+  files = roomy.files(
     ["A,42,PBI,Glide,shell back length +1.25", "B,42,PBI,Glide,liner sleeve -0.75"],
     [
       "S1,shell,PBI,A,34,33.25", "L1,liner,Glide,A,32.25,30", "S2,shell,PBI,B,34,32",
@@ -924,12 +885,12 @@ test "a relabeling goes by each layer's own intended lengths" with scenarios {
 }
 
 test "a rework goes by each layer's own intended lengths" with scenarios {
-  files = roomy_files_of(
+  files = roomy.files(
     ["A,42,PBI,Glide,liner sleeve -0.75; shell back length -1"],
     ["S1,shell,PBI,A,34.25,32", "L1,liner,Glide,A,33,30"],
+    rework: ["liner,sleeve,2,0", "shell,back length,1.25,0"],
   )
-  rework = "{samples.rework_header}liner,sleeve,2,0\nshell,back length,1.25,0\n"
-  expect_work(Files { ..files, rework }, """
+  expect_work(files, """
     1 order: 0 ready to ship, 0 ready after relabeling, 1 waiting for rework, 0 waiting for a remake
 
     REWORK
@@ -944,30 +905,18 @@ test "a rework goes by each layer's own intended lengths" with scenarios {
 }
 
 test "a measurement whose name begins with a layer reads as it did" with scenarios {
-  files = Files {
-    allowances: """
-      measurement,under,over,min_gap,max_gap
-      cuff,0.25,0.25,0,2
-      liner cuff,0.25,0.25,0,2
-      """,
-    chart: """
-      size,layer,cuff,liner cuff
-      42,shell,10,12
-      42,liner,9,11
-      """,
-    orders: """
-      order,size,shell_fabric,liner_fabric,alterations
-      A,42,PBI,Glide,liner cuff +1
-      B,42,PBI,Glide,shell liner cuff +0.75
-      """,
-    inspection: """
-      piece,layer,fabric,label,cuff,liner cuff
-      S1,shell,PBI,A,10,13
-      L1,liner,Glide,A,9,12
-      S2,shell,PBI,B,10,12.75
-      L2,liner,Glide,B,9,11
-      """,
+  maker = Maker {
+    allowances: ["cuff,0.25,0.25,0,2", "liner cuff,0.25,0.25,0,2"],
+    chart: ["42,shell,10,12", "42,liner,9,11"],
   }
+
+  files = maker.files(
+    ["A,42,PBI,Glide,liner cuff +1", "B,42,PBI,Glide,shell liner cuff +0.75"],
+    [
+      "S1,shell,PBI,A,10,13", "L1,liner,Glide,A,9,12", "S2,shell,PBI,B,10,12.75",
+      "L2,liner,Glide,B,9,11",
+    ],
+  )
 
   stdout = """
     2 orders: 2 ready to ship, 0 ready after relabeling, 0 waiting for a remake
@@ -987,7 +936,7 @@ test "a layer that's altered twice, or can't fit the other, stops the run" with 
     ("liner sleeve -0.25; Liner sleeve -0.25", "Liner sleeve is altered twice"),
     ("liner sleeve +2", "the alterations leave a sleeve gap of -1, and the allowance is 0.25 to 2"),
   )
-  files = roomy_files_of(
+  files = roomy.files(
     ["A,42,PBI,Glide,", "B,42,PBI,Glide,{alterations}"],
     ["S1,shell,PBI,A,34,32", "L1,liner,Glide,A,33,30"],
   )
@@ -1003,21 +952,16 @@ fn expect_mistake(files: Files, message: Str) {
   })
 }
 
-// Each order and each piece is a line of its file, and ends with a note.
-fn noted_files_of(orders: [Str], pieces: [Str]) -> Files {
-  Files {
-    allowances: "{samples.allowances_header}sleeve,0.25,0.5,0.25,1.25\nback length,0.5,0.5,1,3\n",
-    chart: "size,layer,sleeve,back length\n"
-      + "42,shell,34,32\n42,liner,33.25,30\n46,shell,35,32\n46,liner,34.25,30\n",
-    orders: "order,size,shell_fabric,liner_fabric,alterations,note\n{orders.join("\n")}",
-    inspection: "piece,layer,fabric,label,sleeve,back length,note\n{pieces.join("\n")}",
-  }
+const noted = Maker {
+  allowances: ["sleeve,0.25,0.5,0.25,1.25", "back length,0.5,0.5,1,3"],
+  chart: ["42,shell,34,32", "42,liner,33.25,30", "46,shell,35,32", "46,liner,34.25,30"],
+  has_notes: true,
 }
 
 const open_quote = "a quote isn't closed on this line, and a cell can't hold a line break"
 
 test "two ditto marks stop the run, and don't hide an order" with scenarios {
-  files = noted_files_of(
+  files = noted.files(
     ["A,42,P,G,,Engine 4", "B,42,P,G,,\"", "C,46,P,G,,\"\n"],
     [
       "S1,shell,P,A,34,32,", "L1,liner,G,A,33.25,30,", "S2,shell,P,B,34,32,",
@@ -1028,7 +972,7 @@ test "two ditto marks stop the run, and don't hide an order" with scenarios {
 }
 
 test "two ditto marks stop the run, and don't hide a piece" with scenarios {
-  files = noted_files_of(
+  files = noted.files(
     ["A,42,P,G,,"],
     ["S1,shell,P,A,34,32,bench 3", "L1,liner,G,A,33.25,30,\"", "L2,liner,G,,33.25,30,\""],
   )
@@ -1037,7 +981,7 @@ test "two ditto marks stop the run, and don't hide a piece" with scenarios {
 
 test "a name matches however it's spaced, but not without its space" with scenarios {
   files = Files {
-    ..noted_files_of(
+    ..noted.files(
       ["F 1,42,PBI Max,Glide Ice,back  length\u{a0}+1,", "F 2,46,PBI Max,Glide Ice,,"],
       [],
     ),
@@ -1071,13 +1015,12 @@ test "a name matches however it's spaced, but not without its space" with scenar
 }
 
 test "a second space doesn't turn a measurement's first word into a layer" with scenarios {
-  files = Files {
-    allowances: "{samples.allowances_header}cuff,0.25,0.25,-2,2\nliner cuff,0.25,0.25,-2,2\n",
-    chart: "size,layer,cuff,liner cuff\n42,shell,10,8\n42,liner,9,7\n",
-    orders: files_of(["A,42,P,G,liner  cuff +1"], []).orders,
-    inspection: "piece,layer,fabric,label,cuff,liner cuff\nS1,shell,P,A,10,8\nL1,liner,G,A,10,7\n",
+  maker = Maker {
+    allowances: ["cuff,0.25,0.25,-2,2", "liner cuff,0.25,0.25,-2,2"],
+    chart: ["42,shell,10,8", "42,liner,9,7"],
   }
 
+  files = maker.files(["A,42,P,G,liner  cuff +1"], ["S1,shell,P,A,10,8", "L1,liner,G,A,10,7"])
   expect_work(files, """
     1 order: 0 ready to ship, 0 ready after relabeling, 1 waiting for a remake
 
@@ -1105,7 +1048,7 @@ test "a second space doesn't turn a measurement's first word into a layer" with 
 const comma_hint = "is there a comma for a semicolon or a decimal point?"
 
 test "an alteration that a comma pushed into the note stops the run" with scenarios {
-  files = noted_files_of(
+  files = noted.files(
     ["A,42,P,G,sleeve +1, back length +3"],
     ["S1,shell,P,A,35,32,", "L1,liner,G,A,34.25,30,"],
   )
@@ -1116,7 +1059,7 @@ test "an alteration that a comma pushed into the note stops the run" with scenar
 }
 
 test "a reading's decimals that a comma pushed into the note stop the run" with scenarios {
-  files = noted_files_of(["A,42,P,G,,"], ["L1,liner,G,A,33.25,30,", "S1,shell,P,A,34,32,9"])
+  files = noted.files(["A,42,P,G,,"], ["L1,liner,G,A,33.25,30,", "S1,shell,P,A,34,32,9"])
   expect_mistake(
     files,
     "inspection.csv, line 3: the note has \"9\", which is only a number: {comma_hint}",
@@ -1124,7 +1067,7 @@ test "a reading's decimals that a comma pushed into the note stop the run" with 
 }
 
 test "a note may mention a number or an alteration, and be quoted" with scenarios {
-  files = noted_files_of(
+  files = noted.files(
     ["A,42,P,G,,Engine 4; PO 4471", `B,46,P,G,,"asked about sleeve +1; 2"" trim, yellow"`],
     [
       "S1,shell,P,A,34,32,sleeve +1",
@@ -1145,14 +1088,10 @@ test "a note may mention a number or an alteration, and be quoted" with scenario
   with_files(files, () => { expect run_command(arguments) == CommandResult { stdout } })
 }
 
-// One order in size 42, whose only measurement is a short hem. Nobody orders size 38.
-fn hem_files_of(alterations: Str, piece: Str) -> Files {
-  Files {
-    allowances: "{samples.allowances_header}hem,0.5,0.5,0.5,1\n",
-    chart: "size,layer,hem\n42,shell,1\n42,liner,0.5\n38,shell,0.75\n38,liner,0.25\n",
-    orders: files_of(["A,42,P,G,{alterations}"], []).orders,
-    inspection: "piece,layer,fabric,label,hem\n{piece}\n",
-  }
+// Nobody orders size 38.
+const short_hem = Maker {
+  allowances: ["hem,0.5,0.5,0.5,1"],
+  chart: ["42,shell,1", "42,liner,0.5", "38,shell,0.75", "38,liner,0.25"],
 }
 
 test "an order whose allowance reaches 0 or passes a million stops the run" with scenarios {
@@ -1162,13 +1101,13 @@ test "an order whose allowance reaches 0 or passes a million stops the run" with
     ("hem +999998.5001", "the shell's hem could be 999999.0001 to 1000000.0001"),
   )
   expect_mistake(
-    hem_files_of(alterations, "S1,shell,P,A,0.5"),
+    short_hem.files(["A,42,P,G,{alterations}"], ["S1,shell,P,A,0.5"]),
     "orders.csv, line 2: {problem}, and a reading has to be more than 0 and at most a million",
   )
 }
 
 test "an alteration can lift a range above 0, and an unused size needn't be" with scenarios {
-  expect_work(hem_files_of("hem +0.0001", "S1,shell,P,A,0.5001"), """
+  expect_work(short_hem.files(["A,42,P,G,hem +0.0001"], ["S1,shell,P,A,0.5001"]), """
     1 order: 0 ready to ship, 0 ready after relabeling, 1 waiting for a remake
 
     REMAKE

@@ -1,4 +1,4 @@
-import ./samples { batch_of, rework_batch_of }
+import ./samples { batch_of }
 
 // A passes as it's labeled. B and C are the same coat as A, and have no pieces of their own.
 fn accepts(coats: [Coat]) -> Bool {
@@ -47,7 +47,7 @@ test "the audit refuses a plan that leaves out an order" { expect not accepts([p
 // B is the same coat as A, and a liner's sleeve may lose up to 2. Returns none if the audit
 // refuses.
 fn statuses(coats: [Coat]) -> List<Status>? {
-  batch = rework_batch_of(
+  batch = batch_of(
     ["A,M,PBI,quilt,", "B,M,PBI,quilt,"],
     [
       "0,shell,PBI,,110,63.5",
@@ -56,7 +56,7 @@ fn statuses(coats: [Coat]) -> List<Status>? {
       "too long,liner,quilt,A,104,65",
       "wool,liner,wool,A,104,64",
     ],
-    ["liner,sleeve,2,0"],
+    rework: ["liner,sleeve,2,0"],
   )
   plan = try audit(batch, coats)
   [plan.status(0), plan.status(1)]

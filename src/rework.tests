@@ -1,22 +1,22 @@
-import ./samples { rework_batch_of }
+import ./samples { batch_of }
 
 // Order A needs a shell of 109 to 111 by 63.5 to 65, and a liner of 103 to 105 by 61.5 to 63.
-fn sample(shell: Str, liner: Str, limits: [Str]) -> Batch {
-  rework_batch_of(["A,M,PBI,quilt,"], ["S,shell,PBI,{shell}", "L,liner,quilt,{liner}"], limits)
+fn sample(shell: Str, liner: Str, limits: [Text]) -> Batch {
+  batch_of(["A,M,PBI,quilt,"], ["S,shell,PBI,{shell}", "L,liner,quilt,{liner}"], rework: limits)
 }
 
 const both_pieces = Coat { shell: 0, liner: 1 }
 
-const any_reading: List<Str> = [
+const any_reading: List<Text> = [
   "shell,chest,3,3", "shell,sleeve,3,3", "liner,chest,3,3", "liner,sleeve,3,3",
 ]
 
-fn change_for(shell: Str, liner: Str, limits: [Str]) -> Change? {
+fn change_for(shell: Str, liner: Str, limits: [Text]) -> Change? {
   least_change(sample(shell, liner, limits), 0, both_pieces)
 }
 
 // Each measurement's ranges, the shell's and then the liner's.
-fn ranges_for(shell: Str, liner: Str, limits: [Str], coat: Coat = both_pieces) -> List<Text> {
+fn ranges_for(shell: Str, liner: Str, limits: [Text], coat: Coat = both_pieces) -> List<Text> {
   batch = sample(shell, liner, limits)
   change = least_change(batch, 0, coat) else panic("rework will do")
   List.filled_by(2, at => {

@@ -1,7 +1,7 @@
 import ./input
 import ./model { Counts, Shop }
 import ./report
-import ./samples { allowances_header, batch_of }
+import ./samples { Maker, batch_of }
 
 const two_mediums: List<Str> = ["A,M,PBI,quilt,", "B,M,PBI,quilt,"]
 
@@ -365,55 +365,41 @@ test "a ring of liners is reported as switches, though they aren't plain ones" {
 
 test "a search that stops early doesn't remake a liner while one that would do is set aside" {
   set_time_limit(120s)
-  batch = input.read_batch(input.Files {
-    allowances: "{allowances_header}chest,10,10,55,65\nsleeve,10,10,55,65\nback,10,10,55,65",
-    chart: "size,layer,chest,sleeve,back\nM,shell,1100,640,800\nM,liner,1040,580,740",
-    orders: """
-      order,size,shell_fabric,liner_fabric,alterations
-      O0,M,F,F,back +20
-      O1,M,F,F,back +20
-      O2,M,F,F,sleeve +20; back +10
-      O3,M,F,F,
-      O4,M,F,F,back +10
-      O5,M,F,F,
-      O6,M,F,F,back +10
-      O7,M,F,F,sleeve +10
-      O8,M,F,F,sleeve +20; back +20
-      O9,M,F,F,
-      O10,M,F,F,sleeve +10
-      O11,M,F,F,sleeve +10; back +20
-      """,
-    inspection: """
-      piece,layer,fabric,label,chest,sleeve,back
-      S0,shell,F,O0,1094,645,811
-      L0,liner,F,O0,1049,586,755
-      S1,shell,F,O1,1090,637,814
-      L1,liner,F,O1,1034,576,769
-      S2,shell,F,O2,1108,650,800
-      L2,liner,F,O2,1039,607,757
-      S3,shell,F,O3,1109,647,800
-      L3,liner,F,O3,1040,583,743
-      S4,shell,F,O4,1109,642,813
-      L4,liner,F,O4,1049,586,744
-      S5,shell,F,O5,1107,647,791
-      L5,liner,F,O5,1031,583,736
-      S6,shell,F,O6,1103,631,813
-      L6,liner,F,O6,1044,588,742
-      S7,shell,F,O7,1092,644,798
-      L7,liner,F,O7,1041,599,743
-      S8,shell,F,O8,1091,654,828
-      L8,liner,F,O8,1030,606,753
-      S9,shell,F,O9,1090,643,791
-      L9,liner,F,O9,1039,583,735
-      S10,shell,F,O10,1092,659,791
-      L10,liner,F,O10,1030,593,747
-      S11,shell,F,O11,1110,660,827
-      L11,liner,F,O11,1042,580,753
-      """,
-  })
+  maker = Maker {
+    allowances: ["chest,10,10,55,65", "sleeve,10,10,55,65", "back,10,10,55,65"],
+    chart: ["M,shell,1100,640,800", "M,liner,1040,580,740"],
+  }
+
+  files = maker.files(
+    [
+      "O0,M,F,F,back +20",
+      "O1,M,F,F,back +20",
+      "O2,M,F,F,sleeve +20; back +10",
+      "O3,M,F,F,",
+      "O4,M,F,F,back +10",
+      "O5,M,F,F,",
+      "O6,M,F,F,back +10",
+      "O7,M,F,F,sleeve +10",
+      "O8,M,F,F,sleeve +20; back +20",
+      "O9,M,F,F,",
+      "O10,M,F,F,sleeve +10",
+      "O11,M,F,F,sleeve +10; back +20",
+    ],
+    [
+      "S0,shell,F,O0,1094,645,811", "L0,liner,F,O0,1049,586,755", "S1,shell,F,O1,1090,637,814",
+      "L1,liner,F,O1,1034,576,769", "S2,shell,F,O2,1108,650,800", "L2,liner,F,O2,1039,607,757",
+      "S3,shell,F,O3,1109,647,800", "L3,liner,F,O3,1040,583,743", "S4,shell,F,O4,1109,642,813",
+      "L4,liner,F,O4,1049,586,744", "S5,shell,F,O5,1107,647,791", "L5,liner,F,O5,1031,583,736",
+      "S6,shell,F,O6,1103,631,813", "L6,liner,F,O6,1044,588,742", "S7,shell,F,O7,1092,644,798",
+      "L7,liner,F,O7,1041,599,743", "S8,shell,F,O8,1091,654,828", "L8,liner,F,O8,1030,606,753",
+      "S9,shell,F,O9,1090,643,791", "L9,liner,F,O9,1039,583,735", "S10,shell,F,O10,1092,659,791",
+      "L10,liner,F,O10,1030,593,747", "S11,shell,F,O11,1110,660,827",
+      "L11,liner,F,O11,1042,580,753",
+    ],
+  )
 
   // Several liners meet O2, and not all of them are needed elsewhere.
-  expect best_plan(batch).plan.coats[2] != Coat {}
+  expect best_plan(input.read_batch(files)).plan.coats[2] != Coat {}
 }
 
 test "a search that stops early leaves nothing to gain by sharing out one layer afresh" {
