@@ -16,21 +16,35 @@ fn with_files(files: Files, scene: fn()) {
   scenarios.run(main, autostart: false, files: disk.map(x => (x.0, x.1.bytes)), scene)
 }
 
+fn expect_result(files: Files, expected: CommandResult) {
+  command = if files.rework is none { arguments } else { rework_arguments }
+  with_files(files, () => { expect run_command(command) == expected })
+}
+
+fn expect_all_clear(files: Files, stdout: Str) {
+  expect_result(files, CommandResult { exit_code: 0, stdout })
+}
+
+fn expect_work(files: Files, stdout: Str) {
+  expect_result(files, CommandResult { exit_code: 1, stdout })
+}
+
+fn expect_mistake(files: Files, message: Str) {
+  expect_result(files, CommandResult { exit_code: 2, stderr: "coats: {message}\n" })
+}
+
 const one_order: List<Str> = ["A,M,PBI,quilt,sleeve +3"]
 const its_pieces: List<Str> = ["S1,shell,PBI,A,110,67", "L1,liner,quilt,A,104,65"]
 
 test "a batch that passes exits with 0" with scenarios {
-  stdout = """
+  expect_all_clear(metric.files(one_order, its_pieces), """
     1 order: 1 ready to ship, 0 ready after relabeling, 0 waiting for a remake
 
     READY TO SHIP
       Order  Size  Shell  Liner
       A      M     S1     L1
 
-    """
-  with_files(metric.files(one_order, its_pieces), () => {
-    expect run_command(arguments) == CommandResult { stdout }
-  })
+    """)
 }
 
 test "a remake, a relabeling or a piece left over exits with 1" with scenarios {
@@ -58,9 +72,7 @@ test "a mistake is reported by file and line, and nothing is cleared" with scena
       "inspection.csv, line 3: chest is blank",
     ),
   )
-  with_files(files, () => {
-    expect run_command(arguments) == CommandResult { exit_code: 2, stderr: "coats: {message}\n" }
-  })
+  expect_mistake(files, message)
 }
 
 test "a missing file or option exits with 2" with scenarios {
@@ -102,13 +114,6 @@ test "a byte that isn't UTF-8 is reported by its file and line, wherever it is" 
       command = if name == "rework.csv" { rework_arguments } else { arguments }
       expect run_command(command) == CommandResult { exit_code: 2, stderr }
     }
-  })
-}
-
-fn expect_work(files: Files, stdout: Str) {
-  command = if files.rework is none { arguments } else { rework_arguments }
-  with_files(files, () => {
-    expect run_command(command) == CommandResult { exit_code: 1, stdout }
   })
 }
 
@@ -451,7 +456,7 @@ test "a coat that meets its order and fits is cleared, even outside a remake's r
       "SC,shell,PBI,C,50.5,34.5,32", "LC,liner,Glide,C,48.5,33.75,30",
     ],
   )
-  stdout = """
+  expect_all_clear(files, """
     3 orders: 3 ready to ship, 0 ready after relabeling, 0 waiting for a remake
 
     READY TO SHIP
@@ -460,8 +465,7 @@ test "a coat that meets its order and fits is cleared, even outside a remake's r
       B      42    SB     LB
       C      42    SC     LC
 
-    """
-  with_files(files, () => { expect run_command(arguments) == CommandResult { stdout } })
+    """)
 }
 
 test "if only the search for switches ran out, no saving is suggested" with scenarios {
@@ -536,10 +540,7 @@ test "a mistake in the rework file is reported by its line, and nothing is clear
     ["S1,shell,PBI,A,50.5,34.5", "L1,liner,Glide,A,48,33.25"],
     rework: ["shell,sleeve,2,0", "liner,sleeve,2,0", "Shell,Sleeve,1,0.5"],
   )
-  stderr = "coats: rework.csv, line 4: shell Sleeve is listed twice\n"
-  with_files(files, () => {
-    expect run_command(rework_arguments) == CommandResult { exit_code: 2, stderr }
-  })
+  expect_mistake(files, "rework.csv, line 4: shell Sleeve is listed twice")
 }
 
 test "a sleeve is shortened as far as its limit, and remade if that's not enough" with scenarios {
@@ -625,17 +626,14 @@ test "with nothing to rework, the first line still has four counts" with scenari
     ["S1,shell,PBI,A,50.5,34.5", "L1,liner,Glide,A,48,33.25"],
     rework: ["shell,sleeve,2,0", "liner,sleeve,2,0"],
   )
-  stdout = """
+  expect_all_clear(files, """
     1 order: 1 ready to ship, 0 ready after relabeling, 0 waiting for rework, 0 waiting for a remake
 
     READY TO SHIP
       Order  Size  Shell  Liner
       A      42    S1     L1
 
-    """
-  with_files(files, () => {
-    expect run_command(rework_arguments) == CommandResult { stdout }
-  })
+    """)
 }
 
 test "a gap is mended in the liner if that will do, or else in the shell alone" with scenarios {
@@ -787,7 +785,7 @@ test "coats with just one layer altered, or each by its own amount, ship" with s
       "L2,liner,Glide,B,34,30", "S3,shell,PBI,C,35.5,32", "L3,liner,Glide,C,34,30",
     ],
   )
-  stdout = """
+  expect_all_clear(files, """
     3 orders: 3 ready to ship, 0 ready after relabeling, 0 waiting for a remake
 
     READY TO SHIP
@@ -796,8 +794,7 @@ test "coats with just one layer altered, or each by its own amount, ship" with s
       B      42    S2     L2
       C      42    S3     L3
 
-    """
-  with_files(files, () => { expect run_command(arguments) == CommandResult { stdout } })
+    """)
 }
 
 test "a liner is blamed for omitting the liner's alteration, and a shell isn't" with scenarios {
@@ -918,7 +915,7 @@ test "a measurement whose name begins with a layer reads as it did" with scenari
     ],
   )
 
-  stdout = """
+  expect_all_clear(files, """
     2 orders: 2 ready to ship, 0 ready after relabeling, 0 waiting for a remake
 
     READY TO SHIP
@@ -926,8 +923,7 @@ test "a measurement whose name begins with a layer reads as it did" with scenari
       A      42    S1     L1
       B      42    S2     L2
 
-    """
-  with_files(files, () => { expect run_command(arguments) == CommandResult { stdout } })
+    """)
 }
 
 test "a layer that's altered twice, or can't fit the other, stops the run" with scenarios {
@@ -940,16 +936,7 @@ test "a layer that's altered twice, or can't fit the other, stops the run" with 
     ["A,42,PBI,Glide,", "B,42,PBI,Glide,{alterations}"],
     ["S1,shell,PBI,A,34,32", "L1,liner,Glide,A,33,30"],
   )
-  stderr = "coats: orders.csv, line 3: {message}\n"
-  with_files(files, () => {
-    expect run_command(arguments) == CommandResult { exit_code: 2, stderr }
-  })
-}
-
-fn expect_mistake(files: Files, message: Str) {
-  with_files(files, () => {
-    expect run_command(arguments) == CommandResult { exit_code: 2, stderr: "coats: {message}\n" }
-  })
+  expect_mistake(files, "orders.csv, line 3: {message}")
 }
 
 const noted = Maker {
@@ -1076,7 +1063,7 @@ test "a note may mention a number or an alteration, and be quoted" with scenario
       "L2,liner,G,B,34.25,30,",
     ],
   )
-  stdout = """
+  expect_all_clear(files, """
     2 orders: 2 ready to ship, 0 ready after relabeling, 0 waiting for a remake
 
     READY TO SHIP
@@ -1084,8 +1071,7 @@ test "a note may mention a number or an alteration, and be quoted" with scenario
       A      42    S1     L1
       B      46    S2     L2
 
-    """
-  with_files(files, () => { expect run_command(arguments) == CommandResult { stdout } })
+    """)
 }
 
 // Nobody orders size 38.
