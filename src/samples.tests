@@ -38,6 +38,12 @@ pub const chest_and_sleeve = Maker {
   chart: ["42,shell,50,34", "42,liner,48,33.25", "46,shell,54,35", "46,liner,52,34.25"],
 }
 
+pub const noted = Maker {
+  allowances: ["sleeve,0.25,0.5,0.25,1.25", "back length,0.5,0.5,1,3"],
+  chart: ["42,shell,34,32", "42,liner,33.25,30", "46,shell,35,32", "46,liner,34.25,30"],
+  has_notes: true,
+}
+
 // A batch of the metric maker's.
 pub fn batch_of(orders: [Str], pieces: [Str], rework: List<Text>? = none) -> Batch {
   input.read_batch(metric.files(orders, pieces, rework)) catch e {
