@@ -421,3 +421,15 @@ test "an order has to keep its allowance above 0 and up to a million, in both la
     expect alterations_refusal(alteration) == "orders 2: {range}, {limits}"
   }
 }
+
+test "each alteration is checked in turn, then the order's gaps, and then its ranges" {
+  for (cell, message) in [
+    ("sleeve -62; hood +1", "the alteration leaves no sleeve"),
+    ("hood +1; sleeve -62", "there's no measurement"),
+    ("shell chest +9; hood +1", "there's no measurement"),
+    ("chest +1000000; shell sleeve +9", "the alterations leave a sleeve gap"),
+    ("chest -103.5; sleeve +1000000", "the shell's sleeve could be"),
+  ] {
+    expect alterations_refusal(cell).starts_with("orders 2: {message}")
+  }
+}

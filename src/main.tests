@@ -1,7 +1,7 @@
 // These run the real main on a simulated machine. Here are its arguments, its exit codes and the
 // example. cases/ has a file for each of the other rules, which uses the helpers here.
 import server/scenarios { CommandResult, run_command, write_file }
-import ./samples { metric }
+import ./samples { chest_and_sleeve, metric }
 
 pub const arguments = "orders.csv inspection.csv --chart chart.csv --allowances allowances.csv"
 const rework_arguments = "{arguments} --rework rework.csv"
@@ -48,6 +48,13 @@ test "a batch that passes exits with 0" with scenarios {
     """)
 }
 
+test "files with no orders, pieces or limits on rework exit with 0" with scenarios {
+  expect_all_clear(chest_and_sleeve.files([], [], rework: some([])), """
+    0 orders: 0 ready to ship, 0 ready after relabeling, 0 waiting for rework, 0 waiting for a remake
+
+    """)
+}
+
 test "a remake, a relabeling or a piece left over exits with 1" with scenarios {
   pieces: List<Str> = each(
     [its_pieces[0]],
@@ -84,6 +91,31 @@ test "a missing file or option exits with 2" with scenarios {
       == CommandResult { exit_code: 2, stderr: "coats: rework.csv: no such file or folder\n" }
     expect run_command("orders.csv inspection.csv").exit_code == 2
   })
+}
+
+test "a spreadsheet's export is read as it was saved" with scenarios {
+  files = Files {
+    ..chest_and_sleeve.files(["A,42,PBI,Glide,"], []),
+    inspection: "\u{feff}Sleeve,Note,Label,Piece,CHEST,Fabric,Layer\r\n"
+      + "34,\"bench 3, late\",a,S1,50.25,pbi,Shell\r\n"
+      + ",,,,,,\r\n"
+      + "34,,A,S2,49.75,PBI,shell\r\n"
+      + "33.25,,A,L1,48,Glide,liner",
+  }
+
+  expect_work(files, """
+    1 order: 1 ready to ship, 0 ready after relabeling, 0 waiting for a remake
+
+    READY TO SHIP
+      Order  Size  Shell  Liner
+      A      42    S1     L1
+
+    SET ASIDE
+      shell S2, labeled A
+        it meets A, but A has shell S1
+        it meets no other order
+
+    """)
 }
 
 const example_report: [u8] = embed "../example/report.txt"

@@ -1,7 +1,8 @@
-// Every length that an order allows is above 0, and at most a million.
+// An order's layers fit each other, and each length that it allows is above 0 and at most a
+// million.
 import server/scenarios
 import ../main { expect_mistake, expect_work }
-import ../samples { Maker }
+import ../samples { Maker, chest_and_sleeve }
 
 // Nobody orders size 38.
 const short_hem = Maker {
@@ -31,4 +32,23 @@ test "an alteration can lift a range above 0, and an unused size needn't be" wit
         no liner was inspected with this label
 
     """)
+}
+
+test "an order whose own layers don't fit stops the run" with scenarios {
+  files = chest_and_sleeve.files(
+    ["A,42,PBI,Glide,", "B,42,PBI,Glide,liner sleeve -0.75"],
+    ["SA,shell,PBI,A,50,34", "LA,liner,Glide,A,48,33.25"],
+  )
+  expect_mistake(
+    files,
+    "orders.csv, line 3: the alterations leave a sleeve gap of 1.5, and the allowance is 0.25 to 1.25",
+  )
+}
+
+test "an alteration that leaves no length stops the run" with scenarios {
+  files = chest_and_sleeve.files(
+    ["A,42,PBI,Glide,sleeve -33.25"],
+    ["SA,shell,PBI,A,50,34", "LA,liner,Glide,A,48,33.25"],
+  )
+  expect_mistake(files, "orders.csv, line 2: the alteration leaves no sleeve")
 }

@@ -159,3 +159,34 @@ test "if only the search for switches ran out, no saving is suggested" with scen
       == "The search stopped early for 8 orders. No plan is better, but a switched label may have been missed."
   })
 }
+
+test "three labels that were passed around are put right, and no switch is named" with scenarios {
+  files = chest_and_sleeve.files(
+    ["A,42,PBI,Glide,", "B,46,PBI,Glide,", "C,42,Nomex,Glide,"],
+    [
+      "SA,shell,PBI,B,50,34", "SB,shell,PBI,C,54,35", "SC,shell,Nomex,A,50,34",
+      "LA,liner,Glide,A,48,33.25", "LB,liner,Glide,B,52,34.25", "LC,liner,Glide,C,48,33.25",
+    ],
+  )
+  expect_work(files, """
+    3 orders: 0 ready to ship, 3 ready after relabeling, 0 waiting for a remake
+
+    RELABEL
+      shell SA, labeled B: relabel as A
+        chest is 50, and B needs 53.5 to 54.5
+        sleeve is 34, and B needs 34.75 to 35.5
+      shell SB, labeled C: relabel as B
+        the fabric is PBI, and C needs Nomex
+        chest is 54, and C needs 49.5 to 50.5
+        sleeve is 35, and C needs 33.75 to 34.5
+      shell SC, labeled A: relabel as C
+        the fabric is Nomex, and A needs PBI
+
+    READY TO SHIP AFTER RELABELING
+      Order  Size  Shell  Liner
+      A      42    SA     LA
+      B      46    SB     LB
+      C      42    SC     LC
+
+    """)
+}
