@@ -1,6 +1,6 @@
-import ./input
 import ./labels
 import ./model
+import ./runs { read_shop }
 
 type OrderCount = Size where it <= 6
 
@@ -11,7 +11,7 @@ test "the model's best plan is never above the ceilings" (seed: u64, orders: Ord
     model.careless_shop(seed, orders),
     model.stock_shop(seed, orders),
   ].flat_map(drawn => drawn.without_and_with_rework(seed)) {
-    batch = input.read_batch(shop.files())
+    batch = read_shop(shop)
     passing = labels.passing_coats(batch)
     ready = passing.count(coat => coat is not none)
     var total = (ready, 2 * ready, 0, 2 * ready)

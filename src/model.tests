@@ -198,6 +198,10 @@ pub fn stock_shop(seed: u64, order_count: Size) -> Shop {
   shop
 }
 
+pub fn mixed_shops(seed: u64, order_count: Size) -> List<Shop> {
+  [careless_shop(seed, order_count), random_shop(seed, order_count), varied_shop(seed, order_count)]
+}
+
 // The same pieces, with `copies` more of each order, which haven't been sewn yet.
 pub fn Shop.with_backlog(self, copies: Size) -> Shop {
   var shop = copy self

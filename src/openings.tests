@@ -1,5 +1,5 @@
-import ./input
 import ./model { Shop }
+import ./runs { read_shop }
 import ./samples { batch_of }
 
 test "an opening is offered only the free pieces of its own fabric and measurements" {
@@ -32,7 +32,7 @@ test "orders are rivals if a chain of wanted pieces links them" {
 }
 
 fn opening_count(shop: Shop) -> Size {
-  batch = input.read_batch(shop.files())
+  batch = read_shop(shop)
   find(batch, labels.passing_coats(batch)).size
 }
 

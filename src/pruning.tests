@@ -1,6 +1,6 @@
-import ./input
 import ./labels
 import ./model
+import ./runs { read_shop }
 
 // The best score, ignoring fit, with this piece given to the opening at `at`.
 fn score_placing(batch: Batch, take wanted: List<Opening>, at: Size, piece: Size) -> Score {
@@ -23,7 +23,7 @@ test "a candidate that can reach the target is kept, and if that's the best scor
   may_rework: Bool,
 ) {
   shop = model.careless_shop(seed, orders)
-  batch = input.read_batch((if may_rework { shop.with_rework(seed) } else { shop }).files())
+  batch = read_shop((if may_rework { shop.with_rework(seed) } else { shop }))
   wanted = openings.find(batch, labels.passing_coats(batch))
   best = matching.hoped_score(batch, wanted, matching.ignoring_fit(batch, wanted))
   lower = Score {

@@ -4,6 +4,7 @@ import ./batch { Length }
 import ./exports
 import ./input
 import ./model
+import ./runs { plan_shop, read_shop }
 import ./samples { batch_of }
 import ./search
 import ./sheet { Mistake }
@@ -78,7 +79,7 @@ test "the report gives each order and piece just what the plan does" (
   orders: OrderCount,
 ) {
   shop = model.random_shop(seed, orders)
-  outcome = search.best_plan(input.read_batch(shop.files()), effort: 1_000_000)
+  outcome = plan_shop(shop, effort: 1_000_000)
   var ready = List<Text>(), later = List<Text>(), moves = List<Text>(), remade = List<Text>()
   var used = Set<Size>()
   for order, coat in outcome.plan.coats {
@@ -145,7 +146,7 @@ test "an omitted alteration is blamed just where it explains all, and no switch 
   var blamed = 0, spared = 0
   for seed in 0..300 {
     shop = model.careless_shop(u64(seed), 5)
-    text = render(search.best_plan(input.read_batch(shop.files())))
+    text = render(plan_shop(shop))
     for piece in 0..shop.pieces.size {
       said = reasons_given(text, shop, piece)
       is_switched = said.any(line => line.contains("looks switched"))
@@ -166,7 +167,7 @@ test "a piece is blamed for its own layer's amount, and never for the other laye
   var blamed = 0, spared = 0
   for seed in 0..300 {
     shop = model.varied_shop(u64(seed), 8)
-    text = render(search.best_plan(input.read_batch(shop.files()), effort: 100_000))
+    text = render(plan_shop(shop, effort: 100_000))
     for piece, made in shop.pieces {
       want = shop.orders.get(made.label) else continue
       for line in reasons_given(text, shop, piece) {
@@ -200,13 +201,9 @@ test "every reading, range, gap and reason that's printed is the model's" (
   seed: u64,
   orders: OrderCount,
 ) {
-  for shop in [
-    model.varied_shop(seed, orders),
-    model.random_shop(seed, orders),
-    model.careless_shop(seed, orders),
-  ] {
+  for shop in model.mixed_shops(seed, orders) {
     for drawn in shop.without_and_with_rework(seed) {
-      _ = checked_report(drawn, search.best_plan(input.read_batch(drawn.files()), effort: 100_000))
+      _ = checked_report(drawn, plan_shop(drawn, effort: 100_000))
     }
   }
 }
@@ -288,7 +285,7 @@ test "near 0 and a million, an order is refused, or else its ranges are readings
 
       shop.pieces.retain(made => made.readings.all(reading => 0 < reading <= million))
       if is_past_limit {
-        expect input.read_batch(shop.files()) fails Mistake { source: :orders, line: 2, .. }
+        expect read_shop(shop) fails Mistake { source: :orders, line: 2, .. }
         refused += 1
       } else {
         next = input.read_batch(sewn_as_printed(shop, edit rng))
@@ -340,9 +337,7 @@ test "the drawn reports have every kind of line" {
   var reports = List<Text>()
   for seed in 0..400 {
     shop = model.varied_shop(u64(seed), seed % 12)
-    reports.push(
-      checked_report(shop, search.best_plan(input.read_batch(shop.files()), effort: 100_000))
-    )
+    reports.push(checked_report(shop, plan_shop(shop, effort: 100_000)))
   }
 
   for words in [
@@ -377,7 +372,7 @@ test "the drawn reports have every kind of rework" {
   var reworks = List<Text>()
   for seed in 0..300 {
     shop = model.varied_shop(u64(seed), seed % 12).with_rework(u64(seed))
-    text = checked_report(shop, search.best_plan(input.read_batch(shop.files()), effort: 100_000))
+    text = checked_report(shop, plan_shop(shop, effort: 100_000))
     reworks.push((text.cut_text("\nREWORK\n").1 else continue).cut_text("\n\n").0)
   }
 

@@ -1,5 +1,6 @@
 import ./input
 import ./model { Counts, Shop }
+import ./runs { plan_shop, read_shop, rivals_in }
 import ./report
 import ./samples { Maker, batch_of }
 
@@ -64,7 +65,7 @@ test "the plan is as good as the best that trying everything finds" (
   orders: OrderCount,
 ) {
   for shop in [model.random_shop(seed, orders), model.varied_shop(seed, orders)] {
-    outcome = best_plan(input.read_batch(shop.files()), effort: Int.max_value())
+    outcome = plan_shop(shop, effort: Int.max_value())
     expect outcome.unsettled == 0
     expect checked_score(shop, outcome.plan) == shop.best_score()
   }
@@ -72,7 +73,7 @@ test "the plan is as good as the best that trying everything finds" (
 
 test "seven orders whose layers seldom fit are settled with the usual effort" {
   shop = model.random_shop(19, 7)
-  outcome = best_plan(input.read_batch(shop.files()))
+  outcome = plan_shop(shop)
   expect outcome.unsettled == 0
   expect checked_score(shop, outcome.plan) == shop.best_score()
 }
@@ -81,7 +82,7 @@ test "a search that's cut short keeps the rules, and says so whenever its plan i
   var worse = 0
   for seed in 0..400 {
     shop = model.random_shop(u64(seed), 5)
-    batch = input.read_batch(shop.files())
+    batch = read_shop(shop)
     best = shop.best_score()
     expect checked_score(shop, best_plan(batch).plan) == best
 
@@ -103,7 +104,7 @@ test "among alike orders, a search knows just when it has the most coats and the
   orders: OrderCount,
 ) {
   shop = model.stock_shop(seed, orders)
-  outcome = best_plan(input.read_batch(shop.files()), effort: 0)
+  outcome = plan_shop(shop, effort: 0)
   (score, best) = (checked_score(shop, outcome.plan), shop.best_score())
   expect (outcome.may_save == :pieces) == ((score.0, score.1) != (best.0, best.1))
   expect outcome.unsettled > 0 or score == best
@@ -116,7 +117,7 @@ test "however early the search stops, it keeps the rules and wastes no piece" (
   effort: Effort,
 ) {
   for shop in [model.random_shop(seed, 12), model.careless_shop(seed, 12)] {
-    _ = checked_score(shop, best_plan(input.read_batch(shop.files()), effort).plan)
+    _ = checked_score(shop, plan_shop(shop, effort).plan)
   }
 }
 
@@ -155,12 +156,8 @@ test "a plain switch is left out only if no plan as good makes it too" (
   seed: u64,
   orders: OrderCount,
 ) {
-  for shop in [
-    model.careless_shop(seed, orders),
-    model.random_shop(seed, orders),
-    model.varied_shop(seed, orders),
-  ] {
-    outcome = best_plan(input.read_batch(shop.files()), effort: Int.max_value())
+  for shop in model.mixed_shops(seed, orders) {
+    outcome = plan_shop(shop, effort: Int.max_value())
     expect outcome.unsettled == 0
     _ = checked_switches(shop, outcome)
   }
@@ -171,7 +168,7 @@ test "a search that's cut short says so whenever it misses a plain switch" {
   var made = 0, left_out = 0
   for seed in 0..600 {
     shop = model.careless_shop(u64(seed), 6)
-    batch = input.read_batch(shop.files())
+    batch = read_shop(shop)
     counts = checked_switches(shop, best_plan(batch))
     made += counts.0
     left_out += counts.1
@@ -196,7 +193,7 @@ test "on larger batches, the switches leave the counts of coats, remakes and rel
       model.careless_shop(u64(seed), 10 + seed % 30),
       model.varied_shop(u64(seed), 20 + seed % 60),
     ] {
-      batch = input.read_batch(shop.files())
+      batch = read_shop(shop)
       draft = without_switches(batch, effort: 300_000)
       plan = best_plan(batch, effort: 300_000).plan
       (before, after) = (tally.of(batch, draft.coats), tally.of(batch, plan.coats))
@@ -217,7 +214,7 @@ test "on larger batches, the switches leave the counts of coats, remakes and rel
 
 // In the first of these shops it saves a remake, and in the second it completes a coat.
 test "a better plan that the search for switches comes upon is kept, even with more relabelings" {
-  batch = input.read_batch(model.careless_shop(each(140, 876), 8).files())
+  batch = read_shop(model.careless_shop(each(140, 876), 8))
   before = tally.of(batch, without_switches(batch, effort: 20_000).coats)
   after = tally.of(batch, best_plan(batch, effort: 20_000).plan.coats)
   expect after < before and after.relabelings > before.relabelings
@@ -228,7 +225,7 @@ test "on batches of dozens of orders, the plan is the best and misses no plain s
   var made = 0, left_out = 0, settled = 0, most_rivals = 0
   for seed in 0..40 {
     shop = model.graded_shop(u64(seed), 20 + seed)
-    batch = input.read_batch(shop.files())
+    batch = read_shop(shop)
     outcome = best_plan(batch)
     if outcome.unsettled > 0 {
       score = checked_score(shop, outcome.plan)
@@ -241,9 +238,7 @@ test "on batches of dozens of orders, the plan is the best and misses no plain s
     made += counts.0
     left_out += counts.1
     settled += 1
-    for group in openings.rivals(openings.find(batch, labels.passing_coats(batch))) {
-      most_rivals = max(most_rivals, group.size)
-    }
+    for group in rivals_in(batch) { most_rivals = max(most_rivals, group.size) }
   }
 
   expect settled >= 30 and made >= 100 and left_out >= 100 and most_rivals >= 30
@@ -255,7 +250,7 @@ test "with many orders still to be sewn, the plan is the best and misses no plai
   for seed in 0..100 {
     for drawn in [model.careless_shop(u64(seed), 3), model.random_shop(u64(seed), 1 + seed % 2)] {
       shop = drawn.with_backlog(5)
-      outcome = best_plan(input.read_batch(shop.files()), effort: 1_000_000)
+      outcome = plan_shop(shop, effort: 1_000_000)
       score = checked_score(shop, outcome.plan)
       best = shop.best_score()
       expect outcome.may_save == :pieces or (score.0, score.1) == (best.0, best.1)
@@ -272,7 +267,7 @@ test "with many orders still to be sewn, the plan is the best and misses no plai
 test "however soon the work runs out, a missed switch is reported" {
   (seed, orders) = each((1566, 4), (2777, 5), (1538, 6), (1389, 7))
   shop = model.careless_shop(u64(seed), Size(orders))
-  batch = input.read_batch(shop.files())
+  batch = read_shop(shop)
   var settled = 0
   for effort in List.filled_by(40, at => at * 10_000) + [usual_effort] {
     outcome = best_plan(batch, effort)
@@ -290,7 +285,7 @@ type Stopped = neither | for_plan | for_switches | both
 // Checks that the report's warning names what those searches may have missed, and that the model
 // finds nothing that it rules out.
 fn checked_warning(shop: Shop, effort: Int) -> Stopped {
-  batch = input.read_batch(shop.files())
+  batch = read_shop(shop)
   outcome = best_plan(batch, effort)
   (score, best) = (checked_score(shop, outcome.plan), shop.best_score())
   warning = report.render(outcome).cut_text("\n\n").0.lines().get(1)?.cut_text(". ").1
@@ -322,13 +317,7 @@ test "the warning names the search that stopped early, and what it rules out is 
   orders: OrderCount,
   effort: Effort,
 ) {
-  for shop in [
-    model.careless_shop(seed, orders),
-    model.random_shop(seed, orders),
-    model.varied_shop(seed, orders),
-  ] {
-    _ = checked_warning(shop, effort)
-  }
+  for shop in model.mixed_shops(seed, orders) { _ = checked_warning(shop, effort) }
 }
 
 test "the warning is right for each mix of searches that stop early" {
@@ -359,7 +348,7 @@ test "an early stop counts each order in the group that it stopped in, and no ot
 test "a ring of liners is reported as switches, though they aren't plain ones" {
   shop = model.careless_shop(2795, 4)
   expect shop.plain_switches().all(((piece, _)) => shop.pieces[piece].is_shell)
-  text = report.render(best_plan(input.read_batch(shop.files())))
+  text = report.render(plan_shop(shop))
   expect text.contains("its label looks switched with that of liner")
 }
 
@@ -406,8 +395,8 @@ test "a search that stops early leaves nothing to gain by sharing out one layer 
   set_time_limit(120s)
   var stopped = 0
   for seed in 0..200 {
-    batch = input.read_batch(model.random_shop(u64(seed), 12).files())
-    for group in openings.rivals(openings.find(batch, labels.passing_coats(batch))) {
+    batch = read_shop(model.random_shop(u64(seed), 12))
+    for group in rivals_in(batch) {
       search = search_group(batch, group, effort: 200 * seed)
       if search.gave_up { stopped += 1 }
       for fixed in Layer.all {
@@ -425,12 +414,9 @@ test "a search that stops early leaves nothing to gain by sharing out one layer 
 
 // A shop of each kind, which may rework some of its readings.
 fn rework_shops(seed: u64, orders: Size) -> List<Shop> {
-  [
-    model.careless_shop(seed, orders),
-    model.random_shop(seed, orders),
-    model.varied_shop(seed, orders),
-    model.stock_shop(seed, orders),
-  ].map(shop => shop.with_rework(seed))
+  (model.mixed_shops(seed, orders) + [model.stock_shop(seed, orders)]).map(
+    shop => shop.with_rework(seed)
+  )
 }
 
 type FewOrders = Size where it <= 5
@@ -441,7 +427,7 @@ test "with rework, the plan is the best by all four counts, and misses no plain 
 ) {
   set_time_limit(120s)
   for shop in rework_shops(seed, orders) {
-    outcome = best_plan(input.read_batch(shop.files()), effort: Int.max_value())
+    outcome = plan_shop(shop, effort: Int.max_value())
     expect outcome.unsettled == 0
     _ = checked_switches(shop, outcome)
   }
@@ -461,7 +447,7 @@ test "a search that stops while looking for fewer reworks says that a better pla
   var stopped = 0
   for seed in 0..300 {
     shop = model.random_shop(u64(seed), 5).with_rework(u64(seed))
-    outcome = best_plan(input.read_batch(shop.files()), effort: 0)
+    outcome = plan_shop(shop, effort: 0)
     (score, best) = (checked_score(shop, outcome.plan), shop.best_score())
     if (score.0, score.1) == (best.0, best.1) and score.2 < best.2 {
       expect report.render(outcome).lines()[1].ends_with("a better one may exist.")
@@ -479,8 +465,8 @@ test "however early the search stops, rework never makes the plan worse" {
     for shop in rework_shops(u64(seed), 8 + seed % 12) {
       effort = [0, 1, 5_000, 50_000][seed % 4]
       plain = Shop { ..shop, rework: none }
-      outcome = best_plan(input.read_batch(shop.files()), effort)
-      without = best_plan(input.read_batch(plain.files()), effort)
+      outcome = plan_shop(shop, effort)
+      without = plan_shop(plain, effort)
       expect checked_score(shop, outcome.plan) >= checked_score(plain, without.plan)
       if outcome.may_save == :pieces { stopped += 1 }
     }
@@ -495,7 +481,7 @@ test "with rework, on a dozen orders or more, the plan is the best and misses no
   for seed in 0..100 {
     var shop = model.graded_shop(u64(seed), 12 + seed % 10).with_rework(u64(seed))
     for at in 0..shop.pieces.size by 5 { shop.pieces[at].readings[1] += 2 }
-    batch = input.read_batch(shop.files())
+    batch = read_shop(shop)
     outcome = best_plan(batch, effort: 1_000_000)
     if outcome.unsettled > 0 {
       _ = checked_warning(shop, effort: 1_000_000)
@@ -516,6 +502,5 @@ test "a rework file that lets nothing change leaves the plan as it is" (
   orders: FewOrders,
 ) {
   shop = model.careless_shop(seed, orders)
-  expect best_plan(input.read_batch(Shop { ..shop, rework: some([]) }.files())).plan.coats
-    == best_plan(input.read_batch(shop.files())).plan.coats
+  expect plan_shop(Shop { ..shop, rework: some([]) }).plan.coats == plan_shop(shop).plan.coats
 }
