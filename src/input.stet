@@ -1,11 +1,10 @@
 // Turns the files into a batch, or refuses them at the first mistake.
-import ./batch {
-  Allowance, Batch, Cut, Figure, Label, Layer, Leeway, Leeways, Length, Order, Piece, show,
-}
-import ./fit { Window }
-import ./names { cut_first_word, cut_last_word, name_key }
-import ./sheet { Mistake, Row }
-import ./written
+import ./batch { Allowance, Batch, Cut, Figure, Label, Layer, Leeway, Leeways, Order, Piece }
+import ./input/alterations
+import ./input/lengths
+import ./input/names { find_measurement, name_key }
+import ./input/sheet { Mistake, Row }
+import ./input/written
 
 pub data Files {
   allowances: Text,
@@ -170,22 +169,11 @@ fn read_cuts(shell: Row, liner: Row, allowances: [Allowance]) -> List<Cut> {
   var cuts = List<Cut>()
   for allowance in allowances {
     cut = Cut { shell: shell.positive(allowance.name), liner: liner.positive(allowance.name) }
-    if misfit(allowance, cut) is some(gap) {
-      fail liner.mistake("size {liner.cell("size")} has {gap}")
-    }
-
+    lengths.check_size(liner, allowance, cut)
     cuts.push(cut)
   }
 
   cuts
-}
-
-// Describes the gap between the cut's intended lengths, if it isn't allowed.
-fn misfit(allowance: Allowance, cut: Cut) -> Text? {
-  gap = cut.intended(:shell) - cut.intended(:liner)
-  allowed = Window { low: allowance.min_gap, high: allowance.max_gap }
-  if allowed.has(gap) { return none }
-  "a {allowance.name} gap of {show(gap)}, and the allowance is {allowed.text()}"
 }
 
 fn read_orders(
@@ -214,11 +202,7 @@ fn read_orders(
 // An alteration in a note would never be made.
 fn check_notes(row: Row, allowances: [Allowance]) {
   for note in row.notes {
-    (name, amount) = cut_alteration(note) else continue
-    has_amount = sheet.is_number(amount) or Length.read(amount) is not none
-    if has_amount and find_altered(allowances, name) is not none {
-      fail row.stray_note(note, "an alteration")
-    }
+    if alterations.looks_like_one(allowances, note) { fail row.stray_note(note, "an alteration") }
   }
 }
 
@@ -239,9 +223,8 @@ fn read_order(
   liner_fabric = fabrics.named(row.filled("liner_fabric"))
   prove row.has_key("shell_fabric", name_key(shell_fabric))
     and row.has_key("liner_fabric", name_key(liner_fabric))
-  cuts = altered(row, allowances, charted)
-  check_gaps(row, allowances, cuts)
-  for layer in Layer.all { check_windows(row, allowances, cuts, layer) }
+  cuts = alterations.applied(row, allowances, charted)
+  lengths.check_order(row, allowances, cuts)
   prove written.is_charted(chart_rows, allowances, name_key(size), cuts)
   order = Order { id, size, shell_fabric, liner_fabric, cuts }
   prove written.are_alterations(row.items("alterations"), allowances, order.cuts)
@@ -250,135 +233,6 @@ fn read_order(
   }
 
   order
-}
-
-// Like a size, an order whose own layers don't fit is refused. Remakes and rework rely on that.
-fn check_gaps(row: Row, allowances: [Allowance], cuts: [Cut]) {
-  require cuts.size == allowances.size
-  claim succeeds == every at, cut in cuts {
-    gap = (cut.shell + cut.shell_alteration) - (cut.liner + cut.liner_alteration)
-    allowances[at].min_gap <= gap <= allowances[at].max_gap
-  }
-
-  for at, allowance in allowances {
-    if misfit(allowance, cuts[at]) is some(gap) { fail row.mistake("the alterations leave {gap}") }
-  }
-}
-
-// A remake or a rework may be asked for any length that the order allows, and is then measured.
-fn check_windows(row: Row, allowances: [Allowance], cuts: [Cut], layer: Layer) {
-  require cuts.size == allowances.size
-  claim succeeds == every at, cut in cuts {
-    cut.intended(layer) - allowances[at].under > 0
-      and cut.intended(layer) + allowances[at].over <= 1_000_000
-  }
-
-  for at, allowance in allowances {
-    window = fit.order_window(allowance, cuts[at], layer)
-    if window.low <= 0 or window.high > 1_000_000 {
-      allowed = "the {layer.name}'s {allowance.name} could be {window.text()}"
-      fail row.mistake("{allowed}, and a reading has to be more than 0 and at most a million")
-    }
-  }
-}
-
-// Applies the row's alterations, which are written as in "sleeve +3; liner back length -1.5".
-fn altered(row: Row, allowances: [Allowance], take cuts: List<Cut>) -> List<Cut> {
-  proved require cuts.size == allowances.size and every cut in cuts { cut == cut.unaltered() }
-  claim if succeeds {
-    written.are_alterations(row.items("alterations"), allowances, result)
-  }
-
-  claim if succeeds {
-    every at, cut in old cuts {
-      result[at].shell == cut.shell and result[at].liner == cut.liner
-    }
-  }
-
-  texts = row.items("alterations")
-  var made = List<Alteration>()
-  for count, text in texts {
-    invariant made.size == count and cuts.size == allowances.size
-    invariant every done, earlier in made {
-      earlier.is_written(texts[done], allowances) and earlier.is_made(cuts)
-    }
-
-    invariant every at, cut in cuts {
-      (cut.shell_alteration == 0
-          or any earlier in made { earlier.at == at and earlier.is_for(:shell) })
-        and (cut.liner_alteration == 0
-          or any earlier in made { earlier.at == at and earlier.is_for(:liner) })
-    }
-
-    alteration = read_alteration(row, allowances, text)
-    Alteration { name, at, amount, .. } = alteration
-    if made.any(earlier => earlier.overlaps(alteration)) {
-      fail row.mistake("{name} is altered twice")
-    }
-
-    made.push(alteration)
-    if alteration.is_for(:shell) { cuts[at].shell_alteration = amount }
-    if alteration.is_for(:liner) { cuts[at].liner_alteration = amount }
-    if cuts[at].intended(:shell) <= 0 or cuts[at].intended(:liner) <= 0 {
-      fail row.mistake("the alteration leaves no {name}")
-    }
-  }
-
-  cuts
-}
-
-// `name` is all that was typed before the amount, and `at` is the measurement's position among the
-// allowances. With no `layer`, it's for both.
-data Alteration { name: Text, layer: Layer?, at: Size, amount: Figure }
-
-fn Alteration.is_for(self, layer: Layer) -> Bool { @layer is none or @layer == layer }
-
-fn Alteration.overlaps(self, other: Alteration) -> Bool {
-  @at == other.at and (@layer is none or other.layer is none or @layer == other.layer)
-}
-
-spec fn Alteration.is_written(self, text: Str, allowances: [Allowance]) -> Bool {
-  @at < allowances.size
-    and written.is_alteration(text, allowances, @at, @amount)
-    and written.is_for(text, allowances, :shell) == @is_for(:shell)
-    and written.is_for(text, allowances, :liner) == @is_for(:liner)
-}
-
-spec fn Alteration.is_made(self, cuts: [Cut]) -> Bool {
-  @at < cuts.size
-    and (if @is_for(:shell) { cuts[@at].shell_alteration == @amount })
-    and (if @is_for(:liner) { cuts[@at].liner_alteration == @amount })
-}
-
-fn read_alteration(row: Row, allowances: [Allowance], text: Str) -> Alteration {
-  claim if succeeds { result.is_written(text, allowances) }
-
-  (name, signed) = cut_alteration(text)
-    else fail row.mistake("write an alteration as in \"sleeve +1.5\", and not \"{text}\"")
-  amount = row.parse_figure("the alteration", signed)
-  (layer, at) = find_altered(allowances, name)
-    else fail row.mistake("there's no measurement \"{name}\" to alter")
-  Alteration { name, layer, at, amount }
-}
-
-// An alteration's name and its amount. The sign is required, because "sleeve 34" could mean a
-// finished length.
-fn cut_alteration(text: Str) -> (Str, Str)? {
-  (name, signed) = cut_last_word(text)
-  if not name.is_empty() and signed.get(0) is some('+' | '-') { (name, signed) } else { none }
-}
-
-// The layer that an alteration's name begins with, if any, and its measurement.
-fn find_altered(allowances: [Allowance], name: Str) -> (Layer?, Size)? {
-  // A measurement's own name may begin with "shell" or "liner", so that's tried first.
-  if find_measurement(allowances, name) is some(at) { return (none, at) }
-  (word, rest) = cut_first_word(name)
-  layer = try Layer.from_name(name_key(word))
-  (layer, try find_measurement(allowances, rest))
-}
-
-fn find_measurement(allowances: [Allowance], name: Str) -> Size? {
-  allowances.find_where(allowance => name_key(allowance.name) == name_key(name))
 }
 
 fn read_pieces(

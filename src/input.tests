@@ -1,3 +1,4 @@
+import ./batch { show }
 import ./exports
 import ./model { Shop }
 import ./samples { Maker, batch_of, metric }

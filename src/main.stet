@@ -9,7 +9,7 @@ import ./labels
 import ./matching
 import ./report
 import ./search
-import ./sheet { Mistake, Source }
+import ./input/sheet { Mistake, Source }
 
 // Pairs measured coat shells and liners with their orders, and prints the coats to ship, the pieces
 // to relabel, rework or remake. ORDERS and INSPECTION are CSV files, like the options.

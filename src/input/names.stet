@@ -1,11 +1,16 @@
 // Names and their words, as people type them. Any run of spaces, of any kind, counts as one.
 import unicode
+import ../batch { Allowance }
 
 // Two names are the same if they have the same key, whatever their case and spacing.
 pub fn name_key(name: Str) -> Text {
   // This runs for every cell that's read, and most names are one word.
   if not name.chars.any(char => char.is_space()) { return unicode.name_key(name) }
   unicode.name_key(unicode.words(name).join(" "))
+}
+
+pub fn find_measurement(allowances: [Allowance], name: Str) -> Size? {
+  allowances.find_where(allowance => name_key(allowance.name) == name_key(name))
 }
 
 // The first word of a trimmed text, and all the others.

@@ -1,7 +1,7 @@
 // A CSV file with a header, whose mistakes are reported by file and line.
 import csv
 import unicode
-import ./batch { Figure, Length, is_reading }
+import ../batch { Figure, Length, is_reading }
 import ./names { name_key }
 
 pub type Source = allowances | chart | orders | inspection | rework
