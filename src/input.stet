@@ -3,7 +3,9 @@ import ./batch { Allowance, Batch, Cut, Figure, Label, Layer, Leeway, Leeways, O
 import ./input/alterations
 import ./input/lengths
 import ./input/names { find_measurement, name_key }
-import ./input/sheet { Mistake, Row }
+import ./input/notes
+import ./input/row { Mistake, Row, note_column }
+import ./input/sheet
 import ./input/written
 
 pub data Files {
@@ -103,7 +105,7 @@ fn read_allowance(row: Row, edit seen: Set<Text>) -> Allowance {
 
   name = unique_name(row, "measurement", edit seen)
   key = name_key(name)
-  if chart_columns.has(key) or inspection_columns.has(key) or key == sheet.note_column {
+  if chart_columns.has(key) or inspection_columns.has(key) or key == note_column {
     fail row.mistake("a measurement can't be called \"{name}\", which is another column's name")
   }
 
@@ -191,19 +193,12 @@ fn read_orders(
 
   var orders = List<Order>(), seen = Set<Text>()
   for row in rows {
-    check_notes(row, allowances)
+    notes.refuse_alterations(row, allowances)
     id = unique_name(row, "order", edit seen)
     orders.push(read_order(row, id, allowances, chart, chart_rows, edit fabrics))
   }
 
   orders
-}
-
-// An alteration in a note would never be made.
-fn check_notes(row: Row, allowances: [Allowance]) {
-  for note in row.notes {
-    if alterations.looks_like_one(allowances, note) { fail row.stray_note(note, "an alteration") }
-  }
 }
 
 fn read_order(

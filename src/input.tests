@@ -1,5 +1,6 @@
 import ./batch { show }
 import ./exports
+import ./input/row { Source }
 import ./model { Shop }
 import ./samples { Maker, batch_of, metric }
 
@@ -253,7 +254,7 @@ test "a drawn batch is read back exactly, however its files are laid out" (
   }
 }
 
-fn text_of(edit files: Files, source: sheet.Source) -> edit Text {
+fn text_of(edit files: Files, source: Source) -> edit Text {
   match source {
     :allowances => files.allowances
     :chart => files.chart
@@ -265,7 +266,7 @@ fn text_of(edit files: Files, source: sheet.Source) -> edit Text {
 
 test "any cell but a label or an alteration is refused if it's blank, at its own line" {
   var files = model.varied_shop(each(0, 1, 2), 3).with_rework(1).files()
-  source = each(sheet.Source.all)
+  source = each(Source.all)
   var grid = exports.grid_of(text_of(edit files, source))
   for line in 2..=grid.size {
     for at, column in copy grid[0] {
@@ -279,14 +280,14 @@ test "any cell but a label or an alteration is refused if it's blank, at its own
   }
 }
 
-fn blank_refusal(source: sheet.Source, line: Int, column: Str) -> Text {
+fn blank_refusal(source: Source, line: Int, column: Str) -> Text {
   problem = if column == "layer" { "is \"\", and not shell or liner" } else { "is blank" }
   "{source.name} {line}: {column} {problem}"
 }
 
 test "any cell is refused if it holds a line break, at the line on which its row begins" {
   var files = model.varied_shop(0, 2).with_rework(1).files()
-  source = each(sheet.Source.all)
+  source = each(Source.all)
   line_break = each("\n", "\r\n", "\r")
   var grid = exports.grid_of(text_of(edit files, source)).map(row => row + ["note"])
   for line in 1..=grid.size {
@@ -307,7 +308,7 @@ test "a comma for any semicolon or decimal point is refused, in a row that leave
   seed: u64,
 ) {
   good = exports.respaced(model.varied_shop(seed, 3).with_rework(seed).files(), seed)
-  for source in sheet.Source.all {
+  for source in Source.all {
     var files = copy good
     lines = text_of(edit files, source).lines().map(line => "{line}")
     var noted = lines.map(line => "{line},")
@@ -325,7 +326,7 @@ test "a comma for any semicolon or decimal point is refused, in a row that leave
 }
 
 // Gives every row of one file these cells, under these headings.
-fn notes_refusal(source: sheet.Source, headings: Str, notes: Str) -> Text {
+fn notes_refusal(source: Source, headings: Str, notes: Str) -> Text {
   var files =
     metric.files(["A,M,PBI,quilt,"], ["S,shell,PBI,A,110,64"], rework: ["shell,sleeve,1,1"])
   lines = text_of(edit files, source).lines().map(line => "{line}")
@@ -345,7 +346,7 @@ fn notes_with(part: Str) -> List<(Text, Text)> {
 }
 
 test "in any file, no part of a note is only a number" {
-  source = each(sheet.Source.all)
+  source = each(Source.all)
   number = each("", "+", "-") + each("9", "007", "0.5", ".5", "5.", "0.03125", "9".repeat(30))
   for (headings, notes) in notes_with(number) {
     expect notes_refusal(source, headings, notes)
@@ -386,7 +387,7 @@ test "any other note is accepted" {
     "hood +1",
     "liner +1",
   )
-  source = each(sheet.Source.all)
+  source = each(Source.all)
   for (headings, notes) in notes_with(part) {
     expect notes_refusal(source, headings, notes) == "accepted"
   }

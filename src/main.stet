@@ -9,7 +9,8 @@ import ./labels
 import ./matching
 import ./report
 import ./search
-import ./input/sheet { Mistake, Source }
+import ./input/row { Mistake, Source }
+import ./input/sheet
 
 // Pairs measured coat shells and liners with their orders, and prints the coats to ship, the pieces
 // to relabel, rework or remake. ORDERS and INSPECTION are CSV files, like the options.

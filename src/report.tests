@@ -7,7 +7,7 @@ import ./model
 import ./runs { plan_shop, read_shop }
 import ./samples { batch_of }
 import ./search
-import ./input/sheet { Mistake }
+import ./input/row { Mistake }
 import ./transcript { Transcript }
 
 fn report_of(orders: [Str], pieces: [Str]) -> Text {

@@ -2,7 +2,7 @@
 import ../batch { Allowance, Cut, Figure, Layer, Length }
 import ./lengths
 import ./names { cut_first_word, cut_last_word, find_measurement, name_key }
-import ./sheet { Row, is_number }
+import ./row { Row, is_number }
 import ./written
 
 // Returns the chart's cuts, with the row's alterations made.

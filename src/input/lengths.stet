@@ -2,7 +2,7 @@
 // the row that it's given.
 import ../batch { Allowance, Cut, Layer, show }
 import ../fit { Window }
-import ./sheet { Row }
+import ./row { Row }
 
 // A size whose own layers don't fit is refused, since sewing it again wouldn't help.
 pub fn check_size(row: Row, allowance: Allowance, cut: Cut) {

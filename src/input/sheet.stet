@@ -1,24 +1,9 @@
-// A CSV file with a header, whose mistakes are reported by file and line.
+// Splits a CSV file with a header into its rows.
 import csv
 import unicode
-import ../batch { Figure, Length, is_reading }
 import ./names { name_key }
-
-pub type Source = allowances | chart | orders | inspection | rework
-
-pub data Mistake { source: Source, line: Int, message: Text }
-
-// Any file may have this column, which is only looked at for what a stray comma pushed into it.
-pub const note_column = "note"
-
-// Cells are trimmed, and kept by the `name_key` of their column. `notes` has the items of every
-// note, since a header may have both "note" and "Note".
-pub type Row {
-  source: Source,
-  line: Int,
-  cells: Map<Text, Text>,
-  pub readonly notes: List<Text> = [],
-}
+import ./notes
+import ./row { Mistake, Row, Source, note_column }
 
 pub fn decoded(source: Source, bytes: [u8]) -> Text {
   if bytes.utf8() is some(text) { return text }
@@ -33,26 +18,17 @@ pub fn rows(source: Source, text: Str, columns: [Text]) -> List<Row> {
   check_line_breaks(source, text)
   {
     var reader = csv.named_reader(text, ',')
-    header = Row { source, line: reader.line, cells: Map() }
+    header = Row(source, reader.line, keys: [], cells: [])
     keys = reader.names.map(name => name_key(name))
     check_header(header, reader.names, columns)
 
     var found = List<Row>()
     while reader.next() {
-      var row = Row { source, line: reader.line, cells: Map() }
-      for at, cell in reader.row {
-        row.cells[keys[at]] = unicode.trim(cell)
-        if keys[at] == note_column { row.notes += items_of(cell) }
-      }
-
-      for note in row.notes {
-        if is_number(note) { fail row.stray_note(note, "only a number") }
-      }
+      row = Row(source, reader.line, keys, reader.row)
+      notes.refuse_numbers(row)
 
       // Spreadsheets write an empty row as a line of commas.
-      if row.cells.any((_, cell) => not cell.is_empty()) or not row.notes.is_empty() {
-        found.push(row)
-      }
+      if not row.is_empty() { found.push(row) }
     }
 
     found
@@ -99,77 +75,4 @@ fn check_header(header: Row, headings: [Text], columns: [Text]) {
       fail header.mistake("unknown column \"{shown}\": the columns are {columns.join(", ")}")
     }
   }
-}
-
-// Whether the row has this text in the column.
-pub spec fn Row.has_text(self, column: Str, text: Str) -> Bool {
-  @cells.get(name_key(column)) is some(cell) and cell == text
-}
-
-// Whether it has a name with this `name_key` there.
-pub spec fn Row.has_key(self, column: Str, key: Str) -> Bool {
-  @cells.get(name_key(column)) is some(cell) and name_key(cell) == key
-}
-
-pub spec fn Row.has_length(self, column: Str, length: Length) -> Bool {
-  @cells.get(name_key(column)) is some(cell) and Length.read(cell) == length
-}
-
-pub fn Row.mistake(self, message: Str) -> Mistake {
-  Mistake { source: @source, line: @line, message }
-}
-
-// In a row that leaves its note off, a stray comma still gives the right number of cells.
-pub fn Row.stray_note(self, note: Str, what: Str) -> Mistake {
-  hint = "is there a comma for a semicolon or a decimal point?"
-  @mistake("the note has \"{note}\", which is {what}: {hint}")
-}
-
-pub fn Row.cell(self, column: Str) -> Str {
-  claim @has_text(column, result)
-
-  @cells.get(name_key(column)) else panic("the header was checked for this column")
-}
-
-pub fn Row.items(self, column: Str) -> List<Text> { items_of(@cell(column)) }
-
-// The items of a cell that's a list, with semicolons between them.
-fn items_of(cell: Str) -> List<Text> {
-  cell.split(';').filter(part => not part.is_blank()).map(part => "{unicode.trim(part)}")
-}
-
-pub fn Row.filled(self, column: Str) -> Str {
-  claim if succeeds { @has_text(column, result) }
-
-  cell = @cell(column)
-  if cell.is_empty() { fail @mistake("{column} is blank") }
-  cell
-}
-
-pub fn Row.figure(self, column: Str) -> Figure {
-  claim if succeeds { @has_length(column, result) }
-
-  @parse_figure(column, @filled(column))
-}
-
-pub fn Row.positive(self, column: Str) -> Figure {
-  claim if succeeds { @has_length(column, result) and result > 0 }
-  claim succeeds == (Length.read(@cell(column)) is some(length) and is_reading(length))
-
-  figure = @figure(column)
-  if figure <= 0 { fail @mistake("{column} has to be more than 0") }
-  figure
-}
-
-pub fn Row.parse_figure(self, what: Str, text: Str) -> Figure {
-  length = Length.read(text)
-    else fail @mistake("{what} is \"{text}\", which isn't a number with at most 4 decimal places")
-  Figure.of(length) else fail @mistake("{what} is {text}, which is beyond a million")
-}
-
-// Digits, with perhaps a sign and a decimal point. It may be too fine or too large for a Figure.
-pub fn is_number(text: Str) -> Bool {
-  unsigned = text.strip_prefix("+") else text.strip_prefix("-") else text
-  digits = unsigned.bytes.count(byte => byte.is_digit())
-  digits > 0 and unsigned.size == digits + (if unsigned.has('.') { 1 } else { 0 })
 }

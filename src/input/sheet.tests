@@ -1,3 +1,5 @@
+import ../batch { Figure }
+
 fn chests(text: Str) -> List<Figure> {
   var found = List<Figure>()
   for row in rows(:chart, text, ["size", "Chest"]) { found.push(row.positive("Chest")) }

@@ -2,7 +2,7 @@
 // these, since the audit has to trust what was read.
 import ../batch { Allowance, Cut, Figure, Label, Layer, Leeway, Leeways, Length, Order, Piece }
 import ./names { cut_first_word, cut_last_word, name_key }
-import ./sheet { Row }
+import ./row { Row }
 
 pub spec fn is_allowance_in(row: Row, allowance: Allowance) -> Bool {
   row.has_text("measurement", allowance.name)
