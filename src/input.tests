@@ -1,4 +1,4 @@
-import ./batch { show }
+import ./batch { Allowance, Figure, Layer, Leeway, Leeways, Order, Piece, show }
 import ./exports
 import ./input/row { Source }
 import ./model { Shop }

@@ -1,6 +1,6 @@
 // One row of a file, whose mistakes are reported by file and line.
 import unicode
-import ../batch { Figure, Length, is_reading }
+import ../batch { Figure, Layer, Length, is_reading }
 import ./names { name_key }
 
 pub type Source = allowances | chart | orders | inspection | rework
@@ -71,6 +71,22 @@ pub fn Row.filled(self, column: Str) -> Str {
   cell = @cell(column)
   if cell.is_empty() { fail @mistake("{column} is blank") }
   cell
+}
+
+pub fn Row.layer(self) -> Layer {
+  claim if succeeds { @has_key("layer", result.name) }
+
+  cell = @cell("layer")
+  Layer.from_name(name_key(cell)) else fail @mistake("layer is \"{cell}\", and not shell or liner")
+}
+
+// `seen` has the `name_key` of the column's earlier names.
+pub fn Row.unique_name(self, column: Str, edit seen: Set<Text>) -> Text {
+  claim if succeeds { @has_text(column, result) }
+
+  name = @filled(column)
+  if not seen.add(name_key(name)) { fail @mistake("{column} {name} is listed twice") }
+  name
 }
 
 pub fn Row.figure(self, column: Str) -> Figure {
