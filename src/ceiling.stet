@@ -6,7 +6,7 @@ import ./labels { Pair }
 import ./matching { Score }
 import ./openings { Opening }
 import ./plan { Coat }
-import ./rework
+import ./sewing
 
 // `hoped` is the score of `matching.ignoring_fit`, which has both the most coats and the most
 // placed pieces. Where few layers fit, no plan comes near it.
@@ -51,7 +51,7 @@ fn mended_pairs(batch: Batch, opening: Opening) -> List<Pair> {
     is_shell = batch.pieces[own].layer == :shell
     for mate in if is_shell { opening.liners } else { opening.shells } {
       (shell, liner) = if is_shell { (own, mate) } else { (mate, own) }
-      if rework.will_do(batch, opening.order, Coat { shell, liner }, :both) {
+      if sewing.will_do(batch, opening.order, Coat { shell, liner }, :both) {
         pairs.push(Pair { shell, liner })
       }
     }

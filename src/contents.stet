@@ -1,11 +1,11 @@
 // What each section of the report lists, before it's put into words.
 import ./batch { Layer }
 import ./fit
-import ./jobs { Job }
+import ./rework { Job }
 import ./labels
 import ./plan { Coat, Plan, Status, is_in }
 import ./remake { Ticket }
-import ./rework
+import ./sewing
 import ./switches { Move }
 
 // Orders and pieces are named by their positions in the batch.
@@ -67,11 +67,11 @@ pub fn of(plan: Plan) -> Contents {
   claim every order, coat in plan.coats {
     (if has_job(result.reworks, coat.shell) { 1 } else { 0 })
         + (if has_job(result.reworks, coat.liner) { 1 } else { 0 })
-      == rework.fewest(plan.batch, order, coat)
+      == sewing.fewest_reworks(plan.batch, order, coat)
   }
 
   // No rework goes past the limits, or is for another order than the one on the piece's label.
-  claim every job in result.reworks { jobs.keeps_the_limits(plan, job) }
+  claim every job in result.reworks { rework.keeps_the_limits(plan, job) }
 
   // Pieces that are reworked and remade within their ranges complete their coats.
   claim remake.complete_every_coat(plan, result.reworks, result.remakes)
@@ -141,7 +141,7 @@ spec fn has_job(listed: [Job], slot: Size?) -> Bool {
 
 fn reworks(plan: Plan) -> List<Job> {
   claim every job in result {
-    jobs.is_right(plan, job) and jobs.keeps_the_limits(plan, job)
+    rework.is_right(plan, job) and rework.keeps_the_limits(plan, job)
   }
 
   claim every order, coat in plan.coats {
@@ -151,15 +151,15 @@ fn reworks(plan: Plan) -> List<Job> {
 
   var found = List<Job>()
   for order in 0..plan.coats.size {
-    invariant every job in found { job.order < order and jobs.is_right(plan, job) }
+    invariant every job in found { job.order < order and rework.is_right(plan, job) }
     invariant every done, coat in plan.coats[..order] {
       has_job(found, coat.shell) == plan.change(done).shell
         and has_job(found, coat.liner) == plan.change(done).liner
     }
 
     change = plan.change(order)
-    if change.shell { found.push(jobs.job(plan, order, :shell)) }
-    if change.liner { found.push(jobs.job(plan, order, :liner)) }
+    if change.shell { found.push(rework.job(plan, order, :shell)) }
+    if change.liner { found.push(rework.job(plan, order, :liner)) }
   }
 
   found

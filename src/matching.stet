@@ -10,7 +10,7 @@ import ./assignment { Cell }
 import ./batch { Batch }
 import ./openings { Opening }
 import ./plan { Coat }
-import ./rework
+import ./sewing
 
 // Scores are compared field by field: the most complete coats, then the fewest remakes, then the
 // fewest reworks, and then the fewest relabelings.
@@ -46,7 +46,7 @@ pub fn score(batch: Batch, openings: [Opening], coats: [Coat]) -> Score {
 
   var total = score_before_reworks(batch, openings, coats)
   for at, coat in coats {
-    total.minus_reworks -= rework.count(batch, openings[at].order, coat)
+    total.minus_reworks -= sewing.reworks(batch, openings[at].order, coat)
   }
 
   total

@@ -4,7 +4,7 @@ import ./batch { Batch, Layer }
 import ./fit
 import ./labels { Pair }
 import ./plan { Coat }
-import ./rework
+import ./sewing
 
 // An order that doesn't pass, with the free pieces that meet it, or would once they're reworked. If
 // a search has settled on a piece for it, that's `held`, and the other layer's all go with that
@@ -22,7 +22,7 @@ pub fn Opening.reworks(self, batch: Batch, piece: Size) -> Int {
     Coat {}
   }
 
-  rework.count(batch, @order, beside.using(layer, piece)) - rework.count(batch, @order, beside)
+  sewing.reworks(batch, @order, beside.using(layer, piece)) - sewing.reworks(batch, @order, beside)
 }
 
 pub fn Opening.foreseen_reworks(self, batch: Batch, coat: Coat) -> Int {

@@ -3,7 +3,7 @@
 import ./batch { Batch, Layer }
 import ./fit
 import ./labels
-import ./rework { Change, Ranges }
+import ./sewing { Change, Ranges }
 
 // An order's pieces, by their positions in the batch. A missing one has to be remade, and one
 // that's there may have to be reworked.
@@ -67,7 +67,7 @@ spec fn may_serve(batch: Batch, order: Int, piece: Int, layer: Layer) -> Bool {
 pub spec fn is_sound(batch: Batch, order: Int, coat: Coat) -> Bool {
   (if coat.shell is some(shell) { may_serve(batch, order, shell, :shell) })
     and (if coat.liner is some(liner) { may_serve(batch, order, liner, :liner) })
-    and rework.can_be_finished(batch, order, coat, :both)
+    and sewing.can_be_finished(batch, order, coat, :both)
 }
 
 spec fn shares_no_piece(coats: [Coat]) -> Bool {
@@ -143,7 +143,7 @@ pub fn Plan.change(self, order: Size) -> Change {
   require order < @coats.size
   claim never panics
 
-  rework.least_change(@batch, order, @coats[order]) else panic("a plan's coats can be finished")
+  sewing.least_change(@batch, order, @coats[order]) else panic("a plan's coats can be finished")
 }
 
 // The lengths that the order's layers may end up with in one measurement, if it has either.
@@ -151,7 +151,7 @@ pub fn Plan.ranges(self, order: Size, at: Size) -> Ranges {
   require order < @coats.size, at < @batch.allowances.size
   claim never panics
 
-  rework.ranges(@batch, order, @coats[order], at, @change(order))
+  sewing.ranges(@batch, order, @coats[order], at, @change(order))
 }
 
 pub fn Plan.is_relabeled(self, piece: Size, order: Size) -> Bool {
@@ -209,7 +209,7 @@ pub fn is_sound_coat(batch: Batch, order: Size, coat: Coat) -> Bool {
 
   if coat.shell is some(shell) and not can_serve(batch, order, shell, :shell) { return false }
   if coat.liner is some(liner) and not can_serve(batch, order, liner, :liner) { return false }
-  rework.will_do(batch, order, coat, :both)
+  sewing.will_do(batch, order, coat, :both)
 }
 
 fn can_serve(batch: Batch, order: Size, piece: Size, layer: Layer) -> Bool {

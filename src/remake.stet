@@ -1,9 +1,9 @@
 // The measurements that a new piece has to have.
 import ./batch { Allowance, Batch, Cut, Layer, Length, Order, Piece }
 import ./fit { Window }
-import ./jobs { Job, is_reworked_to }
+import ./rework { Job, is_reworked_to }
 import ./plan { Coat, Plan }
-import ./rework
+import ./sewing
 
 // A piece to make for an order. `held` is the coat's other layer, unless that's remade too.
 pub data Ticket { order: Size, layer: Layer, fabric: Text, held: Size?, windows: List<Window> }
@@ -161,7 +161,7 @@ fn share(room: Length, limit: Length, other_limit: Length) -> Length {
 pub proof fn held_piece_can_be_completed(batch: Batch, order: Size, held: Size) {
   require order < batch.orders.size, held < batch.pieces.size
   require fit.is_as_ordered(batch.allowances, batch.orders[order], batch.pieces[held])
-  claim rework.can_be_finished(
+  claim sewing.can_be_finished(
     batch,
     order,
     Coat {}.using(batch.pieces[held].layer, held),
@@ -170,12 +170,12 @@ pub proof fn held_piece_can_be_completed(batch: Batch, order: Size, held: Size) 
 
   spec coat = Coat {}.using(batch.pieces[held].layer, held)
   prove every at in 0..batch.allowances.size {
-    rework.can_be_finished_at(batch, order, coat, :neither, at)
+    sewing.can_be_finished_at(batch, order, coat, :neither, at)
   } by {
     // A mate that's off its intended length by as much as this piece fits it.
     cut = batch.orders[order].cuts[at]
     error = batch.pieces[held].readings[at] - cut.intended(batch.pieces[held].layer)
-    prove rework.may_end_at(
+    prove sewing.may_end_at(
       batch,
       order,
       :shell,
@@ -184,7 +184,7 @@ pub proof fn held_piece_can_be_completed(batch: Batch, order: Size, held: Size) 
       false,
       cut.intended(:shell) + error,
     )
-    prove rework.may_end_at(
+    prove sewing.may_end_at(
       batch,
       order,
       :liner,

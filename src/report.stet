@@ -3,7 +3,7 @@ import printf
 import unicode
 import ./batch { Batch, Layer, show }
 import ./contents { Contents }
-import ./jobs { Job }
+import ./rework { Job }
 import ./labels
 import ./plan { Plan }
 import ./reasons { ByLabel }

@@ -10,7 +10,7 @@ import ./leftovers
 import ./matching { Score, Work }
 import ./openings { Opening }
 import ./plan { Coat, Plan }
-import ./rework
+import ./sewing
 import ./switches
 import ./tally
 import ./ties { Group }
@@ -340,7 +340,7 @@ fn first_surprise(batch: Batch, group: [Opening], coats: [Coat]) -> (Size, Size)
     order = group[at].order
     if not fits(batch, order, shell, liner) { return (at, shell) }
     if found is none
-        and rework.count(batch, order, coat) > group[at].foreseen_reworks(batch, coat) {
+        and sewing.reworks(batch, order, coat) > group[at].foreseen_reworks(batch, coat) {
       found = (at, shell)
     }
   }
@@ -353,5 +353,5 @@ fn first_surprise(batch: Batch, group: [Opening], coats: [Coat]) -> (Size, Size)
 fn fits(batch: Batch, order: Size, shell: Size, liner: Size) -> Bool {
   coat = Coat { shell, liner }
   fit.fit_together(batch.allowances, batch.pieces[shell], batch.pieces[liner])
-    or (rework.is_allowed(batch, order, coat) and rework.will_do(batch, order, coat, :both))
+    or (sewing.may_rework(batch, order, coat) and sewing.will_do(batch, order, coat, :both))
 }

@@ -4,7 +4,7 @@ import ./fit
 import ./labels
 import ./openings { Opening }
 import ./plan { Coat, Plan }
-import ./rework
+import ./sewing
 
 // A piece, and the order that it would go to.
 pub data Move { piece: Size, order: Size }
@@ -122,6 +122,6 @@ fn can_take(batch: Batch, coat: Coat, order: Size, piece: Size) -> Bool {
 }
 
 fn reworks_added(batch: Batch, coat: Coat, order: Size, piece: Size) -> Int {
-  rework.count(batch, order, coat.using(batch.pieces[piece].layer, piece))
-    - rework.count(batch, order, coat)
+  sewing.reworks(batch, order, coat.using(batch.pieces[piece].layer, piece))
+    - sewing.reworks(batch, order, coat)
 }

@@ -2,7 +2,7 @@
 import ./batch { Batch }
 import ./labels
 import ./plan { Coat }
-import ./rework
+import ./sewing
 
 pub spec fn coats_waiting(coats: [Coat]) -> Int {
   coats.count(coat => coat.shell is none or coat.liner is none)
@@ -13,7 +13,7 @@ spec fn pieces_remade(coats: [Coat]) -> Int {
 }
 
 spec fn pieces_reworked(batch: Batch, coats: [Coat]) -> Int {
-  range_list(0, coats.size).sum(order => rework.fewest(batch, order, coats[order]))
+  range_list(0, coats.size).sum(order => sewing.fewest_reworks(batch, order, coats[order]))
 }
 
 spec fn needs_label(batch: Batch, slot: Size?, order: Int) -> Bool {
@@ -51,12 +51,13 @@ pub fn of(batch: Batch, coats: [Coat]) -> Tally {
 
   var reworks = 0, relabelings = 0
   for order, coat in coats {
-    invariant reworks == range_list(0, order).sum(done => rework.fewest(batch, done, coats[done]))
+    invariant reworks
+      == range_list(0, order).sum(done => sewing.fewest_reworks(batch, done, coats[done]))
     invariant relabelings
       == range_list(0, order).count(done => needs_label(batch, coats[done].shell, done))
         + range_list(0, order).count(done => needs_label(batch, coats[done].liner, done))
 
-    reworks += rework.count(batch, order, coat)
+    reworks += sewing.reworks(batch, order, coat)
     if is_relabeled(batch, coat.shell, order) { relabelings += 1 }
     if is_relabeled(batch, coat.liner, order) { relabelings += 1 }
   }
