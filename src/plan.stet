@@ -3,7 +3,7 @@
 import ./batch { Batch, Layer }
 import ./fit
 import ./labels
-import ./sewing { Change, Ranges }
+import ./sewing { Change }
 
 // An order's pieces, by their positions in the batch. A missing one has to be remade, and one
 // that's there may have to be reworked.
@@ -144,14 +144,6 @@ pub fn Plan.change(self, order: Size) -> Change {
   claim never panics
 
   sewing.least_change(@batch, order, @coats[order]) else panic("a plan's coats can be finished")
-}
-
-// The lengths that the order's layers may end up with in one measurement, if it has either.
-pub fn Plan.ranges(self, order: Size, at: Size) -> Ranges {
-  require order < @coats.size, at < @batch.allowances.size
-  claim never panics
-
-  sewing.ranges(@batch, order, @coats[order], at, @change(order))
 }
 
 pub fn Plan.is_relabeled(self, piece: Size, order: Size) -> Bool {

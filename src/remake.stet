@@ -3,6 +3,7 @@ import ./batch { Allowance, Batch, Cut, Layer, Length, Order, Piece }
 import ./fit { Window }
 import ./rework { Job, is_reworked_to }
 import ./plan { Coat, Plan }
+import ./ranges
 import ./sewing
 
 // A piece to make for an order. `held` is the coat's other layer, unless that's remade too.
@@ -58,7 +59,7 @@ pub spec fn has_the_ranges(plan: Plan, ticket: Ticket) -> Bool {
     and ticket.fabric == plan.batch.orders[ticket.order].fabric(ticket.layer)
     and ticket.windows.size == plan.batch.allowances.size
     and (ticket.held is none or every at, window in ticket.windows {
-      window == plan.ranges(ticket.order, at).of(ticket.layer)
+      window == ranges.of(plan, ticket.order, at).of(ticket.layer)
     })
 }
 
@@ -122,38 +123,8 @@ pub fn ticket(plan: Plan, at: Size, layer: Layer) -> Ticket {
   batch = plan.batch
   order = batch.orders[at]
   held = plan.coats[at].piece(layer.other())
-  windows = if held is none {
-    windows_alone(batch.allowances, order, layer)
-  } else {
-    List.filled_by(batch.allowances.size, index => plan.ranges(at, index).of(layer))
-  }
-
+  windows = List.filled_by(batch.allowances.size, index => ranges.of(plan, at, index).of(layer))
   Ticket { order: at, layer, fabric: order.fabric(layer), held, windows }
-}
-
-// The readings for a coat that has neither layer. The two are sewn separately, so each reading here
-// meets the order and also fits all of the other layer's.
-fn windows_alone(allowances: [Allowance], order: Order, layer: Layer) -> List<Window> {
-  require order.cuts.size == allowances.size
-
-  List.filled_by(allowances.size, at => shared_window(allowances[at], order.cuts[at], layer))
-}
-
-// The gap grows toward the top of the shell's window and the bottom of the liner's, and shrinks
-// toward their other ends.
-fn shared_window(allowance: Allowance, cut: Cut, layer: Layer) -> Window {
-  gap = cut.intended(:shell) - cut.intended(:liner)
-  (to_grow, to_shrink) = (allowance.max_gap - gap, gap - allowance.min_gap)
-  (below, above) = if layer == :shell { (to_shrink, to_grow) } else { (to_grow, to_shrink) }
-  Window {
-    low: cut.intended(layer) - share(below, limit: allowance.under, other_limit: allowance.over),
-    high: cut.intended(layer) + share(above, limit: allowance.over, other_limit: allowance.under),
-  }
-}
-
-// One end gets half of the room, or all that the other end can't use, up to its own limit.
-fn share(room: Length, limit: Length, other_limit: Length) -> Length {
-  min(limit, max(room.div(2, :down), room - other_limit))
 }
 
 // Any piece that meets its order is worth holding, since some other layer would complete it. That

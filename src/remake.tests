@@ -9,7 +9,8 @@ fn beside(piece: Str) -> List<Window> {
 
 test "with nothing held, a remake leaves room for the other new layer" {
   batch = batch_of(["A,M,PBI,quilt,sleeve +3"], [])
-  expect windows_alone(batch.allowances, batch.orders[0], :liner)
+  audited = plan.audit(batch, [Coat {}]) else panic("an order may have no piece")
+  expect ticket(audited, 0, :liner).windows
     == [Window { low: 103.5, high: 104.5 }, Window { low: 64.5, high: 65.5 }]
 }
 

@@ -3,7 +3,7 @@ import ./batch { Layer, Piece }
 import ./fit { Window }
 import ./labels
 import ./plan { Plan }
-import ./sewing
+import ./ranges
 
 // A piece to rework. `mate` is the coat's other layer, unless that's remade. A reading with no
 // window is left alone.
@@ -49,7 +49,7 @@ pub spec fn is_right(plan: Plan, job: Job) -> Bool {
     and job.mate == coat.piece(piece.layer.other())
     and job.windows.size == piece.readings.size
     and every at, found in job.windows {
-      allowed = plan.ranges(job.order, at).of(piece.layer)
+      allowed = ranges.of(plan, job.order, at).of(piece.layer)
       if allowed.has(piece.readings[at]) { found is none } else { found == allowed }
     }
 }
@@ -63,7 +63,7 @@ pub fn job(plan: Plan, order: Size, layer: Layer) -> Job {
   piece = plan.coats[order].piece(layer) else panic("only a piece that's there is reworked")
   readings = plan.batch.pieces[piece].readings
   windows = List.filled_by<Window?>(readings.size, at => {
-    allowed = plan.ranges(order, at).of(layer)
+    allowed = ranges.of(plan, order, at).of(layer)
     if allowed.has(readings[at]) { none } else { allowed }
   })
 

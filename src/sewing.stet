@@ -1,4 +1,5 @@
-// What sewing can do for a coat: which of its pieces have to change, and to what lengths.
+// What sewing can do for a coat: the lengths that its layers can reach, and the pieces that
+// have to be reworked.
 import ./batch { Allowance, Batch, Layer, Leeway, Length }
 import ./fit { Window }
 import ./plan { Coat }
@@ -84,12 +85,6 @@ pub fn Ranges.of(self, layer: Layer) -> Window {
   if layer == :shell { @shell } else { @liner }
 }
 
-spec fn is_in_batch(batch: Batch, order: Int, coat: Coat) -> Bool {
-  0 <= order < batch.orders.size
-    and (if coat.shell is some(shell) { shell < batch.pieces.size })
-    and (if coat.liner is some(liner) { liner < batch.pieces.size })
-}
-
 // The least that lets the coat's pieces meet the order, and fit each other or a new layer. Returns
 // none if no rework does. Fabrics aren't looked at.
 pub fn least_change(batch: Batch, order: Size, coat: Coat) -> Change? {
@@ -134,7 +129,7 @@ pub fn will_do(batch: Batch, order: Size, coat: Coat, change: Change) -> Bool {
   true
 }
 
-fn will_do_at(batch: Batch, order: Size, coat: Coat, change: Change, at: Size) -> Bool {
+pub fn will_do_at(batch: Batch, order: Size, coat: Coat, change: Change, at: Size) -> Bool {
   claim result == can_be_finished_at(batch, order, coat, change, at)
 
   found = within_reach(batch, order, coat, at, change)
@@ -150,81 +145,7 @@ fn will_do_at(batch: Batch, order: Size, coat: Coat, change: Change, at: Size) -
   found.can_fit(allowance)
 }
 
-// No range is empty, and any two lengths in them are within reach, meet the order and fit.
-spec fn are_safe(
-  batch: Batch,
-  order: Int,
-  coat: Coat,
-  at: Int,
-  change: Change,
-  found: Ranges,
-) -> Bool {
-  0 <= at < batch.allowances.size
-    and found.shell.low <= found.shell.high
-    and found.liner.low <= found.liner.high
-    and may_end_at(batch, order, :shell, coat.shell, at, change.shell, found.shell.low)
-    and may_end_at(batch, order, :shell, coat.shell, at, change.shell, found.shell.high)
-    and may_end_at(batch, order, :liner, coat.liner, at, change.liner, found.liner.low)
-    and may_end_at(batch, order, :liner, coat.liner, at, change.liner, found.liner.high)
-    and found.shell.low - found.liner.high >= batch.allowances[at].min_gap
-    and found.shell.high - found.liner.low <= batch.allowances[at].max_gap
-}
-
-spec fn is_left_alone(batch: Batch, slot: Size?, at: Int, window: Window) -> Bool {
-  slot is some(held)
-    and batch.pieces.get(held) is some(piece)
-    and piece.readings.get(at) is some(reading)
-    and window.low <= reading <= window.high
-}
-
-// Beside a reading that's left alone, a range for a new or a changed one has every length that
-// would do.
-spec fn is_whole(
-  batch: Batch,
-  order: Int,
-  coat: Coat,
-  at: Int,
-  layer: Layer,
-  found: Ranges,
-) -> Bool {
-  (own, other) = (found.of(layer), found.of(layer.other()))
-  if is_left_alone(batch, coat.piece(layer), at, own) { return true }
-  if not is_left_alone(batch, coat.piece(layer.other()), at, other) { return true }
-  other.low == other.high and every length: Length {
-    gap = if layer == :shell { length - other.low } else { other.low - length }
-    if may_end_at(batch, order, layer, coat.piece(layer), at, true, length)
-        and batch.allowances[at].min_gap <= gap <= batch.allowances[at].max_gap {
-      own.low <= length <= own.high
-    }
-  }
-}
-
-// One measurement's ranges, where the layers in `allowed` may be reworked. As few readings change
-// as will do. One that's left alone is the only length in its range, and one that changes is
-// outside.
-pub fn ranges(batch: Batch, order: Size, coat: Coat, at: Size, allowed: Change) -> Ranges {
-  proved require is_in_batch(batch, order, coat)
-    and can_be_finished_at(batch, order, coat, allowed, at)
-  claim never panics
-  claim are_safe(batch, order, coat, at, allowed, result)
-  claim is_whole(batch, order, coat, at, :shell, result)
-    and is_whole(batch, order, coat, at, :liner, result)
-
-  change: Change = if will_do_at(batch, order, coat, :neither, at) {
-    :neither
-  } else if allowed.liner and will_do_at(batch, order, coat, :just_liner, at) {
-    :just_liner
-  } else if allowed.shell and will_do_at(batch, order, coat, :just_shell, at) {
-    :just_shell
-  } else {
-    allowed
-  }
-
-  allowance = batch.allowances[at]
-  within_reach(batch, order, coat, at, change).trimmed(allowance).shared(allowance)
-}
-
-fn within_reach(batch: Batch, order: Size, coat: Coat, at: Size, change: Change) -> Ranges {
+pub fn within_reach(batch: Batch, order: Size, coat: Coat, at: Size, change: Change) -> Ranges {
   Ranges {
     shell: reach(batch, order, :shell, coat.shell, at, change.shell),
     liner: reach(batch, order, :liner, coat.liner, at, change.liner),
@@ -260,20 +181,9 @@ fn Ranges.can_fit(self, allowance: Allowance) -> Bool {
 }
 
 // Drops the lengths that fit none in the other range.
-fn Ranges.trimmed(self, allowance: Allowance) -> Ranges {
+pub fn Ranges.trimmed(self, allowance: Allowance) -> Ranges {
   Ranges {
     shell: @shell.between(@liner.low + allowance.min_gap, @liner.high + allowance.max_gap),
     liner: @liner.between(@shell.low - allowance.max_gap, @shell.high - allowance.min_gap),
-  }
-}
-
-// Where the gap could still pass a limit, takes half of the excess off each of the two ends that
-// allow that. An odd 0.0001 comes off the top, so between them the two cuts never empty a range.
-fn Ranges.shared(self, allowance: Allowance) -> Ranges {
-  above: Length = max(@shell.high - @liner.low - allowance.max_gap, 0)
-  below: Length = max(allowance.min_gap - (@shell.low - @liner.high), 0)
-  Ranges {
-    shell: Window { low: @shell.low + below.div(2, :down), high: @shell.high - above.div(2, :up) },
-    liner: Window { low: @liner.low + above.div(2, :down), high: @liner.high - below.div(2, :up) },
   }
 }
