@@ -1,10 +1,10 @@
 // What each section of the report lists, before it's put into words.
-import ./batch { Layer }
+import ./batch { Layer, Piece }
 import ./fit
-import ./rework { Job }
+import ./rework { Job, is_reworked_to }
 import ./labels
 import ./plan { Coat, Plan, Status, is_in }
-import ./remake { Ticket }
+import ./remake { Ticket, is_made_to }
 import ./sewing
 import ./switches { Move }
 
@@ -24,6 +24,44 @@ spec fn ships_as_labeled(plan: Plan, order: Int) -> Bool {
     and labels.passes_as_labeled(plan.batch, order, shell, liner)
 }
 
+// Whether the coat could end up with this piece. It's the one that the plan gives it, reworked if
+// it has a job, or else it's made to the coat's ticket.
+spec fn is_supplied(
+  plan: Plan,
+  reworks: [Job],
+  tickets: [Ticket],
+  order: Size,
+  layer: Layer,
+  piece: Piece,
+) -> Bool {
+  order < plan.coats.size and match plan.coats[order].piece(layer) {
+    some(given) => if any job in reworks { job.piece == given } {
+      any job in reworks {
+        job.piece == given and is_reworked_to(job, plan.batch.pieces[given], piece)
+      }
+    } else {
+      piece == plan.batch.pieces[given]
+    }
+    none => any ticket in tickets {
+      ticket.order == order and ticket.layer == layer and is_made_to(ticket, piece)
+    }
+  }
+}
+
+// However the pieces are sewn within their ranges, every coat then passes.
+spec fn complete_every_coat(plan: Plan, reworks: [Job], tickets: [Ticket]) -> Bool {
+  every at, order in plan.batch.orders {
+    every shell: Piece {
+      every liner: Piece {
+        if is_supplied(plan, reworks, tickets, at, :shell, shell)
+            and is_supplied(plan, reworks, tickets, at, :liner, liner) {
+          fit.is_good_coat(plan.batch.allowances, order, shell, liner)
+        }
+      }
+    }
+  }
+}
+
 pub fn of(plan: Plan) -> Contents {
   // Each order is in just one of the sections for orders.
   claim every order in 0..plan.coats.size {
@@ -40,9 +78,9 @@ pub fn of(plan: Plan) -> Contents {
       is_in(piece, plan.coats[order])
     }
 
-    is_held = any ticket in result.remakes { ticket.held == piece }
+    is_beside_remake = any ticket in result.remakes { ticket.mate == piece }
     is_in_rework = any job in result.reworks { job.piece == piece or job.mate == piece }
-    result.set_aside.has(piece) != (is_shipped or is_held or is_in_rework)
+    result.set_aside.has(piece) != (is_shipped or is_beside_remake or is_in_rework)
   }
 
   // A coat is called ready just when it passes under the labels that it has now.
@@ -74,7 +112,7 @@ pub fn of(plan: Plan) -> Contents {
   claim every job in result.reworks { rework.keeps_the_limits(plan, job) }
 
   // Pieces that are reworked and remade within their ranges complete their coats.
-  claim remake.complete_every_coat(plan, result.reworks, result.remakes)
+  claim complete_every_coat(plan, result.reworks, result.remakes)
 
   // Every length in those ranges is a reading that the next run accepts.
   claim every ticket in result.remakes {

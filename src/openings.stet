@@ -7,17 +7,17 @@ import ./plan { Coat }
 import ./sewing
 
 // An order that doesn't pass, with the free pieces that meet it, or would once they're reworked. If
-// a search has settled on a piece for it, that's `held`, and the other layer's all go with that
+// a search has settled on a piece for it, that's `pinned`, and the other layer's all go with that
 // one.
-pub data Opening { order: Size, shells: List<Size>, liners: List<Size>, held: Size? = none }
+pub data Opening { order: Size, shells: List<Size>, liners: List<Size>, pinned: Size? = none }
 
-// The reworks that this candidate adds to the order's coat. That's exact beside a held piece.
+// The reworks that this candidate adds to the order's coat. That's exact beside a pinned piece.
 // Otherwise it leaves out any that the gaps may need.
 pub fn Opening.reworks(self, batch: Batch, piece: Size) -> Int {
   if batch.rework is none { return 0 }
   layer = batch.pieces[piece].layer
-  beside = if @held is some(held) and held != piece {
-    Coat {}.using(layer.other(), held)
+  beside = if @pinned is some(pinned) and pinned != piece {
+    Coat {}.using(layer.other(), pinned)
   } else {
     Coat {}
   }

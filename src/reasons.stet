@@ -116,8 +116,8 @@ fn obstacle(plan: Plan, at: Size, piece: Piece, holder: Size?) -> Text {
   coat = plan.coats[at]
   if coat.piece(piece.layer) is some(chosen) {
     "{order.id} has {batch.pieces[chosen].title()}"
-  } else if coat.piece(piece.layer.other()) is some(held)
-      and gap_fault(batch, piece, batch.pieces[held]) is some(gap) {
+  } else if coat.piece(piece.layer.other()) is some(mate)
+      and gap_fault(batch, piece, batch.pieces[mate]) is some(gap) {
     gap
   } else if piece.label is :unknown(_) {
     "may belong to another batch"

@@ -2,12 +2,12 @@ import ./samples { batch_of }
 
 fn beside(piece: Str) -> List<Window> {
   batch = batch_of(["A,M,PBI,quilt,sleeve +3"], [piece])
-  held = batch.pieces[0].layer
-  audited = plan.audit(batch, [Coat {}.using(held, 0)]) else panic("the piece meets the order")
-  ticket(audited, 0, held.other()).windows
+  layer = batch.pieces[0].layer
+  audited = plan.audit(batch, [Coat {}.using(layer, 0)]) else panic("the piece meets the order")
+  ticket(audited, 0, layer.other()).windows
 }
 
-test "with nothing held, a remake leaves room for the other new layer" {
+test "with no mate, a remake leaves room for the other new layer" {
   batch = batch_of(["A,M,PBI,quilt,sleeve +3"], [])
   audited = plan.audit(batch, [Coat {}]) else panic("an order may have no piece")
   expect ticket(audited, 0, :liner).windows

@@ -115,7 +115,7 @@ fn remaking(plan: Plan, by_label: ByLabel, ticket: Ticket) -> List<Text> {
 
 fn ticket_lines(batch: Batch, ticket: Ticket) -> List<Text> {
   order = batch.orders[ticket.order]
-  mate = mate_title(batch, ticket.layer, ticket.held)
+  mate = mate_title(batch, ticket.layer, ticket.mate)
   lengths = List.filled_by(
     ticket.windows.size,
     at => "{batch.allowances[at].name} {ticket.windows[at].text()}",

@@ -321,11 +321,15 @@ fn alternatives(batch: Batch, opening: Opening, shell: Size) -> List<Opening> {
 // Narrows one layer to `piece` or to nothing, and the other layer to what fits.
 pub fn pinned(batch: Batch, take opening: Opening, layer: Layer, piece: Size?) -> Opening {
   opening.candidates(layer).retain(candidate => piece == candidate)
-  opening.held = piece
-  held = piece else return opening
+  opening.pinned = piece
+  chosen = piece else return opening
   order = opening.order
   opening.candidates(layer.other()).retain(other => {
-    if layer == :shell { fits(batch, order, held, other) } else { fits(batch, order, other, held) }
+    if layer == :shell {
+      fits(batch, order, chosen, other)
+    } else {
+      fits(batch, order, other, chosen)
+    }
   })
 
   opening

@@ -187,3 +187,22 @@ pub fn Ranges.trimmed(self, allowance: Allowance) -> Ranges {
     liner: @liner.between(@shell.low - allowance.max_gap, @shell.high - allowance.min_gap),
   }
 }
+
+// Any piece that meets its order is worth keeping, since some other layer would complete it. That
+// relies on the order's intended lengths fitting, which is checked as the files are read.
+pub proof fn lone_piece_can_be_completed(batch: Batch, order: Size, piece: Size) {
+  require order < batch.orders.size, piece < batch.pieces.size
+  require fit.is_as_ordered(batch.allowances, batch.orders[order], batch.pieces[piece])
+  claim can_be_finished(batch, order, Coat {}.using(batch.pieces[piece].layer, piece), :neither)
+
+  spec coat = Coat {}.using(batch.pieces[piece].layer, piece)
+  prove every at in 0..batch.allowances.size {
+    can_be_finished_at(batch, order, coat, :neither, at)
+  } by {
+    // A mate that's off its intended length by as much as this piece fits it.
+    cut = batch.orders[order].cuts[at]
+    error = batch.pieces[piece].readings[at] - cut.intended(batch.pieces[piece].layer)
+    prove may_end_at(batch, order, :shell, coat.shell, at, false, cut.intended(:shell) + error)
+    prove may_end_at(batch, order, :liner, coat.liner, at, false, cut.intended(:liner) + error)
+  }
+}

@@ -78,7 +78,7 @@ test "each new layer's share is rounded down, last of all" with scenarios {
   )
 }
 
-test "a fault, and a remake beside a held piece, still give the whole allowance" with scenarios {
+test "a fault, and a remake beside its mate, still give the whole allowance" with scenarios {
   files = inches.files(
     ["A,42,PBI,Glide,sleeve +2", "B,46,PBI,Glide,"],
     ["SA,shell,PBI,A,50,34,32", "LA,liner,Glide,A,48,33.25,30", "SB,shell,PBI,B,54,35,32"],
