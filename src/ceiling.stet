@@ -3,14 +3,15 @@ import graph
 import ./batch { Batch }
 import ./fit
 import ./labels { Pair }
-import ./matching { Score }
+import ./matching
 import ./openings { Opening }
 import ./plan { Coat }
 import ./sewing
+import ./scores
 
 // `hoped` is the score of `matching.ignoring_fit`, which has both the most coats and the most
 // placed pieces. Where few layers fit, no plan comes near it.
-pub fn of(batch: Batch, group: [Opening], hoped: Score) -> Score {
+pub fn of(batch: Batch, group: [Opening], hoped: scores.Score) -> scores.Score {
   as_they_are = most_pairs(batch, group, mended: [])
   mended = if batch.rework is none {
     List<Pair>()
@@ -40,7 +41,7 @@ pub fn of(batch: Batch, group: [Opening], hoped: Score) -> Score {
     )
   })
 
-  min(hoped, Score { complete, placed, minus_reworks: -reworks, unchanged })
+  min(hoped, scores.Score { complete, placed, minus_reworks: -reworks, unchanged })
 }
 
 // The opening's shells and liners that make a coat, where one of them may be reworked.

@@ -1,6 +1,7 @@
 import ./labels
 import ./model
 import ./runs { read_shop }
+import ./scores
 
 type OrderCount = Size where it <= 6
 
@@ -16,11 +17,7 @@ test "the model's best plan is never above the ceilings" (seed: u64, orders: Ord
     ready = passing.count(coat => coat is not none)
     var total = (ready, 2 * ready, 0, 2 * ready)
     for group in openings.rivals(openings.find(batch, passing)) {
-      top = of(
-        batch,
-        group,
-        matching.hoped_score(batch, group, matching.ignoring_fit(batch, group)),
-      )
+      top = of(batch, group, scores.hoped(batch, group, matching.ignoring_fit(batch, group)))
       total = model.added(total, (top.complete, top.placed, top.minus_reworks, top.unchanged))
     }
 

@@ -11,83 +11,19 @@ import ./batch { Batch }
 import ./openings { Opening }
 import ./plan { Coat }
 import ./sewing
-
-// Scores are compared field by field: the most complete coats, then the fewest remakes, then the
-// fewest reworks, and then the fewest relabelings.
-pub data Score { complete: Int = 0, placed: Int = 0, minus_reworks: Int = 0, unchanged: Int = 0 }
-
-Score is Ordered
-
-// The score of `count` openings as one number. Each field outweighs all the later ones together.
-pub fn Score.gain(self, count: Size, has_reworks: Bool) -> Int {
-  base = 2 * count + 1
-  pieces = @complete * base + @placed
-  (if has_reworks { pieces * base + @minus_reworks } else { pieces }) * base + @unchanged
-}
-
-pub spec fn is_possible(score: Score, count: Int) -> Bool {
-  0 <= score.complete <= count
-    and 0 <= score.placed <= 2 * count
-    and 0 <= -score.minus_reworks <= 2 * count
-    and 0 <= score.unchanged <= 2 * count
-}
-
-// No number of saved relabelings can pay for a rework, nor of reworks for a remake, nor of remakes
-// for a coat.
-pub proof fn gain_ranks_scores(better: Score, worse: Score, count: Size, has_reworks: Bool) {
-  require is_possible(better, count), is_possible(worse, count), better > worse
-  require has_reworks or better.minus_reworks == worse.minus_reworks
-  claim better.gain(count, has_reworks) > worse.gain(count, has_reworks)
-}
-
-// The score of coats that can all be finished.
-pub fn score(batch: Batch, openings: [Opening], coats: [Coat]) -> Score {
-  claim is_possible(result, coats.size)
-
-  var total = score_before_reworks(batch, openings, coats)
-  for at, coat in coats {
-    total.minus_reworks -= sewing.reworks(batch, openings[at].order, coat)
-  }
-
-  total
-}
-
-// What the coats would score, if they needed just the reworks that their openings foresee.
-pub fn hoped_score(batch: Batch, openings: [Opening], coats: [Coat]) -> Score {
-  var total = score_before_reworks(batch, openings, coats)
-  for at, coat in coats {
-    total.minus_reworks -= openings[at].foreseen_reworks(batch, coat)
-  }
-
-  total
-}
-
-fn score_before_reworks(batch: Batch, openings: [Opening], coats: [Coat]) -> Score {
-  claim is_possible(result, coats.size) and result.minus_reworks == 0
-
-  var total = Score {}
-  for at, coat in coats {
-    if coat.is_complete() { total.complete += 1 }
-    for slot in [coat.shell, coat.liner] {
-      piece = slot else continue
-      total.placed += 1
-      if batch.pieces[piece].label == :order(openings[at].order) { total.unchanged += 1 }
-    }
-  }
-
-  total
-}
+import ./scores
 
 // With any more openings, the gains wouldn't fit the assignment's costs.
 pub const max_openings = 32_767
 
 pub proof fn gains_fit_costs(count: Size) {
-  claim (Score { complete: 1, placed: 1, unchanged: 1 }.gain(count, has_reworks: false)
+  claim (scores.Score { complete: 1, placed: 1, unchanged: 1 }.gain(count, weighs_reworks: false)
       <= u32.max_value())
     == (count <= max_openings)
 }
 
-fn has_reworks(batch: Batch, openings: [Opening]) -> Bool {
+// Whether some candidate needs rework.
+fn foresees_rework(batch: Batch, openings: [Opening]) -> Bool {
   batch.rework is not none and openings.any(opening => {
     (opening.shells + opening.liners).any(piece => opening.reworks(batch, piece) > 0)
   })
@@ -97,7 +33,7 @@ fn has_reworks(batch: Batch, openings: [Opening]) -> Bool {
 pub fn ignoring_fit(batch: Batch, openings: [Opening]) -> List<Coat> {
   claim result.size == openings.size
 
-  if has_reworks(batch, openings) {
+  if foresees_rework(batch, openings) {
     weighing_reworks(batch, openings)
   } else {
     without_reworks(batch, openings)
@@ -114,8 +50,8 @@ fn without_reworks(batch: Batch, openings: [Opening]) -> List<Coat> {
   columns = count + liners.pieces.size
 
   // A label that stays gains 1.
-  piece_gain = Score { placed: 1 }.gain(count, has_reworks: false)
-  coat_gain = Score { complete: 1 }.gain(count, has_reworks: false)
+  piece_gain = scores.Score { placed: 1 }.gain(count, weighs_reworks: false)
+  coat_gain = scores.Score { complete: 1 }.gain(count, weighs_reworks: false)
 
   // A cost is the largest gain minus the cell's own.
   unmatched = u32(coat_gain + piece_gain + 1)
@@ -154,16 +90,20 @@ fn weighing_reworks(batch: Batch, openings: [Opening]) -> List<Coat> {
     for shell in opening.shells {
       rows[shells.numbers[shell]].push(Cell {
         column: at,
-        gain: placing(batch, opening, shell).gain(count, has_reworks: true),
+        gain: placing(batch, opening, shell).gain(count, weighs_reworks: true),
       })
     }
 
     edit liner_row = rows[shells.pieces.size + at]
-    liner_row.push(Cell { column: at, gain: Score { complete: 1 }.gain(count, has_reworks: true) })
+    liner_row.push(Cell {
+      column: at,
+      gain: scores.Score { complete: 1 }.gain(count, weighs_reworks: true),
+    })
+
     for liner in opening.liners {
       liner_row.push(Cell {
         column: count + liners.numbers[liner],
-        gain: placing(batch, opening, liner).gain(count, has_reworks: true),
+        gain: placing(batch, opening, liner).gain(count, weighs_reworks: true),
       })
     }
   }
@@ -172,9 +112,9 @@ fn weighing_reworks(batch: Batch, openings: [Opening]) -> List<Coat> {
 }
 
 // What a cell gains by giving this piece to the opening.
-pub fn placing(batch: Batch, opening: Opening, piece: Size) -> Score {
+pub fn placing(batch: Batch, opening: Opening, piece: Size) -> scores.Score {
   unchanged = 1 - Int(relabelings(batch, piece, opening.order))
-  Score { complete: 1, placed: 1, minus_reworks: -opening.reworks(batch, piece), unchanged }
+  scores.Score { complete: 1, placed: 1, minus_reworks: -opening.reworks(batch, piece), unchanged }
 }
 
 // `columns` has each row's column, if it has one.

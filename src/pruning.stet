@@ -6,9 +6,10 @@
 // whose every step can be afforded.
 import graph
 import ./batch { Batch }
-import ./matching { Score }
+import ./matching
 import ./openings { Opening }
 import ./plan { Coat }
+import ./scores
 
 // A piece for the opening at `at`, or none to leave it empty. Rows and columns are numbered
 // together, as nodes: the needs for a shell, the needs for a liner, and then the pieces.
@@ -17,12 +18,14 @@ data Cell { at: Size, piece: Size?, row: Size, column: Size, gain: Int, is_used:
 data Step { from: Size, to: Size, loss: Int }
 
 // Keeps every candidate that's in some way to fill the openings that scores `target` or more.
-pub fn pruned(batch: Batch, openings: [Opening], target: Score) -> List<Opening> {
+pub fn pruned(batch: Batch, openings: [Opening], target: scores.Score) -> List<Opening> {
   best = matching.ignoring_fit(batch, openings)
-  has_reworks = batch.rework is not none
-  to_spare = matching.hoped_score(batch, openings, best).gain(openings.size, has_reworks)
-    - target.gain(openings.size, has_reworks)
-  (cells, node_count) = cells_of(batch, openings, best, has_reworks)
+
+  // The target may count reworks for gaps, even if no candidate foresees any.
+  weighs_reworks = batch.rework is not none
+  to_spare = scores.hoped(batch, openings, best).gain(openings.size, weighs_reworks)
+    - target.gain(openings.size, weighs_reworks)
+  (cells, node_count) = cells_of(batch, openings, best, weighs_reworks)
   steps = priced(steps_of(cells, node_count), node_count + 1)
     else panic("a cycle betters the assignment that was meant to be the best")
   affordable =
@@ -47,7 +50,7 @@ fn cells_of(
   batch: Batch,
   openings: [Opening],
   best: [Coat],
-  has_reworks: Bool,
+  weighs_reworks: Bool,
 ) -> (List<Cell>, Size) {
   count = openings.size
   var cells = List<Cell>(), nodes = Map<Size, Size>()
@@ -57,7 +60,7 @@ fn cells_of(
       piece: none,
       row: count + at,
       column: at,
-      gain: Score { complete: 1 }.gain(count, has_reworks),
+      gain: scores.Score { complete: 1 }.gain(count, weighs_reworks),
       is_used: best[at] == Coat {},
     })
 
@@ -65,7 +68,7 @@ fn cells_of(
       node: Size = nodes.get_or_insert(piece, 2 * count + nodes.size)
       layer = batch.pieces[piece].layer
       (row, column) = if layer == :shell { (node, at) } else { (count + at, node) }
-      gain = matching.placing(batch, opening, piece).gain(count, has_reworks)
+      gain = matching.placing(batch, opening, piece).gain(count, weighs_reworks)
       cells.push(Cell { at, piece, row, column, gain, is_used: best[at].piece(layer) == piece })
     }
   }

@@ -1,14 +1,15 @@
 import ./labels
 import ./model
 import ./runs { read_shop }
+import ./scores
 
 // The best score, ignoring fit, with this piece given to the opening at `at`.
-fn score_placing(batch: Batch, take wanted: List<Opening>, at: Size, piece: Size) -> Score {
+fn score_placing(batch: Batch, take wanted: List<Opening>, at: Size, piece: Size) -> scores.Score {
   layer = batch.pieces[piece].layer
   for edit opening in wanted { opening.candidates(layer).retain(other => other != piece) }
   wanted[at].candidates(layer).clear()
   wanted[at].candidates(layer).push(piece)
-  matching.hoped_score(batch, wanted, matching.ignoring_fit(batch, wanted))
+  scores.hoped(batch, wanted, matching.ignoring_fit(batch, wanted))
 }
 
 type OrderCount = Size where it <= 10
@@ -25,8 +26,8 @@ test "a candidate that can reach the target is kept, and if that's the best scor
   shop = model.careless_shop(seed, orders)
   batch = read_shop((if may_rework { shop.with_rework(seed) } else { shop }))
   wanted = openings.find(batch, labels.passing_coats(batch))
-  best = matching.hoped_score(batch, wanted, matching.ignoring_fit(batch, wanted))
-  lower = Score {
+  best = scores.hoped(batch, wanted, matching.ignoring_fit(batch, wanted))
+  lower = scores.Score {
     ..best,
     placed: max(best.placed - remakes, 0),
     minus_reworks: if may_rework { max(best.minus_reworks - reworks, -2 * wanted.size) } else { 0 },

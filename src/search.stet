@@ -7,13 +7,14 @@ import ./ceiling
 import ./fit
 import ./labels
 import ./leftovers
-import ./matching { Score, Work }
+import ./matching { Work }
 import ./openings { Opening }
 import ./plan { Coat, Plan }
 import ./sewing
 import ./switches
 import ./tally
 import ./ties { Group }
+import ./scores
 
 // The work allowed for each group of rival orders, as `matching.work` counts it. It's a few
 // seconds' worth, and isn't a time so that the same files always give the same plan. A group gets
@@ -129,8 +130,8 @@ fn without_switches(batch: Batch, effort: Int, known: List<Coat>? = none) -> Dra
 // once it scores `ceiling`.
 type Search {
   best: List<Coat>,
-  score: Score = Score {},
-  ceiling: Score,
+  score: scores.Score = scores.Score {},
+  ceiling: scores.Score,
   effort_left: Int,
   step_effort: Work,
   gave_up: Bool = false,
@@ -150,7 +151,7 @@ fn search_group(
 ) -> Search {
   hoped = matching.ignoring_fit(batch, group)
   var search = Search {
-    ceiling: matching.hoped_score(batch, group, hoped),
+    ceiling: scores.hoped(batch, group, hoped),
     best: List.filled(group.size, Coat {}),
     effort_left: effort,
     step_effort: matching.work(group),
@@ -164,7 +165,7 @@ fn search_group(
   // On a tie the known coats stay, so that rework which doesn't help changes no choice.
   if known is some(all) {
     coats = group.map(opening => all[opening.order])
-    score = matching.score(batch, group, coats)
+    score = scores.of(batch, group, coats)
     if score >= search.score {
       search.best = coats
       search.score = score
@@ -185,13 +186,16 @@ fn search_group(
 pub data Attempt { coats: List<Coat>?, effort_used: Int, gave_up: Bool = false }
 
 // Looks for a way to fill the group that scores `target` or more, and stops at the first.
-pub fn reach(batch: Batch, take group: List<Opening>, target: Score, effort: Int) -> Attempt {
+pub fn reach(
+  batch: Batch,
+  take group: List<Opening>,
+  target: scores.Score,
+  effort: Int,
+) -> Attempt {
   step_effort = matching.work(group)
   effort_used = polish_price * step_effort
   hoped = matching.ignoring_fit(batch, group)
-  if matching.hoped_score(batch, group, hoped) < target {
-    return Attempt { coats: none, effort_used }
-  }
+  if scores.hoped(batch, group, hoped) < target { return Attempt { coats: none, effort_used } }
 
   if first_surprise(batch, group, hoped) is none { return Attempt { coats: hoped, effort_used } }
 
@@ -206,7 +210,7 @@ pub fn reach(batch: Batch, take group: List<Opening>, target: Score, effort: Int
 
   // A branch that falls short of the target is of no use, however near it comes.
   if search.score < target {
-    search.score = Score { ..target, unchanged: target.unchanged - 1 }
+    search.score = scores.Score { ..target, unchanged: target.unchanged - 1 }
   }
 
   search.explore(batch, edit group, hoped)
@@ -226,8 +230,8 @@ fn Search.repair(
   take coats: List<Coat>,
   first_fixed: Layer = :shell,
 ) {
-  proved require matching.is_possible(@score, group.size)
-  claim matching.is_possible(@score, group.size)
+  proved require scores.is_possible(@score, group.size)
+  claim scores.is_possible(@score, group.size)
 
   var fixed = first_fixed
   loop {
@@ -244,7 +248,7 @@ fn Search.repair(
     }
 
     coats = matching.ignoring_fit(batch, narrowed)
-    score = matching.score(batch, group, coats)
+    score = scores.of(batch, group, coats)
     if score <= @score { return }
     @best = coats
     @score = score
@@ -255,17 +259,17 @@ fn Search.repair(
 // `hoped` is `ignoring_fit` of the group as it stands. The group is left as it was found.
 fn Search.explore(edit self, batch: Batch, edit group: List<Opening>, hoped: [Coat]) {
   claim @effort_left <= old @effort_left and group.size == old group.size
-  claim if hoped.size == group.size and matching.is_possible(old @score, group.size) {
-    matching.is_possible(@score, group.size)
+  claim if hoped.size == group.size and scores.is_possible(old @score, group.size) {
+    scores.is_possible(@score, group.size)
   }
 
   decreases max(@effort_left, 0)
 
-  bound = matching.hoped_score(batch, group, hoped)
+  bound = scores.hoped(batch, group, hoped)
   if bound <= @score or @score >= @ceiling { return }
   (at, shell) = first_surprise(batch, group, hoped) else {
     @best = hoped
-    @score = matching.score(batch, group, hoped)
+    @score = scores.of(batch, group, hoped)
     return
   }
 
@@ -275,12 +279,12 @@ fn Search.explore(edit self, batch: Batch, edit group: List<Opening>, hoped: [Co
   }
 
   whole = copy group[at]
-  var branches = List<(Score, Opening, List<Coat>)>()
+  var branches = List<(scores.Score, Opening, List<Coat>)>()
   for narrowed in alternatives(batch, whole, shell) {
     group[at] = narrowed
     @effort_left -= if @is_polishing() { polish_price * @step_effort } else { @step_effort }
     next = matching.ignoring_fit(batch, group)
-    branches.push((matching.hoped_score(batch, group, next), narrowed, next))
+    branches.push((scores.hoped(batch, group, next), narrowed, next))
   }
 
   branches.sort_with((a, b) => a.0 > b.0)

@@ -3,6 +3,7 @@ import ./model { Counts, Shop }
 import ./runs { plan_shop, read_shop, rivals_in }
 import ./report
 import ./samples { Maker, batch_of }
+import ./scores
 
 const two_mediums: List<Str> = ["A,M,PBI,quilt,", "B,M,PBI,quilt,"]
 
@@ -404,7 +405,7 @@ test "a search that stops early leaves nothing to gain by sharing out one layer 
           group.size,
           at => pinned(batch, group[at], fixed, search.best[at].piece(fixed)),
         )
-        expect matching.score(batch, group, matching.ignoring_fit(batch, narrowed)) <= search.score
+        expect scores.of(batch, group, matching.ignoring_fit(batch, narrowed)) <= search.score
       }
     }
   }

@@ -3,12 +3,13 @@
 // Each switch in turn is promised its two pieces, if some plan as good keeps that promise and all
 // the earlier ones. Promises are only added, so a switch that's impossible now stays impossible.
 import ./batch { Batch, Layer }
-import ./matching { Score }
+import ./matching
 import ./openings { Opening }
 import ./plan { Coat }
 import ./pruning
 import ./search { Attempt }
 import ./switches { Move }
+import ./scores
 
 // The work allowed for one search among just the orders that a switch touches.
 const nearby_effort = 200_000
@@ -166,8 +167,8 @@ fn changes_of(wanted: [Opening], attempt: Attempt) -> Changes? {
 }
 
 // What the plan now scores for these orders.
-fn Ties.score(self, batch: Batch, wanted: [Opening]) -> Score {
-  matching.score(batch, wanted, wanted.map(opening => @coats[opening.order]))
+fn Ties.score(self, batch: Batch, wanted: [Opening]) -> scores.Score {
+  scores.of(batch, wanted, wanted.map(opening => @coats[opening.order]))
 }
 
 // Leaves a promised piece as its order's only choice, and nobody else's, with only what fits beside
