@@ -2,8 +2,8 @@
 import graph
 import ./batch { Batch }
 import ./fit
+import ./grid { Grid }
 import ./labels { Pair }
-import ./matching
 import ./openings { Opening }
 import ./plan { Coat }
 import ./sewing
@@ -64,8 +64,8 @@ fn mended_pairs(batch: Batch, opening: Opening) -> List<Pair> {
 // How many of the group's shells could each have a liner that fits, whatever the orders, or else
 // make one of the `mended` pairs.
 fn most_pairs(batch: Batch, group: [Opening], mended: [Pair]) -> Int {
-  shells = matching.numbered(group.flat_map(opening => opening.shells))
-  liners = matching.numbered(group.flat_map(opening => opening.liners))
+  grid = Grid(group)
+  Grid { shells, liners, .. } = grid
   first_liner = shells.pieces.size
   var fitting: List<(Int, Int)> =
     mended.map(pair => (Int(shells.numbers[pair.shell]), first_liner + liners.numbers[pair.liner]))

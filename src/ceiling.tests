@@ -2,6 +2,7 @@ import ./labels
 import ./model
 import ./runs { read_shop }
 import ./scores
+import ./matching
 
 type OrderCount = Size where it <= 6
 

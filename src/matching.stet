@@ -1,17 +1,12 @@
-// The best way to share out the pieces, if every shell fitted every liner.
-//
-// That's one assignment problem. Its rows are the shells and then each order's need for a liner,
-// and its columns are each order's need for a shell and then the liners. An order's two needs may
-// be matched with each other, which leaves it with nothing and gains `coat`. A placed piece gains
-// `coat + piece`. So an order gains `coat` with no piece, `coat + piece` with one, and twice that
-// with both, which pays one extra `coat` for each complete coat.
+// The best way to share out the pieces, if every shell fitted every liner. This solves the
+// assignment problem that grid.stet lays out.
 import graph
-import ./assignment { Cell }
+import ./assignment
 import ./batch { Batch }
+import ./grid { Grid }
 import ./openings { Opening }
 import ./plan { Coat }
-import ./sewing
-import ./scores
+import ./scores { Score }
 
 // With any more openings, the gains wouldn't fit the assignment's costs.
 pub const max_openings = 32_767
@@ -22,6 +17,20 @@ pub proof fn gains_fit_costs(count: Size) {
     == (count <= max_openings)
 }
 
+// Returns a coat for each opening. No way to fill the openings has a higher `scores.hoped`.
+pub fn ignoring_fit(batch: Batch, openings: [Opening]) -> List<Coat> {
+  claim result.size == openings.size
+
+  grid = Grid(openings)
+  grid.coats(
+    if foresees_rework(batch, openings) {
+      weighing_reworks(batch, grid)
+    } else {
+      without_reworks(batch, grid)
+    }
+  )
+}
+
 // Whether some candidate needs rework.
 fn foresees_rework(batch: Batch, openings: [Opening]) -> Bool {
   batch.rework is not none and openings.any(opening => {
@@ -29,130 +38,40 @@ fn foresees_rework(batch: Batch, openings: [Opening]) -> Bool {
   })
 }
 
-// Returns a coat for each opening. No way to fill the openings has a higher `hoped_score`.
-pub fn ignoring_fit(batch: Batch, openings: [Opening]) -> List<Coat> {
-  claim result.size == openings.size
-
-  if foresees_rework(batch, openings) {
-    weighing_reworks(batch, openings)
-  } else {
-    without_reworks(batch, openings)
-  }
-}
-
-fn without_reworks(batch: Batch, openings: [Opening]) -> List<Coat> {
-  claim result.size == openings.size
-
-  count = openings.size
-  shells = numbered(openings.flat_map(opening => opening.shells))
-  liners = numbered(openings.flat_map(opening => opening.liners))
-  rows = shells.pieces.size + count
-  columns = count + liners.pieces.size
-
-  // A label that stays gains 1.
-  piece_gain = scores.Score { placed: 1 }.gain(count, weighs_reworks: false)
-  coat_gain = scores.Score { complete: 1 }.gain(count, weighs_reworks: false)
-
-  // A cost is the largest gain minus the cell's own.
-  unmatched = u32(coat_gain + piece_gain + 1)
+// Returns each row's column, if it has one. The library takes costs, and a cell's is the largest
+// gain minus its own.
+fn without_reworks(batch: Batch, grid: Grid) -> List<Size?> {
+  (rows, columns) = (grid.row_count(), grid.column_count())
+  largest =
+    Score { complete: 1, placed: 1, unchanged: 1 }.gain(grid.openings.size, weighs_reworks: false)
+  unmatched = u32(largest)
   var costs = List.filled(rows * columns, unmatched)
-  for at, opening in openings {
-    liner_row = (shells.pieces.size + at) * columns
-    costs[liner_row + at] = u32(piece_gain + 1)
-    for shell in opening.shells {
-      costs[shells.numbers[shell] * columns + at] = relabelings(batch, shell, opening.order)
-    }
-
-    for liner in opening.liners {
-      costs[liner_row + count + liners.numbers[liner]] = relabelings(batch, liner, opening.order)
-    }
-  }
+  grid.each_cell(batch, weighs_reworks: false, cell => {
+    costs[cell.row * columns + cell.column] = u32(largest - cell.gain)
+  })
 
   assigned = graph.min_cost_assignment(rows, columns, costs)
-  matched = List.filled_by<Size?>(rows, row => {
+  List.filled_by<Size?>(rows, row => {
     column = Size(try assigned[row])
     if costs[row * columns + column] == unmatched { none } else { column }
   })
-
-  coats_of(matched, count, shells, liners)
 }
 
 // With reworks to weigh too, the gains of about 800 openings would be too large for the library's
-// costs. So the same rows and columns go to assignment.stet.
-fn weighing_reworks(batch: Batch, openings: [Opening]) -> List<Coat> {
-  claim result.size == openings.size
+// costs. So the cells go to assignment.stet.
+fn weighing_reworks(batch: Batch, grid: Grid) -> List<Size?> {
+  var rows = List.filled(grid.row_count(), List<assignment.Cell>())
+  grid.each_cell(batch, weighs_reworks: true, cell => {
+    rows[cell.row].push(assignment.Cell { column: cell.column, gain: cell.gain })
+  })
 
-  count = openings.size
-  shells = numbered(openings.flat_map(opening => opening.shells))
-  liners = numbered(openings.flat_map(opening => opening.liners))
-  var rows = List.filled(shells.pieces.size + count, List<Cell>())
-  for at, opening in openings {
-    for shell in opening.shells {
-      rows[shells.numbers[shell]].push(Cell {
-        column: at,
-        gain: placing(batch, opening, shell).gain(count, weighs_reworks: true),
-      })
-    }
-
-    edit liner_row = rows[shells.pieces.size + at]
-    liner_row.push(Cell {
-      column: at,
-      gain: scores.Score { complete: 1 }.gain(count, weighs_reworks: true),
-    })
-
-    for liner in opening.liners {
-      liner_row.push(Cell {
-        column: count + liners.numbers[liner],
-        gain: placing(batch, opening, liner).gain(count, weighs_reworks: true),
-      })
-    }
-  }
-
-  coats_of(assignment.best(rows, count + liners.pieces.size), count, shells, liners)
-}
-
-// What a cell gains by giving this piece to the opening.
-pub fn placing(batch: Batch, opening: Opening, piece: Size) -> scores.Score {
-  unchanged = 1 - Int(relabelings(batch, piece, opening.order))
-  scores.Score { complete: 1, placed: 1, minus_reworks: -opening.reworks(batch, piece), unchanged }
-}
-
-// `columns` has each row's column, if it has one.
-fn coats_of(columns: [Size?], count: Size, shells: Numbering, liners: Numbering) -> List<Coat> {
-  claim result.size == count
-
-  var coats = List.filled(count, Coat {})
-  for row, assigned in columns {
-    column = assigned else continue
-    if row < shells.pieces.size {
-      coats[column].shell = shells.pieces[row]
-    } else if column >= count {
-      coats[row - shells.pieces.size].liner = liners.pieces[column - count]
-    }
-  }
-
-  coats
+  assignment.best(rows, grid.column_count())
 }
 
 pub type Work = Int where it > 0
 
 // Roughly what one call of `ignoring_fit` costs: its cells, and a fixed part for setting them up.
 pub fn work(openings: [Opening]) -> Work {
-  shells = Set.of(openings.flat_map(opening => opening.shells))
-  liners = Set.of(openings.flat_map(opening => opening.liners))
-  (shells.size + openings.size) * (liners.size + openings.size) + 500
-}
-
-fn relabelings(batch: Batch, piece: Size, order: Size) -> u32 {
-  if batch.pieces[piece].label == :order(order) { 0 } else { 1 }
-}
-
-// Distinct pieces, numbered from 0.
-pub data Numbering { pieces: List<Size>, numbers: Map<Size, Size> }
-
-pub fn numbered(wanted: [Size]) -> Numbering {
-  pieces = Set.of(wanted).keys()
-  var numbers = Map<Size, Size>()
-  for at, piece in pieces { numbers[piece] = at }
-  Numbering { pieces, numbers }
+  grid = Grid(openings)
+  grid.row_count() * grid.column_count() + 500
 }

@@ -6,15 +6,13 @@
 // whose every step can be afforded.
 import graph
 import ./batch { Batch }
+import ./grid { Cell, Grid }
 import ./matching
 import ./openings { Opening }
 import ./plan { Coat }
 import ./scores
 
-// A piece for the opening at `at`, or none to leave it empty. Rows and columns are numbered
-// together, as nodes: the needs for a shell, the needs for a liner, and then the pieces.
-data Cell { at: Size, piece: Size?, row: Size, column: Size, gain: Int, is_used: Bool }
-
+// The nodes are the grid's rows, then its columns, and last a hub.
 data Step { from: Size, to: Size, loss: Int }
 
 // Keeps every candidate that's in some way to fill the openings that scores `target` or more.
@@ -25,19 +23,24 @@ pub fn pruned(batch: Batch, openings: [Opening], target: scores.Score) -> List<O
   weighs_reworks = batch.rework is not none
   to_spare = scores.hoped(batch, openings, best).gain(openings.size, weighs_reworks)
     - target.gain(openings.size, weighs_reworks)
-  (cells, node_count) = cells_of(batch, openings, best, weighs_reworks)
-  steps = priced(steps_of(cells, node_count), node_count + 1)
+
+  grid = Grid(openings)
+  var cells = List<Cell>()
+  grid.each_cell(batch, weighs_reworks, cell => cells.push(cell))
+  node_count: Size = hub_node(grid) + 1
+  steps = priced(steps_of(grid, cells, best), node_count)
     else panic("a cycle betters the assignment that was meant to be the best")
   affordable =
     steps.filter(step => step.loss <= to_spare).map(step => (Int(step.from), Int(step.to)))
-  network = graph.Graph.from_edges(node_count + 1, affordable) else panic("steps join known nodes")
+  network = graph.Graph.from_edges(node_count, affordable) else panic("steps join known nodes")
   components = network.strongly_connected_components().labels
 
   var kept = openings.map(opening => Opening { ..opening, shells: [], liners: [] })
   for at, cell in cells {
     piece = cell.piece else continue
-    is_on_cycle = steps[at].loss <= to_spare and components[cell.row] == components[cell.column]
-    if cell.is_used or is_on_cycle {
+    step = steps[at]
+    is_on_cycle = step.loss <= to_spare and components[step.from] == components[step.to]
+    if is_used(cell, best) or is_on_cycle {
       kept[cell.at].candidates(batch.pieces[piece].layer).push(piece)
     }
   }
@@ -45,54 +48,36 @@ pub fn pruned(batch: Batch, openings: [Opening], target: scores.Score) -> List<O
   kept
 }
 
-// Also returns the count of nodes.
-fn cells_of(
-  batch: Batch,
-  openings: [Opening],
-  best: [Coat],
-  weighs_reworks: Bool,
-) -> (List<Cell>, Size) {
-  count = openings.size
-  var cells = List<Cell>(), nodes = Map<Size, Size>()
-  for at, opening in openings {
-    cells.push(Cell {
-      at,
-      piece: none,
-      row: count + at,
-      column: at,
-      gain: scores.Score { complete: 1 }.gain(count, weighs_reworks),
-      is_used: best[at] == Coat {},
-    })
-
-    for piece in opening.shells + opening.liners {
-      node: Size = nodes.get_or_insert(piece, 2 * count + nodes.size)
-      layer = batch.pieces[piece].layer
-      (row, column) = if layer == :shell { (node, at) } else { (count + at, node) }
-      gain = matching.placing(batch, opening, piece).gain(count, weighs_reworks)
-      cells.push(Cell { at, piece, row, column, gain, is_used: best[at].piece(layer) == piece })
-    }
+fn is_used(cell: Cell, best: [Coat]) -> Bool {
+  coat = best[cell.at]
+  if cell.piece is none {
+    coat == Coat {}
+  } else {
+    coat.shell == cell.piece or coat.liner == cell.piece
   }
-
-  (cells, 2 * count + nodes.size)
 }
 
-// A step for each cell, in order. The rest pass through one more node, `hub`, and let a matched
-// node go without, or an unmatched one join in.
-fn steps_of(cells: [Cell], hub: Size) -> List<Step> {
-  var steps = List<Step>(), is_row = List.filled(hub, false), is_matched = List.filled(hub, false)
+fn hub_node(grid: Grid) -> Size { grid.row_count() + grid.column_count() }
+
+// A step for each cell, in order. The rest pass through the hub, and let a matched node go without,
+// or an unmatched one join in.
+fn steps_of(grid: Grid, cells: [Cell], best: [Coat]) -> List<Step> {
+  hub = hub_node(grid)
+  var steps = List<Step>(), is_matched = List.filled(hub, false)
   for cell in cells {
-    is_row[cell.row] = true
-    if cell.is_used {
+    column_node: Size = grid.row_count() + cell.column
+    if is_used(cell, best) {
       is_matched[cell.row] = true
-      is_matched[cell.column] = true
-      steps.push(Step { from: cell.column, to: cell.row, loss: cell.gain })
+      is_matched[column_node] = true
+      steps.push(Step { from: column_node, to: cell.row, loss: cell.gain })
     } else {
-      steps.push(Step { from: cell.row, to: cell.column, loss: -cell.gain })
+      steps.push(Step { from: cell.row, to: column_node, loss: -cell.gain })
     }
   }
 
   for node in 0..hub {
-    (from, to) = if is_row[node] == is_matched[node] { (node, hub) } else { (hub, node) }
+    is_row = node < grid.row_count()
+    (from, to) = if is_row == is_matched[node] { (node, hub) } else { (hub, node) }
     steps.push(Step { from, to, loss: 0 })
   }
 
