@@ -8,7 +8,7 @@ import ./input { Files }
 import ./labels
 import ./matching
 import ./report
-import ./search
+import ./planner
 import ./input/row { Mistake, Source }
 import ./input/sheet
 
@@ -73,7 +73,7 @@ fn check_batch(options: Options) -> u8 {
   // printed.
   claim if result <= 1 {
     any input.read_batch(_) returned batch {
-      (result == 0) == labels.can_all_ship(batch) and any search.best_plan(_) returned outcome {
+      (result == 0) == labels.can_all_ship(batch) and any planner.best_plan(_) returned outcome {
         outcome.plan.batch == batch and io.printed() == report.render(outcome)
       }
     }
@@ -89,7 +89,7 @@ fn check_batch(options: Options) -> u8 {
     })
   }
 
-  outcome = search.best_plan(batch) catch e {
+  outcome = planner.best_plan(batch) catch e {
     rivals = "{e.orders.with_commas()} orders compete for the same pieces"
     limit = matching.max_openings.with_commas()
     return complain(bad_input, "{rivals}, and the limit is {limit}: split the batch")

@@ -1,11 +1,11 @@
 import ./labels
 import ./samples { batch_of }
-import ./search
+import ./planner
 
 // All that's said about the last piece.
 fn reasons_for(orders: [Str], pieces: [Str]) -> List<Text> {
   batch = batch_of(orders, pieces)
-  plan = search.best_plan(batch).plan
+  plan = planner.best_plan(batch).plan
   last = batch.pieces.size - 1
   others = if plan.holders[last] is none { other_orders(plan, last) } else { List<Text>() }
   against_label(plan, labels.pieces_by_label(batch), last) + others

@@ -8,7 +8,7 @@ import ./labels
 import ./plan { Plan }
 import ./reasons { ByLabel }
 import ./remake { Ticket }
-import ./search { Outcome }
+import ./planner { Outcome }
 import ./switches { Move }
 
 pub fn render(outcome: Outcome) -> Text {

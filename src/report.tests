@@ -6,12 +6,12 @@ import ./input
 import ./model
 import ./runs { plan_shop, read_shop }
 import ./samples { batch_of }
-import ./search
+import ./planner
 import ./input/row { Mistake }
 import ./transcript { Transcript }
 
 fn report_of(orders: [Str], pieces: [Str]) -> Text {
-  render(search.best_plan(batch_of(orders, pieces)))
+  render(planner.best_plan(batch_of(orders, pieces)))
 }
 
 test "an order with no pieces has both layers made" {
@@ -37,7 +37,7 @@ test "an empty batch has only a summary" {
 test "a name can't forge a line or send an escape" {
   var batch = batch_of([], ["S,shell,PBI,,110,64"])
   batch.pieces[0].id = "S\nREADY TO SHIP\u{1b}[2J"
-  text = render(search.best_plan(batch))
+  text = render(planner.best_plan(batch))
   expect text.lines().size == 5 and not text.contains("\u{1b}")
 }
 
@@ -50,9 +50,9 @@ test "a search that stopped early is reported" {
       "M,liner,quilt,,104,61.5",
     ],
   )
-  expect render(search.best_plan(batch, effort: 0))
+  expect render(planner.best_plan(batch, effort: 0))
     .contains("The search stopped early for 1 order.")
-  expect not render(search.best_plan(batch)).contains("stopped")
+  expect not render(planner.best_plan(batch)).contains("stopped")
 }
 
 test "a search that could only have saved relabelings says so" {
@@ -60,7 +60,7 @@ test "a search that could only have saved relabelings says so" {
     ["A,M,PBI,quilt,"],
     ["S,shell,PBI,,109,64", "L,liner,quilt,A,105,62", "spare,liner,quilt,,103,62"],
   )
-  expect render(search.best_plan(batch, effort: 0)).contains("No plan completes more coats, but")
+  expect render(planner.best_plan(batch, effort: 0)).contains("No plan completes more coats, but")
 }
 
 // A section's entries, without their explanations or a table's heading.
@@ -210,7 +210,7 @@ test "every reading, range, gap and reason that's printed is the model's" (
 
 // The words of each line of the report. A tab in a name is printed as U+FFFD.
 fn words_reported(files: input.Files) -> List<Text> {
-  render(search.best_plan(input.read_batch(files), effort: 100_000))
+  render(planner.best_plan(input.read_batch(files), effort: 100_000))
     .replace("\u{fffd}", " ")
     .lines()
     .map(line => unicode.words(line).join(" "))
@@ -258,7 +258,7 @@ test "once the pieces are sewn to either end of the printed ranges, the next run
   var rng = random.new(seed)
   drawn = model.varied_shop(seed, orders).with_backlog(1)
   for shop in [drawn, drawn.with_rework(seed), model.random_shop(seed, orders).with_rework(seed)] {
-    expect search.best_plan(input.read_batch(sewn_as_printed(shop, edit rng))).plan.is_all_clear()
+    expect planner.best_plan(input.read_batch(sewn_as_printed(shop, edit rng))).plan.is_all_clear()
   }
 }
 
@@ -289,7 +289,7 @@ test "near 0 and a million, an order is refused, or else its ranges are readings
         refused += 1
       } else {
         next = input.read_batch(sewn_as_printed(shop, edit rng))
-        expect search.best_plan(next).plan.is_all_clear()
+        expect planner.best_plan(next).plan.is_all_clear()
         sewn += 1
       }
     }
@@ -302,7 +302,7 @@ test "near 0 and a million, an order is refused, or else its ranges are readings
 // The shop's files once the report's work is done. No rework may go past its limits.
 fn sewn_as_printed(shop: model.Shop, edit rng: random.Rng) -> input.Files {
   files = shop.files()
-  outcome = search.best_plan(input.read_batch(files), effort: 100_000)
+  outcome = planner.best_plan(input.read_batch(files), effort: 100_000)
   text = render(outcome)
   var inspection = "{files.inspection.lines()[0]}\n"
   for order, coat in outcome.plan.coats {
@@ -390,7 +390,7 @@ test "the drawn reports have every kind of rework" {
 }
 
 test "an early stop that may have cost a coat or a remake says so" {
-  plan = search.best_plan(batch_of(["A,M,PBI,quilt,"], ["S,shell,PBI,A,110,64"])).plan
+  plan = planner.best_plan(batch_of(["A,M,PBI,quilt,"], ["S,shell,PBI,A,110,64"])).plan
   text = render(Outcome { plan, unsettled: 1, may_save: :pieces })
   expect text.lines()[1]
     == "The search stopped early for 1 order. This plan keeps every rule, but a better one may exist."

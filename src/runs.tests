@@ -5,12 +5,12 @@ import ./input
 import ./labels
 import ./model { Shop }
 import ./openings { Opening }
-import ./search { Outcome }
+import ./planner { Outcome }
 
 pub fn read_shop(shop: Shop) -> Batch { input.read_batch(shop.files()) }
 
-pub fn plan_shop(shop: Shop, effort: Int = search.usual_effort) -> Outcome {
-  search.best_plan(read_shop(shop), effort)
+pub fn plan_shop(shop: Shop, effort: Int = planner.usual_effort) -> Outcome {
+  planner.best_plan(read_shop(shop), effort)
 }
 
 pub fn rivals_in(batch: Batch) -> List<List<Opening>> {

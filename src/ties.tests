@@ -1,4 +1,5 @@
 import ./labels { Pair }
+import ./planner
 import ./samples { batch_of }
 
 // Makes the switches, starting from these coats. Also returns whether the search gave up.
@@ -31,7 +32,7 @@ const unswitched: List<Coat> = [
 ]
 
 test "a switch is made even if a chain of other orders has to take other pieces" {
-  expect switched(chained_shells(), unswitched, search.usual_effort)
+  expect switched(chained_shells(), unswitched, planner.usual_effort)
     == ([Coat { shell: 0 }, Coat { shell: 1 }, Coat { shell: 3 }, Coat { shell: 2 }], false)
 }
 
@@ -47,8 +48,11 @@ test "of two switches whose pieces wouldn't fit each other, just one is made" {
       "3,liner,quilt,A,112,64", "4,shell,PBI,,110,64", "5,liner,quilt,,104,62",
     ],
   )
-  (coats, gave_up) =
-    switched(batch, [Coat { shell: 4, liner: 5 }, Coat { shell: 1, liner: 3 }], search.usual_effort)
+  (coats, gave_up) = switched(
+    batch,
+    [Coat { shell: 4, liner: 5 }, Coat { shell: 1, liner: 3 }],
+    planner.usual_effort,
+  )
   expect [Coat { shell: 0, liner: 5 }, Coat { shell: 4, liner: 2 }].has(coats[0])
   expect coats[1] == Coat { shell: 1, liner: 3 } and not gave_up
 }
