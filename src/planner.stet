@@ -20,9 +20,10 @@ pub const usual_effort = 100_000_000
 // reworks.
 pub type Saving = nothing | relabelings | pieces
 
-// `unsettled` counts the orders in groups whose search ran out of effort. Their coats keep every
-// rule, but a plain switch may be missed, and unless `may_save` is nothing, so may a better plan.
-pub data Outcome { plan: Plan, unsettled: Size, may_save: Saving }
+// `orders_stopped_early` counts the orders in groups whose search ran out of effort. Their coats
+// keep every rule, but a plain switch may be missed, and unless `may_save` is nothing, so may a
+// better plan.
+pub data Outcome { plan: Plan, orders_stopped_early: Size, may_save: Saving }
 
 pub data TooManyRivals { orders: Size }
 
@@ -77,7 +78,7 @@ fn plan_from(take batch: Batch, effort: Int, known: List<Coat>?) -> Outcome {
 
   // A better plan is ruled out just when no search had stopped early before the switches.
   claim if succeeds and without_switches(old batch, effort, known) returns draft {
-    (result.may_save == :nothing) == every group in draft.groups { not group.gave_up }
+    (result.may_save == :nothing) == every group in draft.groups { not group.stopped_early }
   }
 
   var draft = without_switches(batch, effort, known)
@@ -88,9 +89,10 @@ fn plan_from(take batch: Batch, effort: Int, known: List<Coat>?) -> Outcome {
 
   leftovers.place(batch, edit draft.coats)
 
-  unsettled = draft.groups.sum(group => if group.gave_up { group.openings.size } else { 0 })
+  orders_stopped_early =
+    draft.groups.sum(group => if group.stopped_early { group.openings.size } else { 0 })
   plan = plan.audit(batch, draft.coats) else panic("the search proposed a plan that breaks a rule")
-  Outcome { plan, unsettled, may_save: draft.may_save }
+  Outcome { plan, orders_stopped_early, may_save: draft.may_save }
 }
 
 // A coat for each order, before any choice among equally good plans.
@@ -98,7 +100,7 @@ data Draft { coats: List<Coat>, groups: List<Group>, may_save: Saving }
 
 fn without_switches(batch: Batch, effort: Int, known: List<Coat>? = none) -> Draft {
   claim if succeeds {
-    (result.may_save == :nothing) == every group in result.groups { not group.gave_up }
+    (result.may_save == :nothing) == every group in result.groups { not group.stopped_early }
   }
 
   passing = labels.passing_coats(batch)
@@ -107,12 +109,12 @@ fn without_switches(batch: Batch, effort: Int, known: List<Coat>? = none) -> Dra
   for group in openings.rivals(openings.find(batch, passing)) {
     if group.size > matching.max_openings { fail TooManyRivals { orders: group.size } }
     search = search_group(batch, group, effort, known)
-    if search.gave_up and may_save != :pieces {
+    if search.stopped_early and may_save != :pieces {
       may_save = if search.is_polishing() { :relabelings } else { :pieces }
     }
 
     for at, opening in group { coats[opening.order] = search.best[at] }
-    groups.push(Group { openings: group, effort_left: effort, gave_up: search.gave_up })
+    groups.push(Group { openings: group, effort_left: effort, stopped_early: search.stopped_early })
   }
 
   Draft { coats, groups, may_save }

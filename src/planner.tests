@@ -66,7 +66,7 @@ test "the plan is as good as the best that trying everything finds" (
 ) {
   for shop in [model.random_shop(seed, orders), model.varied_shop(seed, orders)] {
     outcome = plan_shop(shop, effort: Int.max_value())
-    expect outcome.unsettled == 0
+    expect outcome.orders_stopped_early == 0
     expect checked_score(shop, outcome.plan) == shop.best_score()
   }
 }
@@ -74,7 +74,7 @@ test "the plan is as good as the best that trying everything finds" (
 test "seven orders whose layers seldom fit are settled with the usual effort" {
   shop = model.random_shop(19, 7)
   outcome = plan_shop(shop)
-  expect outcome.unsettled == 0
+  expect outcome.orders_stopped_early == 0
   expect checked_score(shop, outcome.plan) == shop.best_score()
 }
 
@@ -90,7 +90,7 @@ test "a search that's cut short keeps the rules, and says so whenever its plan i
     score = checked_score(shop, hurried.plan)
     if (score.0, score.1) != (best.0, best.1) { expect hurried.may_save == :pieces }
     if score != best {
-      expect hurried.unsettled > 0
+      expect hurried.orders_stopped_early > 0
       worse += 1
     }
   }
@@ -107,7 +107,7 @@ test "among alike orders, a search knows just when it has the most coats and the
   outcome = plan_shop(shop, effort: 0)
   (score, best) = (checked_score(shop, outcome.plan), shop.best_score())
   expect (outcome.may_save == :pieces) == ((score.0, score.1) != (best.0, best.1))
-  expect outcome.unsettled > 0 or score == best
+  expect outcome.orders_stopped_early > 0 or score == best
 }
 
 type Effort = Size where it <= 50_000
@@ -158,7 +158,7 @@ test "a plain switch is left out only if no plan as good makes it too" (
 ) {
   for shop in model.mixed_shops(seed, orders) {
     outcome = plan_shop(shop, effort: Int.max_value())
-    expect outcome.unsettled == 0
+    expect outcome.orders_stopped_early == 0
     _ = checked_switches(shop, outcome)
   }
 }
@@ -174,7 +174,7 @@ test "a search that's cut short says so whenever it misses a plain switch" {
     left_out += counts.1
 
     hurried = best_plan(batch, effort: seed % 2)
-    if hurried.unsettled == 0 {
+    if hurried.orders_stopped_early == 0 {
       _ = checked_switches(shop, hurried)
     } else {
       _ = checked_score(shop, hurried.plan)
@@ -199,7 +199,7 @@ test "on larger batches, the switches leave the counts of coats, remakes and rel
       (before, after) = (tally.of(batch, draft.coats), tally.of(batch, plan.coats))
 
       // Looking for switches can come upon a better plan than a search that was cut short did.
-      if draft.groups.any(group => group.gave_up) {
+      if draft.groups.any(group => group.stopped_early) {
         expect after <= before
       } else {
         expect after == before
@@ -227,7 +227,7 @@ test "on batches of dozens of orders, the plan is the best and misses no plain s
     shop = model.graded_shop(u64(seed), 20 + seed)
     batch = read_shop(shop)
     outcome = best_plan(batch)
-    if outcome.unsettled > 0 {
+    if outcome.orders_stopped_early > 0 {
       score = checked_score(shop, outcome.plan)
       best = shop.best_score()
       expect outcome.may_save == :pieces or (score.0, score.1) == (best.0, best.1)
@@ -254,7 +254,7 @@ test "with many orders still to be sewn, the plan is the best and misses no plai
       score = checked_score(shop, outcome.plan)
       best = shop.best_score()
       expect outcome.may_save == :pieces or (score.0, score.1) == (best.0, best.1)
-      if outcome.unsettled > 0 { continue }
+      if outcome.orders_stopped_early > 0 { continue }
       _ = checked_switches(shop, outcome)
       settled += 1
     }
@@ -271,7 +271,7 @@ test "however soon the work runs out, a missed switch is reported" {
   var settled = 0
   for effort in List.filled_by(40, at => at * 10_000) + [usual_effort] {
     outcome = best_plan(batch, effort)
-    if outcome.unsettled > 0 { continue }
+    if outcome.orders_stopped_early > 0 { continue }
     _ = checked_switches(shop, outcome)
     settled += 1
   }
@@ -291,10 +291,10 @@ fn checked_warning(shop: Shop, effort: Int) -> Stopped {
   warning = report.render(outcome).cut_text("\n\n").0.lines().get(1)?.cut_text(". ").1
   known = batch.rework.map(_ => best_plan(Batch { ..batch, rework: none }, effort).plan.coats)
   unplanned = without_switches(batch, effort, known).groups
-    .sum(group => if group.gave_up { group.openings.size } else { 0 })
+    .sum(group => if group.stopped_early { group.openings.size } else { 0 })
   if unplanned == 0 {
     expect score == best
-    if outcome.unsettled == 0 {
+    if outcome.orders_stopped_early == 0 {
       expect warning is none
       return :neither
     }
@@ -309,7 +309,7 @@ fn checked_warning(shop: Shop, effort: Int) -> Stopped {
     expect warning == "This plan keeps every rule, but a better one may exist."
   }
 
-  if outcome.unsettled > unplanned { :both } else { :for_plan }
+  if outcome.orders_stopped_early > unplanned { :both } else { :for_plan }
 }
 
 test "the warning names the search that stopped early, and what it rules out is so" (
@@ -342,7 +342,7 @@ test "an early stop counts each order in the group that it stopped in, and no ot
       "SC,shell,PBI,C,118,66",
     ],
   )
-  expect best_plan(batch, effort: 0).unsettled == 2
+  expect best_plan(batch, effort: 0).orders_stopped_early == 2
 }
 
 test "a ring of liners is reported as switches, though they aren't plain ones" {
@@ -407,7 +407,7 @@ test "with rework, the plan is the best by all four counts, and misses no plain 
   set_time_limit(120s)
   for shop in rework_shops(seed, orders) {
     outcome = plan_shop(shop, effort: Int.max_value())
-    expect outcome.unsettled == 0
+    expect outcome.orders_stopped_early == 0
     _ = checked_switches(shop, outcome)
   }
 }
@@ -462,7 +462,7 @@ test "with rework, on a dozen orders or more, the plan is the best and misses no
     for at in 0..shop.pieces.size by 5 { shop.pieces[at].readings[1] += 2 }
     batch = read_shop(shop)
     outcome = best_plan(batch, effort: 1_000_000)
-    if outcome.unsettled > 0 {
+    if outcome.orders_stopped_early > 0 {
       _ = checked_warning(shop, effort: 1_000_000)
       continue
     }

@@ -48,8 +48,8 @@ fn summary(outcome: Outcome, listed: Contents) -> Text {
   }
 
   text += "{for_remake.with_commas()} waiting for a remake\n"
-  if outcome.unsettled > 0 {
-    text += "The search stopped early for {outcome.unsettled.with_noun("order", "orders")}. "
+  if outcome.orders_stopped_early > 0 {
+    text += "The search stopped early for {outcome.orders_stopped_early.with_noun("order", "orders")}. "
     text += match outcome.may_save {
       :pieces => "This plan keeps every rule, but a better one may exist.\n"
       :relabelings => "No plan completes more coats, but one may relabel fewer pieces.\n"

@@ -117,7 +117,7 @@ test "the report gives each order and piece just what the plan does" (
   expect entries(text, "READY TO SHIP AFTER RELABELING") == later
   expect entries(text, "REMAKE") == remade
   expect entries(text, "SET ASIDE") == unused
-  expect text.contains("The search stopped early") == (outcome.unsettled > 0)
+  expect text.contains("The search stopped early") == (outcome.orders_stopped_early > 0)
 }
 
 fn tag(shop: model.Shop, piece: Size) -> Text {
@@ -191,7 +191,7 @@ test "a piece is blamed for its own layer's amount, and never for the other laye
 // Compares the report with the model's, word for word, and returns it.
 fn checked_report(shop: model.Shop, outcome: Outcome) -> Text {
   expected = Transcript { shop, choices: outcome.plan.coats.map(coat => (coat.shell, coat.liner)) }
-  text = render(Outcome { ..outcome, unsettled: 0 })
+  text = render(Outcome { ..outcome, orders_stopped_early: 0 })
   expect text == expected.text()
   expect outcome.plan.is_all_clear() == expected.is_all_clear()
   text
@@ -391,7 +391,7 @@ test "the drawn reports have every kind of rework" {
 
 test "an early stop that may have cost a coat or a remake says so" {
   plan = planner.best_plan(batch_of(["A,M,PBI,quilt,"], ["S,shell,PBI,A,110,64"])).plan
-  text = render(Outcome { plan, unsettled: 1, may_save: :pieces })
+  text = render(Outcome { plan, orders_stopped_early: 1, may_save: :pieces })
   expect text.lines()[1]
     == "The search stopped early for 1 order. This plan keeps every rule, but a better one may exist."
 }

@@ -22,7 +22,7 @@ pub type Search {
   ceiling: scores.Score,
   effort_left: Int,
   step_effort: Work,
-  pub readonly gave_up: Bool = false,
+  pub readonly stopped_early: Bool = false,
 }
 
 // Whether only relabelings are left to save.
@@ -65,18 +65,18 @@ pub fn search_group(
   search.explore(batch, edit group, hoped)
 
   // The best so far may be from a branch that ruled out some useful pieces.
-  if search.gave_up {
+  if search.stopped_early {
     for layer in Layer.all { search.repair(batch, group, search.best, first_fixed: layer) }
   }
 
   search
 }
 
-// If there are no `coats` and the search didn't give up, there's no way to reach the target.
-pub data Attempt { coats: List<Coat>?, effort_used: Int, gave_up: Bool = false }
+// If there are no `coats` and the search didn't stop early, there's no way to reach the target.
+pub data Attempt { coats: List<Coat>?, effort_used: Int, stopped_early: Bool = false }
 
 // Looks for a way to fill the group that scores `target` or more, and stops at the first.
-pub fn reach(
+pub fn try_for(
   batch: Batch,
   take group: List<Opening>,
   target: scores.Score,
@@ -107,7 +107,7 @@ pub fn reach(
   Attempt {
     coats: if search.score >= target { search.best } else { none },
     effort_used: effort - search.effort_left,
-    gave_up: search.gave_up,
+    stopped_early: search.stopped_early,
   }
 }
 
@@ -164,7 +164,7 @@ fn Search.explore(edit self, batch: Batch, edit group: List<Opening>, hoped: [Co
   }
 
   if @effort_left <= 0 {
-    @gave_up = true
+    @stopped_early = true
     return
   }
 

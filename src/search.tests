@@ -8,7 +8,7 @@ test "a search that stops early leaves nothing to gain by sharing out one layer 
     batch = read_shop(model.random_shop(u64(seed), 12))
     for group in rivals_in(batch) {
       search = search_group(batch, group, effort: 200 * seed)
-      if search.gave_up { stopped += 1 }
+      if search.stopped_early { stopped += 1 }
       for fixed in Layer.all {
         narrowed = List.filled_by(
           group.size,

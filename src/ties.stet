@@ -14,11 +14,11 @@ import ./scores
 // The work allowed for one search among just the orders that a switch touches.
 const nearby_effort = 200_000
 
-// Rival orders. If `gave_up`, their plan may not be the best, or may miss a switch.
+// Rival orders. If `stopped_early`, their plan may not be the best, or may miss a switch.
 pub data Group {
   openings: List<Opening>,
   effort_left: Int,
-  gave_up: Bool,
+  stopped_early: Bool,
   needs_pruning: Bool = true,
 }
 
@@ -68,7 +68,7 @@ fn Ties.try_switch(edit self, batch: Batch, edit groups: List<Group>, moves: [Mo
   for move in needed {
     (number, at) = @places[move.order]
     edit group = groups[number]
-    if group.needs_pruning and not group.gave_up { @prune(batch, edit group) }
+    if group.needs_pruning and not group.stopped_early { @prune(batch, edit group) }
     if not group.openings[at].candidates(batch.pieces[move.piece].layer).has(move.piece) { return }
   }
 
@@ -116,12 +116,12 @@ fn Ties.replan(
   for number, within in moves.group_by(move => @places[move.order].0) {
     edit group = groups[number]
     if group.effort_left <= 0 {
-      group.gave_up = true
+      group.stopped_early = true
       return none
     }
 
     var found = @replan_nearby(batch, edit group, within)
-    if found is none and scope == :whole_group and not group.gave_up {
+    if found is none and scope == :whole_group and not group.stopped_early {
       found = @replan_group(batch, edit group)
     }
 
@@ -144,17 +144,17 @@ fn Ties.replan_nearby(self, batch: Batch, edit group: Group, moves: [Move]) -> C
     @narrowed(batch, opening)
   })
 
-  attempt = search.reach(batch, wanted, @score(batch, wanted), nearby_effort)
+  attempt = search.try_for(batch, wanted, @score(batch, wanted), nearby_effort)
   group.effort_left -= attempt.effort_used
   changes_of(wanted, attempt)
 }
 
 fn Ties.replan_group(self, batch: Batch, edit group: Group) -> Changes? {
   wanted = group.openings.map(opening => @narrowed(batch, opening))
-  attempt = search.reach(batch, wanted, @score(batch, wanted), group.effort_left)
+  attempt = search.try_for(batch, wanted, @score(batch, wanted), group.effort_left)
   group.effort_left -= attempt.effort_used
   if attempt.coats is none {
-    group.gave_up = attempt.gave_up
+    group.stopped_early = attempt.stopped_early
     group.needs_pruning = true
   }
 

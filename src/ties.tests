@@ -2,12 +2,12 @@ import ./labels { Pair }
 import ./planner
 import ./samples { batch_of }
 
-// Makes the switches, starting from these coats. Also returns whether the search gave up.
+// Makes the switches, starting from these coats. Also returns whether the search stopped early.
 fn switched(batch: Batch, take coats: List<Coat>, effort: Int) -> (List<Coat>, Bool) {
   var groups = openings.rivals(openings.find(batch, List.filled<Pair?>(coats.size, none)))
-    .map(group => Group { openings: group, effort_left: effort, gave_up: false })
+    .map(group => Group { openings: group, effort_left: effort, stopped_early: false })
   make_plain_switches(batch, edit groups, edit coats)
-  (coats, groups.any(group => group.gave_up))
+  (coats, groups.any(group => group.stopped_early))
 }
 
 // Shells 0 and 1 are a plain switch. Shell 0 also meets C, shell 2 meets A and D, and shell 3 meets
@@ -48,11 +48,11 @@ test "of two switches whose pieces wouldn't fit each other, just one is made" {
       "3,liner,quilt,A,112,64", "4,shell,PBI,,110,64", "5,liner,quilt,,104,62",
     ],
   )
-  (coats, gave_up) = switched(
+  (coats, stopped_early) = switched(
     batch,
     [Coat { shell: 4, liner: 5 }, Coat { shell: 1, liner: 3 }],
     planner.usual_effort,
   )
   expect [Coat { shell: 0, liner: 5 }, Coat { shell: 4, liner: 2 }].has(coats[0])
-  expect coats[1] == Coat { shell: 1, liner: 3 } and not gave_up
+  expect coats[1] == Coat { shell: 1, liner: 3 } and not stopped_early
 }
