@@ -52,6 +52,8 @@ pub type Label = order(Size) | blank | unknown(Text)
 
 pub data Piece { id: Text, layer: Layer, fabric: Text, label: Label, readings: List<Figure> }
 
+pub fn Piece.has_label_of(self, order: Size) -> Bool { @label == :order(order) }
+
 pub fn Piece.title(self) -> Text { "{@layer.name} {@id}" }
 
 // The most that rework may take off one reading, or add to it.

@@ -36,9 +36,7 @@ pub fn of(batch: Batch, group: [Opening], hoped: scores.Score) -> scores.Score {
   // Without a rework, an order holds at most one piece with its own label, or it would already have
   // passed.
   unchanged = reworks + group.count(opening => {
-    (opening.shells + opening.liners).any(
-      piece => batch.pieces[piece].label == :order(opening.order)
-    )
+    (opening.shells + opening.liners).any(piece => batch.pieces[piece].has_label_of(opening.order))
   })
 
   min(hoped, scores.Score { complete, placed, minus_reworks: -reworks, unchanged })

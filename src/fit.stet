@@ -1,5 +1,5 @@
 // When a piece meets an order, and when a shell and a liner fit each other.
-import ./batch { Allowance, Cut, Figure, Layer, Length, Order, Piece, is_reading, show }
+import ./batch { Allowance, Cut, Layer, Length, Order, Piece, is_reading, show }
 
 // The rule for clearing a coat, written from the spec. It shares nothing with the code below.
 pub spec fn is_as_ordered(allowances: [Allowance], order: Order, piece: Piece) -> Bool {
@@ -57,8 +57,9 @@ pub fn order_window(allowance: Allowance, cut: Cut, layer: Layer) -> Window {
   Window { low: intended - allowance.under, high: intended + allowance.over }
 }
 
-pub fn allows_gap(allowance: Allowance, shell: Figure, liner: Figure) -> Bool {
-  allowance.min_gap <= shell - liner <= allowance.max_gap
+// The gaps that are allowed between a shell's reading and a liner's.
+pub fn gap_window(allowance: Allowance) -> Window {
+  Window { low: allowance.min_gap, high: allowance.max_gap }
 }
 
 pub fn meets(allowances: [Allowance], order: Order, piece: Piece) -> Bool {
@@ -79,7 +80,7 @@ pub fn fit_together(allowances: [Allowance], shell: Piece, liner: Piece) -> Bool
   claim result == is_nested(allowances, shell, liner)
 
   for at, allowance in allowances {
-    if not allows_gap(allowance, shell.readings[at], liner.readings[at]) { return false }
+    if not gap_window(allowance).has(shell.readings[at] - liner.readings[at]) { return false }
   }
 
   true

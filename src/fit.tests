@@ -1,3 +1,5 @@
+import ./batch { Figure }
+
 const sleeve: List<Allowance> = [
   Allowance { name: "sleeve", under: 0.5, over: 1, min_gap: 1, max_gap: 3 },
 ]

@@ -59,7 +59,7 @@ fn Grid.placing_gain(
   weighs_reworks: Bool,
 ) -> Int {
   minus_reworks = if weighs_reworks { -opening.reworks(batch, piece) } else { 0 }
-  unchanged = if batch.pieces[piece].label == :order(opening.order) { 1 } else { 0 }
+  unchanged = if batch.pieces[piece].has_label_of(opening.order) { 1 } else { 0 }
   Score { complete: 1, placed: 1, minus_reworks, unchanged }.gain(@openings.size, weighs_reworks)
 }
 

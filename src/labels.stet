@@ -41,7 +41,9 @@ pub spec fn can_all_ship(batch: Batch) -> Bool {
 }
 
 // For each order, the pieces that carry its label.
-pub fn pieces_by_label(batch: Batch) -> List<List<Size>> {
+pub type ByLabel = List<List<Size>>
+
+pub fn pieces_by_label(batch: Batch) -> ByLabel {
   claim result.size == batch.orders.size
   claim every order, pieces in result {
     every piece in pieces { is_labeled(batch, piece, order) }

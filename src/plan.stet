@@ -147,7 +147,7 @@ pub fn Plan.change(self, order: Size) -> Change {
 }
 
 pub fn Plan.is_relabeled(self, piece: Size, order: Size) -> Bool {
-  @batch.pieces[piece].label != :order(order)
+  not @batch.pieces[piece].has_label_of(order)
 }
 
 // Whether every order ships as it's labeled, with no piece left over.

@@ -1,16 +1,13 @@
 // Says in words why a piece isn't shipping under the label that it carries.
 import ./batch { Batch, Order, Piece, show }
 import ./faults { Fault }
-import ./fit { Window }
-import ./labels
+import ./fit
+import ./labels { ByLabel }
 import ./plan { Plan }
 import ./switches
 
 // A stock size can meet hundreds of orders, so the rest are only counted.
 const orders_named = 3
-
-// For each order, the pieces that carry its label.
-pub type ByLabel = List<List<Size>>
 
 pub fn against_label(plan: Plan, by_label: ByLabel, at: Size) -> List<Text> {
   batch = plan.batch
@@ -73,7 +70,7 @@ pub fn other_orders(plan: Plan, at: Size) -> List<Text> {
   piece = batch.pieces[at]
   var met = List<Size>()
   for order, wanted in batch.orders {
-    if fit.meets(batch.allowances, wanted, piece) and piece.label != :order(order) {
+    if fit.meets(batch.allowances, wanted, piece) and not piece.has_label_of(order) {
       met.push(order)
     }
   }
@@ -133,10 +130,10 @@ fn gap_fault(batch: Batch, piece: Piece, mate: Piece) -> Text? {
   (shell, liner) = if piece.layer == :shell { (piece, mate) } else { (mate, piece) }
   var gaps = List<Text>()
   for at, allowance in batch.allowances {
-    if fit.allows_gap(allowance, shell.readings[at], liner.readings[at]) { continue }
-    allowed = Window { low: allowance.min_gap, high: allowance.max_gap }
-    gap = show(shell.readings[at] - liner.readings[at])
-    gaps.push("{allowance.name} gap {gap}, allowed {allowed.text()}")
+    allowed = fit.gap_window(allowance)
+    gap = shell.readings[at] - liner.readings[at]
+    if allowed.has(gap) { continue }
+    gaps.push("{allowance.name} gap {show(gap)}, allowed {allowed.text()}")
   }
 
   if gaps.is_empty() { none } else { "doesn't fit {mate.title()} ({gaps.join("; ")})" }

@@ -4,9 +4,9 @@ import unicode
 import ./batch { Batch, Layer, show }
 import ./contents { Contents }
 import ./rework { Job }
-import ./labels
+import ./labels { ByLabel }
 import ./plan { Plan }
-import ./reasons { ByLabel }
+import ./reasons
 import ./remake { Ticket }
 import ./planner { Outcome }
 import ./switches { Move }

@@ -68,7 +68,7 @@ fn score_before_reworks(
     for slot in [coat.shell, coat.liner] {
       piece = slot else continue
       total.placed += 1
-      if batch.pieces[piece].label == :order(openings[at].order) { total.unchanged += 1 }
+      if batch.pieces[piece].has_label_of(openings[at].order) { total.unchanged += 1 }
     }
   }
 

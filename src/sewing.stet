@@ -107,7 +107,7 @@ pub fn least_change(batch: Batch, order: Size, coat: Coat) -> Change? {
 // Whether any of the coat's pieces is one that may be reworked for this order.
 pub fn may_rework(batch: Batch, order: Size, coat: Coat) -> Bool {
   batch.rework is not none and [coat.shell, coat.liner].any(slot => {
-    slot is some(piece) and batch.pieces[piece].label == :order(order)
+    slot is some(piece) and batch.pieces[piece].has_label_of(order)
   })
 }
 
@@ -163,7 +163,7 @@ fn reach(
 ) -> Window {
   ordered = fit.order_window(batch.allowances[at], batch.orders[order].cuts[at], layer)
   piece = batch.pieces[slot else return ordered]
-  leeway = if is_reworked and piece.label == :order(order) and batch.rework is some(leeways) {
+  leeway = if is_reworked and piece.has_label_of(order) and batch.rework is some(leeways) {
     leeways[at].of(layer)
   } else {
     Leeway {}

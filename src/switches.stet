@@ -94,7 +94,7 @@ pub fn untangle(batch: Batch, edit coats: List<Coat>) {
     for layer in Layer.all {
       giver = taken_from(batch, coats, order, layer) else continue
       present = coats[giver].piece(layer) else continue
-      if batch.pieces[present].label == :order(giver) { continue }
+      if batch.pieces[present].has_label_of(giver) { continue }
       if partner(batch, coats, giver, layer) is not none { continue }
 
       // Look for a piece with this order's label that `giver` could have in return. It can't be in

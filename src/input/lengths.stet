@@ -1,7 +1,7 @@
 // Every rule on the lengths that a size or an order asks for. Each check fails with a mistake in
 // the row that it's given.
 import ../batch { Allowance, Cut, Layer, show }
-import ../fit { Window }
+import ../fit
 import ./row { Row }
 
 // A size whose own layers don't fit is refused, since sewing it again wouldn't help.
@@ -58,7 +58,7 @@ fn check_windows(row: Row, allowances: [Allowance], cuts: [Cut], layer: Layer) {
 // Describes the gap between the cut's intended lengths, if it isn't allowed.
 fn misfit(allowance: Allowance, cut: Cut) -> Text? {
   gap = cut.intended(:shell) - cut.intended(:liner)
-  allowed = Window { low: allowance.min_gap, high: allowance.max_gap }
+  allowed = fit.gap_window(allowance)
   if allowed.has(gap) { return none }
   "a {allowance.name} gap of {show(gap)}, and the allowance is {allowed.text()}"
 }
