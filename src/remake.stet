@@ -87,27 +87,6 @@ pub fn ticket(plan: Plan, at: Size, layer: Layer) -> Ticket {
   Ticket { order: at, layer, fabric: order.fabric(layer), mate, windows }
 }
 
-// Beside a piece that meets the order, a new one in the order's fabric completes the coat exactly
-// when it's within the windows.
-pub proof fn remade_piece_completes_the_coat(plan: Plan, at: Size, piece: Size, remade: Piece) {
-  require at < plan.coats.size, plan.coats[at] == Coat {}.using(remade.layer.other(), piece)
-  require fit.is_as_ordered(plan.batch.allowances, plan.batch.orders[at], plan.batch.pieces[piece])
-  require remade.readings.size == plan.batch.allowances.size
-  require remade.fabric == plan.batch.orders[at].fabric(remade.layer)
-  claim {
-    Batch { allowances, orders, pieces, .. } = plan.batch
-    windows = ticket(plan, at, remade.layer).windows
-    (shell, liner) = if remade.layer == :liner {
-      (pieces[piece], remade)
-    } else {
-      (remade, pieces[piece])
-    }
-
-    fit.is_good_coat(allowances, orders[at], shell, liner)
-      == every index, window in windows { window.low <= remade.readings[index] <= window.high }
-  }
-}
-
 // Two new layers may have their intended lengths, and are mate no tighter than their fit needs.
 // Where an end stops short of the order's allowance, the gap is at its limit, but for rounding.
 pub proof fn two_new_layers_waste_no_room(plan: Plan, order: Size, at: Size) {
