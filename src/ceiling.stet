@@ -6,12 +6,12 @@ import ./grid { Grid }
 import ./labels { Pair }
 import ./openings { Opening }
 import ./plan { Coat }
+import ./scores { Score }
 import ./sewing
-import ./scores
 
 // `hoped` is the score of `matching.ignoring_fit`, which has both the most coats and the most
 // placed pieces. Where few layers fit, no plan comes near it.
-pub fn of(batch: Batch, group: [Opening], hoped: scores.Score) -> scores.Score {
+pub fn of(batch: Batch, group: [Opening], hoped: Score) -> Score {
   as_they_are = most_pairs(batch, group, mended: [])
   mended = if batch.rework is none {
     List<Pair>()
@@ -39,7 +39,7 @@ pub fn of(batch: Batch, group: [Opening], hoped: scores.Score) -> scores.Score {
     (opening.shells + opening.liners).any(piece => batch.pieces[piece].has_label_of(opening.order))
   })
 
-  min(hoped, scores.Score { complete, placed, minus_reworks: -reworks, unchanged })
+  min(hoped, Score { complete, placed, minus_reworks: -reworks, unchanged })
 }
 
 // The opening's shells and liners that make a coat, where one of them may be reworked.

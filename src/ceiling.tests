@@ -1,8 +1,8 @@
 import ./labels
+import ./matching
 import ./model
 import ./runs { read_shop }
 import ./scores
-import ./matching
 
 type OrderCount = Size where it <= 6
 

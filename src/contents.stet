@@ -1,10 +1,10 @@
 // What each section of the report lists, before it's put into words.
 import ./batch { Layer, Piece }
 import ./fit
-import ./rework { Job, is_reworked_to }
 import ./labels
 import ./plan { Coat, Plan, Status, is_in }
 import ./remake { Ticket, is_made_to }
+import ./rework { Job, is_reworked_to }
 import ./sewing
 import ./switches { Move }
 

@@ -5,12 +5,12 @@ import cli
 import io
 import system
 import ./input { Files }
-import ./labels
-import ./matching
-import ./report
-import ./planner
 import ./input/row { Mistake, Source }
 import ./input/sheet
+import ./labels
+import ./matching
+import ./planner
+import ./report
 
 // Pairs measured coat shells and liners with their orders, and prints the coats to ship, the pieces
 // to relabel, rework or remake. ORDERS and INSPECTION are CSV files, like the options.

@@ -12,7 +12,7 @@ import ./scores { Score }
 pub const max_openings = 32_767
 
 pub proof fn gains_fit_costs(count: Size) {
-  claim (scores.Score { complete: 1, placed: 1, unchanged: 1 }.gain(count, weighs_reworks: false)
+  claim (Score { complete: 1, placed: 1, unchanged: 1 }.gain(count, weighs_reworks: false)
       <= u32.max_value())
     == (count <= max_openings)
 }

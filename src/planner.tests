@@ -1,7 +1,7 @@
 import ./input
 import ./model { Counts, Shop }
-import ./runs { plan_shop, read_shop, rivals_in }
 import ./report
+import ./runs { plan_shop, read_shop, rivals_in }
 import ./samples { Maker, batch_of }
 
 const two_mediums: List<Str> = ["A,M,PBI,quilt,", "B,M,PBI,quilt,"]

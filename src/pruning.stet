@@ -10,13 +10,13 @@ import ./grid { Cell, Grid }
 import ./matching
 import ./openings { Opening }
 import ./plan { Coat }
-import ./scores
+import ./scores { Score }
 
 // The nodes are the grid's rows, then its columns, and last a hub.
 data Step { from: Size, to: Size, loss: Int }
 
 // Keeps every candidate that's in some way to fill the openings that scores `target` or more.
-pub fn pruned(batch: Batch, openings: [Opening], target: scores.Score) -> List<Opening> {
+pub fn pruned(batch: Batch, openings: [Opening], target: Score) -> List<Opening> {
   best = matching.ignoring_fit(batch, openings)
 
   // The target may count reworks for gaps, even if no candidate foresees any.

@@ -1,10 +1,10 @@
 import ./labels
 import ./model
 import ./runs { read_shop }
-import ./scores
+import ./scores { Score }
 
 // The best score, ignoring fit, with this piece given to the opening at `at`.
-fn score_placing(batch: Batch, take wanted: List<Opening>, at: Size, piece: Size) -> scores.Score {
+fn score_placing(batch: Batch, take wanted: List<Opening>, at: Size, piece: Size) -> Score {
   layer = batch.pieces[piece].layer
   for edit opening in wanted { opening.candidates(layer).retain(other => other != piece) }
   wanted[at].candidates(layer).clear()
@@ -27,7 +27,7 @@ test "a candidate that can reach the target is kept, and if that's the best scor
   batch = read_shop((if may_rework { shop.with_rework(seed) } else { shop }))
   wanted = openings.find(batch, labels.passing_coats(batch))
   best = scores.hoped(batch, wanted, matching.ignoring_fit(batch, wanted))
-  lower = scores.Score {
+  lower = Score {
     ..best,
     placed: max(best.placed - remakes, 0),
     minus_reworks: if may_rework { max(best.minus_reworks - reworks, -2 * wanted.size) } else { 0 },

@@ -46,8 +46,8 @@ spec fn are_safe(
 }
 
 spec fn is_left_alone(batch: Batch, slot: Size?, at: Int, window: Window) -> Bool {
-  slot is some(held)
-    and batch.pieces.get(held) is some(piece)
+  slot is some(given)
+    and batch.pieces.get(given) is some(piece)
     and piece.readings.get(at) is some(reading)
     and window.low <= reading <= window.high
 }

@@ -1,6 +1,6 @@
 import ./labels
-import ./samples { batch_of }
 import ./planner
+import ./samples { batch_of }
 
 // All that's said about the last piece.
 fn reasons_for(orders: [Str], pieces: [Str]) -> List<Text> {

@@ -1,5 +1,5 @@
 // The measurements that a new piece has to have.
-import ./batch { Allowance, Batch, Cut, Layer, Length, Order, Piece }
+import ./batch { Allowance, Batch, Layer, Piece }
 import ./fit { Window }
 import ./plan { Coat, Plan }
 import ./ranges
@@ -87,7 +87,7 @@ pub fn ticket(plan: Plan, at: Size, layer: Layer) -> Ticket {
   Ticket { order: at, layer, fabric: order.fabric(layer), mate, windows }
 }
 
-// Two new layers may have their intended lengths, and are mate no tighter than their fit needs.
+// Two new layers may have their intended lengths, and are narrowed no more than their fit needs.
 // Where an end stops short of the order's allowance, the gap is at its limit, but for rounding.
 pub proof fn two_new_layers_waste_no_room(plan: Plan, order: Size, at: Size) {
   require order < plan.coats.size, plan.coats[order] == Coat {}, at < plan.batch.allowances.size

@@ -3,12 +3,12 @@ import printf
 import unicode
 import ./batch { Batch, Layer, show }
 import ./contents { Contents }
-import ./rework { Job }
 import ./labels { ByLabel }
 import ./plan { Plan }
+import ./planner { Outcome }
 import ./reasons
 import ./remake { Ticket }
-import ./planner { Outcome }
+import ./rework { Job }
 import ./switches { Move }
 
 pub fn render(outcome: Outcome) -> Text {

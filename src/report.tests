@@ -3,11 +3,11 @@ import unicode
 import ./batch { Length }
 import ./exports
 import ./input
+import ./input/row { Mistake }
 import ./model
+import ./planner
 import ./runs { plan_shop, read_shop }
 import ./samples { batch_of }
-import ./planner
-import ./input/row { Mistake }
 import ./transcript { Transcript }
 
 fn report_of(orders: [Str], pieces: [Str]) -> Text {

@@ -1,7 +1,7 @@
 // How the search ranks the ways to fill some openings.
-import ./batch
-import ./openings
-import ./plan
+import ./batch { Batch }
+import ./openings { Opening }
+import ./plan { Coat }
 import ./sewing
 
 // Scores are compared field by field: the most complete coats, then the fewest remakes, then the
@@ -34,10 +34,10 @@ pub proof fn gain_ranks_scores(better: Score, worse: Score, count: Size, weighs_
 }
 
 // The score of coats that can all be finished.
-pub fn of(batch: batch.Batch, openings: [openings.Opening], coats: [plan.Coat]) -> Score {
+pub fn of(batch: Batch, openings: [Opening], coats: [Coat]) -> Score {
   claim is_possible(result, coats.size)
 
-  var total = score_before_reworks(batch, openings, coats)
+  var total = before_reworks(batch, openings, coats)
   for at, coat in coats {
     total.minus_reworks -= sewing.reworks(batch, openings[at].order, coat)
   }
@@ -46,8 +46,8 @@ pub fn of(batch: batch.Batch, openings: [openings.Opening], coats: [plan.Coat]) 
 }
 
 // What the coats would score, if they needed just the reworks that their openings foresee.
-pub fn hoped(batch: batch.Batch, openings: [openings.Opening], coats: [plan.Coat]) -> Score {
-  var total = score_before_reworks(batch, openings, coats)
+pub fn hoped(batch: Batch, openings: [Opening], coats: [Coat]) -> Score {
+  var total = before_reworks(batch, openings, coats)
   for at, coat in coats {
     total.minus_reworks -= openings[at].foreseen_reworks(batch, coat)
   }
@@ -55,11 +55,7 @@ pub fn hoped(batch: batch.Batch, openings: [openings.Opening], coats: [plan.Coat
   total
 }
 
-fn score_before_reworks(
-  batch: batch.Batch,
-  openings: [openings.Opening],
-  coats: [plan.Coat],
-) -> Score {
+fn before_reworks(batch: Batch, openings: [Opening], coats: [Coat]) -> Score {
   claim is_possible(result, coats.size) and result.minus_reworks == 0
 
   var total = Score {}

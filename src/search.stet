@@ -8,8 +8,8 @@ import ./fit
 import ./matching { Work }
 import ./openings { Opening }
 import ./plan { Coat }
+import ./scores { Score }
 import ./sewing
-import ./scores
 
 // Once only relabelings or switches are left to gain, each step counts this many times.
 const polish_price = 20
@@ -18,8 +18,8 @@ const polish_price = 20
 // once it scores `ceiling`.
 pub type Search {
   pub readonly best: List<Coat>,
-  score: scores.Score = scores.Score {},
-  ceiling: scores.Score,
+  score: Score = Score {},
+  ceiling: Score,
   effort_left: Int,
   step_effort: Work,
   pub readonly stopped_early: Bool = false,
@@ -76,12 +76,7 @@ pub fn search_group(
 pub data Attempt { coats: List<Coat>?, effort_used: Int, stopped_early: Bool = false }
 
 // Looks for a way to fill the group that scores `target` or more, and stops at the first.
-pub fn try_for(
-  batch: Batch,
-  take group: List<Opening>,
-  target: scores.Score,
-  effort: Int,
-) -> Attempt {
+pub fn try_for(batch: Batch, take group: List<Opening>, target: Score, effort: Int) -> Attempt {
   step_effort = matching.work(group)
   effort_used = polish_price * step_effort
   hoped = matching.ignoring_fit(batch, group)
@@ -100,7 +95,7 @@ pub fn try_for(
 
   // A branch that falls short of the target is of no use, however near it comes.
   if search.score < target {
-    search.score = scores.Score { ..target, unchanged: target.unchanged - 1 }
+    search.score = Score { ..target, unchanged: target.unchanged - 1 }
   }
 
   search.explore(batch, edit group, hoped)
@@ -169,7 +164,7 @@ fn Search.explore(edit self, batch: Batch, edit group: List<Opening>, hoped: [Co
   }
 
   whole = copy group[at]
-  var branches = List<(scores.Score, Opening, List<Coat>)>()
+  var branches = List<(Score, Opening, List<Coat>)>()
   for narrowed in alternatives(batch, whole, shell) {
     group[at] = narrowed
     @effort_left -= if @is_polishing() { polish_price * @step_effort } else { @step_effort }

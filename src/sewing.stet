@@ -22,8 +22,8 @@ pub spec fn may_end_at(
   alteration = if layer == :shell { cut.shell_alteration } else { cut.liner_alteration }
   error = length - (charted + alteration)
   if error < -batch.allowances[at].under or error > batch.allowances[at].over { return false }
-  held = slot else return true
-  piece = batch.pieces.get(held) else return false
+  given = slot else return true
+  piece = batch.pieces.get(given) else return false
   if length == piece.readings[at] { return true }
   leeways = batch.rework else return false
   leeway = if layer == :shell { leeways[at].shell } else { leeways[at].liner }

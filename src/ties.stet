@@ -7,9 +7,9 @@ import ./matching
 import ./openings { Opening }
 import ./plan { Coat }
 import ./pruning
+import ./scores { Score }
 import ./search { Attempt }
 import ./switches { Move }
-import ./scores
 
 // The work allowed for one search among just the orders that a switch touches.
 const nearby_effort = 200_000
@@ -167,7 +167,7 @@ fn changes_of(wanted: [Opening], attempt: Attempt) -> Changes? {
 }
 
 // What the plan now scores for these orders.
-fn Ties.score(self, batch: Batch, wanted: [Opening]) -> scores.Score {
+fn Ties.score(self, batch: Batch, wanted: [Opening]) -> Score {
   scores.of(batch, wanted, wanted.map(opening => @coats[opening.order]))
 }
 

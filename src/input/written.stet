@@ -1,4 +1,4 @@
-// What it means for a value to be the one that's written in a row. input.stet is proved against
+// What it means for a value to be the one that's written in a row. The readers are proved against
 // these, since the audit has to trust what was read.
 import ../batch { Allowance, Cut, Figure, Label, Layer, Leeway, Leeways, Length, Order, Piece }
 import ./names { cut_first_word, cut_last_word, name_key }
