@@ -35,32 +35,34 @@ pub fn Grid.column_count(self) -> Size { @openings.size + @liners.pieces.size }
 // Their order decides between equally good plans.
 pub fn Grid.each_cell(self, batch: Batch, weighs_reworks: Bool, visit: fn(Cell)) {
   count = @openings.size
-  coat_gain = Score { complete: 1 }.gain(count, weighs_reworks)
+  gains = Gains {
+    coat: Score { complete: 1 }.gain(count, weighs_reworks),
+    piece: Score { placed: 1 }.gain(count, weighs_reworks),
+    rework: Score { minus_reworks: -1 }.gain(count, weighs_reworks),
+  }
+
   for at, opening in @openings {
     liner_row: Size = @shells.pieces.size + at
-    visit(Cell { row: liner_row, column: at, at, piece: none, gain: coat_gain })
+    visit(Cell { row: liner_row, column: at, at, piece: none, gain: gains.coat })
     for piece in opening.shells {
-      gain = @placing_gain(batch, opening, piece, weighs_reworks)
+      gain = gains.placing(batch, opening, piece)
       visit(Cell { row: @shells.numbers[piece], column: at, at, piece, gain })
     }
 
     for piece in opening.liners {
-      gain = @placing_gain(batch, opening, piece, weighs_reworks)
+      gain = gains.placing(batch, opening, piece)
       visit(Cell { row: liner_row, column: count + @liners.numbers[piece], at, piece, gain })
     }
   }
 }
 
-fn Grid.placing_gain(
-  self,
-  batch: Batch,
-  opening: Opening,
-  piece: Size,
-  weighs_reworks: Bool,
-) -> Int {
-  minus_reworks = if weighs_reworks { -opening.reworks(batch, piece) } else { 0 }
-  unchanged = if batch.pieces[piece].has_label_of(opening.order) { 1 } else { 0 }
-  Score { complete: 1, placed: 1, minus_reworks, unchanged }.gain(@openings.size, weighs_reworks)
+// What one of each adds to a cell's gain, worked out once for all the cells. A label that stays
+// adds 1.
+data Gains { coat: Int, piece: Int, rework: Int }
+
+fn Gains.placing(self, batch: Batch, opening: Opening, piece: Size) -> Int {
+  gain = @coat + @piece + (if batch.pieces[piece].has_label_of(opening.order) { 1 } else { 0 })
+  if @rework == 0 { gain } else { gain + @rework * opening.reworks(batch, piece) }
 }
 
 // A coat for each opening. `columns` has each row's column, if it has one.

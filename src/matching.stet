@@ -22,13 +22,13 @@ pub fn ignoring_fit(batch: Batch, openings: [Opening]) -> List<Coat> {
   claim result.size == openings.size
 
   grid = Grid(openings)
-  grid.coats(
-    if foresees_rework(batch, openings) {
-      weighing_reworks(batch, grid)
-    } else {
-      without_reworks(batch, grid)
-    }
-  )
+  columns = if foresees_rework(batch, openings) {
+    weighing_reworks(batch, grid)
+  } else {
+    without_reworks(batch, grid)
+  }
+
+  grid.coats(columns)
 }
 
 // Whether some candidate needs rework.
